@@ -3,6 +3,53 @@
 pub module
 
 import ./core/char_sets
+import ./core/checking
+import ./core/counts
+import ./core/expressions
 
 pub type CharSet = char_sets.CharSet
 pub type CharRange = char_sets.CharRange
+pub type Count = counts.Count
+pub type Times = counts.Times
+pub type Expr = expressions.Expr
+pub type Rule = expressions.Rule
+pub type GrammarError = checking.GrammarError
+
+// Rules that have been checked, in reading order.
+pub type Grammar { pub readonly rules: List<Rule> }
+
+// The first rule is the start rule. Fails if a name is defined twice, or is used and not defined.
+pub fn Grammar.new(rules: [Rule]) -> Grammar fails GrammarError {
+  Grammar { rules: checking.in_reading_order(rules) }
+}
+
+// Exactly this text, in this case.
+pub fn literal(take text: Text) -> Expr { :literal(text) }
+
+// This text, with each of the letters A to Z in either case. Other letters match only themselves.
+pub fn any_case(take text: Text) -> Expr { :any_case(text) }
+
+// One character from a set.
+pub fn chars(take set: CharSet) -> Expr { :chars(set) }
+
+// Whatever the rule with this name describes.
+pub fn rule(take name: Text) -> Expr { :rule(name) }
+
+// Each part in turn. With no parts, it's the empty string.
+pub fn sequence(take parts: List<Expr>) -> Expr { :sequence(parts) }
+
+// Any one of the alternatives, with no preference among them. With none, it matches nothing.
+pub fn choice(take alternatives: List<Expr>) -> Expr { :choice(alternatives) }
+
+pub fn repeat(take item: Expr, count: Count) -> Expr { :repeat(item, count) }
+
+pub fn optional(take item: Expr) -> Expr { repeat(item, Count.at_most(1)) }
+
+pub fn zero_or_more(take item: Expr) -> Expr { repeat(item, Count.at_least(0)) }
+
+pub fn one_or_more(take item: Expr) -> Expr { repeat(item, Count.at_least(1)) }
+
+// Items with a separator between each two, and none at the ends. The count is of the items.
+pub fn separated(take item: Expr, take separator: Expr, count: Count) -> Expr {
+  :separated(item, separator, count)
+}

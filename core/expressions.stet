@@ -1,0 +1,34 @@
+// What an author's rules are made of.
+
+import ./char_sets { CharSet }
+import ./counts { Count }
+
+// A set of strings. The functions in grammars.stet build each case.
+pub type Expr =
+  | literal(Text)
+  | any_case(Text)
+  | chars(CharSet)
+  | rule(Text)
+  | sequence(List<Expr>)
+  | choice(List<Expr>)
+  | repeat(item: Expr, count: Count)
+  | separated(item: Expr, separator: Expr, count: Count)
+
+// Any text can be a name, since it's adapted to each notation.
+pub data Rule { name: Text, body: Expr }
+
+pub fn Rule.new(take name: Text, take body: Expr) -> Rule { Rule { name, body } }
+
+// Adds the name of each rule that this refers to, from left to right.
+internal fn Expr.add_mentions(self, edit names: List<Text>) {
+  match self {
+    :literal(_) | :any_case(_) | :chars(_) => {}
+    :rule(name) => names.push(name)
+    :sequence(parts) | :choice(parts) => for part in parts { part.add_mentions(edit names) }
+    :repeat(item, _) => item.add_mentions(edit names)
+    :separated(item, separator, _) => {
+      item.add_mentions(edit names)
+      separator.add_mentions(edit names)
+    }
+  }
+}
