@@ -1,0 +1,115 @@
+// Gives every rule a name that the notation allows, and can tell from all the others.
+
+import unicode
+import ../notations { NameStyle }
+
+// The holder of a name that no rule may be given.
+const nobody = -1
+
+// Returns names for the author's rules, followed by names for the helpers. Each is as close to the
+// given one as the style allows, and ends with a number if that's taken.
+pub fn assign(authors: [Text], helpers: [Text], style: NameStyle) -> List<Text> {
+  claim result.size == authors.size + helpers.size
+  claim every j in 0..result.size {
+    every i in 0..j { identity(result[i], style) != identity(result[j], style) }
+  }
+
+  claim every name in result {
+    every word in style.reserved { identity(name, style) != identity(word, style) }
+  }
+
+  claim every at in authors.size..result.size {
+    every name in authors { identity(result[at], style) != identity(name, style) }
+  }
+
+  wanted = authors.map(name => adapted(name, style)) + helpers.map(name => adapted(name, style))
+  var holders = first_rights(authors, wanted, style)
+  var names = List<Text>(), last_numbers = Map<Text, Int>()
+  spec settled = holders
+  for at, stem in wanted {
+    invariant every key, holder in settled { holders.get(key) == holder }
+    invariant names.size == at and every i in 0..at { holders.get(identity(names[i], style)) == i }
+
+    edit last_number = last_numbers.get_or_insert(identity(stem, style), 1)
+    names.push(take_free_name(edit holders, at, stem, edit last_number, style))
+  }
+
+  names
+}
+
+// Carries on from the last number that the stem was given, so that many equal stems stay cheap.
+fn take_free_name(
+  edit holders: Map<Text, Int>,
+  rule: Int,
+  stem: Str,
+  edit last_number: Int,
+  style: NameStyle,
+) -> Text {
+  claim holders.get(identity(result, style)) == rule
+  claim every key, holder in old holders { holders.get(key) == holder }
+
+  var name: Text = stem
+  while holders.get(identity(name, style)) is some(holder) and holder != rule {
+    last_number += 1
+    name = "{stem}{style.joiner}{last_number}"
+  }
+
+  holders[identity(name, style)] = rule
+  name
+}
+
+// Returns the position of the rule that may have each name, for the names that are settled before
+// any is invented. Of two rules that want one name, the one that its author spelled that way wins.
+fn first_rights(authors: [Text], wanted: [Text], style: NameStyle) -> Map<Text, Int> {
+  require authors.size <= wanted.size
+  claim every word in style.reserved { result.get(identity(word, style)) == nobody }
+  claim every name in authors { result.has(identity(name, style)) }
+  claim every _, holder in result { holder < authors.size }
+
+  var holders = Map<Text, Int>()
+  for word in style.reserved { holders[identity(word, style)] = nobody }
+  for at, name in authors {
+    if wanted[at] == name { _ = holders.get_or_insert(identity(name, style), at) }
+  }
+
+  for at in 0..authors.size { _ = holders.get_or_insert(identity(wanted[at], style), at) }
+  for name in authors { _ = holders.get_or_insert(identity(name, style), nobody) }
+  holders
+}
+
+// What the notation sees of a name. Those that allow spaces in one, like ISO EBNF, ignore them.
+pub fn identity(name: Str, style: NameStyle) -> Text {
+  unspaced = name.replace(" ", "")
+  if style.ignores_case { unspaced.lower_ascii() } else { unspaced }
+}
+
+fn adapted(name: Str, style: NameStyle) -> Text {
+  var words = words_of(name, splits_at_capitals: style.letter_case != :as_written)
+  if words.is_empty() or words[0][0].is_digit() { words.insert(0, "rule") }
+  cased = words.map(word => match style.letter_case {
+    :as_written => copy word
+    :lower => word.lower_ascii()
+    :upper => word.upper_ascii()
+    :capitalized => word[..1].upper_ascii() + word[1..]
+  })
+
+  cased.join(style.joiner)
+}
+
+// Letters lose their accents, and any other character beyond ASCII becomes a word like `u6570`.
+fn words_of(name: Str, splits_at_capitals: Bool) -> List<Text> {
+  var spaced = "", is_after_lower = false
+  for c in unicode.nfd(name).chars {
+    match c {
+      'A'..='Z' if splits_at_capitals and is_after_lower => spaced.add(" {c}")
+      'A'..='Z' | 'a'..='z' | '0'..='9' => spaced.push_char(c)
+      '\u{0}'..='\u{7f}' => spaced.push(' ')
+      '\u{300}'..='\u{36f}' => continue
+      else => spaced.add(" u{Int(c).hex(4)} ")
+    }
+
+    is_after_lower = c is 'a'..='z'
+  }
+
+  spaced.words().map(word => copy word)
+}
