@@ -2,6 +2,11 @@
 
 pub module
 
+import ./core/char_sets
+
+pub type CharSet = char_sets.CharSet
+pub type CharRange = char_sets.CharRange
+
 pub type LetterCase = as_written | lower | upper | capitalized
 
 // How rules are named. A name is made of words of ASCII letters and digits, and starts with a
@@ -17,4 +22,35 @@ pub data NameStyle {
   // What goes around a name, as in `<item>`.
   open: Text = "",
   close: Text = "",
+}
+
+// How literal text is written. Text that no one quote can hold is written in several pieces.
+pub data LiteralStyle {
+  // The quote that holds the most is used, or the first of those.
+  quotes: List<Quote>,
+  // For the characters that no quote can hold.
+  code: Code? = none,
+}
+
+pub data Quote {
+  open: Text,
+  close: Text,
+  // What may be written as it is. The character that starts `close` or an escape never is.
+  holds: CharSet = CharSet.range(' ', '~'),
+  escapes: Map<Char, Text> = Map(),
+  // Whether the letters A to Z match in either case, as they do in ABNF's "abc".
+  ignores_case: Bool = false,
+  // Whether it holds just one character, as yacc's 'a' does.
+  is_single: Bool = false,
+}
+
+// A character that's written by its code point in hexadecimal, as in `#x0A`.
+pub data Code {
+  before: Text,
+  after: Text = "",
+  min_digits: u8 = 2,
+  // The characters that can be written this way.
+  reaches: CharSet = CharSet.all(),
+  // What joins the codes of several characters, as in ABNF's `%x0D.0A`.
+  joiner: Text? = none,
 }

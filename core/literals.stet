@@ -1,0 +1,112 @@
+// Splits a literal into pieces that a notation can write, and spells them.
+
+import ../notations { Code, LiteralStyle, Quote }
+
+pub type Way =
+  // In the style's quote with this position.
+  | quoted(Int)
+  | coded
+  // One letter that may be in either case, which the notation can only write as a set of two.
+  | both_cases
+
+pub data Piece { way: Way, chars: List<Char> }
+
+pub data Unspellable { character: Char }
+
+// Whether a piece's letters match in either case, once it's written.
+spec fn matches_any_case(way: Way, style: LiteralStyle) -> Bool {
+  match way {
+    :quoted(at) => 0 <= at < style.quotes.size and style.quotes[at].ignores_case
+    :coded => false
+    :both_cases => true
+  }
+}
+
+spec fn keeps_case(way: Way, chars: [Char], is_any_case: Bool, style: LiteralStyle) -> Bool {
+  every c in chars {
+    if c is 'a'..='z' | 'A'..='Z' { matches_any_case(way, style) == is_any_case }
+  }
+}
+
+pub fn split(chars: [Char], is_any_case: Bool, style: LiteralStyle) -> List<Piece>
+    fails Unspellable {
+  claim if succeeds { result.flat_map(piece => piece.chars) == chars }
+  claim if succeeds {
+    every piece in result { keeps_case(piece.way, piece.chars, is_any_case, style) }
+  }
+
+  var pieces = List<Piece>(), at = 0
+  while at < chars.size {
+    (way, size) = first_piece(chars[at..], is_any_case, style)
+    pieces.push(Piece { way, chars: copy chars[at..at + size] })
+    at += size
+  }
+
+  pieces
+}
+
+// Returns how to write the start of some characters, and how many of them that covers.
+fn first_piece(chars: [Char], is_any_case: Bool, style: LiteralStyle) -> (Way, Int)
+    fails Unspellable {
+  require not chars.is_empty()
+  claim if succeeds {
+    1 <= result.1 <= chars.size and keeps_case(result.0, chars[..result.1], is_any_case, style)
+  }
+
+  sizes = style.quotes.map(quote => quotable_size(chars, is_any_case, quote))
+  if sizes.max() is some(most) and most > 0 and sizes.find(most) is some(at) {
+    return (:quoted(at), most)
+  }
+
+  if is_any_case and is_letter(chars[0]) { return (:both_cases, 1) }
+  if not needs_code(chars[0], is_any_case, style) { fail Unspellable { character: chars[0] } }
+  if style.code?.joiner is none { return (:coded, 1) }
+  (:coded, chars.find_where(c => not needs_code(c, is_any_case, style)) else chars.size)
+}
+
+// How many of the first characters fit in one pair of these quotes.
+fn quotable_size(chars: [Char], is_any_case: Bool, quote: Quote) -> Int {
+  most = if quote.is_single { chars.first_items(1) } else { chars }
+  most.find_where(c => not fits(c, is_any_case, quote)) else most.size
+}
+
+fn needs_code(c: Char, is_any_case: Bool, style: LiteralStyle) -> Bool {
+  code = style.code else return false
+  if is_any_case and is_letter(c) { return false }
+  code.reaches.has(c) and not style.quotes.any(quote => fits(c, is_any_case, quote))
+}
+
+pub fn fits(c: Char, is_any_case: Bool, quote: Quote) -> Bool {
+  if is_letter(c) and quote.ignores_case != is_any_case { return false }
+
+  // Notations disagree on whether é matches É, so it's kept out of quotes that ignore case.
+  if quote.ignores_case and c > '\u{7f}' { return false }
+  quote.escapes.has(c) or (quote.holds.has(c) and not is_special(c, quote))
+}
+
+fn is_special(c: Char, quote: Quote) -> Bool {
+  starts_with(quote.close, c) or quote.escapes.any((_, escape) => starts_with(escape, c))
+}
+
+fn starts_with(text: Str, c: Char) -> Bool {
+  var rest = text
+  rest.next_char() == c
+}
+
+fn is_letter(c: Char) -> Bool { c is 'a'..='z' | 'A'..='Z' }
+
+pub fn in_quotes(chars: [Char], quote: Quote) -> Text {
+  var text = copy quote.open
+  for c in chars {
+    if quote.escapes.get(c) is some(escape) { text.add(escape) } else { text.push_char(c) }
+  }
+
+  text + quote.close
+}
+
+pub fn in_codes(chars: [Char], code: Code) -> Text {
+  require chars.size == 1 or code.joiner is not none
+
+  numbers = chars.map(c => Int(c).hex(code.min_digits).upper_ascii())
+  "{code.before}{numbers.join(code.joiner else "")}{code.after}"
+}
