@@ -6,6 +6,9 @@ import ./core/char_sets
 import ./core/checking
 import ./core/counts
 import ./core/expressions
+import ./core/rendering
+import ./core/rewriting
+import ./notations { Notation }
 
 pub type CharSet = char_sets.CharSet
 pub type CharRange = char_sets.CharRange
@@ -14,6 +17,9 @@ pub type Times = counts.Times
 pub type Expr = expressions.Expr
 pub type Rule = expressions.Rule
 pub type GrammarError = checking.GrammarError
+pub type Unwritable = rewriting.Unwritable
+pub type Rendering = rendering.Rendering
+pub type WrittenRule = rendering.WrittenRule
 
 // Rules that have been checked, in reading order.
 pub type Grammar { pub readonly rules: List<Rule> }
@@ -21,6 +27,11 @@ pub type Grammar { pub readonly rules: List<Rule> }
 // The first rule is the start rule. Fails if a name is defined twice, or is used and not defined.
 pub fn Grammar.new(rules: [Rule]) -> Grammar fails GrammarError {
   Grammar { rules: checking.in_reading_order(rules) }
+}
+
+// Fails only if the grammar needs a character that the notation has no way to write.
+pub fn Grammar.render(self, notation: Notation) -> Rendering fails Unwritable {
+  rendering.render(@rules, notation)
 }
 
 // Exactly this text, in this case.

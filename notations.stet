@@ -2,10 +2,33 @@
 
 pub module
 
+part presets
+
 import ./core/char_sets
 
 pub type CharSet = char_sets.CharSet
 pub type CharRange = char_sets.CharRange
+
+// Whatever is none is something that the notation lacks, and is written another way.
+pub data Notation {
+  names: NameStyle = NameStyle {},
+  literals: LiteralStyle,
+  // What goes between a rule's name and its body.
+  defines: Text = "::=",
+  // What ends a rule, with any space before it.
+  terminator: Text = "",
+  choice_mark: Text = "|",
+  // What goes between the parts of a sequence, before the space.
+  sequence_mark: Text = "",
+  // An alternative that matches the empty string.
+  empty: Text = `""`,
+  group: Brackets? = none,
+}
+
+// Each has any space that goes inside it.
+pub data Brackets { open: Text, close: Text }
+
+pub fn Brackets.new(take open: Text, take close: Text) -> Brackets { Brackets { open, close } }
 
 pub type LetterCase = as_written | lower | upper | capitalized
 

@@ -1,0 +1,102 @@
+// Rewrites an author's rules with only what a notation can express, inventing helpers for the rest.
+
+import ../notations { Notation }
+import ./expressions { Expr, Rule }
+import ./literals { Unspellable }
+import ./terms { Choice, Sequence, Term }
+
+// A rule needs a character that the notation has no way to write.
+pub data Unwritable { rule: Text, character: Char }
+
+Unwritable is Shown {
+  fn text(self) -> Text {
+    code = Int(@character).hex(4).upper_ascii()
+    "the rule \"{@rule}\" needs U+{code}, which this notation can't write"
+  }
+}
+
+// Why a helper was invented.
+pub type Purpose =
+  // To name a part of a rule, for lack of brackets or because it's needed more than once.
+  | group
+  // To match no string at all.
+  | nothing
+
+// The bodies are those of the author's rules, followed by one for each helper.
+pub data Draft { bodies: List<Choice>, helpers: List<Helper> }
+
+pub data Helper { purpose: Purpose }
+
+type Rewriter {
+  notation: read Notation,
+  positions: Map<Text, Int>,
+  // Keeping the helpers by their bodies is what shares the identical ones.
+  helpers: Map<Choice, Helper> = Map(),
+}
+
+// The rules have to be a checked grammar's.
+pub fn rewrite(rules: [Rule], notation: Notation) -> Draft fails Unwritable {
+  var rewriter = Rewriter { notation, positions: Map() }
+  for at, rule in rules { rewriter.positions[rule.name] = at }
+
+  var draft = Draft { bodies: [], helpers: [] }
+  for rule in rules {
+    body = rewriter.rewrite(rule.body) catch e {
+      fail Unwritable { rule: rule.name, character: e.character }
+    }
+
+    draft.bodies.push(body)
+  }
+
+  for (body, helper) in rewriter.helpers.into_list() {
+    draft.bodies.push(body)
+    draft.helpers.push(helper)
+  }
+
+  draft
+}
+
+fn Rewriter.rewrite(edit self, expr: Expr) -> Choice fails Unspellable {
+  match expr {
+    :literal(text) => [@literal(text.char_list(), is_any_case: false)]
+    :rule(name) => terms.only(terms.reference(@positions[name]))
+    :sequence(parts) => @sequence(parts)
+    :choice(alternatives) => @choice(alternatives.flat_map(each => @rewrite(each)))
+    :any_case(_) | :chars(_) | :repeat(_, _) | :separated(_, _, _) => panic("not written yet")
+  }
+}
+
+fn Rewriter.sequence(edit self, parts: [Expr]) -> Choice fails Unspellable {
+  if parts.size == 1 { return @rewrite(parts[0]) }
+  [parts.flat_map(part => @as_sequence(@rewrite(part)))]
+}
+
+// Few notations can write a choice of nothing, but in all of them `a ::= a` matches nothing.
+fn Rewriter.choice(edit self, take alternatives: List<Sequence>) -> Choice {
+  if not alternatives.is_empty() { return alternatives }
+  terms.only(@helper(terms.only(terms.itself()), Helper { purpose: :nothing }))
+}
+
+fn Rewriter.literal(edit self, chars: [Char], is_any_case: Bool) -> Sequence fails Unspellable {
+  style = @notation.literals
+  literals.split(chars, is_any_case, style).map(piece => match piece.way {
+    :quoted(at) => terms.word(literals.in_quotes(piece.chars, style.quotes[at]))
+    :coded => terms.word(literals.in_codes(piece.chars, style.code else panic("it has a code")))
+    :both_cases => panic("not written yet")
+  })
+}
+
+fn Rewriter.as_sequence(edit self, take choice: Choice) -> Sequence {
+  if choice.size == 1 { choice.remove(0) } else { [@as_atom(choice)] }
+}
+
+fn Rewriter.as_atom(edit self, take choice: Choice) -> Term {
+  if terms.sole_term(choice) is some(term) and term.is_atom { return term }
+  if @notation.group is some(group) { return terms.bracketed(choice, group, @notation) }
+  @helper(choice, Helper { purpose: :group })
+}
+
+// Refers to the helper with this body, which is invented if it's new.
+fn Rewriter.helper(edit self, body: Choice, take helper: Helper) -> Term {
+  terms.reference(@positions.size + @helpers.position_or_insert(body, helper))
+}

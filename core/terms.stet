@@ -1,0 +1,67 @@
+// A rule's body once it has been rewritten for a notation. All but the names is already spelled.
+
+import ../notations { Brackets, Notation }
+
+pub type Token =
+  | word(Text)
+  // The rule with this position. The author's rules come first, and then the helpers.
+  | rule(Int)
+  // The rule that this is in. It lets two recursive helpers be compared before they have positions.
+  | itself
+  | space
+
+// One part of a sequence. An operator can only be put on an atom.
+pub data Term { tokens: List<Token>, is_atom: Bool = true }
+
+pub type Sequence = List<Term>
+
+// There's always at least one alternative.
+pub type Choice = List<Sequence>
+
+pub fn word(take text: Text) -> Term { Term { tokens: [:word(text)] } }
+
+pub fn reference(rule: Int) -> Term { Term { tokens: [:rule(rule)] } }
+
+pub fn itself() -> Term { Term { tokens: [:itself] } }
+
+// The choice that matches only the empty string.
+pub fn empty() -> Choice { [[]] }
+
+pub fn only(take term: Term) -> Choice { [[term]] }
+
+// Returns the term, if a choice is just one.
+pub fn sole_term(choice: Choice) -> read Term? {
+  if choice.size == 1 and choice[0].size == 1 { choice[0][0] } else { none }
+}
+
+pub fn bracketed(choice: Choice, brackets: Brackets, notation: Notation) -> Term {
+  var tokens: List<Token> = [:word(brackets.open)]
+  tokens.append(choice_tokens(choice, notation))
+  tokens.push(:word(brackets.close))
+  Term { tokens }
+}
+
+pub fn choice_tokens(choice: Choice, notation: Notation) -> List<Token> {
+  between: List<Token> = [:space, :word(notation.choice_mark), :space]
+  choice.map(sequence => sequence_tokens(sequence, notation)).join(between)
+}
+
+pub fn sequence_tokens(sequence: Sequence, notation: Notation) -> List<Token> {
+  if sequence.is_empty() { return [:word(notation.empty)] }
+  between: List<Token> = [:word(notation.sequence_mark), :space]
+  sequence.map(term => term.tokens).join(between)
+}
+
+// The rules that a choice refers to by their positions, from left to right.
+pub fn mentions(choice: Choice) -> List<Int> {
+  var rules = List<Int>()
+  for sequence in choice {
+    for term in sequence {
+      for token in term.tokens {
+        if token is :rule(rule) { rules.push(rule) }
+      }
+    }
+  }
+
+  rules
+}
