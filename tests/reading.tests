@@ -1,0 +1,147 @@
+// Reads rendered text back. It's written from each notation's own definition, and knows nothing of
+// the package's descriptions. It refuses whatever the notation doesn't have.
+import grammars { Expr, Rule }
+
+// What a made-up notation has on top of BNF.
+pub data Extras { has_groups: Bool = false, has_codes: Bool = false }
+
+pub type Dialect = bnf(Extras)
+
+pub data Unreadable { why: Text, at: Text }
+
+// Fails unless each rule that's mentioned is defined, and only once.
+pub fn read_rules(text: Str, dialect: Dialect) -> List<Rule> {
+  var rules = List<Rule>(), defined = Set<Text>(), mentioned = Set<Text>()
+  for definition in definitions(text) {
+    var reader = Reader { rest: definition, dialect }
+    rule = reader.definition()
+    if not defined.add(rule.name) {
+      fail Unreadable { why: "it's defined twice", at: definition }
+    }
+
+    mentioned.add_all(reader.mentioned)
+    rules.push(rule)
+  }
+
+  for name in mentioned {
+    if not defined.has(name) { fail Unreadable { why: "it isn't defined", at: name } }
+  }
+
+  rules
+}
+
+// An indented line continues the one above.
+fn definitions(text: Str) -> List<Text> {
+  var found = List<Text>()
+  for line in text.split_inclusive('\n') {
+    if line.starts_with(" ") { found[found.size - 1].add(line) } else { found.push(line) }
+  }
+
+  found
+}
+
+type Reader { rest: Str, dialect: Dialect, mentioned: Set<Text> = Set() }
+
+fn Reader.definition(edit self) -> Rule {
+  name = @name()
+  @demand("::=")
+  body = @choice()
+  @insist(@is_at_end(), "the rule should end")
+  Rule(name, body)
+}
+
+fn Reader.choice(edit self) -> Expr {
+  var alternatives: List<Expr> = [@sequence()]
+  while @eat("|") { alternatives.push(@sequence()) }
+  :choice(alternatives)
+}
+
+fn Reader.sequence(edit self) -> Expr {
+  var parts: List<Expr> = [@term()]
+  while @has_another_term() { parts.push(@term()) }
+  :sequence(parts)
+}
+
+fn Reader.has_another_term(edit self) -> Bool { not @is_at_end() and not "|)".has(@rest[0]) }
+
+fn Reader.term(edit self) -> Expr {
+  match copy @dialect {
+    :bnf(extras) => @bnf_atom(extras)
+  }
+}
+
+fn Reader.bnf_atom(edit self, extras: Extras) -> Expr {
+  if extras.has_groups and @eat("(") { return @choice_up_to(")") }
+  if extras.has_codes and @eat("#x") { return :literal("{@hex_char()}") }
+  if @eat(`"`) { return :literal(@text_up_to('"')) }
+  if @eat("'") { return :literal(@text_up_to('\'')) }
+  @mention()
+}
+
+fn Reader.name(edit self) -> Text {
+  @demand("<")
+  name = @run_of(c => c.is_letter() or c.is_digit() or c == '-')
+  @insist(not name.is_empty() and name[0].is_letter(), "a name should start with a letter")
+  @demand(">")
+  name
+}
+
+fn Reader.mention(edit self) -> Expr {
+  name = @name()
+  @mentioned.add(name)
+  :rule(name)
+}
+
+fn Reader.choice_up_to(edit self, close: Str) -> Expr {
+  inside = @choice()
+  @demand(close)
+  inside
+}
+
+fn Reader.text_up_to(edit self, close: u8) -> Text {
+  text = @run_of(c => c != close)
+  @insist(not text.has_controls() and @eat_here("{Char(close)}"), "the quote should close")
+  text
+}
+
+fn Reader.hex_char(edit self) -> Char {
+  code = @run_of(c => c.to_digit(16) is not none).parse_digits(16) else fail @error("no number")
+  Char.of(u32(code)) else fail @error("it isn't a character")
+}
+
+fn Reader.run_of(edit self, matches: fn(u8) -> Bool) -> Text {
+  size = @rest.bytes.find_where(c => not matches(c)) else @rest.size
+  run: Text = @rest[..size]
+  @rest = @rest[size..]
+  run
+}
+
+fn Reader.skip_space(edit self) { @rest = @rest.trim_start() }
+
+fn Reader.is_at_end(edit self) -> Bool {
+  @skip_space()
+  @rest.is_empty()
+}
+
+fn Reader.eat(edit self, word: Str) -> Bool {
+  @skip_space()
+  @eat_here(word)
+}
+
+fn Reader.eat_here(edit self, word: Str) -> Bool {
+  @rest = @rest.strip_prefix(word) else return false
+  true
+}
+
+fn Reader.demand(edit self, word: Str) { @insist(@eat(word), "{word} should be next") }
+
+fn Reader.insist(self, holds: Bool, why: Str) {
+  if not holds { fail @error(why) }
+}
+
+fn Reader.error(self, why: Str) -> Unreadable { Unreadable { why, at: @rest } }
+
+test "the reader refuses what a notation lacks, and names that aren't defined once" {
+  text = each(`<a> ::= ("x")`, `<a> ::= <b>`, "<a> ::= ''\n<a> ::= ''")
+  expect read_rules(text, :bnf(Extras {})) fails Unreadable { .. }
+}
