@@ -5,9 +5,12 @@ pub module
 part presets
 
 import ./core/char_sets
+import ./core/counts
 
 pub type CharSet = char_sets.CharSet
 pub type CharRange = char_sets.CharRange
+pub type Count = counts.Count
+pub type Times = counts.Times
 
 // Whatever is none is something that the notation lacks, and is written another way.
 pub data Notation {
@@ -23,7 +26,21 @@ pub data Notation {
   // An alternative that matches the empty string.
   empty: Text = `""`,
   group: Brackets? = none,
+  optional: Form? = none,
+  zero_or_more: Form? = none,
+  one_or_more: Form? = none,
+  // Returns how to write any other count, or none for one that the notation lacks.
+  counted: fn(Count) -> Form? = no_counts,
+  // Which end of a helper refers back to it. LR parsers prefer left, and LL parsers need right.
+  recursion: Side = :left,
 }
+
+pub fn no_counts(_count: Count) -> Form? { none }
+
+// How a repeat is written, as in `*item`, `item*` and `{ item }`.
+pub type Form = prefix(Text) | suffix(Text) | around(Brackets)
+
+pub type Side = left | right
 
 // Each has any space that goes inside it.
 pub data Brackets { open: Text, close: Text }

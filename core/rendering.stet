@@ -1,6 +1,7 @@
 // Puts the author's rules and their helpers in order, names them, and writes them out.
 
 import ../notations { Notation }
+import ./counts { Count }
 import ./expressions { Rule }
 import ./layout
 import ./naming
@@ -25,7 +26,7 @@ pub fn Rendering.text(self) -> Text { @rules.map(rule => rule.text[..]).join("")
 pub fn render(rules: [Rule], notation: Notation) -> Rendering fails Unwritable {
   draft = rewriting.rewrite(rules, notation)
   needs = helpers_needed(draft, rules.size)
-  stems = needs.map((helper, users) => stem(draft.helpers[helper - rules.size], rules[users[0]]))
+  stems = needs.map((helper, users) => stem(draft.helpers[helper - rules.size], users[0], rules))
   names = naming.assign(rules.map(rule => rule.name), stems, notation.names)
 
   var names_by_position = Map<Int, Text>()
@@ -63,9 +64,16 @@ fn reading_order(needs: Map<Int, List<Int>>, author_count: Int) -> List<Int> {
 }
 
 // The name that a helper would like.
-fn stem(helper: Helper, first_user: Rule) -> Text {
+fn stem(helper: Helper, first_user: Int, rules: [Rule]) -> Text {
+  subject = rules[helper.subject else first_user].name
   match helper.purpose {
-    :group => "{first_user.name} group"
+    :group => "{subject} group"
+    :repeat(count) => "{subject} {count_words(count)}"
     :nothing => "nothing"
   }
+}
+
+fn count_words(count: Count) -> Text {
+  max = count.max else return if count.min == 0 { "star" } else { "plus" }
+  if count.min == max { "times {max}" } else if max == 1 { "opt" } else { "up to {max}" }
 }

@@ -1,6 +1,9 @@
 // Rewrites an author's rules with only what a notation can express, inventing helpers for the rest.
 
-import ../notations { Notation }
+part repeats
+
+import ../notations { Form, Notation }
+import ./counts { Count }
 import ./expressions { Expr, Rule }
 import ./literals { Unspellable }
 import ./terms { Choice, Sequence, Term }
@@ -19,19 +22,26 @@ Unwritable is Shown {
 pub type Purpose =
   // To name a part of a rule, for lack of brackets or because it's needed more than once.
   | group
+  | repeat(Count)
   // To match no string at all.
   | nothing
 
 // The bodies are those of the author's rules, followed by one for each helper.
 pub data Draft { bodies: List<Choice>, helpers: List<Helper> }
 
-pub data Helper { purpose: Purpose }
+pub data Helper {
+  purpose: Purpose,
+  // The position of the author's rule that it repeats, if it repeats one.
+  subject: Int? = none,
+}
 
 type Rewriter {
   notation: read Notation,
   positions: Map<Text, Int>,
   // Keeping the helpers by their bodies is what shares the identical ones.
   helpers: Map<Choice, Helper> = Map(),
+  // Both halves of a long repeat ask for the same shorter ones.
+  long_repeats: Map<(Term, Count), Term> = Map(),
 }
 
 // The rules have to be a checked grammar's.
@@ -62,7 +72,9 @@ fn Rewriter.rewrite(edit self, expr: Expr) -> Choice fails Unspellable {
     :rule(name) => terms.only(terms.reference(@positions[name]))
     :sequence(parts) => @sequence(parts)
     :choice(alternatives) => @choice(alternatives.flat_map(each => @rewrite(each)))
-    :any_case(_) | :chars(_) | :repeat(_, _) | :separated(_, _, _) => panic("not written yet")
+    :repeat(_, count) if count.max == 0 => terms.empty()
+    :repeat(item, count) => @repeat(@rewrite(item), count)
+    :any_case(_) | :chars(_) | :separated(_, _, _) => panic("not written yet")
   }
 }
 
@@ -93,6 +105,13 @@ fn Rewriter.as_sequence(edit self, take choice: Choice) -> Sequence {
 fn Rewriter.as_atom(edit self, take choice: Choice) -> Term {
   if terms.sole_term(choice) is some(term) and term.is_atom { return term }
   if @notation.group is some(group) { return terms.bracketed(choice, group, @notation) }
+  @helper(choice, Helper { purpose: :group })
+}
+
+// Returns one name or terminal, which is cheap to write many times. Otherwise nested repeats would
+// double in size at each level.
+fn Rewriter.as_unit(edit self, take choice: Choice) -> Term {
+  if terms.sole_term(choice) is some(term) and term.tokens.size == 1 { return term }
   @helper(choice, Helper { purpose: :group })
 }
 

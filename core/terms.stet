@@ -41,6 +41,9 @@ pub fn bracketed(choice: Choice, brackets: Brackets, notation: Notation) -> Term
   Term { tokens }
 }
 
+// An operator's result isn't an atom, since `item*?` and `2*3item` can mean other things.
+pub fn operation(take tokens: List<Token>) -> Term { Term { tokens, is_atom: false } }
+
 pub fn choice_tokens(choice: Choice, notation: Notation) -> List<Token> {
   between: List<Token> = [:space, :word(notation.choice_mark), :space]
   choice.map(sequence => sequence_tokens(sequence, notation)).join(between)

@@ -1,7 +1,7 @@
 // Every rendering has to describe the same strings as the grammar that it came from.
-import grammars { Expr, Grammar, Rule }
+import grammars { Count, Expr, Grammar, Rule }
 import random
-import grammars/notations { Brackets, Code, LiteralStyle, Notation }
+import grammars/notations { Brackets, Code, Form, LiteralStyle, Notation, Side }
 import ./model { World }
 import ./reading { Dialect, Extras }
 
@@ -10,7 +10,7 @@ const printable = "\"'\\ -]^#x0F,"
 
 // Names that clash with each other, with a notation's own or with likely helpers.
 const awkward_names: List<Text> = [
-  "a", "A", "a b", "ab", "a-b", "a_b", "a list", "a-group", "a_chars", "a opt", "nothing", "digit",
+  "a", "A", "a b", "ab", "a-b", "a_b", "a star", "a-group", "a_chars", "a opt", "nothing", "digit",
   "error", "", "1", "a 2", "é",
 ]
 
@@ -29,11 +29,18 @@ fn Dice.rules(edit self) -> List<Rule> { (copy @names).map(name => Rule(name, @e
 
 fn Dice.expr(edit self, depth: Int) -> Expr {
   if depth == 0 { return @leaf() }
-  match @rng.below(5) {
+  match @rng.below(7) {
     0 | 1 => :sequence(@parts(depth - 1))
     2 | 3 => :choice(@parts(depth - 1))
+    4 | 5 => :repeat(@expr(depth - 1), @count())
     else => @leaf()
   }
+}
+
+fn Dice.count(edit self) -> Count {
+  min = [0, 0, 0, 0, 1, 1, 2, 3][@rng.below(8)]
+  if @rng.below(3) == 0 { return Count.at_least(min) }
+  Count.between(min, min + [0, 1, 1, 1, 2, 3, 9][@rng.below(7)])
 }
 
 fn Dice.parts(edit self, depth: Int) -> List<Expr> {
@@ -75,10 +82,69 @@ fn made_up(extras: Extras) -> Notation {
   var notation = notations.bnf()
   if extras.has_groups { notation.group = Brackets("(", ")") }
   if extras.has_codes { notation.literals.code = Code { before: "#x" } }
+  if extras.has_optional { notation.optional = :suffix("?") }
+  if extras.has_star { notation.zero_or_more = :around(Brackets("\{ ", " }")) }
+  if extras.has_plus { notation.one_or_more = :suffix("+") }
+  notation.counted = made_up_count(_, extras)
   notation
 }
 
-test "a notation with any mix of features keeps the meaning" (seed: u64, extras: Extras) {
+fn made_up_count(count: Count, extras: Extras) -> Form? {
+  max = count.max else return if extras.has_open_counts { :suffix(">={count.min}") } else { none }
+  if extras.has_exact_counts and count.min == max { return :suffix("={max}") }
+  if extras.has_count_ranges { :prefix("!{count.min}-{max}") } else { none }
+}
+
+test "a notation with any mix of features keeps the meaning" (
+  seed: u64,
+  extras: Extras,
+  side: Side,
+) {
   chars = if extras.has_codes { printable + "\n\té" } else { printable + "é" }
-  expect_same_for_drawn_rules(seed, chars, made_up(extras), :bnf(extras))
+  expect_same_for_drawn_rules(
+    seed,
+    chars,
+    Notation { ..made_up(extras), recursion: side },
+    :bnf(extras),
+  )
+}
+
+type Few = Int where 0 <= it <= 40
+
+test "a count allows the same numbers of repeats" (min: Few, more: Few?, extras: Extras) {
+  count = Count { min, max: more.map(extra => min + extra) }
+  rules = [Rule("a", :repeat(:literal("x"), count))]
+  expect_same_strings(rules, World { alphabet: ['x'], max_size: 85 }, made_up(extras), :bnf(extras))
+}
+
+// The fewest and the most x's that a rule describes. It has to describe each number between them.
+fn span(expr: Expr, rules: Map<Text, Expr>, edit known: Map<Text, (Int, Int)>) -> (Int, Int) {
+  match expr {
+    :literal(text) => (text.size, text.size)
+    :rule(name) => {
+      if not known.has(name) { known[name] = span(rules[name], rules, edit known) }
+      known[name]
+    }
+    :sequence(parts) => {
+      spans = parts.map(part => span(part, rules, edit known))
+      (spans.sum(each => each.0), spans.sum(each => each.1))
+    }
+    :choice(alternatives) => {
+      spans = alternatives.map(each => span(each, rules, edit known))
+      for at in 1..spans.size { expect spans[at].0 == spans[at - 1].1 + 1 }
+      (spans[0].0, spans[spans.size - 1].1)
+    }
+    else => panic("BNF has nothing else")
+  }
+}
+
+test "a huge count takes few helpers, and is exact" {
+  (min, max) = each((1_000_000, 1_000_000), (0, Int.max_value()), (123_456_789, 987_654_321_012))
+  rules = [Rule("a", :repeat(:literal("x"), Count.between(min, max)))]
+  read_back = reading.read_rules(Grammar(rules).render(notations.bnf()).text(), :bnf(Extras {}))
+  expect read_back.size < 250
+
+  var known = Map<Text, (Int, Int)>()
+  expect span(:rule("a"), Map.of(read_back, rule => (copy rule.name, copy rule.body)), edit known)
+    == (min, max)
 }

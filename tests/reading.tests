@@ -1,9 +1,18 @@
 // Reads rendered text back. It's written from each notation's own definition, and knows nothing of
 // the package's descriptions. It refuses whatever the notation doesn't have.
-import grammars { Expr, Rule }
+import grammars { Count, Expr, Rule }
 
 // What a made-up notation has on top of BNF.
-pub data Extras { has_groups: Bool = false, has_codes: Bool = false }
+pub data Extras {
+  has_groups: Bool = false,
+  has_codes: Bool = false,
+  has_optional: Bool = false,
+  has_star: Bool = false,
+  has_plus: Bool = false,
+  has_exact_counts: Bool = false,
+  has_open_counts: Bool = false,
+  has_count_ranges: Bool = false,
+}
 
 pub type Dialect = bnf(Extras)
 
@@ -62,16 +71,33 @@ fn Reader.sequence(edit self) -> Expr {
   :sequence(parts)
 }
 
-fn Reader.has_another_term(edit self) -> Bool { not @is_at_end() and not "|)".has(@rest[0]) }
+fn Reader.has_another_term(edit self) -> Bool { not @is_at_end() and not "|)}".has(@rest[0]) }
 
 fn Reader.term(edit self) -> Expr {
   match copy @dialect {
-    :bnf(extras) => @bnf_atom(extras)
+    :bnf(extras) => @bnf_term(extras)
   }
+}
+
+fn Reader.bnf_term(edit self, extras: Extras) -> Expr {
+  if extras.has_count_ranges and @eat("!") {
+    min = @number()
+    @demand("-")
+    max = @number()
+    return :repeat(@bnf_atom(extras), Count.between(min, max))
+  }
+
+  item = @bnf_atom(extras)
+  if extras.has_optional and @eat("?") { return :repeat(item, Count.at_most(1)) }
+  if extras.has_plus and @eat("+") { return :repeat(item, Count.at_least(1)) }
+  if extras.has_exact_counts and @eat("=") { return :repeat(item, Count.exactly(@number())) }
+  if extras.has_open_counts and @eat(">=") { return :repeat(item, Count.at_least(@number())) }
+  item
 }
 
 fn Reader.bnf_atom(edit self, extras: Extras) -> Expr {
   if extras.has_groups and @eat("(") { return @choice_up_to(")") }
+  if extras.has_star and @eat("\{") { return :repeat(@choice_up_to("}"), Count.at_least(0)) }
   if extras.has_codes and @eat("#x") { return :literal("{@hex_char()}") }
   if @eat(`"`) { return :literal(@text_up_to('"')) }
   if @eat("'") { return :literal(@text_up_to('\'')) }
@@ -102,6 +128,10 @@ fn Reader.text_up_to(edit self, close: u8) -> Text {
   text = @run_of(c => c != close)
   @insist(not text.has_controls() and @eat_here("{Char(close)}"), "the quote should close")
   text
+}
+
+fn Reader.number(edit self) -> Int {
+  @run_of(c => c.is_digit()).to_int() else fail @error("a number should be next")
 }
 
 fn Reader.hex_char(edit self) -> Char {

@@ -1,5 +1,8 @@
 // What renderings look like.
-import grammars { Grammar, Rule, Unwritable, choice, literal, rule, sequence }
+import grammars {
+  Count, Grammar, Rule, Unwritable, choice, literal, one_or_more, optional, repeat, rule, sequence,
+  zero_or_more,
+}
 import grammars/notations { Brackets, Notation, bnf }
 
 fn lines(rules: [Rule], notation: Notation) -> List<Text> {
@@ -42,4 +45,40 @@ test "a character that can't be written is named, with its rule" {
   expect lines(rules, bnf()) fails Unwritable { rule: "line", character: '\n' }
   expect "{Unwritable { rule: "line", character: '\n' }}"
     == `the rule "line" needs U+000A, which this notation can't write`
+}
+
+test "a repeat's helper is named for the rule that it repeats, or else the one that it's in" {
+  digit = rule("digit")
+  number = sequence([optional(literal("-")), one_or_more(digit), literal("."), zero_or_more(digit)])
+  rules = [Rule("number", number), Rule("digit", literal("1"))]
+  expect lines(rules, bnf()) == [
+    `<number>     ::= <number-opt> <digit-plus> "." <digit-star>`,
+    `<number-opt> ::= "" | "-"`,
+    `<digit-plus> ::= <digit> | <digit-plus> <digit>`,
+    `<digit-star> ::= "" | <digit-star> <digit>`,
+    `<digit>      ::= "1"`,
+  ]
+
+  expect lines(rules, Notation { ..bnf(), recursion: :right })[2..4] == [
+    `<digit-plus> ::= <digit> | <digit> <digit-plus>`,
+    `<digit-star> ::= "" | <digit> <digit-star>`,
+  ]
+}
+
+test "a short count is written out" {
+  expect lines([Rule("a", repeat(literal("x"), Count.between(3, 5)))], bnf()) == [
+    `<a>         ::= "x" "x" "x" <a-up-to-2>`,
+    `<a-up-to-2> ::= "" | "x" <a-opt>`,
+    `<a-opt>     ::= "" | "x"`,
+  ]
+}
+
+test "nested repeats don't multiply" {
+  var body = literal("x")
+  for _ in 0..40 { body = repeat(body, Count.exactly(3)) }
+  expect lines([Rule("a", body)], bnf()).size == 40
+}
+
+test "what's repeated no times needn't be writable" {
+  expect lines([Rule("a", repeat(literal("\n"), Count.exactly(0)))], bnf()) == [`<a> ::= ""`]
 }

@@ -1,0 +1,108 @@
+// Rewrites repeats.
+
+part of rewriting
+
+// allow(may-not-terminate): each call has a simpler count, and a long one is halved, so it goes
+// a few hundred calls deep at most.
+fn Rewriter.repeat(edit self, take item: Choice, count: Count) -> Choice {
+  if count.max == 0 or item == terms.empty() { return terms.empty() }
+  if count == Count.exactly(1) { return item }
+  if @form(count) is some(form) { return terms.only(@in_form(item, form)) }
+  if count == Count.at_most(1) { return @optional(item, @repeat_helper(item, count)) }
+  if count == Count.at_least(0) { return @zero_or_more(item) }
+
+  unit = @as_unit(item)
+  if count == Count.at_least(1) and not @has_form(Count.at_least(0)) {
+    helper = @repeat_helper(terms.only(unit), count)
+    return terms.only(@recursive_helper([unit], [unit], helper))
+  }
+
+  if is_long(count) { terms.only(@long_repeat(unit, count)) } else { @split_repeat(unit, count) }
+}
+
+// How the notation itself writes a count, if it can.
+fn Rewriter.form(self, count: Count) -> Form? {
+  special = match (count.min, count.max) {
+    (0, some(1)) => @notation.optional
+    (0, none) => @notation.zero_or_more
+    (1, none) => @notation.one_or_more
+    else => none
+  }
+
+  special else @notation.counted(count)
+}
+
+fn Rewriter.has_form(self, count: Count) -> Bool { @form(count) is not none }
+
+fn Rewriter.in_form(edit self, take item: Choice, form: Form) -> Term {
+  match form {
+    :prefix(operator) => terms.operation(terms.word(operator).tokens + @as_atom(item).tokens)
+    :suffix(operator) => terms.operation(@as_atom(item).tokens + terms.word(operator).tokens)
+    :around(brackets) => terms.bracketed(item, brackets, @notation)
+  }
+}
+
+// The helper is only invented if the notation has no form for this.
+fn Rewriter.optional(edit self, take item: Choice, helper: Helper) -> Choice {
+  if @form(Count.at_most(1)) is some(form) { return terms.only(@in_form(item, form)) }
+  terms.only(@helper(terms.empty() + item, helper))
+}
+
+fn Rewriter.zero_or_more(edit self, take item: Choice) -> Choice {
+  helper = @repeat_helper(item, Count.at_least(0))
+  if @has_form(Count.at_least(1)) { return @optional(@repeat(item, Count.at_least(1)), helper) }
+  terms.only(@recursive_helper([], @as_sequence(item), helper))
+}
+
+// Invents `list ::= base | list step`, or `list ::= base | step list`.
+fn Rewriter.recursive_helper(
+  edit self,
+  take base: Sequence,
+  step: Sequence,
+  helper: Helper,
+) -> Term {
+  again: Sequence = [terms.itself()]
+  longer = match @notation.recursion {
+    :left => again + step
+    :right => step + again
+  }
+
+  @helper([base, longer], helper)
+}
+
+// Whether a count is halved, which takes a helper.
+fn is_long(count: Count) -> Bool {
+  count.max is some(max) and max > counts.most_written_out and (count.min == 0 or count.min == max)
+}
+
+fn Rewriter.long_repeat(edit self, unit: Term, count: Count) -> Term {
+  key = (copy unit, count)
+  if @long_repeats.get(key) is some(known) { return known }
+  term = @helper(@split_repeat(unit, count), @repeat_helper(terms.only(unit), count))
+  @long_repeats[key] = term
+  term
+}
+
+fn Rewriter.split_repeat(edit self, unit: Term, count: Count) -> Choice {
+  item = terms.only(unit)
+  match count.split(open_min: if @has_form(Count.at_least(0)) { 0 } else { 1 }) {
+    :after(times, rest) => @concatenation(@repeat(item, Count.exactly(times)), @repeat(item, rest))
+    :either(fewer, more) if fewer.max == 0 =>
+      @optional(@repeat(item, more), @repeat_helper(item, count))
+    :either(fewer, more) => @repeat(item, fewer) + @repeat(item, more)
+  }
+}
+
+fn Rewriter.concatenation(edit self, take first: Choice, take second: Choice) -> Choice {
+  [@as_sequence(first) + @as_sequence(second)]
+}
+
+fn Rewriter.repeat_helper(self, item: Choice, count: Count) -> Helper {
+  Helper { purpose: :repeat(count), subject: @authors_rule(item) }
+}
+
+// The position of the author's rule that a choice is just the name of.
+fn Rewriter.authors_rule(self, choice: Choice) -> Int? {
+  [:rule(rule)] = (try terms.sole_term(choice)).tokens else return none
+  if rule < @positions.size { rule } else { none }
+}
