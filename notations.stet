@@ -31,6 +31,8 @@ pub data Notation {
   one_or_more: Form? = none,
   // Returns how to write any other count, or none for one that the notation lacks.
   counted: fn(Count) -> Form? = no_counts,
+  list_of_zero_or_more: ListForm? = none,
+  list_of_one_or_more: ListForm? = none,
   // Which end of a helper refers back to it. LR parsers prefer left, and LL parsers need right.
   recursion: Side = :left,
 }
@@ -39,6 +41,14 @@ pub fn no_counts(_count: Count) -> Form? { none }
 
 // How a repeat is written, as in `*item`, `item*` and `{ item }`.
 pub type Form = prefix(Text) | suffix(Text) | around(Brackets)
+
+// How a separated list is written, as in `item++","` and `separated_list(",", item)`.
+pub data ListForm {
+  before: Text = "",
+  between: Text,
+  after: Text = "",
+  is_separator_first: Bool = false,
+}
 
 pub type Side = left | right
 

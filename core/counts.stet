@@ -21,6 +21,14 @@ spec fn Count.allows(self, times: Int) -> Bool {
   @min <= times and (@max is none or times <= (@max else 0))
 }
 
+// How many more items may follow the first one.
+internal fn Count.after_first(self) -> Count {
+  require @max != 0
+  claim every times: Int { result.allows(times) == (times >= 0 and @allows(times + 1)) }
+
+  Count { min: max(@min - 1, 0), max: @max.map(most => most - 1) }
+}
+
 // A repeat of up to this many is written out. A longer one is halved, so that a million takes a few
 // dozen helpers.
 internal const most_written_out = 8

@@ -69,6 +69,7 @@ fn stem(helper: Helper, first_user: Int, rules: [Rule]) -> Text {
   match helper.purpose {
     :group => "{subject} group"
     :repeat(count) => "{subject} {count_words(count)}"
+    :list(count) => if count.min == 0 { "{subject} opt list" } else { "{subject} list" }
     :nothing => "nothing"
   }
 }

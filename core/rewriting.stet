@@ -1,8 +1,8 @@
 // Rewrites an author's rules with only what a notation can express, inventing helpers for the rest.
 
-part repeats
+part lists, repeats
 
-import ../notations { Form, Notation }
+import ../notations { Form, ListForm, Notation }
 import ./counts { Count }
 import ./expressions { Expr, Rule }
 import ./literals { Unspellable }
@@ -23,6 +23,8 @@ pub type Purpose =
   // To name a part of a rule, for lack of brackets or because it's needed more than once.
   | group
   | repeat(Count)
+  // For a separated list.
+  | list(Count)
   // To match no string at all.
   | nothing
 
@@ -72,9 +74,12 @@ fn Rewriter.rewrite(edit self, expr: Expr) -> Choice fails Unspellable {
     :rule(name) => terms.only(terms.reference(@positions[name]))
     :sequence(parts) => @sequence(parts)
     :choice(alternatives) => @choice(alternatives.flat_map(each => @rewrite(each)))
-    :repeat(_, count) if count.max == 0 => terms.empty()
+    // What a count leaves out isn't rewritten, since the notation may not be able to write it.
+    :repeat(_, count) | :separated(_, _, count) if count.max == 0 => terms.empty()
+    :separated(item, _, count) if count.max == 1 => @repeat(@rewrite(item), count)
     :repeat(item, count) => @repeat(@rewrite(item), count)
-    :any_case(_) | :chars(_) | :separated(_, _, _) => panic("not written yet")
+    :separated(item, separator, count) => @separated(@rewrite(item), @rewrite(separator), count)
+    :any_case(_) | :chars(_) => panic("not written yet")
   }
 }
 

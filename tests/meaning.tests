@@ -1,7 +1,7 @@
 // Every rendering has to describe the same strings as the grammar that it came from.
 import grammars { Count, Expr, Grammar, Rule }
 import random
-import grammars/notations { Brackets, Code, Form, LiteralStyle, Notation, Side }
+import grammars/notations { Brackets, Code, Form, ListForm, LiteralStyle, Notation, Side }
 import ./model { World }
 import ./reading { Dialect, Extras }
 
@@ -29,10 +29,11 @@ fn Dice.rules(edit self) -> List<Rule> { (copy @names).map(name => Rule(name, @e
 
 fn Dice.expr(edit self, depth: Int) -> Expr {
   if depth == 0 { return @leaf() }
-  match @rng.below(7) {
+  match @rng.below(8) {
     0 | 1 => :sequence(@parts(depth - 1))
     2 | 3 => :choice(@parts(depth - 1))
     4 | 5 => :repeat(@expr(depth - 1), @count())
+    6 => :separated(@expr(depth - 1), @expr(depth - 1), @count())
     else => @leaf()
   }
 }
@@ -85,6 +86,16 @@ fn made_up(extras: Extras) -> Notation {
   if extras.has_optional { notation.optional = :suffix("?") }
   if extras.has_star { notation.zero_or_more = :around(Brackets("\{ ", " }")) }
   if extras.has_plus { notation.one_or_more = :suffix("+") }
+  if extras.has_nonempty_lists { notation.list_of_one_or_more = ListForm { between: " % " } }
+  if extras.has_lists {
+    notation.list_of_zero_or_more = ListForm {
+      before: "list(",
+      between: ", ",
+      after: ")",
+      is_separator_first: true,
+    }
+  }
+
   notation.counted = made_up_count(_, extras)
   notation
 }
@@ -115,6 +126,25 @@ test "a count allows the same numbers of repeats" (min: Few, more: Few?, extras:
   count = Count { min, max: more.map(extra => min + extra) }
   rules = [Rule("a", :repeat(:literal("x"), count))]
   expect_same_strings(rules, World { alphabet: ['x'], max_size: 85 }, made_up(extras), :bnf(extras))
+}
+
+type Couple = Int where 0 <= it <= 3
+
+test "a list has the same numbers of items" (
+  min: Couple,
+  more: Couple?,
+  extras: Extras,
+  side: Side,
+) {
+  count = Count { min, max: more.map(extra => min + extra) }
+  rules = [Rule("a", :separated(:choice([:literal("x"), :literal("y")]), :literal(","), count))]
+  notation = Notation { ..made_up(extras), recursion: side }
+  expect_same_strings(
+    rules,
+    World { alphabet: ['x', 'y', ','], max_size: 13 },
+    notation,
+    :bnf(extras),
+  )
 }
 
 // The fewest and the most x's that a rule describes. It has to describe each number between them.

@@ -12,6 +12,8 @@ pub data Extras {
   has_exact_counts: Bool = false,
   has_open_counts: Bool = false,
   has_count_ranges: Bool = false,
+  has_lists: Bool = false,
+  has_nonempty_lists: Bool = false,
 }
 
 pub type Dialect = bnf(Extras)
@@ -87,7 +89,19 @@ fn Reader.bnf_term(edit self, extras: Extras) -> Expr {
     return :repeat(@bnf_atom(extras), Count.between(min, max))
   }
 
+  if extras.has_lists and @eat("list(") {
+    separator = @bnf_atom(extras)
+    @demand(",")
+    listed = @bnf_atom(extras)
+    @demand(")")
+    return :separated(listed, separator, Count.at_least(0))
+  }
+
   item = @bnf_atom(extras)
+  if extras.has_nonempty_lists and @eat("%") {
+    return :separated(item, @bnf_atom(extras), Count.at_least(1))
+  }
+
   if extras.has_optional and @eat("?") { return :repeat(item, Count.at_most(1)) }
   if extras.has_plus and @eat("+") { return :repeat(item, Count.at_least(1)) }
   if extras.has_exact_counts and @eat("=") { return :repeat(item, Count.exactly(@number())) }

@@ -1,7 +1,7 @@
 // What renderings look like.
 import grammars {
-  Count, Grammar, Rule, Unwritable, choice, literal, one_or_more, optional, repeat, rule, sequence,
-  zero_or_more,
+  Count, Grammar, Rule, Unwritable, choice, literal, one_or_more, optional, repeat, rule, separated,
+  sequence, zero_or_more,
 }
 import grammars/notations { Brackets, Notation, bnf }
 
@@ -81,4 +81,28 @@ test "nested repeats don't multiply" {
 
 test "what's repeated no times needn't be writable" {
   expect lines([Rule("a", repeat(literal("\n"), Count.exactly(0)))], bnf()) == [`<a> ::= ""`]
+}
+
+test "a separated list is one recursive helper, where there's no repeat to build it from" {
+  items = separated(rule("item"), literal(","), Count.at_least(0))
+  rules = [Rule("array", sequence([literal("["), items, literal("]")])), Rule("item", literal("x"))]
+  expect lines(rules, bnf()) == [
+    `<array>         ::= "[" <item-opt-list> "]"`,
+    `<item-opt-list> ::= "" | <item-list>`,
+    `<item-list>     ::= <item> | <item-list> "," <item>`,
+    `<item>          ::= "x"`,
+  ]
+
+  braces = Notation {
+    ..bnf(),
+    optional: :around(Brackets("[", "]")),
+    zero_or_more: :around(Brackets("\{", "}")),
+  }
+
+  expect lines(rules, braces)[0] == `<array> ::= "[" [<item> {"," <item>}] "]"`
+}
+
+test "a list of at most one needn't have a writable separator" {
+  list = separated(literal("x"), literal("\n"), Count.exactly(1))
+  expect lines([Rule("a", list)], bnf()) == [`<a> ::= "x"`]
 }

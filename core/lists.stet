@@ -1,0 +1,57 @@
+// Rewrites separated lists.
+
+part of rewriting
+
+fn Rewriter.separated(
+  edit self,
+  take item: Choice,
+  take separator: Choice,
+  count: Count,
+) -> Choice {
+  if count == Count.at_least(0) and @notation.list_of_zero_or_more is some(form) {
+    return terms.only(@in_list_form(item, separator, form))
+  }
+
+  helper = Helper { purpose: :list(count), subject: @authors_rule(item) }
+  list = @nonempty_list(item, separator, count)
+  if count.min == 0 { @optional(list, helper) } else { list }
+}
+
+// The lists that the count allows, apart from the empty one.
+fn Rewriter.nonempty_list(
+  edit self,
+  take item: Choice,
+  take separator: Choice,
+  count: Count,
+) -> Choice {
+  further = count.after_first()
+  is_any_length = further == Count.at_least(0)
+  if is_any_length and @notation.list_of_one_or_more is some(form) {
+    return terms.only(@in_list_form(item, separator, form))
+  }
+
+  unit = terms.only(@as_unit(item))
+  if is_any_length and not @has_form(Count.at_least(0)) and not @has_form(Count.at_least(1)) {
+    step = match @notation.recursion {
+      :left => @concatenation(separator, unit)
+      :right => @concatenation(unit, separator)
+    }
+
+    helper = Helper { purpose: :list(Count.at_least(1)), subject: @authors_rule(unit) }
+    return terms.only(@recursive_helper(unit[0], step[0], helper))
+  }
+
+  @concatenation(unit, @repeat(@concatenation(separator, unit), further))
+}
+
+fn Rewriter.in_list_form(
+  edit self,
+  take item: Choice,
+  take separator: Choice,
+  form: ListForm,
+) -> Term {
+  var first = @as_atom(item), second = @as_atom(separator)
+  if form.is_separator_first { swap(edit first, edit second) }
+  parts = [terms.word(form.before), first, terms.word(form.between), second, terms.word(form.after)]
+  terms.operation(parts.flat_map(part => part.tokens))
+}
