@@ -16,6 +16,7 @@ pub type Times = counts.Times
 pub data Notation {
   names: NameStyle = NameStyle {},
   literals: LiteralStyle,
+  class: Class? = none,
   // What goes between a rule's name and its body.
   defines: Text = "::=",
   // What ends a rule, with any space before it.
@@ -103,4 +104,21 @@ pub data Code {
   reaches: CharSet = CharSet.all(),
   // What joins the codes of several characters, as in ABNF's `%x0D.0A`.
   joiner: Text? = none,
+}
+
+// How a set of characters is written, as in `[a-z_]`, or just a range of them, as in `%x61-7A`.
+pub data Class {
+  brackets: Brackets,
+  // For every character but those inside, as in `[^a-z]`.
+  negated: Brackets? = none,
+  // What goes between two members, or none if a class holds just one range.
+  separator: Text? = "",
+  // What goes between the ends of a range.
+  dash: Text = "-",
+  // How a character inside is written. If it's bare, the quote's `open` and `close` are empty, and
+  // its `holds` has to leave out whatever has a meaning there, such as `]`, `^` and the dash.
+  quote: Quote? = none,
+  code: Code? = none,
+  // The characters that a class may be used for. The others are listed as literals.
+  covers: CharSet = CharSet.all(),
 }

@@ -96,6 +96,26 @@ pub fn CharSet.complement(self) -> CharSet {
   CharSet { ranges: gaps }
 }
 
+// The set of just those ranges that pass a test.
+internal fn CharSet.ranges_where(self, keep: fn(CharRange) -> Bool) -> CharSet {
+  claim every c: Char {
+    if result.has(c) { @has(c) }
+  }
+
+  merged(@ranges.filter(keep))
+}
+
+internal fn CharSet.members(self) -> List<Char> {
+  var chars = List<Char>()
+  for range in @ranges {
+    for code in Int(range.first)..=Int(range.last) {
+      if Char.of(u32(code)) is some(c) { chars.push(c) }
+    }
+  }
+
+  chars
+}
+
 fn merged(ranges: [CharRange]) -> CharSet {
   claim every c: Char { result.has(c) == ranges.any(range => range.has(c)) }
 

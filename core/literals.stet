@@ -8,16 +8,16 @@ pub type Way =
   | coded
   // One letter that may be in either case, which the notation can only write as a set of two.
   | both_cases
+  // One character that no literal can hold, though a class may be able to.
+  | in_class
 
 pub data Piece { way: Way, chars: List<Char> }
-
-pub data Unspellable { character: Char }
 
 // Whether a piece's letters match in either case, once it's written.
 spec fn matches_any_case(way: Way, style: LiteralStyle) -> Bool {
   match way {
     :quoted(at) => 0 <= at < style.quotes.size and style.quotes[at].ignores_case
-    :coded => false
+    :coded | :in_class => false
     :both_cases => true
   }
 }
@@ -28,12 +28,9 @@ spec fn keeps_case(way: Way, chars: [Char], is_any_case: Bool, style: LiteralSty
   }
 }
 
-pub fn split(chars: [Char], is_any_case: Bool, style: LiteralStyle) -> List<Piece>
-    fails Unspellable {
-  claim if succeeds { result.flat_map(piece => piece.chars) == chars }
-  claim if succeeds {
-    every piece in result { keeps_case(piece.way, piece.chars, is_any_case, style) }
-  }
+pub fn split(chars: [Char], is_any_case: Bool, style: LiteralStyle) -> List<Piece> {
+  claim result.flat_map(piece => piece.chars) == chars
+  claim every piece in result { keeps_case(piece.way, piece.chars, is_any_case, style) }
 
   var pieces = List<Piece>(), at = 0
   while at < chars.size {
@@ -46,12 +43,9 @@ pub fn split(chars: [Char], is_any_case: Bool, style: LiteralStyle) -> List<Piec
 }
 
 // Returns how to write the start of some characters, and how many of them that covers.
-fn first_piece(chars: [Char], is_any_case: Bool, style: LiteralStyle) -> (Way, Int)
-    fails Unspellable {
+fn first_piece(chars: [Char], is_any_case: Bool, style: LiteralStyle) -> (Way, Int) {
   require not chars.is_empty()
-  claim if succeeds {
-    1 <= result.1 <= chars.size and keeps_case(result.0, chars[..result.1], is_any_case, style)
-  }
+  claim 1 <= result.1 <= chars.size and keeps_case(result.0, chars[..result.1], is_any_case, style)
 
   sizes = style.quotes.map(quote => quotable_size(chars, is_any_case, quote))
   if sizes.max() is some(most) and most > 0 and sizes.find(most) is some(at) {
@@ -59,7 +53,7 @@ fn first_piece(chars: [Char], is_any_case: Bool, style: LiteralStyle) -> (Way, I
   }
 
   if is_any_case and is_letter(chars[0]) { return (:both_cases, 1) }
-  if not needs_code(chars[0], is_any_case, style) { fail Unspellable { character: chars[0] } }
+  if not needs_code(chars[0], is_any_case, style) { return (:in_class, 1) }
   if style.code?.joiner is none { return (:coded, 1) }
   (:coded, chars.find_where(c => not needs_code(c, is_any_case, style)) else chars.size)
 }

@@ -11,7 +11,8 @@ fn spelled(text: Str, is_any_case: Bool, style: LiteralStyle) -> Text {
   words = split(text.char_list(), is_any_case, style).map(piece => match piece.way {
     :quoted(at) => in_quotes(piece.chars, style.quotes[at])
     :coded => in_codes(piece.chars, style.code else panic("there's a code"))
-    :both_cases => "[{piece.chars[0]}]"
+    :both_cases => "[{piece.chars[0].lower_ascii()}{piece.chars[0].upper_ascii()}]"
+    :in_class => "[{piece.chars[0]}]"
   })
 
   words.join(" ")
@@ -21,7 +22,7 @@ test spelled {
   "if", false, plain        => `"if"`
   `say "hi"`, false, plain  => `'say "hi"'`
   `"it's"`, false, plain    => `'"it' "'s" '"'`
-  "h1", true, plain         => `[h] "1"`
+  "h1", true, plain         => `[hH] "1"`
   "HTTP/1", false, caseless => `%x48.54.54.50 "/1"`
   "HTTP/1", true, caseless  => `"HTTP/1"`
   "\"a\r\n", true, caseless => `%x22 "a" %x0D.0A`
@@ -30,9 +31,7 @@ test spelled {
 test "an escape's own first character is never written bare" {
   escaping = Quote { ..double, escapes: Map.of_pairs([('\n', `\n`)]) }
   expect spelled("a\n", false, LiteralStyle { quotes: [escaping] }) == `"a\n"`
-  expect spelled(`\n`, false, LiteralStyle { quotes: [escaping] }) fails Unspellable {
-    character: '\\',
-  }
+  expect spelled(`\n`, false, LiteralStyle { quotes: [escaping] }) == `[\] "n"`
 }
 
 test "quotes for one character hold one each" {
@@ -45,8 +44,6 @@ test "a letter beyond ASCII stays out of quotes that ignore case" {
   expect spelled("né", true, LiteralStyle { ..caseless, quotes: [wide] }) == `"n" %xE9`
 }
 
-test "a case-sensitive letter is refused if every way to write it ignores case" {
-  expect spelled("1a", false, LiteralStyle { ..caseless, code: none }) fails Unspellable {
-    character: 'a',
-  }
+test "a case-sensitive letter is left to a class if every literal ignores case" {
+  expect spelled("1a", false, LiteralStyle { ..caseless, code: none }) == `"1" [a]`
 }

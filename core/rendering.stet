@@ -70,6 +70,8 @@ fn stem(helper: Helper, first_user: Int, rules: [Rule]) -> Text {
     :group => "{subject} group"
     :repeat(count) => "{subject} {count_words(count)}"
     :list(count) => if count.min == 0 { "{subject} opt list" } else { "{subject} list" }
+    :chars => "{subject} char"
+    :any_case(letter) => "letter {letter}"
     :nothing => "nothing"
   }
 }

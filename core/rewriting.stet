@@ -1,11 +1,13 @@
 // Rewrites an author's rules with only what a notation can express, inventing helpers for the rest.
 
-part lists, repeats
+part lists, repeats, terminals
 
 import ../notations { Form, ListForm, Notation }
+import ./char_sets { CharSet }
+import ./classes
 import ./counts { Count }
 import ./expressions { Expr, Rule }
-import ./literals { Unspellable }
+import ./literals { Piece }
 import ./terms { Choice, Sequence, Term }
 
 // A rule needs a character that the notation has no way to write.
@@ -25,6 +27,10 @@ pub type Purpose =
   | repeat(Count)
   // For a separated list.
   | list(Count)
+  // For a character set.
+  | chars
+  // For this lower-case letter and its capital.
+  | any_case(Char)
   // To match no string at all.
   | nothing
 
@@ -44,6 +50,8 @@ type Rewriter {
   helpers: Map<Choice, Helper> = Map(),
   // Both halves of a long repeat ask for the same shorter ones.
   long_repeats: Map<(Term, Count), Term> = Map(),
+  // A large set is only listed once, however often it's used.
+  sets: Map<CharSet, Term> = Map(),
 }
 
 // The rules have to be a checked grammar's.
@@ -70,7 +78,9 @@ pub fn rewrite(rules: [Rule], notation: Notation) -> Draft fails Unwritable {
 
 fn Rewriter.rewrite(edit self, expr: Expr) -> Choice fails Unspellable {
   match expr {
-    :literal(text) => [@literal(text.char_list(), is_any_case: false)]
+    :literal(text) => [@literal(text, is_any_case: false)]
+    :any_case(text) => [@literal(text, is_any_case: true)]
+    :chars(set) => terms.only(@chars(set, :chars))
     :rule(name) => terms.only(terms.reference(@positions[name]))
     :sequence(parts) => @sequence(parts)
     :choice(alternatives) => @choice(alternatives.flat_map(each => @rewrite(each)))
@@ -79,7 +89,6 @@ fn Rewriter.rewrite(edit self, expr: Expr) -> Choice fails Unspellable {
     :separated(item, _, count) if count.max == 1 => @repeat(@rewrite(item), count)
     :repeat(item, count) => @repeat(@rewrite(item), count)
     :separated(item, separator, count) => @separated(@rewrite(item), @rewrite(separator), count)
-    :any_case(_) | :chars(_) => panic("not written yet")
   }
 }
 
@@ -88,19 +97,13 @@ fn Rewriter.sequence(edit self, parts: [Expr]) -> Choice fails Unspellable {
   [parts.flat_map(part => @as_sequence(@rewrite(part)))]
 }
 
-// Few notations can write a choice of nothing, but in all of them `a ::= a` matches nothing.
 fn Rewriter.choice(edit self, take alternatives: List<Sequence>) -> Choice {
-  if not alternatives.is_empty() { return alternatives }
-  terms.only(@helper(terms.only(terms.itself()), Helper { purpose: :nothing }))
+  if alternatives.is_empty() { terms.only(@nothing()) } else { alternatives }
 }
 
-fn Rewriter.literal(edit self, chars: [Char], is_any_case: Bool) -> Sequence fails Unspellable {
-  style = @notation.literals
-  literals.split(chars, is_any_case, style).map(piece => match piece.way {
-    :quoted(at) => terms.word(literals.in_quotes(piece.chars, style.quotes[at]))
-    :coded => terms.word(literals.in_codes(piece.chars, style.code else panic("it has a code")))
-    :both_cases => panic("not written yet")
-  })
+// Few notations can write a choice of nothing, but in all of them `a ::= a` matches nothing.
+fn Rewriter.nothing(edit self) -> Term {
+  @helper(terms.only(terms.itself()), Helper { purpose: :nothing })
 }
 
 fn Rewriter.as_sequence(edit self, take choice: Choice) -> Sequence {

@@ -1,7 +1,9 @@
 // Every rendering has to describe the same strings as the grammar that it came from.
-import grammars { Count, Expr, Grammar, Rule }
+import grammars { CharSet, Count, Expr, Grammar, Rule }
 import random
-import grammars/notations { Brackets, Code, Form, ListForm, LiteralStyle, Notation, Side }
+import grammars/notations {
+  Brackets, Class, Code, Form, ListForm, LiteralStyle, Notation, Quote, Side,
+}
 import ./model { World }
 import ./reading { Dialect, Extras }
 
@@ -10,19 +12,19 @@ const printable = "\"'\\ -]^#x0F,"
 
 // Names that clash with each other, with a notation's own or with likely helpers.
 const awkward_names: List<Text> = [
-  "a", "A", "a b", "ab", "a-b", "a_b", "a star", "a-group", "a_chars", "a opt", "nothing", "digit",
+  "a", "A", "a b", "ab", "a-b", "a_b", "a star", "a-group", "a_char", "a opt", "nothing", "digit",
   "error", "", "1", "a 2", "é",
 ]
 
 // Draws grammars whose literals are from one small alphabet.
-type Dice { rng: random.Rng, alphabet: List<Char>, names: List<Text> }
+type Dice { rng: random.Rng, alphabet: List<Char>, names: List<Text>, can_negate: Bool }
 
-fn Dice.new(seed: u64, chars: Str) -> Dice {
+fn Dice.new(seed: u64, chars: Str, can_negate: Bool) -> Dice {
   var rng = random.new(seed), names = copy awkward_names, others = chars.char_list()
   rng.shuffle(edit names)
   rng.shuffle(edit others)
   names.truncate(1 + rng.below(4))
-  Dice { rng, alphabet: ['a', 'A', others[0], others[1]], names }
+  Dice { rng, alphabet: ['a', 'A', others[0], others[1]], names, can_negate }
 }
 
 fn Dice.rules(edit self) -> List<Rule> { (copy @names).map(name => Rule(name, @expr(3))) }
@@ -49,10 +51,23 @@ fn Dice.parts(edit self, depth: Int) -> List<Expr> {
 }
 
 fn Dice.leaf(edit self) -> Expr {
-  match @rng.below(3) {
-    0 => :rule(@names[@rng.below(@names.size)])
+  match @rng.below(6) {
+    0 | 1 => :rule(@names[@rng.below(@names.size)])
+    2 => :any_case(@text())
+    3 => :chars(@set())
     else => :literal(@text())
   }
+}
+
+// It's only negated if the notation has a short way to write most of Unicode.
+fn Dice.set(edit self) -> CharSet {
+  (a, b) = (@char(), @char())
+  var set = CharSet.of(@text())
+  if @rng.below(2) == 0 and ' ' <= min(a, b) and max(a, b) <= '~' {
+    set = set.union(CharSet.range(min(a, b), max(a, b)))
+  }
+
+  if @can_negate and @rng.below(3) == 0 { set.complement() } else { set }
 }
 
 fn Dice.text(edit self) -> Text {
@@ -73,7 +88,7 @@ fn expect_same_strings(rules: [Rule], world: World, notation: Notation, dialect:
 }
 
 fn expect_same_for_drawn_rules(seed: u64, chars: Str, notation: Notation, dialect: Dialect) {
-  var dice = Dice(seed, chars)
+  var dice = Dice(seed, chars, can_negate: notation.class is not none)
   rules = dice.rules()
   expect_same_strings(rules, World { alphabet: dice.alphabet, max_size: 4 }, notation, dialect)
 }
@@ -96,6 +111,24 @@ fn made_up(extras: Extras) -> Notation {
     }
   }
 
+  if extras.has_any_case {
+    notation.literals.quotes.push(Quote { open: `i"`, close: `"`, ignores_case: true })
+  }
+
+  if extras.class != :lacking {
+    notation.class = Class {
+      brackets: Brackets("[", "]"),
+      negated: if extras.class == :negatable { Brackets("[^", "]") } else { none },
+      separator: if extras.class == :one_range { none } else { "" },
+      quote: Quote {
+        open: "",
+        close: "",
+        holds: CharSet.range('!', '~').without(CharSet.of("[]^-#")),
+      },
+      code: Code { before: "#x", min_digits: 1 },
+    }
+  }
+
   notation.counted = made_up_count(_, extras)
   notation
 }
@@ -111,7 +144,12 @@ test "a notation with any mix of features keeps the meaning" (
   extras: Extras,
   side: Side,
 ) {
-  chars = if extras.has_codes { printable + "\n\té" } else { printable + "é" }
+  chars = if extras.has_codes or extras.class != :lacking {
+    printable + "\n\té"
+  } else {
+    printable + "é"
+  }
+
   expect_same_for_drawn_rules(
     seed,
     chars,

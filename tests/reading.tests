@@ -1,6 +1,6 @@
 // Reads rendered text back. It's written from each notation's own definition, and knows nothing of
 // the package's descriptions. It refuses whatever the notation doesn't have.
-import grammars { Count, Expr, Rule }
+import grammars { CharSet, Count, Expr, Rule }
 
 // What a made-up notation has on top of BNF.
 pub data Extras {
@@ -14,7 +14,11 @@ pub data Extras {
   has_count_ranges: Bool = false,
   has_lists: Bool = false,
   has_nonempty_lists: Bool = false,
+  has_any_case: Bool = false,
+  class: Class = :lacking,
 }
+
+pub type Class = lacking | one_range | positive | negatable
 
 pub type Dialect = bnf(Extras)
 
@@ -113,9 +117,34 @@ fn Reader.bnf_atom(edit self, extras: Extras) -> Expr {
   if extras.has_groups and @eat("(") { return @choice_up_to(")") }
   if extras.has_star and @eat("\{") { return :repeat(@choice_up_to("}"), Count.at_least(0)) }
   if extras.has_codes and @eat("#x") { return :literal("{@hex_char()}") }
+  if extras.has_any_case and @eat(`i"`) { return :any_case(@text_up_to('"')) }
+  if extras.class != :lacking and @eat("[") { return :chars(@bare_class(extras.class)) }
   if @eat(`"`) { return :literal(@text_up_to('"')) }
   if @eat("'") { return :literal(@text_up_to('\'')) }
   @mention()
+}
+
+// The rest of a class like `[^a-z#xA]`.
+fn Reader.bare_class(edit self, class: Class) -> CharSet {
+  is_negated = @eat_here("^")
+  var set = CharSet.empty(), members = 0
+  while not @eat_here("]") {
+    first = @bare_char()
+    last = if @eat_here("-") { @bare_char() } else { first }
+    set = set.union(CharSet.range(first, last))
+    members += 1
+  }
+
+  @insist(members == 1 or (members > 1 and class != :one_range), "it has the wrong size")
+  @insist(class == :negatable or not is_negated, "it can't be negated")
+  if is_negated { set.complement() } else { set }
+}
+
+fn Reader.bare_char(edit self) -> Char {
+  if @eat_here("#x") { return @hex_char() }
+  c = @rest.next_char() else fail @error("the class should close")
+  @insist(c > ' ' and c is not '-' | '^' | '[' | ']', "it should be a code")
+  c
 }
 
 fn Reader.name(edit self) -> Text {

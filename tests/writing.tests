@@ -1,7 +1,7 @@
 // What renderings look like.
 import grammars {
-  Count, Grammar, Rule, Unwritable, choice, literal, one_or_more, optional, repeat, rule, separated,
-  sequence, zero_or_more,
+  CharSet, Count, Grammar, Rule, Unwritable, any_case, chars, choice, literal, one_or_more,
+  optional, repeat, rule, separated, sequence, zero_or_more,
 }
 import grammars/notations { Brackets, Notation, bnf }
 
@@ -105,4 +105,18 @@ test "a separated list is one recursive helper, where there's no repeat to build
 test "a list of at most one needn't have a writable separator" {
   list = separated(literal("x"), literal("\n"), Count.exactly(1))
   expect lines([Rule("a", list)], bnf()) == [`<a> ::= "x"`]
+}
+
+test "sets and letters in either case are listed, and shared however they were built" {
+  body = sequence([any_case("0xX"), chars(CharSet.range('0', '2')), chars(CharSet.of("201"))])
+  expect lines([Rule("a", body)], bnf()) == [
+    `<a>        ::= "0" <letter-x> <letter-x> <a-char> <a-char>`,
+    `<letter-x> ::= "X" | "x"`,
+    `<a-char>   ::= "0" | "1" | "2"`,
+  ]
+}
+
+test "a set is refused if one of its members can't be written" {
+  rules = [Rule("a", chars(CharSet.of("x").complement()))]
+  expect lines(rules, bnf()) fails Unwritable { rule: "a", character: '\0' }
 }

@@ -1,0 +1,85 @@
+// Writes as much of a character set as a notation's classes and ranges can.
+
+import ../notations { Class }
+import ./char_sets { CharRange, CharSet }
+import ./literals
+
+pub data Plan {
+  // What goes between the class's brackets.
+  inside: CharSet,
+  is_negated: Bool = false,
+  // What's left over, to be listed one character at a time.
+  listed: CharSet,
+}
+
+pub fn plan(set: CharSet, class: Class) -> Plan {
+  claim every c: Char {
+    set.has(c) == (result.inside.has(c) != result.is_negated or result.listed.has(c))
+  }
+
+  // A set that runs to the end of Unicode was nearly always meant as "anything but".
+  others = set.complement()
+  if set.has('\u{10ffff}') and can_negate(others, class) {
+    return Plan { inside: others, is_negated: true, listed: CharSet.empty() }
+  }
+
+  // A character by itself reads better as a literal than as a range.
+  inside = set.intersection(class.covers).ranges_where(range => {
+    can_write(range, class) and (class.separator is not none or range.first < range.last)
+  })
+
+  Plan { inside, listed: set.without(inside) }
+}
+
+fn can_negate(others: CharSet, class: Class) -> Bool {
+  if class.negated is none or others.is_empty() { return false }
+  if class.separator is none and others.ranges.size > 1 { return false }
+  others.without(class.covers).is_empty() and others.ranges.all(range => can_write(range, class))
+}
+
+// Returns one class for the plan, or one for each range if a class can't hold several.
+pub fn spell(plan: Plan, class: Class) -> List<Text> {
+  if plan.inside.is_empty() { return [] }
+  brackets = if plan.is_negated {
+    class.negated else panic("it was planned")
+  } else {
+    class.brackets
+  }
+
+  // Codes go last, since a bare digit or letter after one would be read as part of it: `[#x9A]`.
+  ranges = plan.inside.ranges.sorted_by(range => not is_quoted(range, class))
+  members = ranges.map(range => member(range, class) else panic("only writable ranges are planned"))
+  insides = if class.separator is some(separator) { [members.join(separator)] } else { members }
+  insides.map(inside => "{brackets.open}{inside}{brackets.close}")
+}
+
+// A class of just this character, for one that no literal can hold.
+pub fn spell_one(c: Char, class: Class) -> Text? {
+  if not class.covers.has(c) { return none }
+  inside = try member(CharRange { first: c, last: c }, class)
+  "{class.brackets.open}{inside}{class.brackets.close}"
+}
+
+fn can_write(range: CharRange, class: Class) -> Bool { member(range, class) is not none }
+
+fn is_quoted(range: CharRange, class: Class) -> Bool {
+  quoted(range.first, class) is not none and quoted(range.last, class) is not none
+}
+
+fn member(range: CharRange, class: Class) -> Text? {
+  first = try end_of(range, range.first, class)
+  if range.first == range.last { return first }
+  "{first}{class.dash}{try end_of(range, range.last, class)}"
+}
+
+// Both ends are written the same way, unless a separator keeps a mixed range apart from a code.
+fn end_of(range: CharRange, end: Char, class: Class) -> Text? {
+  if is_quoted(range, class) { return quoted(end, class) }
+  if class.code is some(code) and code.reaches.has(end) { return literals.in_codes([end], code) }
+  if class.separator == "" { none } else { quoted(end, class) }
+}
+
+fn quoted(c: Char, class: Class) -> Text? {
+  quote = try class.quote
+  if literals.fits(c, false, quote) { literals.in_quotes([c], quote) } else { none }
+}
