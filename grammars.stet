@@ -20,6 +20,8 @@ pub type GrammarError = checking.GrammarError
 pub type Unwritable = rewriting.Unwritable
 pub type Rendering = rendering.Rendering
 pub type WrittenRule = rendering.WrittenRule
+pub type Origin = rendering.Origin
+pub type Purpose = rewriting.Purpose
 
 // Rules that have been checked, in reading order.
 pub type Grammar { pub readonly rules: List<Rule> }

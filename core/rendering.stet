@@ -1,12 +1,12 @@
 // Puts the author's rules and their helpers in order, names them, and writes them out.
 
-import ../notations { Notation }
+import ../notations { NameStyle, Notation }
 import ./counts { Count }
 import ./expressions { Rule }
 import ./layout
 import ./naming
 import ./order
-import ./rewriting { Draft, Helper, Unwritable }
+import ./rewriting { Draft, Helper, Purpose, Unwritable }
 import ./terms
 
 // The rules in reading order. Each helper comes after the first rule that needs it.
@@ -15,52 +15,102 @@ pub data Rendering { rules: List<WrittenRule> }
 pub data WrittenRule {
   // The rule's name in this notation, without any brackets around it.
   name: Text,
+  origin: Origin,
   // The whole definition, which ends with a line break.
   text: Text,
 }
 
+// The names here are the author's own, as they were before they were adapted.
+pub type Origin =
+  | author(Text)
+  // It's needed by these rules, in reading order, directly or through other helpers.
+  | helper(purpose: Purpose, needed_by: List<Text>)
+
 // The text of all the rules.
 pub fn Rendering.text(self) -> Text { @rules.map(rule => rule.text[..]).join("") }
 
+// What one of the author's rules is called in this notation.
+pub fn Rendering.name_of(self, authors_name: Str) -> Str? {
+  found = try @rules.first_where(rule => rule.origin is :author(name) and name == authors_name)
+  found.name
+}
+
+// A rule that will be written.
+data Entry {
+  // Its position in the draft.
+  rule: Int,
+  name: Text,
+  origin: Origin,
+}
+
+// A helper's position in the draft, and those of the author's rules that need it.
+data Need { helper: Int, users: List<Int> }
+
 // The rules have to be a checked grammar's.
 pub fn render(rules: [Rule], notation: Notation) -> Rendering fails Unwritable {
-  draft = rewriting.rewrite(rules, notation)
-  needs = helpers_needed(draft, rules.size)
-  stems = needs.map((helper, users) => stem(draft.helpers[helper - rules.size], users[0], rules))
-  names = naming.assign(rules.map(rule => rule.name), stems, notation.names)
-
-  var names_by_position = Map<Int, Text>()
-  for at, name in names {
-    names_by_position[if at < rules.size { at } else { needs.key_at(at - rules.size) }] = name
+  claim if succeeds { has_distinct_names(result, notation.names) }
+  claim if succeeds {
+    every rule in rules { defines(result, rule.name) }
   }
 
-  page = layout.Page.new(names_by_position, notation)
-  written = reading_order(needs, rules.size).map(rule => WrittenRule {
-    name: names_by_position[rule],
-    text: page.definition(rule, draft.bodies[rule]),
+  draft = rewriting.rewrite(rules, notation)
+  entries = arrange(rules, draft, notation.names)
+  page = layout.Page.new(Map.of(entries, entry => (entry.rule, copy entry.name)), notation)
+  written = entries.map(entry => WrittenRule {
+    name: entry.name,
+    origin: entry.origin,
+    text: page.definition(entry.rule, draft.bodies[entry.rule]),
   })
 
   Rendering { rules: written }
 }
 
-// Returns the helpers in reading order, each with the author's rules that need it, directly or
-// through other helpers.
-fn helpers_needed(draft: Draft, author_count: Int) -> Map<Int, List<Int>> {
+pub spec fn has_distinct_names(rendering: Rendering, style: NameStyle) -> Bool {
+  rules = rendering.rules
+  every j in 0..rules.size {
+    every i in 0..j {
+      naming.identity(rules[i].name, style) != naming.identity(rules[j].name, style)
+    }
+  }
+}
+
+pub spec fn defines(rendering: Rendering, authors_name: Str) -> Bool {
+  any rule in rendering.rules { rule.origin is :author(name) and name == authors_name }
+}
+
+// Names the rules, and returns them in reading order.
+fn arrange(rules: [Rule], draft: Draft, style: NameStyle) -> List<Entry> {
+  needs = needs_of(draft, rules.size)
+  stems = needs.map(need => stem(draft.helpers[need.helper - rules.size], need.users[0], rules))
+  names = naming.assign(rules.map(rule => rule.name), stems, style)
+
+  // The positions here are those of the names.
+  var followers = List.filled(names.size, List<Int>())
+  for at, need in needs { followers[need.users[0]].push(rules.size + at) }
+
+  order.depth_first(followers, List.filled_by(rules.size, at => at)).map(at => {
+    if at < rules.size {
+      return Entry { rule: at, name: names[at], origin: :author(rules[at].name) }
+    }
+
+    need = needs[at - rules.size]
+    purpose = draft.helpers[need.helper - rules.size].purpose
+    origin = Origin.helper(purpose, need.users.map(user => rules[user].name))
+    Entry { rule: need.helper, name: names[at], origin }
+  })
+}
+
+// Returns the helpers in the order that they're first needed.
+fn needs_of(draft: Draft, author_count: Int) -> List<Need> {
   mentions = draft.bodies.map(body => terms.mentions(body).filter(rule => rule >= author_count))
-  var needs = Map<Int, List<Int>>()
+  var users_by_helper = Map<Int, List<Int>>()
   for user in 0..author_count {
     for helper in order.depth_first(mentions, mentions[user]) {
-      needs.get_or_insert(helper, []).push(user)
+      users_by_helper.get_or_insert(helper, []).push(user)
     }
   }
 
-  needs
-}
-
-fn reading_order(needs: Map<Int, List<Int>>, author_count: Int) -> List<Int> {
-  var sections: List<List<Int>> = List.filled_by(author_count, rule => [rule])
-  for helper, users in needs { sections[users[0]].push(helper) }
-  sections.flat_map(section => section)
+  users_by_helper.map((helper, users) => Need { helper, users })
 }
 
 // The name that a helper would like.

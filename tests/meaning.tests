@@ -1,5 +1,5 @@
 // Every rendering has to describe the same strings as the grammar that it came from.
-import grammars { CharSet, Count, Expr, Grammar, Rule }
+import grammars { CharSet, Count, Expr, Grammar, Rendering, Rule }
 import random
 import grammars/notations {
   Brackets, Class, Code, Form, ListForm, LiteralStyle, Notation, Quote, Side,
@@ -84,7 +84,57 @@ fn expect_same_strings(rules: [Rule], world: World, notation: Notation, dialect:
 
   wanted = world.strings_by_rule(rules)
   found = world.strings_by_rule(read_back)
-  expect found[read_back[0].name] == wanted[rules[0].name]
+  expect rendering.rules[0].origin == :author(rules[0].name)
+  for at, written in rendering.rules {
+    if written.origin is :author(name) { expect found[read_back[at].name] == wanted[name] }
+  }
+
+  expect_true_traces(rendering, read_back)
+}
+
+// Follows each of the author's rules through the text, to see which helpers it really needs.
+fn expect_true_traces(rendering: Rendering, read_back: [Rule]) {
+  var users = List.filled(read_back.size, List<Text>()), bodies = List<Expr>(), latest = ""
+  for at, written in rendering.rules {
+    if written.origin is :author(name) {
+      add_user(name, read_back[at].body, rendering, read_back, edit users)
+    }
+  }
+
+  for at, written in rendering.rules {
+    match written.origin {
+      :author(name) => latest = name
+      :helper(_, needed_by) => {
+        expect needed_by == users[at] and needed_by[0] == latest
+        expect not bodies.has(read_back[at].body)
+        bodies.push(read_back[at].body)
+      }
+    }
+  }
+}
+
+fn add_user(
+  user: Str,
+  expr: Expr,
+  rendering: Rendering,
+  read_back: [Rule],
+  edit users: List<List<Text>>,
+) {
+  match expr {
+    :literal(_) | :any_case(_) | :chars(_) => {}
+    :rule(name) => {
+      at = read_back.find_where(rule => rule.name == name) else panic("the reader checked that")
+      if rendering.rules[at].origin is :author(_) or users[at].has(user) { return }
+      users[at].push(user)
+      add_user(user, read_back[at].body, rendering, read_back, edit users)
+    }
+    :sequence(parts) | :choice(parts) => for part in parts {
+      add_user(user, part, rendering, read_back, edit users)
+    }
+    :repeat(item, _) => add_user(user, item, rendering, read_back, edit users)
+    :separated(item, separator, _) =>
+      add_user(user, :sequence([item, separator]), rendering, read_back, edit users)
+  }
 }
 
 fn expect_same_for_drawn_rules(seed: u64, chars: Str, notation: Notation, dialect: Dialect) {

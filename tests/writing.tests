@@ -120,3 +120,21 @@ test "a set is refused if one of its members can't be written" {
   rules = [Rule("a", chars(CharSet.of("x").complement()))]
   expect lines(rules, bnf()) fails Unwritable { rule: "a", character: '\0' }
 }
+
+test "a shared helper is traced to each rule that needs it, by the author's names" {
+  digits = one_or_more(chars(CharSet.of("01")))
+  rendering = Grammar([
+    Rule("a ratio", sequence([digits, literal("/"), rule("the divisor")])),
+    Rule("the divisor", sequence([literal("1"), digits])),
+  ]).render(bnf())
+
+  expect rendering.rules.map(each => each.origin) == [
+    :author("a ratio"),
+    :helper(:repeat(Count.at_least(1)), ["a ratio", "the divisor"]),
+    :helper(:chars, ["a ratio", "the divisor"]),
+    :author("the divisor"),
+  ]
+
+  expect rendering.name_of("the divisor") == "the-divisor"
+  expect rendering.name_of("a-ratio-plus") is none
+}
