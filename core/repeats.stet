@@ -103,6 +103,6 @@ fn Rewriter.repeat_helper(self, item: Choice, count: Count) -> Helper {
 
 // The position of the author's rule that a choice is just the name of.
 fn Rewriter.authors_rule(self, choice: Choice) -> Int? {
-  [:rule(rule)] = (try terms.sole_term(choice)).tokens else return none
+  rule = try terms.sole_rule(choice)
   if rule < @positions.size { rule } else { none }
 }

@@ -73,7 +73,20 @@ pub fn rewrite(rules: [Rule], notation: Notation) -> Draft fails Unwritable {
     draft.helpers.push(helper)
   }
 
+  draft.absorb_helpers(rules.size)
   draft
+}
+
+// Gives a rule the body of the helper that it's only a name for, so that nothing mentions the
+// helper any more. A shared helper stays, or `year ::= pin` could come of two rules that only look
+// alike.
+fn Draft.absorb_helpers(edit self, author_count: Int) {
+  var uses = List.filled(@bodies.size, 0)
+  for rule in @bodies.flat_map(body => terms.mentions(body)) { uses[rule] += 1 }
+  for rule in 0..author_count {
+    helper = terms.sole_rule(@bodies[rule]) else continue
+    if helper >= author_count and uses[helper] == 1 { @bodies[rule] = @bodies[helper] }
+  }
 }
 
 fn Rewriter.rewrite(edit self, expr: Expr) -> Choice fails Unspellable {

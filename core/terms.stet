@@ -34,6 +34,12 @@ pub fn sole_term(choice: Choice) -> read Term? {
   if choice.size == 1 and choice[0].size == 1 { choice[0][0] } else { none }
 }
 
+// Returns the rule's position, if a choice is just its name.
+pub fn sole_rule(choice: Choice) -> Int? {
+  [:rule(rule)] = (try sole_term(choice)).tokens else return none
+  rule
+}
+
 pub fn bracketed(choice: Choice, brackets: Brackets, notation: Notation) -> Term {
   var tokens: List<Token> = [:word(brackets.open)]
   tokens.append(choice_tokens(choice, notation))

@@ -138,3 +138,12 @@ test "a shared helper is traced to each rule that needs it, by the author's name
   expect rendering.name_of("the divisor") == "the-divisor"
   expect rendering.name_of("a-ratio-plus") is none
 }
+
+test "a rule is its own helper, unless another rule shares that" {
+  bits = chars(CharSet.of("01"))
+  expect lines([Rule("bits", one_or_more(rule("bit"))), Rule("bit", bits)], bnf())
+    == [`<bits> ::= <bit> | <bits> <bit>`, `<bit>  ::= "0" | "1"`]
+
+  expect lines([Rule("bit", bits), Rule("flag", bits)], bnf())
+    == [`<bit>      ::= <bit-char>`, `<bit-char> ::= "0" | "1"`, `<flag>     ::= <bit-char>`]
+}
