@@ -31,9 +31,10 @@ pub fn Grammar.new(rules: [Rule]) -> Grammar fails GrammarError {
   Grammar { rules: checking.in_reading_order(rules) }
 }
 
-// Fails only if the grammar needs a character that the notation has no way to write.
-pub fn Grammar.render(self, notation: Notation) -> Rendering fails Unwritable {
-  rendering.render(@rules, notation)
+// Fails only if the grammar needs a character that the notation has no way to write. Lines are
+// wrapped at `width` columns, but never inside a name or a terminal.
+pub fn Grammar.render(self, notation: Notation, width: Int = 80) -> Rendering fails Unwritable {
+  rendering.render(@rules, notation, width)
 }
 
 // Exactly this text, in this case.

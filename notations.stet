@@ -26,6 +26,10 @@ pub data Notation {
   sequence_mark: Text = "",
   // An alternative that matches the empty string.
   empty: Text = `""`,
+  // Whether a rule can carry on in indented lines.
+  can_wrap: Bool = false,
+  // If there are comments, each helper gets one that says which rules need it.
+  comment: Brackets? = none,
   group: Brackets? = none,
   optional: Form? = none,
   zero_or_more: Form? = none,

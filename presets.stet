@@ -11,5 +11,6 @@ pub fn bnf() -> Notation {
     literals: LiteralStyle {
       quotes: [Quote { open: `"`, close: `"`, holds }, Quote { open: "'", close: "'", holds }],
     },
+    can_wrap: true,
   }
 }

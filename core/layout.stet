@@ -4,16 +4,27 @@ import unicode
 import ../notations { Notation }
 import ./terms { Choice, Token }
 
+// How many rules a helper's comment names.
+const most_named = 3
+
 pub type Page {
   notation: read Notation,
   // Each rule's name as it's written, by its position.
   names: Map<Int, Text>,
   name_width: Int,
+  // It's none if a rule has to stay on one line.
+  width: Int?,
 }
 
-pub fn Page.new(names: Map<Int, Text>, notation: Notation) -> Page {
+pub fn Page.new(names: Map<Int, Text>, notation: Notation, width: Int) -> Page {
   style = notation.names
-  var page = Page { notation, names: Map(), name_width: 0 }
+  var page = Page {
+    notation,
+    names: Map(),
+    name_width: 0,
+    width: if notation.can_wrap { width } else { none },
+  }
+
   for rule, name in names {
     written = "{style.open}{name}{style.close}"
     page.name_width = max(page.name_width, unicode.display_width(written))
@@ -23,10 +34,49 @@ pub fn Page.new(names: Map<Int, Text>, notation: Notation) -> Page {
   page
 }
 
-pub fn Page.definition(self, rule: Int, body: Choice) -> Text {
+// Writes a rule. If it's a helper, `users` has the author's rules that need it.
+pub fn Page.definition(self, rule: Int, body: Choice, users: [Int]) -> Text {
+  var alternatives = body.map(each => @words(terms.sequence_tokens(each, @notation), rule))
+  edit last = alternatives[alternatives.size - 1]
+  last[last.size - 1].add(@notation.terminator)
+
   head = "{unicode.pad_end(@names[rule], @name_width)} {@notation.defines}"
-  words = @words(terms.choice_tokens(body, @notation), rule)
-  "{head} {words.join(" ")}{@notation.terminator}\n"
+  var lines = @laid_out(head, alternatives)
+  if @comment(users) is some(comment) { lines.add_wrapped(comment, gap: 2) }
+  lines.text + "\n"
+}
+
+// If a rule doesn't fit on a line, each alternative starts one, unless they're all single words.
+fn Page.laid_out(self, head: Str, alternatives: [List<Text>]) -> Lines {
+  mark = @notation.choice_mark
+  margin = unicode.display_width(head)
+  var lines = Lines { text: head, column: margin, margin, width: @width }
+  size = alternatives.sum(words => words.sum(word => 1 + unicode.display_width(word)))
+    + (alternatives.size - 1) * (1 + unicode.display_width(mark))
+  is_stacked = not lines.has_room(size) and alternatives.any(words => words.size > 1)
+  for at, words in alternatives {
+    if at > 0 {
+      if is_stacked or not lines.has_room(unicode.display_width(" {mark} {words[0]}")) {
+        lines.break_with(mark)
+      } else {
+        lines.add(mark)
+      }
+    }
+
+    lines.add(words[0])
+    for word in words[1..] { lines.add_wrapped(word) }
+  }
+
+  lines
+}
+
+// It has the adapted names, since an author's own could end the comment.
+fn Page.comment(self, users: [Int]) -> Text? {
+  brackets = try @notation.comment
+  if users.is_empty() { return none }
+  named = users.first_items(most_named).map(user => @names[user][..]).join(", ")
+  others = if users.size > most_named { " and {users.size - most_named} more" } else { "" }
+  "{brackets.open}for {named}{others}{brackets.close}"
 }
 
 // The runs of text between the spaces.
@@ -43,4 +93,31 @@ fn Page.words(self, tokens: [Token], rule: Int) -> List<Text> {
 
   words.push(word)
   words
+}
+
+// A definition that's being written. The margin is the width of what comes before its body.
+type Lines { text: Text, column: Int, margin: Int, width: Int? }
+
+fn Lines.has_room(self, size: Int) -> Bool {
+  width = @width else return true
+  @column + size <= width
+}
+
+fn Lines.add(edit self, word: Str, gap: Int = 1) {
+  if word.is_empty() { return }
+  @text.add(" ".repeat(gap) + word)
+  @column += gap + unicode.display_width(word)
+}
+
+fn Lines.add_wrapped(edit self, word: Str, gap: Int = 1) {
+  if @has_room(gap + unicode.display_width(word)) { return @add(word, gap) }
+  @break_with("")
+  @add(word)
+}
+
+// Starts an indented line, with a mark that lines up with the end of the one after the name.
+fn Lines.break_with(edit self, mark: Str) {
+  start = " " + unicode.pad_start(mark, @margin - 1)
+  @text.add("\n{start}")
+  @column = unicode.display_width(start)
 }

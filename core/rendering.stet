@@ -41,13 +41,14 @@ data Entry {
   rule: Int,
   name: Text,
   origin: Origin,
+  users: List<Int> = [],
 }
 
 // A helper's position in the draft, and those of the author's rules that need it.
 data Need { helper: Int, users: List<Int> }
 
 // The rules have to be a checked grammar's.
-pub fn render(rules: [Rule], notation: Notation) -> Rendering fails Unwritable {
+pub fn render(rules: [Rule], notation: Notation, width: Int) -> Rendering fails Unwritable {
   claim if succeeds { has_distinct_names(result, notation.names) }
   claim if succeeds {
     every rule in rules { defines(result, rule.name) }
@@ -55,11 +56,11 @@ pub fn render(rules: [Rule], notation: Notation) -> Rendering fails Unwritable {
 
   draft = rewriting.rewrite(rules, notation)
   entries = arrange(rules, draft, notation.names)
-  page = layout.Page.new(Map.of(entries, entry => (entry.rule, copy entry.name)), notation)
+  page = layout.Page.new(Map.of(entries, entry => (entry.rule, copy entry.name)), notation, width)
   written = entries.map(entry => WrittenRule {
     name: entry.name,
     origin: entry.origin,
-    text: page.definition(entry.rule, draft.bodies[entry.rule]),
+    text: page.definition(entry.rule, draft.bodies[entry.rule], entry.users),
   })
 
   Rendering { rules: written }
@@ -96,7 +97,7 @@ fn arrange(rules: [Rule], draft: Draft, style: NameStyle) -> List<Entry> {
     need = needs[at - rules.size]
     purpose = draft.helpers[need.helper - rules.size].purpose
     origin = Origin.helper(purpose, need.users.map(user => rules[user].name))
-    Entry { rule: need.helper, name: names[at], origin }
+    Entry { rule: need.helper, name: names[at], origin, users: need.users }
   })
 }
 

@@ -78,7 +78,7 @@ fn Dice.char(edit self) -> Char { @alphabet[@rng.below(@alphabet.size)] }
 
 fn expect_same_strings(rules: [Rule], world: World, notation: Notation, dialect: Dialect) {
   grammar = Grammar(rules)
-  rendering = grammar.render(notation)
+  rendering = grammar.render(notation, width: 50)
   read_back = reading.read_rules(rendering.text(), dialect)
   expect read_back.size == rendering.rules.size
 
