@@ -5,7 +5,7 @@ import grammars/notations {
   Brackets, Class, Code, Form, ListForm, LiteralStyle, Notation, Quote, Side,
 }
 import ./model { World }
-import ./reading { Dialect, Extras }
+import ./reading { Dialect, Extras, Standard }
 
 // Characters that some notation gives a meaning to.
 const printable = "\"'\\ -]^#x0F,"
@@ -206,6 +206,77 @@ test "a notation with any mix of features keeps the meaning" (
     Notation { ..made_up(extras), recursion: side },
     :bnf(extras),
   )
+}
+
+fn preset(standard: Standard) -> Notation {
+  match standard {
+    :abnf => notations.abnf()
+    :abnf_7405 => notations.abnf_7405()
+  }
+}
+
+test "each standard notation keeps the meaning" (seed: u64) {
+  for standard in Standard.all {
+    expect_same_for_drawn_rules(seed, printable + "\n\té", preset(standard), :standard(standard))
+  }
+}
+
+// The characters that a rule for one character describes.
+fn members(expr: Expr) -> CharSet {
+  match expr {
+    :literal(text) if text.char_count() == 1 => CharSet.of(text)
+    :any_case(text) if text.char_count() == 1 => CharSet.of(text.lower_ascii() + text.upper_ascii())
+    :chars(set) => set
+    :sequence([part]) => members(part)
+    :repeat(item, count) if count == Count.exactly(1) => members(item)
+    :choice(alternatives) => {
+      var set = CharSet.empty()
+      for each in alternatives { set = set.union(members(each)) }
+      set
+    }
+    else => panic("it should be one character")
+  }
+}
+
+fn expect_same_members(set: CharSet, standard: Standard) {
+  text = Grammar([Rule("a", :chars(set))]).render(preset(standard)).text()
+  expect members(reading.read_rules(text, :standard(standard))[0].body) == set
+}
+
+test "each ASCII character can be in a set, at either end of a range, or left out" {
+  standard = each(Standard.all)
+  for code in 2..128 {
+    c = Char(u8(code))
+    expect_same_members(CharSet.of("{c}"), standard)
+    expect_same_members(CharSet.of("\t{c}x"), standard)
+    expect_same_members(CharSet.range('\u{1}', c), standard)
+    expect_same_members(CharSet.range(c, '\u{7f}'), standard)
+    expect_same_members(CharSet.of("{c}").complement(), standard)
+  }
+}
+
+test "sets reach the ends of Unicode, and cross the surrogates" {
+  standard = each(Standard.all)
+  ends = "\0a\u{80}\u{d7ff}\u{e000}\u{fffe}\u{10000}\u{10ffff}".char_list()
+  for at, first in ends {
+    for last in ends[at..] { expect_same_members(CharSet.range(first, last), standard) }
+  }
+}
+
+test "each ASCII character can be in a literal, which keeps its case" {
+  standard = each(Standard.all)
+  for code in 1..128 {
+    c = Char(u8(code))
+    text = "{c}n{c}"
+    rules = [Rule("exact", :literal(text)), Rule("either", :any_case(text))]
+    alphabet = Set.of([c.lower_ascii(), c.upper_ascii(), 'n', 'N']).keys()
+    expect_same_strings(
+      rules,
+      World { alphabet, max_size: 4 },
+      preset(standard),
+      :standard(standard),
+    )
+  }
 }
 
 type Few = Int where 0 <= it <= 40

@@ -20,7 +20,16 @@ pub data Extras {
 
 pub type Class = lacking | one_range | positive | negatable
 
-pub type Dialect = bnf(Extras)
+pub table Standard | defines: Str | choice_mark: Str | comment: (Str, Str) {
+  abnf             | "="          | "/"              | (";", "\n")
+  abnf_7405        | "="          | "/"              | (";", "\n")
+}
+
+pub type Dialect = bnf(Extras) | standard(Standard)
+
+fn Dialect.standard_of(self) -> Standard? {
+  if self is :standard(standard) { standard } else { none }
+}
 
 pub data Unreadable { why: Text, at: Text }
 
@@ -59,7 +68,7 @@ type Reader { rest: Str, dialect: Dialect, mentioned: Set<Text> = Set() }
 
 fn Reader.definition(edit self) -> Rule {
   name = @name()
-  @demand("::=")
+  @demand(@dialect.standard_of()?.defines else "::=")
   body = @choice()
   @insist(@is_at_end(), "the rule should end")
   Rule(name, body)
@@ -67,7 +76,7 @@ fn Reader.definition(edit self) -> Rule {
 
 fn Reader.choice(edit self) -> Expr {
   var alternatives: List<Expr> = [@sequence()]
-  while @eat("|") { alternatives.push(@sequence()) }
+  while @eat(@dialect.standard_of()?.choice_mark else "|") { alternatives.push(@sequence()) }
   :choice(alternatives)
 }
 
@@ -77,12 +86,38 @@ fn Reader.sequence(edit self) -> Expr {
   :sequence(parts)
 }
 
-fn Reader.has_another_term(edit self) -> Bool { not @is_at_end() and not "|)}".has(@rest[0]) }
+fn Reader.has_another_term(edit self) -> Bool { not @is_at_end() and not "|/)]}".has(@rest[0]) }
 
 fn Reader.term(edit self) -> Expr {
   match copy @dialect {
     :bnf(extras) => @bnf_term(extras)
+    :standard(:abnf | :abnf_7405) => @abnf_repetition()
   }
+}
+
+// RFC 5234, section 4.
+fn Reader.abnf_repetition(edit self) -> Expr {
+  @skip_space()
+  min = @run_of(c => c.is_digit()).to_int()
+  count = if @eat_here("*") {
+    Count { min: min else 0, max: @run_of(c => c.is_digit()).to_int() }
+  } else {
+    Count.exactly(min else 1)
+  }
+
+  :repeat(@abnf_element(), count)
+}
+
+fn Reader.abnf_element(edit self) -> Expr {
+  if @eat_here("(") { return @choice_up_to(")") }
+  if @eat_here("[") { return :repeat(@choice_up_to("]"), Count.at_most(1)) }
+  if @eat_here(`"`) { return :any_case(@ascii_up_to('"')) }
+  if @dialect == :standard(:abnf_7405) and @eat_here(`%s"`) { return :literal(@ascii_up_to('"')) }
+  if not @eat_here("%x") { return @mention() }
+  var codes: List<Char> = [@hex_char()]
+  if @eat_here("-") { return :chars(CharSet.range(codes[0], @hex_char())) }
+  while @eat_here(".") { codes.push(@hex_char()) }
+  :literal(Text.from_chars(codes))
 }
 
 fn Reader.bnf_term(edit self, extras: Extras) -> Expr {
@@ -147,11 +182,29 @@ fn Reader.bare_char(edit self) -> Char {
   c
 }
 
+// Returns a name as the notation compares it.
 fn Reader.name(edit self) -> Text {
-  @demand("<")
-  name = @run_of(c => c.is_letter() or c.is_digit() or c == '-')
-  @insist(not name.is_empty() and name[0].is_letter(), "a name should start with a letter")
-  @demand(">")
+  standard = @dialect.standard_of() else {
+    @demand("<")
+    name = @word("-")
+    @demand(">")
+    return name
+  }
+
+  @skip_space()
+  match standard {
+    :abnf | :abnf_7405 => @unreserved(@word("-").lower_ascii(), ["digit", "alpha"])
+  }
+}
+
+fn Reader.word(edit self, marks: Str) -> Text {
+  word = @run_of(c => c.is_letter() or c.is_digit() or marks.has(c))
+  @insist(not word.is_empty() and word[0].is_letter(), "a name should start with a letter")
+  word
+}
+
+fn Reader.unreserved(self, take name: Text, reserved: [Str]) -> Text {
+  @insist(not reserved.has(name), "the name is the notation's own")
   name
 }
 
@@ -177,6 +230,12 @@ fn Reader.number(edit self) -> Int {
   @run_of(c => c.is_digit()).to_int() else fail @error("a number should be next")
 }
 
+fn Reader.ascii_up_to(edit self, close: u8) -> Text {
+  text = @text_up_to(close)
+  @insist(text.is_ascii(), "it should be ASCII")
+  text
+}
+
 fn Reader.hex_char(edit self) -> Char {
   code = @run_of(c => c.to_digit(16) is not none).parse_digits(16) else fail @error("no number")
   Char.of(u32(code)) else fail @error("it isn't a character")
@@ -189,7 +248,13 @@ fn Reader.run_of(edit self, matches: fn(u8) -> Bool) -> Text {
   run
 }
 
-fn Reader.skip_space(edit self) { @rest = @rest.trim_start() }
+fn Reader.skip_space(edit self) {
+  @rest = @rest.trim_start()
+  (open, close) = @dialect.standard_of()?.comment else return
+  while @eat_here(open) {
+    @rest = (@rest.cut_text(close).1 else fail @error("the comment should close")).trim_start()
+  }
+}
 
 fn Reader.is_at_end(edit self) -> Bool {
   @skip_space()

@@ -1,0 +1,30 @@
+// What one grammar looks like in each well-known notation.
+import grammars {
+  CharSet, Count, Grammar, Rule, any_case, chars, choice, literal, one_or_more, optional, repeat,
+  rule, separated, sequence,
+}
+import grammars/notations { Notation }
+
+fn lines(notation: Notation) -> List<Text> {
+  values = separated(rule("one value"), literal(","), Count.at_least(0))
+  fraction = sequence([literal("."), repeat(rule("digit"), Count.between(2, 3))])
+  grammar = Grammar([
+    Rule("row", sequence([values, literal("\r\n")])),
+    Rule("one value", choice([literal("no"), any_case("0x"), rule("number")])),
+    Rule("number", sequence([one_or_more(rule("digit")), optional(fraction)])),
+    Rule("digit", chars(CharSet.range('0', '2').union(CharSet.of(`"`)))),
+  ])
+
+  grammar.render(notation).text().lines().map(line => copy line)
+}
+
+test "ABNF" {
+  expect lines(notations.abnf()) == [
+    `row       = [one-value *("," one-value)] %x0D.0A`,
+    `one-value = %x6E.6F / "0x" / number`,
+    `number    = 1*digit-2 ["." 2*3digit-2]`,
+    `digit-2   = %x30-32 / %x22`,
+  ]
+
+  expect lines(notations.abnf_7405())[1] == `one-value = %s"no" / "0x" / number`
+}
