@@ -5,12 +5,10 @@ part of notations
 // Classic BNF, which has only sequences and choices. It has no way to write a control character.
 pub fn bnf() -> Notation {
   line_breaks = CharSet.of("\u{2028}\u{2029}")
-  holds = CharSet.range(' ', '~').union(CharSet.range('\u{a0}', '\u{10ffff}')).without(line_breaks)
+  holds = printable_ascii.union(CharSet.range('\u{a0}', '\u{10ffff}')).without(line_breaks)
   Notation {
     names: NameStyle { joiner: "-", open: "<", close: ">" },
-    literals: LiteralStyle {
-      quotes: [Quote { open: `"`, close: `"`, holds }, Quote { open: "'", close: "'", holds }],
-    },
+    literals: LiteralStyle { quotes: both_quotes(holds) },
     can_wrap: true,
   }
 }
@@ -53,4 +51,59 @@ fn abnf_count(count: Count) -> Form? {
   min = if count.min == 0 { "" } else { "{count.min}" }
   max = count.max else return :prefix("{min}*")
   :prefix("{min}*{max}")
+}
+
+// EBNF as in ISO 14977. It has no ranges, so printable ASCII is listed. The standard leaves other
+// characters to special sequences, which are written as `? U+000A ?` and `? U+0080..U+10FFFF ?`.
+pub fn iso_ebnf() -> Notation {
+  Notation {
+    names: NameStyle { joiner: " " },
+    literals: LiteralStyle {
+      quotes: both_quotes(printable_ascii),
+      code: Code { before: "? U+", after: " ?", min_digits: 4 },
+    },
+    class: Class {
+      brackets: Brackets("? ", " ?"),
+      separator: none,
+      dash: "..",
+      code: Code { before: "U+", min_digits: 4 },
+      covers: printable_ascii.complement(),
+    },
+    defines: "=",
+    terminator: " ;",
+    sequence_mark: ",",
+    empty: "(* empty *)",
+    can_wrap: true,
+    comment: Brackets("(* ", " *)"),
+    group: Brackets("( ", " )"),
+    optional: :around(Brackets("[ ", " ]")),
+    zero_or_more: :around(Brackets("\{ ", " }")),
+    counted: iso_count,
+  }
+}
+
+fn iso_count(count: Count) -> Form? {
+  if count.max == count.min { :prefix("{count.min} * ") } else { none }
+}
+
+// The EBNF of XML 1.0, section 6, which other W3C specifications use too.
+pub fn w3c_ebnf() -> Notation {
+  code = Code { before: "#x" }
+  bare = Quote { open: "", close: "", holds: printable_ascii.without(CharSet.of(` #-[\]^`)) }
+  Notation {
+    literals: LiteralStyle { quotes: both_quotes(printable_ascii), code },
+    class: Class { brackets: Brackets("[", "]"), negated: Brackets("[^", "]"), quote: bare, code },
+    can_wrap: true,
+    comment: Brackets("/* ", " */"),
+    group: Brackets("(", ")"),
+    optional: :suffix("?"),
+    zero_or_more: :suffix("*"),
+    one_or_more: :suffix("+"),
+  }
+}
+
+const printable_ascii = CharSet.range(' ', '~')
+
+fn both_quotes(holds: CharSet) -> List<Quote> {
+  [Quote { open: `"`, close: `"`, holds }, Quote { open: "'", close: "'", holds }]
 }

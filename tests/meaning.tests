@@ -212,6 +212,8 @@ fn preset(standard: Standard) -> Notation {
   match standard {
     :abnf => notations.abnf()
     :abnf_7405 => notations.abnf_7405()
+    :iso => notations.iso_ebnf()
+    :w3c => notations.w3c_ebnf()
   }
 }
 

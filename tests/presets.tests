@@ -28,3 +28,22 @@ test "ABNF" {
 
   expect lines(notations.abnf_7405())[1] == `one-value = %s"no" / "0x" / number`
 }
+
+test "ISO EBNF" {
+  expect lines(notations.iso_ebnf()) == [
+    `row       = [ one value, { ",", one value } ], ? U+000D ?, ? U+000A ? ;`,
+    `one value = "no" | "0", letter x | number ;`,
+    `letter x  = "X" | "x" ;  (* for one value *)`,
+    `number    = digit, { digit }, [ ".", 2 * digit, [ digit ] ] ;`,
+    `digit     = '"' | "0" | "1" | "2" ;`,
+  ]
+}
+
+test "W3C EBNF" {
+  expect lines(notations.w3c_ebnf()) == [
+    `row       ::= (one_value ("," one_value)*)? #x0D #x0A`,
+    `one_value ::= "no" | "0" [Xx] | number`,
+    `number    ::= digit+ ("." digit digit digit?)?`,
+    `digit     ::= ["0-2]`,
+  ]
+}

@@ -20,9 +20,12 @@ pub data Extras {
 
 pub type Class = lacking | one_range | positive | negatable
 
-pub table Standard | defines: Str | choice_mark: Str | comment: (Str, Str) {
-  abnf             | "="          | "/"              | (";", "\n")
-  abnf_7405        | "="          | "/"              | (";", "\n")
+pub table Standard | defines: Str | choice_mark: Str | has_commas: Bool | end: Str
+    | comment: (Str, Str) {
+  abnf      | "="   | "/" | false | ""  | (";", "\n")
+  abnf_7405 | "="   | "/" | false | ""  | (";", "\n")
+  iso       | "="   | "|" | true  | ";" | ("(*", "*)")
+  w3c       | "::=" | "|" | false | ""  | ("/*", "*/")
 }
 
 pub type Dialect = bnf(Extras) | standard(Standard)
@@ -70,6 +73,7 @@ fn Reader.definition(edit self) -> Rule {
   name = @name()
   @demand(@dialect.standard_of()?.defines else "::=")
   body = @choice()
+  @demand(@dialect.standard_of()?.end else "")
   @insist(@is_at_end(), "the rule should end")
   Rule(name, body)
 }
@@ -86,13 +90,58 @@ fn Reader.sequence(edit self) -> Expr {
   :sequence(parts)
 }
 
-fn Reader.has_another_term(edit self) -> Bool { not @is_at_end() and not "|/)]}".has(@rest[0]) }
+fn Reader.has_another_term(edit self) -> Bool {
+  if @dialect.standard_of()?.has_commas else false { @eat(",") } else { not @is_at_closer() }
+}
+
+fn Reader.is_at_closer(edit self) -> Bool { @is_at_end() or "|/)]};".has(@rest[0]) }
 
 fn Reader.term(edit self) -> Expr {
   match copy @dialect {
     :bnf(extras) => @bnf_term(extras)
     :standard(:abnf | :abnf_7405) => @abnf_repetition()
+    :standard(:iso) => @iso_factor()
+    :standard(:w3c) => @with_suffix(@w3c_primary())
   }
+}
+
+// ISO 14977, section 4.
+fn Reader.iso_factor(edit self) -> Expr {
+  @skip_space()
+  times = @run_of(c => c.is_digit()).to_int() else return @iso_primary()
+  @demand("*")
+  :repeat(@iso_primary(), Count.exactly(times))
+}
+
+fn Reader.iso_primary(edit self) -> Expr {
+  if @is_at_closer() { return :sequence([]) }
+  if @eat("(") { return @choice_up_to(")") }
+  if @eat("[") { return :repeat(@choice_up_to("]"), Count.at_most(1)) }
+  if @eat("\{") { return :repeat(@choice_up_to("}"), Count.at_least(0)) }
+  if @quoted() is some(text) {
+    @insist(not text.is_empty() and text.is_ascii(), "it should be some ASCII")
+    return :literal(text)
+  }
+
+  if not @eat("? U+") { return @mention() }
+  first = @hex_char()
+  last = if @eat_here("..U+") { @hex_char() } else { first }
+  @demand("?")
+  :chars(CharSet.range(first, last))
+}
+
+// XML 1.0, section 6.
+fn Reader.w3c_primary(edit self) -> Expr {
+  if @eat("(") { return @choice_up_to(")") }
+  if @eat("[") { return :chars(@bare_class(:negatable)) }
+  if @eat("#x") { return :literal("{@hex_char()}") }
+  if @quoted() is some(text) { :literal(text) } else { @mention() }
+}
+
+fn Reader.with_suffix(edit self, take item: Expr) -> Expr {
+  if @eat("?") { return :repeat(item, Count.at_most(1)) }
+  if @eat("*") { return :repeat(item, Count.at_least(0)) }
+  if @eat("+") { :repeat(item, Count.at_least(1)) } else { item }
 }
 
 // RFC 5234, section 4.
@@ -154,9 +203,11 @@ fn Reader.bnf_atom(edit self, extras: Extras) -> Expr {
   if extras.has_codes and @eat("#x") { return :literal("{@hex_char()}") }
   if extras.has_any_case and @eat(`i"`) { return :any_case(@text_up_to('"')) }
   if extras.class != :lacking and @eat("[") { return :chars(@bare_class(extras.class)) }
-  if @eat(`"`) { return :literal(@text_up_to('"')) }
-  if @eat("'") { return :literal(@text_up_to('\'')) }
-  @mention()
+  if @quoted() is some(text) { :literal(text) } else { @mention() }
+}
+
+fn Reader.quoted(edit self) -> Text? {
+  if @eat(`"`) { @text_up_to('"') } else if @eat("'") { @text_up_to('\'') } else { none }
 }
 
 // The rest of a class like `[^a-z#xA]`.
@@ -194,6 +245,8 @@ fn Reader.name(edit self) -> Text {
   @skip_space()
   match standard {
     :abnf | :abnf_7405 => @unreserved(@word("-").lower_ascii(), ["digit", "alpha"])
+    :iso => @word(" ").replace(" ", "")
+    :w3c => @word("_")
   }
 }
 
