@@ -102,6 +102,64 @@ pub fn w3c_ebnf() -> Notation {
   }
 }
 
+// Invisible XML 1.0, which has separated lists of its own. Its parsers take any grammar.
+pub fn ixml() -> Notation {
+  // It's an error to write one of these by its code, so they go in quotes.
+  var noncharacters = CharSet.range('\u{fdd0}', '\u{fdef}')
+  for plane in 0..=16 {
+    for end in [0xfffe, 0xffff] {
+      c = Char.of(u32(plane * 0x10000 + end)) else panic("no plane ends with a surrogate")
+      noncharacters = noncharacters.union(CharSet.range(c, c))
+    }
+  }
+
+  quotes = both_quotes(printable_ascii.union(noncharacters))
+  code = Code { before: "#", reaches: noncharacters.complement() }
+  Notation {
+    names: NameStyle { joiner: "-" },
+    literals: LiteralStyle { quotes, code },
+    class: Class {
+      brackets: Brackets("[", "]"),
+      negated: Brackets("~[", "]"),
+      separator: "; ",
+      quote: Quote { ..quotes[0], escapes: Map.of_pairs([('"', `""`)]) },
+      code,
+    },
+    defines: "=",
+    terminator: ".",
+    sequence_mark: ",",
+    empty: "()",
+    can_wrap: true,
+    comment: Brackets("\{ ", " }"),
+    group: Brackets("(", ")"),
+    optional: :suffix("?"),
+    zero_or_more: :suffix("*"),
+    one_or_more: :suffix("+"),
+    list_of_zero_or_more: ListForm { between: "**" },
+    list_of_one_or_more: ListForm { between: "++" },
+  }
+}
+
+// The rules section of a Bison file, for a lexer that returns each character as a token. It has
+// only ASCII, since a token's number isn't a code point beyond that, and no NUL, which ends the
+// input.
+pub fn bison() -> Notation {
+  escapes: Map<Char, Text> =
+    Map.of_pairs([('\'', `\'`), ('\\', `\\`), ('\n', `\n`), ('\r', `\r`), ('\t', `\t`)])
+  Notation {
+    names: NameStyle { letter_case: :lower, reserved: ["error"] },
+    literals: LiteralStyle {
+      quotes: [Quote { open: "'", close: "'", escapes, is_single: true }],
+      code: Code { before: `'\x`, after: "'", reaches: CharSet.range('\u{1}', '\u{7f}') },
+    },
+    defines: ":",
+    terminator: " ;",
+    empty: "%empty",
+    can_wrap: true,
+    comment: Brackets("/* ", " */"),
+  }
+}
+
 const printable_ascii = CharSet.range(' ', '~')
 
 fn both_quotes(holds: CharSet) -> List<Quote> {

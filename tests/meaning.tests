@@ -1,5 +1,5 @@
 // Every rendering has to describe the same strings as the grammar that it came from.
-import grammars { CharSet, Count, Expr, Grammar, Rendering, Rule }
+import grammars { CharSet, Count, Expr, Grammar, Rendering, Rule, Unwritable }
 import random
 import grammars/notations {
   Brackets, Class, Code, Form, ListForm, LiteralStyle, Notation, Quote, Side,
@@ -214,12 +214,15 @@ fn preset(standard: Standard) -> Notation {
     :abnf_7405 => notations.abnf_7405()
     :iso => notations.iso_ebnf()
     :w3c => notations.w3c_ebnf()
+    :ixml => notations.ixml()
+    :bison => notations.bison()
   }
 }
 
 test "each standard notation keeps the meaning" (seed: u64) {
   for standard in Standard.all {
-    expect_same_for_drawn_rules(seed, printable + "\n\té", preset(standard), :standard(standard))
+    chars = printable + if standard == :bison { "\n\t\u{1}" } else { "\n\té" }
+    expect_same_for_drawn_rules(seed, chars, preset(standard), :standard(standard))
   }
 }
 
@@ -241,7 +244,13 @@ fn members(expr: Expr) -> CharSet {
 }
 
 fn expect_same_members(set: CharSet, standard: Standard) {
-  text = Grammar([Rule("a", :chars(set))]).render(preset(standard)).text()
+  grammar = Grammar([Rule("a", :chars(set))])
+  if standard == :bison and not set.without(CharSet.range('\u{1}', '\u{7f}')).is_empty() {
+    expect grammar.render(preset(standard)) fails Unwritable { .. }
+    return
+  }
+
+  text = grammar.render(preset(standard)).text()
   expect members(reading.read_rules(text, :standard(standard))[0].body) == set
 }
 

@@ -47,3 +47,27 @@ test "W3C EBNF" {
     `digit     ::= ["0-2]`,
   ]
 }
+
+test "Invisible XML" {
+  expect lines(notations.ixml()) == [
+    `row       = one-value**",", #0D, #0A.`,
+    `one-value = "no" | "0", ["X"; "x"] | number.`,
+    `number    = digit+, (".", digit, digit, digit?)?.`,
+    `digit     = [""""; "0"-"2"].`,
+  ]
+}
+
+test "Bison" {
+  expect lines(notations.bison()) == [
+    `row                : one_value_opt_list '\r' '\n' ;`,
+    `one_value_opt_list : %empty | one_value_list ;  /* for row */`,
+    `one_value_list     : one_value | one_value_list ',' one_value ;  /* for row */`,
+    `one_value          : 'n' 'o' | '0' letter_x | number ;`,
+    `letter_x           : 'X' | 'x' ;  /* for one_value */`,
+    `number             : digit_plus number_opt ;`,
+    `digit_plus         : digit | digit_plus digit ;  /* for number */`,
+    `number_opt         : %empty | '.' digit digit digit_opt ;  /* for number */`,
+    `digit_opt          : %empty | digit ;  /* for number */`,
+    `digit              : '"' | '0' | '1' | '2' ;`,
+  ]
+}

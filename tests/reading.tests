@@ -26,6 +26,8 @@ pub table Standard | defines: Str | choice_mark: Str | has_commas: Bool | end: S
   abnf_7405 | "="   | "/" | false | ""  | (";", "\n")
   iso       | "="   | "|" | true  | ";" | ("(*", "*)")
   w3c       | "::=" | "|" | false | ""  | ("/*", "*/")
+  ixml      | "="   | "|" | true  | "." | ("\{", "}")
+  bison     | ":"   | "|" | false | ";" | ("/*", "*/")
 }
 
 pub type Dialect = bnf(Extras) | standard(Standard)
@@ -102,6 +104,8 @@ fn Reader.term(edit self) -> Expr {
     :standard(:abnf | :abnf_7405) => @abnf_repetition()
     :standard(:iso) => @iso_factor()
     :standard(:w3c) => @with_suffix(@w3c_primary())
+    :standard(:ixml) => @ixml_term()
+    :standard(:bison) => @bison_symbol()
   }
 }
 
@@ -136,6 +140,69 @@ fn Reader.w3c_primary(edit self) -> Expr {
   if @eat("[") { return :chars(@bare_class(:negatable)) }
   if @eat("#x") { return :literal("{@hex_char()}") }
   if @quoted() is some(text) { :literal(text) } else { @mention() }
+}
+
+// Invisible XML 1.0, "Complete Grammar".
+fn Reader.ixml_term(edit self) -> Expr {
+  item = @ixml_factor()
+  if @eat("**") { return :separated(item, @ixml_factor(), Count.at_least(0)) }
+  if @eat("++") { :separated(item, @ixml_factor(), Count.at_least(1)) } else { @with_suffix(item) }
+}
+
+fn Reader.ixml_factor(edit self) -> Expr {
+  if @eat("()") { return :sequence([]) }
+  if @eat("(") { return @choice_up_to(")") }
+  if @eat("[") { return :chars(@ixml_set()) }
+  if @eat("~[") { return :chars(@ixml_set().complement()) }
+  if @ixml_text() is some(text) { :literal(text) } else { @mention() }
+}
+
+fn Reader.ixml_set(edit self) -> CharSet {
+  var set = CharSet.empty()
+  loop {
+    first = @ixml_char()
+    set = set.union(CharSet.range(first, if @eat("-") { @ixml_char() } else { first }))
+    if @eat("]") { return set }
+    @demand(";")
+  }
+}
+
+fn Reader.ixml_char(edit self) -> Char {
+  [c] = (@ixml_text() else "").char_list() else fail @error("one character should be next")
+  c
+}
+
+fn Reader.ixml_text(edit self) -> Text? {
+  if @eat("#") {
+    c = @hex_char()
+    @insist((Int(c) & 0xfffe) != 0xfffe and c is not '\u{fdd0}'..='\u{fdef}', "it's a noncharacter")
+    return "{c}"
+  }
+
+  quote = try @rest.get(0)
+  var text = try @quoted()
+  while @eat_here("{Char(quote)}") { text.add("{Char(quote)}{@text_up_to(quote)}") }
+  @insist(not text.is_empty(), "a string can't be empty")
+  text
+}
+
+// The Bison manual, "Symbols, Terminal and Nonterminal".
+fn Reader.bison_symbol(edit self) -> Expr {
+  if @eat("%empty") { return :sequence([]) }
+  if not @eat("'") { return @mention() }
+  c = if @eat_here(`\x`) { @hex_char() } else { @c_char() }
+  @insist('\0' < c < '\u{80}' and @eat_here("'"), "it should be one ASCII character")
+  :literal("{c}")
+}
+
+fn Reader.c_char(edit self) -> Char {
+  for (escape, c) in [(`\n`, "\n"), (`\r`, "\r"), (`\t`, "\t"), (`\'`, "'"), (`\\`, `\`)] {
+    if @eat_here(escape) { return Char(c[0]) }
+  }
+
+  c = @rest.next_char() else fail @error("a character should be next")
+  @insist(c >= ' ' and c is not '\\' | '\'', "it should be escaped")
+  c
 }
 
 fn Reader.with_suffix(edit self, take item: Expr) -> Expr {
@@ -247,6 +314,8 @@ fn Reader.name(edit self) -> Text {
     :abnf | :abnf_7405 => @unreserved(@word("-").lower_ascii(), ["digit", "alpha"])
     :iso => @word(" ").replace(" ", "")
     :w3c => @word("_")
+    :ixml => @word("-_")
+    :bison => @unreserved(@word("_"), ["error"])
   }
 }
 
