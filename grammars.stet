@@ -6,6 +6,7 @@ import ./core/char_sets
 import ./core/checking
 import ./core/counts
 import ./core/expressions
+import ./core/naming { clash }
 import ./core/rendering
 import ./core/rewriting
 import ./notations { Notation }
@@ -28,12 +29,49 @@ pub type Grammar { pub readonly rules: List<Rule> }
 
 // The first rule is the start rule. Fails if a name is defined twice, or is used and not defined.
 pub fn Grammar.new(rules: [Rule]) -> Grammar fails GrammarError {
+  claim if succeeds {
+    every own in rules {
+      any kept in result.rules { kept.name == own.name }
+    }
+  }
+
   Grammar { rules: checking.in_reading_order(rules) }
 }
 
 // Fails only if the grammar needs a character that the notation has no way to write. Lines are
 // wrapped at `width` columns, but never inside a name or a terminal.
 pub fn Grammar.render(self, notation: Notation, width: Int = 80) -> Rendering fails Unwritable {
+  // Each of the author's rules is written.
+  claim if succeeds {
+    every own in @rules {
+      any written in result.rules { written.origin is :author(name) and name == own.name }
+    }
+  }
+
+  // No name is defined twice, or is one of the notation's own.
+  claim if succeeds {
+    every j in 0..result.rules.size {
+      every i in 0..j {
+        not clash(result.rules[i].name, result.rules[j].name, notation.names)
+      }
+    }
+  }
+
+  claim if succeeds {
+    every written in result.rules {
+      every word in notation.names.reserved { not clash(written.name, word, notation.names) }
+    }
+  }
+
+  // An invented name isn't one of the author's, even as that was before it was adapted.
+  claim if succeeds {
+    every written in result.rules {
+      if written.origin is :helper(_, _) {
+        every own in @rules { not clash(written.name, own.name, notation.names) }
+      }
+    }
+  }
+
   rendering.render(@rules, notation, width)
 }
 

@@ -56,8 +56,8 @@ pub fn CharSet.has(self, c: Char) -> Bool { @ranges.any(range => range.has(c)) }
 
 pub fn CharSet.is_empty(self) -> Bool { @ranges.is_empty() }
 
-pub fn CharSet.union(self, other: CharSet) -> CharSet {
-  claim every c: Char { result.has(c) == (@has(c) or other.has(c)) }
+pub fn CharSet.union(take self, other: CharSet) -> CharSet {
+  claim every c: Char { result.has(c) == ((old self).has(c) or other.has(c)) }
 
   merged(@ranges + other.ranges)
 }

@@ -6,20 +6,25 @@ import ../notations { NameStyle }
 // The holder of a name that no rule may be given.
 const nobody = -1
 
+// Whether two names are the same, apart from any case that the notation ignores.
+pub spec fn clash(a: Str, b: Str, style: NameStyle) -> Bool {
+  a == b or (style.ignores_case and a.lower_ascii() == b.lower_ascii())
+}
+
 // Returns names for the author's rules, followed by names for the helpers. Each is as close to the
 // given one as the style allows, and ends with a number if that's taken.
 pub fn assign(authors: [Text], helpers: [Text], style: NameStyle) -> List<Text> {
   claim result.size == authors.size + helpers.size
   claim every j in 0..result.size {
-    every i in 0..j { identity(result[i], style) != identity(result[j], style) }
+    every i in 0..j { not clash(result[i], result[j], style) }
   }
 
   claim every name in result {
-    every word in style.reserved { identity(name, style) != identity(word, style) }
+    every word in style.reserved { not clash(name, word, style) }
   }
 
   claim every at in authors.size..result.size {
-    every name in authors { identity(result[at], style) != identity(name, style) }
+    every name in authors { not clash(result[at], name, style) }
   }
 
   wanted = authors.map(name => adapted(name, style)) + helpers.map(name => adapted(name, style))
@@ -78,9 +83,8 @@ fn first_rights(authors: [Text], wanted: [Text], style: NameStyle) -> Map<Text, 
 }
 
 // What the notation sees of a name. Those that allow spaces in one, like ISO EBNF, ignore them.
-pub fn identity(name: Str, style: NameStyle) -> Text {
-  unspaced = name.replace(" ", "")
-  if style.ignores_case { unspaced.lower_ascii() } else { unspaced }
+fn identity(name: Str, style: NameStyle) -> Text {
+  if style.ignores_case { name.lower_ascii().replace(" ", "") } else { name.replace(" ", "") }
 }
 
 fn adapted(name: Str, style: NameStyle) -> Text {

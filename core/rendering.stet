@@ -49,11 +49,6 @@ data Need { helper: Int, users: List<Int> }
 
 // The rules have to be a checked grammar's.
 pub fn render(rules: [Rule], notation: Notation, width: Int) -> Rendering fails Unwritable {
-  claim if succeeds { has_distinct_names(result, notation.names) }
-  claim if succeeds {
-    every rule in rules { defines(result, rule.name) }
-  }
-
   draft = rewriting.rewrite(rules, notation)
   entries = arrange(rules, draft, notation.names)
   page = layout.Page.new(Map.of(entries, entry => (entry.rule, copy entry.name)), notation, width)
@@ -66,21 +61,26 @@ pub fn render(rules: [Rule], notation: Notation, width: Int) -> Rendering fails 
   Rendering { rules: written }
 }
 
-pub spec fn has_distinct_names(rendering: Rendering, style: NameStyle) -> Bool {
-  rules = rendering.rules
-  every j in 0..rules.size {
-    every i in 0..j {
-      naming.identity(rules[i].name, style) != naming.identity(rules[j].name, style)
-    }
-  }
-}
-
-pub spec fn defines(rendering: Rendering, authors_name: Str) -> Bool {
-  any rule in rendering.rules { rule.origin is :author(name) and name == authors_name }
-}
-
 // Names the rules, and returns them in reading order.
 fn arrange(rules: [Rule], draft: Draft, style: NameStyle) -> List<Entry> {
+  claim every j in 0..result.size {
+    every i in 0..j { not naming.clash(result[i].name, result[j].name, style) }
+  }
+
+  claim every entry in result {
+    every word in style.reserved { not naming.clash(entry.name, word, style) }
+  }
+
+  claim every entry in result {
+    if entry.origin is :helper(_, _) {
+      every rule in rules { not naming.clash(entry.name, rule.name, style) }
+    }
+  }
+
+  claim every rule in rules {
+    any entry in result { entry.origin is :author(name) and name == rule.name }
+  }
+
   needs = needs_of(draft, rules.size)
   stems = needs.map(need => stem(draft.helpers[need.helper - rules.size], need.users[0], rules))
   names = naming.assign(rules.map(rule => rule.name), stems, style)
