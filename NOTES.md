@@ -16,3 +16,19 @@
 4. No two rules get names that the notation takes for the same, and an invented name is never mine.
 5. The text uses only what I said that the notation can express.
 6. Identical helpers are written once, and each is traced to the rules of mine that need it.
+
+## Other rules
+- Each helper comes right after the first rule that needs it. In a notation with comments, it has one
+  that names up to three such rules.
+- A helper is named for the rule that it repeats, or else for the first rule that needs it.
+- A rule that would only be another name for a helper takes its place, unless the helper is shared.
+  A helper is never replaced by an author's rule that happens to be the same.
+- Names become ASCII: accents are dropped, and other characters become words such as `u6570`. One that
+  would be empty or start with a digit gets the word `rule` first.
+- A name that's taken gets a number, starting at 2. A rule whose name needed no change has the first
+  right to it, then the author's other rules, and then helpers.
+- ABNF's core rules, such as DIGIT, and Bison's `error` count as taken. They're never referred to.
+- Spaces never tell two names apart, since ISO EBNF ignores them.
+- A repeat of up to 8 that a notation can't count is written out, and a longer one is halved.
+- A choice of no alternatives, or an empty set, matches nothing, and is written as `a ::= a`.
+- What a count leaves out, such as the separator in a list of one, isn't written and can't fail.
