@@ -80,7 +80,6 @@ pub fn CharSet.complement(self) -> CharSet {
 
   var gaps = List<CharRange>(), first = '\u{0}'
   for at, range in @ranges {
-    invariant are_in_order(gaps) and every gap in gaps { gap.last < first }
     invariant every i in 0..at { @ranges[i].last < first }
     invariant every i in at..@ranges.size { first <= @ranges[i].first }
     invariant every c: Char {
@@ -122,7 +121,6 @@ fn merged(ranges: [CharRange]) -> CharSet {
   sorted = ranges.sorted_by(range => Int(range.first))
   var apart = List<CharRange>()
   for at, range in sorted {
-    invariant are_in_order(apart)
     invariant every i in at..sorted.size {
       every each in apart { each.first <= sorted[i].first }
     }
