@@ -144,7 +144,7 @@ fn expect_same_for_drawn_rules(seed: u64, chars: Str, notation: Notation, dialec
 }
 
 // Describes the notation that the reader knows by these extras.
-fn made_up(extras: Extras) -> Notation {
+pub fn made_up(extras: Extras) -> Notation {
   var notation = notations.bnf()
   if extras.has_groups { notation.group = Brackets("(", ")") }
   if extras.has_codes { notation.literals.code = Code { before: "#x" } }
@@ -208,7 +208,7 @@ test "a notation with any mix of features keeps the meaning" (
   )
 }
 
-fn preset(standard: Standard) -> Notation {
+pub fn preset(standard: Standard) -> Notation {
   match standard {
     :abnf => notations.abnf()
     :abnf_7405 => notations.abnf_7405()
@@ -317,34 +317,94 @@ test "a list has the same numbers of items" (
   )
 }
 
-// The fewest and the most x's that a rule describes. It has to describe each number between them.
-fn span(expr: Expr, rules: Map<Text, Expr>, edit known: Map<Text, (Int, Int)>) -> (Int, Int) {
+test "each standard notation allows the same numbers of repeats" {
+  standard = each(Standard.all)
+  world = World { alphabet: ['0'], max_size: 26 }
+  for count in counts_up_to(12) {
+    rules = [Rule("a", :repeat(:literal("0"), count))]
+    expect_same_strings(rules, world, preset(standard), :standard(standard))
+  }
+}
+
+test "each standard notation allows the same numbers of items in a list" {
+  standard = each(Standard.all)
+  world = World { alphabet: ['0', ','], max_size: 27 }
+  for count in counts_up_to(12) {
+    rules = [Rule("a", :separated(:literal("0"), :literal(","), count))]
+    expect_same_strings(rules, world, preset(standard), :standard(standard))
+  }
+}
+
+// Every count whose ends are no higher than this, including those that have no upper end.
+pub fn counts_up_to(most: Int) -> List<Count> {
+  var counts = List<Count>()
+  for min in 0..=most {
+    counts.push(Count.at_least(min))
+    for max in min..=most { counts.push(Count.between(min, max)) }
+  }
+
+  counts
+}
+
+// The fewest and the most 0s that a rule describes. It has to describe each number between them.
+fn span(expr: Expr, rules: Map<Text, Expr>, edit known: Map<Text, Count>) -> Count {
   match expr {
-    :literal(text) => (text.size, text.size)
+    :literal(text) | :any_case(text) => Count.exactly(text.size)
     :rule(name) => {
-      if not known.has(name) { known[name] = span(rules[name], rules, edit known) }
+      if not known.has(name) { known[name] = rule_span(name, rules, edit known) }
       known[name]
     }
     :sequence(parts) => {
       spans = parts.map(part => span(part, rules, edit known))
-      (spans.sum(each => each.0), spans.sum(each => each.1))
+      if spans.any(each => each.max is none) { return Count.at_least(spans.sum(each => each.min)) }
+      Count.between(spans.sum(each => each.min), spans.sum(each => each.max else 0))
     }
     :choice(alternatives) => {
       spans = alternatives.map(each => span(each, rules, edit known))
-      for at in 1..spans.size { expect spans[at].0 == spans[at - 1].1 + 1 }
-      (spans[0].0, spans[spans.size - 1].1)
+      for at in 1..spans.size { expect spans[at - 1].max == spans[at].min - 1 }
+      Count { min: spans[0].min, max: spans[spans.size - 1].max }
     }
-    else => panic("BNF has nothing else")
+    :repeat(item, count) => {
+      one = span(item, rules, edit known)
+      if count == Count.exactly(1) { return one }
+      expect one.min == 1
+      if count == Count.at_most(1) { return Count { min: 0, max: one.max } }
+      expect one.max == 1
+      count
+    }
+    else => panic("a repeat of 0s needs nothing else")
   }
 }
 
-test "a huge count takes few helpers, and is exact" {
-  (min, max) = each((1_000_000, 1_000_000), (0, Int.max_value()), (123_456_789, 987_654_321_012))
-  rules = [Rule("a", :repeat(:literal("x"), Count.between(min, max)))]
-  read_back = reading.read_rules(Grammar(rules).render(notations.bnf()).text(), :bnf(Extras {}))
+// The one recursive rule that's expected is `a ::= "0" | a "0"`.
+fn rule_span(name: Str, rules: Map<Text, Expr>, edit known: Map<Text, Count>) -> Count {
+  zero = Expr.literal("0")
+  plus = Expr.choice([:sequence([zero]), :sequence([:rule(name), zero])])
+  if rules[name] == plus { Count.at_least(1) } else { span(rules[name], rules, edit known) }
+}
+
+fn expect_exact_in_few_rules(count: Count, notation: Notation, dialect: Dialect) {
+  text = Grammar([Rule("a", :repeat(:literal("0"), count))]).render(notation).text()
+  read_back = reading.read_rules(text, dialect)
   expect read_back.size < 250
 
-  var known = Map<Text, (Int, Int)>()
-  expect span(:rule("a"), Map.of(read_back, rule => (copy rule.name, copy rule.body)), edit known)
-    == (min, max)
+  var known = Map<Text, Count>()
+  rules = Map.of(read_back, rule => (copy rule.name, copy rule.body))
+  expect span(:rule("a"), rules, edit known) == count
+}
+
+test "a huge count takes few helpers, and is exact" {
+  count = each(
+    Count.exactly(1_000_000),
+    Count.at_most(Int.max_value()),
+    Count.between(123_456_789, 987_654_321_012),
+    Count.between(255, 256),
+    Count.at_least(1_000_000),
+    Count.at_least(Int.max_value()),
+  )
+
+  expect_exact_in_few_rules(count, notations.bnf(), :bnf(Extras {}))
+  for standard in Standard.all {
+    expect_exact_in_few_rules(count, preset(standard), :standard(standard))
+  }
 }
