@@ -226,6 +226,17 @@ test "each standard notation keeps the meaning" (seed: u64) {
   }
 }
 
+test "no rule takes a name that the notation has for its own use, in any case" {
+  standard = each(Standard.all)
+  world = World { alphabet: ['0'], max_size: 4 }
+  for word in reading.abnf_core_rules + ["error"] {
+    for name in ["{word}!", word, word.upper_ascii(), word[..1].upper_ascii() + word[1..]] {
+      rules = [Rule("a", :sequence([:rule(name), :rule(name)])), Rule(name, :literal("0"))]
+      expect_same_strings(rules, world, preset(standard), :standard(standard))
+    }
+  }
+}
+
 // The characters that a rule for one character describes.
 fn members(expr: Expr) -> CharSet {
   match expr {

@@ -300,6 +300,12 @@ fn Reader.bare_char(edit self) -> Char {
   c
 }
 
+// RFC 5234, appendix B.1.
+pub const abnf_core_rules: List<Text> = [
+  "alpha", "bit", "char", "cr", "crlf", "ctl", "digit", "dquote", "hexdig", "htab", "lf", "lwsp",
+  "octet", "sp", "vchar", "wsp",
+]
+
 // Returns a name as the notation compares it.
 fn Reader.name(edit self) -> Text {
   standard = @dialect.standard_of() else {
@@ -311,7 +317,7 @@ fn Reader.name(edit self) -> Text {
 
   @skip_space()
   match standard {
-    :abnf | :abnf_7405 => @unreserved(@word("-").lower_ascii(), ["digit", "alpha"])
+    :abnf | :abnf_7405 => @unreserved(@word("-").lower_ascii(), abnf_core_rules)
     :iso => @word(" ").replace(" ", "")
     :w3c => @word("_")
     :ixml => @word("-_")
@@ -325,7 +331,7 @@ fn Reader.word(edit self, marks: Str) -> Text {
   word
 }
 
-fn Reader.unreserved(self, take name: Text, reserved: [Str]) -> Text {
+fn Reader.unreserved(self, take name: Text, reserved: [Text]) -> Text {
   @insist(not reserved.has(name), "the name is the notation's own")
   name
 }
