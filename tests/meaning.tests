@@ -238,7 +238,7 @@ test "no rule takes a name that the notation has for its own use, in any case" {
 }
 
 // The characters that a rule for one character describes.
-fn members(expr: Expr) -> CharSet {
+pub fn members(expr: Expr) -> CharSet {
   match expr {
     :literal(text) if text.char_count() == 1 => CharSet.of(text)
     :any_case(text) if text.char_count() == 1 => CharSet.of(text.lower_ascii() + text.upper_ascii())

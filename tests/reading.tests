@@ -201,7 +201,7 @@ fn Reader.c_char(edit self) -> Char {
   }
 
   c = @rest.next_char() else fail @error("a character should be next")
-  @insist(c >= ' ' and c is not '\\' | '\'', "it should be escaped")
+  @insist(' ' <= c <= '~' and c is not '\\' | '\'', "it should be escaped")
   c
 }
 
@@ -296,7 +296,7 @@ fn Reader.bare_class(edit self, class: Class) -> CharSet {
 fn Reader.bare_char(edit self) -> Char {
   if @eat_here("#x") { return @hex_char() }
   c = @rest.next_char() else fail @error("the class should close")
-  @insist(c > ' ' and c is not '-' | '^' | '[' | ']', "it should be a code")
+  @insist(' ' < c <= '~' and c is not '-' | '^' | '[' | ']', "it should be a code")
   c
 }
 
@@ -350,7 +350,9 @@ fn Reader.choice_up_to(edit self, close: Str) -> Expr {
 
 fn Reader.text_up_to(edit self, close: u8) -> Text {
   text = @run_of(c => c != close)
-  @insist(not text.has_controls() and @eat_here("{Char(close)}"), "the quote should close")
+  @insist(@eat_here("{Char(close)}"), "the quote should close")
+  @insist(not text.has_controls(), "a quote can't hold a control character")
+  @insist(not text.contains("\u{2028}") and not text.contains("\u{2029}"), "it's a line break")
   text
 }
 

@@ -1,0 +1,74 @@
+// A character is either written so that it reads back, or refused because the notation lacks it.
+import grammars { CharSet, Expr, Grammar, Rule, Unwritable }
+import grammars/notations
+import ./meaning
+import ./reading { Dialect, Extras, Standard }
+
+// The characters on both sides of each place where some notation treats them differently.
+fn edges() -> List<Char> {
+  var spans: List<(Int, Int)> = [(0, 0x101), (0x2027, 0x202a), (0xd7fe, 0xe001), (0xfdcf, 0xfdf0)]
+  for plane in 1..=17 { spans.push((plane * 0x10000 - 3, plane * 0x10000)) }
+  var chars = List<Char>()
+  for (first, last) in spans {
+    for code in first..=last {
+      if Char.of(u32(code)) is some(c) { chars.push(c) }
+    }
+  }
+
+  chars
+}
+
+// This is the README's table of what each notation can't write.
+fn is_unwritable(c: Char, dialect: Dialect) -> Bool {
+  match dialect {
+    :bnf(_) => c is '\0'..='\u{1f}' | '\u{7f}'..='\u{9f}' | '\u{2028}' | '\u{2029}'
+    :standard(:bison) => c == '\0' or c > '\u{7f}'
+    :standard(:abnf | :abnf_7405 | :iso | :w3c | :ixml) => false
+  }
+}
+
+// The body has to describe each of the members, which are in order, and nothing else.
+fn expect_written_or_refused(body: Expr, members: [Char], dialect: Dialect) {
+  notation = if dialect is :standard(standard) { meaning.preset(standard) } else { notations.bnf() }
+  grammar = Grammar([Rule("a", body)])
+  if members.first_where(c => is_unwritable(c, dialect)) is some(c) {
+    expect grammar.render(notation) fails Unwritable { rule: "a", character: found } and found == c
+    return
+  }
+
+  read_back = reading.read_rules(grammar.render(notation).text(), dialect)
+  expect meaning.members(read_back[0].body) == CharSet.of(Text.from_chars(members))
+}
+
+fn dialects() -> List<Dialect> {
+  [Dialect.bnf(Extras {})] + Standard.all.map(standard => Dialect.standard(standard))
+}
+
+test "a literal is refused just if the notation lacks its character" {
+  dialect = each(dialects())
+  for c in edges() {
+    expect_written_or_refused(:literal("{c}"), [c], dialect)
+    expect_written_or_refused(:any_case("{c}"), [c.upper_ascii(), c.lower_ascii()], dialect)
+  }
+}
+
+test "a set is refused just if the notation lacks one of its members" {
+  dialect = each(dialects())
+  chars = edges()
+  for at, c in chars {
+    expect_written_or_refused(:chars(CharSet.of("{c}")), [c], dialect)
+
+    // Each character is at both ends of a range, and in the middle of one.
+    run = chars[at..].first_items(3)
+    expect_written_or_refused(:chars(CharSet.of(Text.from_chars(run))), run, dialect)
+  }
+}
+
+test "each character can be the only one that a set leaves out" {
+  standard = each(Standard.abnf, :abnf_7405, :iso, :w3c, :ixml)
+  for c in edges() {
+    set = CharSet.of("{c}").complement()
+    text = Grammar([Rule("a", :chars(set))]).render(meaning.preset(standard)).text()
+    expect meaning.members(reading.read_rules(text, :standard(standard))[0].body) == set
+  }
+}
