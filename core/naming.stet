@@ -6,9 +6,10 @@ import ../notations { NameStyle }
 // The holder of a name that no rule may be given.
 const nobody = -1
 
-// Whether two names are the same, apart from any case that the notation ignores.
+// Whether two names are the same, apart from their spaces and any case that the notation ignores.
 pub spec fn clash(a: Str, b: Str, style: NameStyle) -> Bool {
-  a == b or (style.ignores_case and a.lower_ascii() == b.lower_ascii())
+  (left, right) = (a.replace(" ", ""), b.replace(" ", ""))
+  left == right or (style.ignores_case and left.lower_ascii() == right.lower_ascii())
 }
 
 // Returns names for the author's rules, followed by names for the helpers. Each is as close to the
@@ -84,7 +85,8 @@ fn first_rights(authors: [Text], wanted: [Text], style: NameStyle) -> Map<Text, 
 
 // What the notation sees of a name. Those that allow spaces in one, like ISO EBNF, ignore them.
 fn identity(name: Str, style: NameStyle) -> Text {
-  if style.ignores_case { name.lower_ascii().replace(" ", "") } else { name.replace(" ", "") }
+  joined = name.replace(" ", "")
+  if style.ignores_case { joined.lower_ascii() } else { joined }
 }
 
 fn adapted(name: Str, style: NameStyle) -> Text {
