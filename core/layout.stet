@@ -36,7 +36,7 @@ pub fn Page.new(names: Map<Int, Text>, notation: Notation, width: Int) -> Page {
 
 // Writes a rule. If it's a helper, `users` has the author's rules that need it.
 pub fn Page.definition(self, rule: Int, body: Choice, users: [Int]) -> Text {
-  var alternatives = body.map(each => @words(terms.sequence_tokens(each, @notation), rule))
+  var alternatives = body.map(each => @words(terms.sequence_tokens(each, @notation)))
   edit last = alternatives[alternatives.size - 1]
   last[last.size - 1].add(@notation.terminator)
 
@@ -80,13 +80,12 @@ fn Page.comment(self, users: [Int]) -> Text? {
 }
 
 // The runs of text between the spaces.
-fn Page.words(self, tokens: [Token], rule: Int) -> List<Text> {
+fn Page.words(self, tokens: [Token]) -> List<Text> {
   var words = List<Text>(), word = ""
   for token in tokens {
     match token {
       :word(text) => word.add(text)
-      :rule(other) => word.add(@names[other])
-      :itself => word.add(@names[rule])
+      :rule(rule) => word.add(@names[rule])
       :space => words.push(replace(edit word, ""))
     }
   }

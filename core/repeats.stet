@@ -45,7 +45,7 @@ fn Rewriter.in_form(edit self, take item: Choice, form: Form) -> Term {
 // The helper is only invented if the notation has no form for this.
 fn Rewriter.optional(edit self, take item: Choice, helper: Helper) -> Choice {
   if @form(Count.at_most(1)) is some(form) { return terms.only(@in_form(item, form)) }
-  terms.only(@helper(terms.empty() + item, helper))
+  terms.only(@helper(:plain(terms.empty() + item), helper))
 }
 
 fn Rewriter.zero_or_more(edit self, take item: Choice) -> Choice {
@@ -58,16 +58,10 @@ fn Rewriter.zero_or_more(edit self, take item: Choice) -> Choice {
 fn Rewriter.recursive_helper(
   edit self,
   take base: Sequence,
-  step: Sequence,
+  take step: Sequence,
   helper: Helper,
 ) -> Term {
-  again: Sequence = [terms.itself()]
-  longer = match @notation.recursion {
-    :left => again + step
-    :right => step + again
-  }
-
-  @helper([base, longer], helper)
+  @helper(:recursive([base], step, @notation.recursion), helper)
 }
 
 // Whether a count is halved, which takes a helper.
@@ -78,7 +72,7 @@ fn is_long(count: Count) -> Bool {
 fn Rewriter.long_repeat(edit self, unit: Term, count: Count) -> Term {
   key = (copy unit, count)
   if @long_repeats.get(key) is some(known) { return known }
-  term = @helper(@split_repeat(unit, count), @repeat_helper(terms.only(unit), count))
+  term = @helper(:plain(@split_repeat(unit, count)), @repeat_helper(terms.only(unit), count))
   @long_repeats[key] = term
   term
 }

@@ -8,7 +8,7 @@ import ./classes
 import ./counts { Count }
 import ./expressions { Expr, Rule }
 import ./literals { Piece }
-import ./terms { Choice, Sequence, Term }
+import ./terms { Body, Choice, Sequence, Term }
 
 // A rule needs a character that the notation has no way to write.
 pub data Unwritable { rule: Text, character: Char }
@@ -47,7 +47,7 @@ type Rewriter {
   notation: read Notation,
   positions: Map<Text, Int>,
   // Keeping the helpers by their bodies is what shares the identical ones.
-  helpers: Map<Choice, Helper> = Map(),
+  helpers: Map<Body, Helper> = Map(),
   // Both halves of a long repeat ask for the same shorter ones.
   long_repeats: Map<(Term, Count), Term> = Map(),
   // A large set is only listed once, however often it's used.
@@ -59,34 +59,41 @@ pub fn rewrite(rules: [Rule], notation: Notation) -> Draft fails Unwritable {
   var rewriter = Rewriter { notation, positions: Map() }
   for at, rule in rules { rewriter.positions[rule.name] = at }
 
-  var draft = Draft { bodies: [], helpers: [] }
+  var bodies = List<Body>(), helpers = List<Helper>()
   for rule in rules {
-    body = rewriter.rewrite(rule.body) catch e {
+    choice = rewriter.rewrite(rule.body) catch e {
       fail Unwritable { rule: rule.name, character: e.character }
     }
 
-    draft.bodies.push(body)
+    bodies.push(:plain(choice))
   }
 
   for (body, helper) in rewriter.helpers.into_list() {
-    draft.bodies.push(body)
-    draft.helpers.push(helper)
+    bodies.push(body)
+    helpers.push(helper)
   }
 
-  draft.absorb_helpers(rules.size)
-  draft
+  absorb_helpers(edit bodies, rules.size)
+  Draft { bodies: alternatives_of(bodies), helpers }
 }
 
 // Gives a rule the body of the helper that it's only a name for, so that nothing mentions the
 // helper any more. A shared helper stays, or `year ::= pin` could come of two rules that only look
 // alike.
-fn Draft.absorb_helpers(edit self, author_count: Int) {
-  var uses = List.filled(@bodies.size, 0)
-  for rule in @bodies.flat_map(body => terms.mentions(body)) { uses[rule] += 1 }
+fn absorb_helpers(edit bodies: List<Body>, author_count: Int) {
+  var uses = List.filled(bodies.size, 0)
+  for rule in bodies.flat_map(body => body.mentions()) { uses[rule] += 1 }
   for rule in 0..author_count {
-    helper = terms.sole_rule(@bodies[rule]) else continue
-    if helper >= author_count and uses[helper] == 1 { @bodies[rule] = @bodies[helper] }
+    :plain(choice) = bodies[rule] else continue
+    helper = terms.sole_rule(choice) else continue
+    if helper >= author_count and uses[helper] == 1 { bodies[rule] = bodies[helper] }
   }
+}
+
+fn alternatives_of(take bodies: List<Body>) -> List<Choice> {
+  var choices = List<Choice>()
+  for rule, body in take bodies { choices.push(body.alternatives(rule)) }
+  choices
 }
 
 fn Rewriter.rewrite(edit self, expr: Expr) -> Choice fails Unspellable {
@@ -116,7 +123,7 @@ fn Rewriter.choice(edit self, take alternatives: List<Sequence>) -> Choice {
 
 // Few notations can write a choice of nothing, but in all of them `a ::= a` matches nothing.
 fn Rewriter.nothing(edit self) -> Term {
-  @helper(terms.only(terms.itself()), Helper { purpose: :nothing })
+  @helper(:recursive([], [], :left), Helper { purpose: :nothing })
 }
 
 fn Rewriter.as_sequence(edit self, take choice: Choice) -> Sequence {
@@ -126,17 +133,17 @@ fn Rewriter.as_sequence(edit self, take choice: Choice) -> Sequence {
 fn Rewriter.as_atom(edit self, take choice: Choice) -> Term {
   if terms.sole_term(choice) is some(term) and term.is_atom { return term }
   if @notation.group is some(group) { return terms.bracketed(choice, group, @notation) }
-  @helper(choice, Helper { purpose: :group })
+  @helper(:plain(choice), Helper { purpose: :group })
 }
 
 // Returns one name or terminal, which is cheap to write many times. Otherwise nested repeats would
 // double in size at each level.
 fn Rewriter.as_unit(edit self, take choice: Choice) -> Term {
   if terms.sole_term(choice) is some(term) and term.tokens.size == 1 { return term }
-  @helper(choice, Helper { purpose: :group })
+  @helper(:plain(choice), Helper { purpose: :group })
 }
 
 // Refers to the helper with this body, which is invented if it's new.
-fn Rewriter.helper(edit self, body: Choice, take helper: Helper) -> Term {
+fn Rewriter.helper(edit self, body: Body, take helper: Helper) -> Term {
   terms.reference(@positions.size + @helpers.position_or_insert(body, helper))
 }

@@ -32,7 +32,7 @@ fn Rewriter.chars(edit self, set: CharSet, purpose: Purpose) -> Term fails Unspe
   term = if terminals.size == 1 {
     terminals.remove(0)
   } else {
-    @helper(terminals.map(terminal => [copy terminal]), Helper { purpose })
+    @helper(:plain(terminals.map(terminal => [copy terminal])), Helper { purpose })
   }
 
   @sets[set] = term

@@ -1,13 +1,11 @@
 // A rule's body once it has been rewritten for a notation. All but the names is already spelled.
 
-import ../notations { Brackets, Notation }
+import ../notations { Brackets, Notation, Side }
 
 pub type Token =
   | word(Text)
   // The rule with this position. The author's rules come first, and then the helpers.
   | rule(Int)
-  // The rule that this is in. It lets two recursive helpers be compared before they have positions.
-  | itself
   | space
 
 // One part of a sequence. An operator can only be put on an atom.
@@ -18,11 +16,33 @@ pub type Sequence = List<Term>
 // There's always at least one alternative.
 pub type Choice = List<Sequence>
 
+// What a rule is to match. It doesn't name the rule, so that two recursive helpers can be compared
+// before they have positions.
+pub type Body =
+  | plain(Choice)
+  // It's `rule ::= base | rule step` on the left, and `rule ::= base | step rule` on the right.
+  | recursive(base: Choice, step: Sequence, side: Side)
+
+// The body as it's written for the rule with this position.
+pub fn Body.alternatives(take self, rule: Int) -> Choice {
+  match take self {
+    :plain(choice) => choice
+    :recursive(base, step, :left) => base + [[reference(rule)] + step]
+    :recursive(base, step, :right) => base + [step + [reference(rule)]]
+  }
+}
+
+// The other rules that a body refers to.
+pub fn Body.mentions(self) -> List<Int> {
+  match self {
+    :plain(choice) => mentions(choice)
+    :recursive(base, step, _) => mentions(base) + mentions([step])
+  }
+}
+
 pub fn word(take text: Text) -> Term { Term { tokens: [:word(text)] } }
 
 pub fn reference(rule: Int) -> Term { Term { tokens: [:rule(rule)] } }
-
-pub fn itself() -> Term { Term { tokens: [:itself] } }
 
 // The choice that matches only the empty string.
 pub fn empty() -> Choice { [[]] }
