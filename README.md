@@ -94,5 +94,4 @@ whose repeats aren't greedy, so PEGs are out.
 - The strings are kept, but not the parse trees, and nothing is done about a parser's conflicts.
 - 100,000 rules take about a second. A count in the millions takes a few dozen helpers. A set is listed
   member by member where a notation has no ranges, however large it is.
-- Within one rule, time grows with the square of the nesting: 1,000 levels take 40 ms, and 10,000 take
-  5 s. Nesting also uses the stack.
+- Nesting within one rule uses the stack.

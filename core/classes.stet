@@ -37,27 +37,29 @@ fn can_negate(others: CharSet, class: Class) -> Bool {
   others.without(class.covers).is_empty() and others.ranges.all(range => can_write(range, class))
 }
 
-// Returns one class for the plan, or one for each range if a class can't hold several.
-pub fn spell(plan: Plan, class: Class) -> List<Text> {
-  if plan.inside.is_empty() { return [] }
-  brackets = if plan.is_negated {
-    class.negated else panic("it was planned")
-  } else {
-    class.brackets
-  }
-
-  // Codes go last, since a bare digit or letter after one would be read as part of it: `[#x9A]`.
-  ranges = plan.inside.ranges.sorted_by(range => not is_quoted(range, class))
-  members = ranges.map(range => member(range, class) else panic("only writable ranges are planned"))
-  insides = if class.separator is some(separator) { [members.join(separator)] } else { members }
-  insides.map(inside => "{brackets.open}{inside}{brackets.close}")
+// What goes inside each class. There's one for each range, if a class can't hold several.
+pub fn Plan.insides(self, class: Class) -> List<CharSet> {
+  if @inside.is_empty() { return [] }
+  if @is_negated or class.separator is not none { return [@inside] }
+  codes_last(@inside, class).map(range => CharSet.range(range.first, range.last))
 }
 
-// A class of just this character, for one that no literal can hold.
-pub fn spell_one(c: Char, class: Class) -> Text? {
-  if not class.covers.has(c) { return none }
-  inside = try member(CharRange { first: c, last: c }, class)
-  "{class.brackets.open}{inside}{class.brackets.close}"
+pub fn spell(inside: CharSet, is_negated: Bool, class: Class) -> Text {
+  brackets = if is_negated { class.negated else panic("it was planned") } else { class.brackets }
+  members = codes_last(inside, class)
+    .map(range => member(range, class) else panic("only writable ranges are planned"))
+
+  "{brackets.open}{members.join(class.separator else "")}{brackets.close}"
+}
+
+// Whether a class can be of just this character, for one that no literal can hold.
+pub fn can_hold(c: Char, class: Class) -> Bool {
+  class.covers.has(c) and can_write(CharRange { first: c, last: c }, class)
+}
+
+// A bare digit or letter after a code would be read as part of it: `[#x9A]`.
+fn codes_last(set: CharSet, class: Class) -> List<CharRange> {
+  set.ranges.sorted_by(range => not is_quoted(range, class))
 }
 
 fn can_write(range: CharRange, class: Class) -> Bool { member(range, class) is not none }

@@ -12,7 +12,8 @@ const dotted = Class {
 
 fn written(set: CharSet, class: Class) -> Text {
   planned = plan(set, class)
-  (spell(planned, class) + planned.listed.members().map(c => "{c}")).join(" ")
+  spelled = planned.insides(class).map(inside => spell(inside, planned.is_negated, class))
+  (spelled + planned.listed.members().map(c => "{c}")).join(" ")
 }
 
 test "a class of one range is only negated if one range is left out" {
@@ -35,5 +36,6 @@ test "a range's ends are only mixed where a separator follows it" {
 test "a class is kept to the characters that it covers" {
   class = Class { ..dotted, covers: CharSet.range('a', 'z') }
   expect written(CharSet.range('x', '|'), class) == "'x'..'z' \{ |"
-  expect spell_one('a', class) == "'a'" and spell_one('A', class) is none
+  expect can_hold('a', class) and not can_hold('A', class)
+  expect spell(CharSet.of("a"), false, class) == "'a'"
 }

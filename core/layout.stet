@@ -2,7 +2,8 @@
 
 import unicode
 import ../notations { Notation }
-import ./terms { Choice, Token }
+import ./spelling
+import ./terms { Choice }
 
 // How many rules a helper's comment names.
 const most_named = 3
@@ -36,7 +37,7 @@ pub fn Page.new(names: Map<Int, Text>, notation: Notation, width: Int) -> Page {
 
 // Writes a rule. If it's a helper, `users` has the author's rules that need it.
 pub fn Page.definition(self, rule: Int, body: Choice, users: [Int]) -> Text {
-  var alternatives = body.map(each => @words(terms.sequence_tokens(each, @notation)))
+  var alternatives = body.map(each => spelling.words(each, @names, @notation))
   edit last = alternatives[alternatives.size - 1]
   last[last.size - 1].add(@notation.terminator)
 
@@ -77,21 +78,6 @@ fn Page.comment(self, users: [Int]) -> Text? {
   named = users.first_items(most_named).map(user => @names[user][..]).join(", ")
   others = if users.size > most_named { " and {users.size - most_named} more" } else { "" }
   "{brackets.open}for {named}{others}{brackets.close}"
-}
-
-// The runs of text between the spaces.
-fn Page.words(self, tokens: [Token]) -> List<Text> {
-  var words = List<Text>(), word = ""
-  for token in tokens {
-    match token {
-      :word(text) => word.add(text)
-      :rule(rule) => word.add(@names[rule])
-      :space => words.push(replace(edit word, ""))
-    }
-  }
-
-  words.push(word)
-  words
 }
 
 // A definition that's being written. The margin is the width of what comes before its body.

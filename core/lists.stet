@@ -8,8 +8,8 @@ fn Rewriter.separated(
   take separator: Choice,
   count: Count,
 ) -> Choice {
-  if count == Count.at_least(0) and @notation.list_of_zero_or_more is some(form) {
-    return terms.only(@in_list_form(item, separator, form))
+  if terms.list_form(count, @notation) is not none {
+    return terms.only(@in_list_form(item, separator, count))
   }
 
   helper = Helper { purpose: :list(count), subject: @authors_rule(item) }
@@ -26,8 +26,8 @@ fn Rewriter.nonempty_list(
 ) -> Choice {
   further = count.after_first()
   is_any_length = further == Count.at_least(0)
-  if is_any_length and @notation.list_of_one_or_more is some(form) {
-    return terms.only(@in_list_form(item, separator, form))
+  if is_any_length and @notation.list_of_one_or_more is not none {
+    return terms.only(@in_list_form(item, separator, Count.at_least(1)))
   }
 
   unit = terms.only(@as_unit(item))
@@ -48,10 +48,9 @@ fn Rewriter.in_list_form(
   edit self,
   take item: Choice,
   take separator: Choice,
-  form: ListForm,
+  count: Count,
 ) -> Term {
   var first = @as_atom(item), second = @as_atom(separator)
-  if form.is_separator_first { swap(edit first, edit second) }
-  parts = [terms.word(form.before), first, terms.word(form.between), second, terms.word(form.after)]
-  terms.operation(parts.flat_map(part => part.tokens))
+  if terms.list_form(count, @notation)?.is_separator_first == true { swap(edit first, edit second) }
+  :list(first, second, count)
 }

@@ -7,7 +7,7 @@ part of rewriting
 fn Rewriter.repeat(edit self, take item: Choice, count: Count) -> Choice {
   if count.max == 0 or item == terms.empty() { return terms.empty() }
   if count == Count.exactly(1) { return item }
-  if @form(count) is some(form) { return terms.only(@in_form(item, form)) }
+  if @has_form(count) { return terms.only(@in_form(item, count)) }
   if count == Count.at_most(1) { return @optional(item, @repeat_helper(item, count)) }
   if count == Count.at_least(0) { return @zero_or_more(item) }
 
@@ -20,31 +20,16 @@ fn Rewriter.repeat(edit self, take item: Choice, count: Count) -> Choice {
   if is_long(count) { terms.only(@long_repeat(unit, count)) } else { @split_repeat(unit, count) }
 }
 
-// How the notation itself writes a count, if it can.
-fn Rewriter.form(self, count: Count) -> Form? {
-  special = match (count.min, count.max) {
-    (0, some(1)) => @notation.optional
-    (0, none) => @notation.zero_or_more
-    (1, none) => @notation.one_or_more
-    else => none
-  }
+fn Rewriter.has_form(self, count: Count) -> Bool { terms.repeat_form(count, @notation) is not none }
 
-  special else @notation.counted(count)
-}
-
-fn Rewriter.has_form(self, count: Count) -> Bool { @form(count) is not none }
-
-fn Rewriter.in_form(edit self, take item: Choice, form: Form) -> Term {
-  match form {
-    :prefix(operator) => terms.operation(terms.word(operator).tokens + @as_atom(item).tokens)
-    :suffix(operator) => terms.operation(@as_atom(item).tokens + terms.word(operator).tokens)
-    :around(brackets) => terms.bracketed(item, brackets, @notation)
-  }
+fn Rewriter.in_form(edit self, take item: Choice, count: Count) -> Term {
+  if terms.repeat_form(count, @notation) is some(:around(_)) { return :repeat(item, count) }
+  :repeat(terms.only(@as_atom(item)), count)
 }
 
 // The helper is only invented if the notation has no form for this.
 fn Rewriter.optional(edit self, take item: Choice, helper: Helper) -> Choice {
-  if @form(Count.at_most(1)) is some(form) { return terms.only(@in_form(item, form)) }
+  if @has_form(Count.at_most(1)) { return terms.only(@in_form(item, Count.at_most(1))) }
   terms.only(@helper(:plain(terms.empty() + item), helper))
 }
 

@@ -2,7 +2,7 @@
 
 part lists, repeats, terminals
 
-import ../notations { Form, ListForm, Notation }
+import ../notations { Notation }
 import ./char_sets { CharSet }
 import ./classes
 import ./counts { Count }
@@ -101,7 +101,7 @@ fn Rewriter.rewrite(edit self, expr: Expr) -> Choice fails Unspellable {
     :literal(text) => [@literal(text, is_any_case: false)]
     :any_case(text) => [@literal(text, is_any_case: true)]
     :chars(set) => terms.only(@chars(set, :chars))
-    :rule(name) => terms.only(terms.reference(@positions[name]))
+    :rule(name) => terms.only(:rule(@positions[name]))
     :sequence(parts) => @sequence(parts)
     :choice(alternatives) => @choice(alternatives.flat_map(each => @rewrite(each)))
     // What a count leaves out isn't rewritten, since the notation may not be able to write it.
@@ -131,19 +131,19 @@ fn Rewriter.as_sequence(edit self, take choice: Choice) -> Sequence {
 }
 
 fn Rewriter.as_atom(edit self, take choice: Choice) -> Term {
-  if terms.sole_term(choice) is some(term) and term.is_atom { return term }
-  if @notation.group is some(group) { return terms.bracketed(choice, group, @notation) }
+  if terms.sole_term(choice) is some(term) and term.is_atom(@notation) { return term }
+  if @notation.group is not none { return :group(choice) }
   @helper(:plain(choice), Helper { purpose: :group })
 }
 
 // Returns one name or terminal, which is cheap to write many times. Otherwise nested repeats would
 // double in size at each level.
 fn Rewriter.as_unit(edit self, take choice: Choice) -> Term {
-  if terms.sole_term(choice) is some(term) and term.tokens.size == 1 { return term }
+  if terms.sole_term(choice) is some(term) and term.is_word() { return term }
   @helper(:plain(choice), Helper { purpose: :group })
 }
 
 // Refers to the helper with this body, which is invented if it's new.
 fn Rewriter.helper(edit self, body: Body, take helper: Helper) -> Term {
-  terms.reference(@positions.size + @helpers.position_or_insert(body, helper))
+  :rule(@positions.size + @helpers.position_or_insert(body, helper))
 }

@@ -1,15 +1,22 @@
-// A rule's body once it has been rewritten for a notation. All but the names is already spelled.
+// A rule's body once it has been rewritten for a notation, and before it's spelled.
 
-import ../notations { Brackets, Notation, Side }
+import ../notations { Form, ListForm, Notation, Side }
+import ./char_sets { CharSet }
+import ./counts { Count }
 
-pub type Token =
-  | word(Text)
+// One part of a sequence.
+pub type Term =
+  // In the notation's quote with this position.
+  | quoted(quote: Int, chars: List<Char>)
+  | coded(List<Char>)
+  | class(inside: CharSet, is_negated: Bool)
   // The rule with this position. The author's rules come first, and then the helpers.
   | rule(Int)
-  | space
-
-// One part of a sequence. An operator can only be put on an atom.
-pub data Term { tokens: List<Token>, is_atom: Bool = true }
+  | group(Choice)
+  // In the notation's own form for the count.
+  | repeat(item: Choice, count: Count)
+  // The item and the separator, in the order that the notation's form has them.
+  | list(first: Term, second: Term, count: Count)
 
 pub type Sequence = List<Term>
 
@@ -27,8 +34,8 @@ pub type Body =
 pub fn Body.alternatives(take self, rule: Int) -> Choice {
   match take self {
     :plain(choice) => choice
-    :recursive(base, step, :left) => base + [[reference(rule)] + step]
-    :recursive(base, step, :right) => base + [step + [reference(rule)]]
+    :recursive(base, step, :left) => base + [[Term.rule(rule)] + step]
+    :recursive(base, step, :right) => base + [step + [Term.rule(rule)]]
   }
 }
 
@@ -39,10 +46,6 @@ pub fn Body.mentions(self) -> List<Int> {
     :recursive(base, step, _) => mentions(base) + mentions([step])
   }
 }
-
-pub fn word(take text: Text) -> Term { Term { tokens: [:word(text)] } }
-
-pub fn reference(rule: Int) -> Term { Term { tokens: [:rule(rule)] } }
 
 // The choice that matches only the empty string.
 pub fn empty() -> Choice { [[]] }
@@ -56,41 +59,65 @@ pub fn sole_term(choice: Choice) -> read Term? {
 
 // Returns the rule's position, if a choice is just its name.
 pub fn sole_rule(choice: Choice) -> Int? {
-  [:rule(rule)] = (try sole_term(choice)).tokens else return none
+  :rule(rule) = try sole_term(choice) else return none
   rule
 }
 
-pub fn bracketed(choice: Choice, brackets: Brackets, notation: Notation) -> Term {
-  var tokens: List<Token> = [:word(brackets.open)]
-  tokens.append(choice_tokens(choice, notation))
-  tokens.push(:word(brackets.close))
-  Term { tokens }
+// How the notation itself writes a count, if it can.
+pub fn repeat_form(count: Count, notation: Notation) -> Form? {
+  special = match (count.min, count.max) {
+    (0, some(1)) => notation.optional
+    (0, none) => notation.zero_or_more
+    (1, none) => notation.one_or_more
+    else => none
+  }
+
+  special else notation.counted(count)
 }
 
-// An operator's result isn't an atom, since `item*?` and `2*3item` can mean other things.
-pub fn operation(take tokens: List<Token>) -> Term { Term { tokens, is_atom: false } }
-
-pub fn choice_tokens(choice: Choice, notation: Notation) -> List<Token> {
-  between: List<Token> = [:space, :word(notation.choice_mark), :space]
-  choice.map(sequence => sequence_tokens(sequence, notation)).join(between)
+// How the notation itself writes a list of so many items, if it can.
+pub fn list_form(count: Count, notation: Notation) -> ListForm? {
+  match (count.min, count.max) {
+    (0, none) => notation.list_of_zero_or_more
+    (1, none) => notation.list_of_one_or_more
+    else => none
+  }
 }
 
-pub fn sequence_tokens(sequence: Sequence, notation: Notation) -> List<Token> {
-  if sequence.is_empty() { return [:word(notation.empty)] }
-  between: List<Token> = [:word(notation.sequence_mark), :space]
-  sequence.map(term => term.tokens).join(between)
+// An operator can only be put on an atom. Its result isn't one, since `item*?` and `2*3item` can
+// mean other things.
+pub fn Term.is_atom(self, notation: Notation) -> Bool {
+  match self {
+    :quoted(_, _) | :coded(_) | :class(_, _) | :rule(_) | :group(_) => true
+    :repeat(_, count) => repeat_form(count, notation) is some(:around(_))
+    :list(_, _, _) => false
+  }
 }
+
+// Whether it's one name or terminal.
+pub fn Term.is_word(self) -> Bool { self is :quoted(_, _) | :coded(_) | :class(_, _) | :rule(_) }
 
 // The rules that a choice refers to by their positions, from left to right.
 pub fn mentions(choice: Choice) -> List<Int> {
   var rules = List<Int>()
+  add_mentions(choice, edit rules)
+  rules
+}
+
+fn add_mentions(choice: Choice, edit rules: List<Int>) {
   for sequence in choice {
-    for term in sequence {
-      for token in term.tokens {
-        if token is :rule(rule) { rules.push(rule) }
-      }
+    for term in sequence { term.add_mentions(edit rules) }
+  }
+}
+
+fn Term.add_mentions(self, edit rules: List<Int>) {
+  match self {
+    :quoted(_, _) | :coded(_) | :class(_, _) => {}
+    :rule(rule) => rules.push(rule)
+    :group(choice) | :repeat(choice, _) => add_mentions(choice, edit rules)
+    :list(first, second, _) => {
+      first.add_mentions(edit rules)
+      second.add_mentions(edit rules)
     }
   }
-
-  rules
 }

@@ -52,7 +52,7 @@ fn main() {
   check("all of Unicode, listed", [Rule("a", chars(CharSet.all()))], coded, "| ", 1_112_063)
 
   var deep = literal("x")
-  for _ in 0..1000 { deep = optional(sequence([literal("<"), deep])) }
-  check("deep nesting in helpers", [Rule("a", deep)], bnf, "::=", 1000)
-  check("deep nesting in brackets", [Rule("a", deep)], notations.w3c_ebnf(), ")?", 1000)
+  for _ in 0..10_000 { deep = optional(sequence([literal("<"), deep])) }
+  check("deep nesting in helpers", [Rule("a", deep)], bnf, "::=", 10_000)
+  check("deep nesting in brackets", [Rule("a", deep)], notations.w3c_ebnf(), ")?", 10_000)
 }
