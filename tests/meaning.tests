@@ -5,7 +5,7 @@ import grammars/notations {
   Brackets, Class, Code, Form, ListForm, LiteralStyle, Notation, Quote, Side,
 }
 import ./model { World }
-import ./reading { Dialect, Extras, Standard }
+import ./reading { Definition, Dialect, Extras, Standard }
 
 // Characters that some notation gives a meaning to.
 const printable = "\"'\\ -]^#x0F,"
@@ -89,17 +89,20 @@ fn expect_same_strings(rules: [Rule], world: World, notation: Notation, dialect:
     if written.origin is :author(name) { expect found[read_back[at].name] == wanted[name] }
   }
 
-  expect_true_traces(rendering, read_back)
+  expect_true_traces(rendering, reading.read_definitions(rendering.text(), dialect))
 }
 
 // Follows each of the author's rules through the text, to see which helpers it really needs.
-fn expect_true_traces(rendering: Rendering, read_back: [Rule]) {
-  var users = List.filled(read_back.size, List<Text>()), bodies = List<Expr>(), latest = ""
+fn expect_true_traces(rendering: Rendering, read_back: [Definition]) {
+  var users = Map<Int, List<Text>>(), bodies = List<Expr>(), latest = ""
   for at, written in rendering.rules {
     if written.origin is :author(name) {
-      add_user(name, read_back[at].body, rendering, read_back, edit users)
+      add_user(name, read_back[at].mentions, rendering, read_back, edit users)
     }
   }
+
+  // The helpers are written in the order that a reader meets them.
+  expect users.keys().is_sorted()
 
   for at, written in rendering.rules {
     match written.origin {
@@ -115,25 +118,19 @@ fn expect_true_traces(rendering: Rendering, read_back: [Rule]) {
 
 fn add_user(
   user: Str,
-  expr: Expr,
+  mentions: [Text],
   rendering: Rendering,
-  read_back: [Rule],
-  edit users: List<List<Text>>,
+  read_back: [Definition],
+  edit users: Map<Int, List<Text>>,
 ) {
-  match expr {
-    :literal(_) | :any_case(_) | :chars(_) => {}
-    :rule(name) => {
-      at = read_back.find_where(rule => rule.name == name) else panic("the reader checked that")
-      if rendering.rules[at].origin is :author(_) or users[at].has(user) { return }
-      users[at].push(user)
-      add_user(user, read_back[at].body, rendering, read_back, edit users)
+  for name in mentions {
+    at = read_back.find_where(rule => rule.name == name) else panic("the reader checked that")
+    if rendering.rules[at].origin is :author(_) or users.get_or_insert(at, []).has(user) {
+      continue
     }
-    :sequence(parts) | :choice(parts) => for part in parts {
-      add_user(user, part, rendering, read_back, edit users)
-    }
-    :repeat(item, _) => add_user(user, item, rendering, read_back, edit users)
-    :separated(item, separator, _) =>
-      add_user(user, :sequence([item, separator]), rendering, read_back, edit users)
+
+    users[at].push(user)
+    add_user(user, read_back[at].mentions, rendering, read_back, edit users)
   }
 }
 

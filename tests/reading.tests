@@ -38,9 +38,12 @@ fn Dialect.standard_of(self) -> Standard? {
 
 pub data Unreadable { why: Text, at: Text }
 
+// A rule, and the names in its body from left to right.
+pub data Definition { name: Text, body: Expr, mentions: List<Text> }
+
 // Fails unless each rule that's mentioned is defined, and only once.
-pub fn read_rules(text: Str, dialect: Dialect) -> List<Rule> {
-  var rules = List<Rule>(), defined = Set<Text>(), mentioned = Set<Text>()
+pub fn read_definitions(text: Str, dialect: Dialect) -> List<Definition> {
+  var found = List<Definition>(), defined = Set<Text>()
   for definition in definitions(text) {
     var reader = Reader { rest: definition, dialect }
     rule = reader.definition()
@@ -48,15 +51,18 @@ pub fn read_rules(text: Str, dialect: Dialect) -> List<Rule> {
       fail Unreadable { why: "it's defined twice", at: definition }
     }
 
-    mentioned.add_all(reader.mentioned)
-    rules.push(rule)
+    found.push(Definition { name: rule.name, body: rule.body, mentions: reader.mentioned })
   }
 
-  for name in mentioned {
+  for name in found.flat_map(each => each.mentions) {
     if not defined.has(name) { fail Unreadable { why: "it isn't defined", at: name } }
   }
 
-  rules
+  found
+}
+
+pub fn read_rules(text: Str, dialect: Dialect) -> List<Rule> {
+  read_definitions(text, dialect).map(each => Rule(each.name, each.body))
 }
 
 // An indented line continues the one above.
@@ -69,7 +75,7 @@ fn definitions(text: Str) -> List<Text> {
   found
 }
 
-type Reader { rest: Str, dialect: Dialect, mentioned: Set<Text> = Set() }
+type Reader { rest: Str, dialect: Dialect, mentioned: List<Text> = [] }
 
 fn Reader.definition(edit self) -> Rule {
   name = @name()
@@ -338,7 +344,7 @@ fn Reader.unreserved(self, take name: Text, reserved: [Text]) -> Text {
 
 fn Reader.mention(edit self) -> Expr {
   name = @name()
-  @mentioned.add(name)
+  @mentioned.push(name)
   :rule(name)
 }
 
