@@ -3,7 +3,7 @@
 pub module
 
 import ./core/char_sets
-import ./core/checking
+import ./core/checking { defines_all_mentions, has_unique_names }
 import ./core/counts
 import ./core/expressions
 import ./core/naming { clash }
@@ -26,14 +26,22 @@ pub type Purpose = rewriting.Purpose
 
 // Rules that have been checked, in reading order.
 pub type Grammar { pub readonly rules: List<Rule> }
+  claim has_unique_names(@rules) and defines_all_mentions(@rules)
 
 // The first rule is the start rule. Fails if a name is defined twice, or is used and not defined.
 pub fn Grammar.new(rules: [Rule]) -> Grammar fails GrammarError {
+  claim succeeds == (rules.size > 0 and has_unique_names(rules) and defines_all_mentions(rules))
+
+  // The rules are only put in another order, and the start rule stays first.
   claim if succeeds {
-    every own in rules {
-      any kept in result.rules { kept.name == own.name }
-    }
+    every own in rules { result.rules.has(own) }
   }
+
+  claim if succeeds {
+    every kept in result.rules { rules.has(kept) }
+  }
+
+  claim if succeeds { result.rules.first() == rules[0] }
 
   Grammar { rules: checking.in_reading_order(rules) }
 }

@@ -15,11 +15,25 @@ GrammarError is Shown {
   }
 }
 
+pub spec fn has_unique_names(rules: [Rule]) -> Bool {
+  every j in 0..rules.size {
+    every i in 0..j { rules[i].name != rules[j].name }
+  }
+}
+
+pub spec fn defines_all_mentions(rules: [Rule]) -> Bool {
+  every user in rules {
+    every name: Text {
+      if user.body.refers_to(name) {
+        any rule in rules { rule.name == name }
+      }
+    }
+  }
+}
+
 // Returns each rule's position, by its name.
 pub fn positions_of(rules: [Rule]) -> Map<Text, Int> fails GrammarError {
-  claim fails == any j in 0..rules.size {
-    any i in 0..j { rules[i].name == rules[j].name }
-  }
+  claim succeeds == has_unique_names(rules)
 
   var positions = Map<Text, Int>()
   for at, rule in rules {

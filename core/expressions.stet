@@ -19,8 +19,22 @@ pub data Rule { name: Text, body: Expr }
 
 pub fn Rule.new(take name: Text, take body: Expr) -> Rule { Rule { name, body } }
 
+pub spec fn Expr.refers_to(self, name: Str) -> Bool {
+  match self {
+    :literal(_) | :any_case(_) | :chars(_) => false
+    :rule(other) => other == name
+    :sequence(parts) | :choice(parts) => any part in parts { part.refers_to(name) }
+    :repeat(item, _) => item.refers_to(name)
+    :separated(item, separator, _) => item.refers_to(name) or separator.refers_to(name)
+  }
+}
+
 // Adds the name of each rule that this refers to, from left to right.
 internal fn Expr.add_mentions(self, edit names: List<Text>) {
+  claim every name: Text {
+    names.has(name) == ((old names).has(name) or @refers_to(name))
+  }
+
   match self {
     :literal(_) | :any_case(_) | :chars(_) => {}
     :rule(name) => names.push(name)

@@ -9,12 +9,14 @@ pub fn depth_first(mentions: [List<Int>], roots: [Int]) -> List<Int> {
   }
 
   claim every root in roots { result.has(root) }
+  claim result.first() == roots.first()
   claim every rule in result {
     0 <= rule < mentions.size and every other in mentions[rule] { result.has(other) }
   }
 
   var met = Set<Int>(), waiting = roots.reversed()
   while waiting.pop() is some(rule) {
+    invariant (met.keys().first() else waiting.last()) == roots.first()
     invariant every root in roots { met.has(root) or waiting.has(root) }
     invariant every done in met {
       0 <= done < mentions.size

@@ -23,6 +23,7 @@ pub fn words(sequence: Sequence, names: Map<Int, Text>, notation: Notation) -> L
   take speller.words
 }
 
+// allow(may-not-terminate): each time round, it has gone into a part of the choice.
 fn Speller.add_choice(edit self, choice: Choice) {
   for at, sequence in choice {
     if at > 0 {
