@@ -80,7 +80,13 @@ pub fn Grammar.render(self, notation: Notation, width: Int = 80) -> Rendering fa
     }
   }
 
-  rendering.render(@rules, notation, width)
+  // The text is spelled from an outline, in which each rule that's referred to is defined once.
+  claim if succeeds {
+    outline = rendering.outline(@rules, notation)
+    result == outline.write(notation, width) and outline.defines_each_mention_once()
+  }
+
+  rendering.outline(@rules, notation).write(notation, width)
 }
 
 // Exactly this text, in this case.

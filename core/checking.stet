@@ -34,6 +34,14 @@ pub spec fn defines_all_mentions(rules: [Rule]) -> Bool {
 // Returns each rule's position, by its name.
 pub fn positions_of(rules: [Rule]) -> Map<Text, Int> fails GrammarError {
   claim succeeds == has_unique_names(rules)
+  claim if succeeds { result.size == rules.size }
+  claim if succeeds {
+    every name, at in result { 0 <= at < rules.size and rules[at].name == name }
+  }
+
+  claim if succeeds {
+    every at, rule in rules { result.get(rule.name) == at }
+  }
 
   var positions = Map<Text, Int>()
   for at, rule in rules {

@@ -1,7 +1,7 @@
 // Writes rules as lines of text, with their bodies in one column.
 
 import unicode
-import ../notations { Notation }
+import ../notations { NameStyle, Notation }
 import ./spelling
 import ./terms { Choice }
 
@@ -17,7 +17,13 @@ pub type Page {
   width: Int?,
 }
 
+pub spec fn Page.has_name(self, rule: Int, name: Str, style: NameStyle) -> Bool {
+  @names.get(rule) is some(written) and written == style.open + name + style.close
+}
+
 pub fn Page.new(names: Map<Int, Text>, notation: Notation, width: Int) -> Page {
+  claim every rule, name in names { result.has_name(rule, name, notation.names) }
+
   style = notation.names
   var page = Page {
     notation,

@@ -8,6 +8,9 @@ fn Rewriter.separated(
   take separator: Choice,
   count: Count,
 ) -> Choice {
+  proved require @can_write(item), @can_write(separator)
+  claim @can_write(result)
+
   if terms.list_form(count, @notation) is not none {
     return terms.only(@in_list_form(item, separator, count))
   }
@@ -24,6 +27,9 @@ fn Rewriter.nonempty_list(
   take separator: Choice,
   count: Count,
 ) -> Choice {
+  proved require @can_write(item), @can_write(separator)
+  claim @can_write(result)
+
   further = count.after_first()
   is_any_length = further == Count.at_least(0)
   if is_any_length and @notation.list_of_one_or_more is not none {
@@ -50,6 +56,9 @@ fn Rewriter.in_list_form(
   take separator: Choice,
   count: Count,
 ) -> Term {
+  proved require @can_write(item), @can_write(separator)
+  claim @can_write_one(result)
+
   var first = @as_atom(item), second = @as_atom(separator)
   if terms.list_form(count, @notation)?.is_separator_first == true { swap(edit first, edit second) }
   :list(first, second, count)

@@ -1,13 +1,14 @@
 // Puts the author's rules and their helpers in order, names them, and writes them out.
 
 import ../notations { NameStyle, Notation }
+import ./checking
 import ./counts { Count }
 import ./expressions { Rule }
 import ./layout
 import ./naming
 import ./order
 import ./rewriting { Draft, Helper, Purpose, Unwritable }
-import ./terms
+import ./terms { Choice }
 
 // The rules in reading order. Each helper comes after the first rule that needs it.
 pub data Rendering { rules: List<WrittenRule> }
@@ -36,7 +37,7 @@ pub fn Rendering.name_of(self, authors_name: Str) -> Str? {
 }
 
 // A rule that will be written.
-data Entry {
+pub data Entry {
   // Its position in the draft.
   rule: Int,
   name: Text,
@@ -47,15 +48,61 @@ data Entry {
 // A helper's position in the draft, and those of the author's rules that need it.
 data Need { helper: Int, users: List<Int> }
 
-// The rules have to be a checked grammar's.
-pub fn render(rules: [Rule], notation: Notation, width: Int) -> Rendering fails Unwritable {
+// A rendering before it's spelled: the rules to write, and their bodies by position.
+pub data Outline { entries: List<Entry>, bodies: List<Choice> }
+
+// No position is written twice, and each one that a written body refers to is written.
+pub spec fn Outline.defines_each_mention_once(self) -> Bool {
+  are_distinct(@entries) and are_closed(@entries, @bodies)
+}
+
+spec fn are_distinct(entries: [Entry]) -> Bool {
+  every j in 0..entries.size {
+    every i in 0..j { entries[i].rule != entries[j].rule }
+  }
+}
+
+spec fn are_closed(entries: [Entry], bodies: [Choice]) -> Bool {
+  every user in entries {
+    0 <= user.rule < bodies.size and every rule: Int {
+      if terms.refers_to(bodies[user.rule], rule) {
+        any entry in entries { entry.rule == rule }
+      }
+    }
+  }
+}
+
+pub fn outline(rules: [Rule], notation: Notation) -> Outline fails Unwritable {
+  proved require checking.has_unique_names(rules)
+  claim if succeeds { result.defines_each_mention_once() }
+
   draft = rewriting.rewrite(rules, notation)
-  entries = arrange(rules, draft, notation.names)
-  page = layout.Page.new(Map.of(entries, entry => (entry.rule, copy entry.name)), notation, width)
-  written = entries.map(entry => WrittenRule {
+  Outline { entries: arrange(rules, draft, notation.names), bodies: draft.bodies }
+}
+
+pub fn Outline.write(self, notation: Notation, width: Int) -> Rendering {
+  proved require @defines_each_mention_once()
+  claim result.rules.size == @entries.size
+  claim every at, entry in @entries {
+    result.rules[at].name == entry.name and result.rules[at].origin == entry.origin
+  }
+
+  // Wherever a body refers to a rule, the page has the name that the rule is defined by.
+  claim before layout.Page.definition(page, own, body, _) {
+    every rule: Int {
+      if rule == own or terms.refers_to(body, rule) {
+        any entry in @entries {
+          entry.rule == rule and page.has_name(rule, entry.name, notation.names)
+        }
+      }
+    }
+  }
+
+  page = layout.Page.new(Map.of(@entries, entry => (entry.rule, copy entry.name)), notation, width)
+  written = @entries.map(entry => WrittenRule {
     name: entry.name,
     origin: entry.origin,
-    text: page.definition(entry.rule, draft.bodies[entry.rule], entry.users),
+    text: page.definition(entry.rule, @bodies[entry.rule], entry.users),
   })
 
   Rendering { rules: written }
@@ -63,6 +110,8 @@ pub fn render(rules: [Rule], notation: Notation, width: Int) -> Rendering fails 
 
 // Names the rules, and returns them in reading order.
 fn arrange(rules: [Rule], draft: Draft, style: NameStyle) -> List<Entry> {
+  proved require draft.bodies.size == rules.size + draft.helpers.size and draft.has_all_mentions()
+  claim are_distinct(result) and are_closed(result, draft.bodies)
   claim every j in 0..result.size {
     every i in 0..j { not naming.clash(result[i].name, result[j].name, style) }
   }
@@ -89,7 +138,13 @@ fn arrange(rules: [Rule], draft: Draft, style: NameStyle) -> List<Entry> {
   var followers = List.filled(names.size, List<Int>())
   for at, need in needs { followers[need.users[0]].push(rules.size + at) }
 
-  order.depth_first(followers, List.filled_by(rules.size, at => at)).map(at => {
+  in_order = order.depth_first(followers, List.filled_by(rules.size, at => at))
+  prove every at, need in needs { followers[need.users[0]].has(rules.size + at) }
+  prove every at in 0..names.size { in_order.has(at) } by {
+    if at >= rules.size { prove in_order.has(needs[at - rules.size].users[0]) }
+  }
+
+  entries = in_order.map(at => {
     if at < rules.size {
       return Entry { rule: at, name: names[at], origin: :author(rules[at].name) }
     }
@@ -99,19 +154,79 @@ fn arrange(rules: [Rule], draft: Draft, style: NameStyle) -> List<Entry> {
     origin = Origin.helper(purpose, need.users.map(user => rules[user].name))
     Entry { rule: need.helper, name: names[at], origin, users: need.users }
   })
+
+  prove every at in 0..rules.size {
+    any entry in entries { entry.rule == at }
+  }
+
+  prove every at, need in needs {
+    any entry in entries { entry.rule == need.helper }
+  } by {
+    prove in_order.has(rules.size + at)
+  }
+
+  prove every entry in entries { 0 <= entry.rule < rules.size or is_needed(entry.rule, needs) }
+  entries
+}
+
+spec fn is_needed(helper: Int, needs: [Need]) -> Bool {
+  any need in needs { need.helper == helper }
 }
 
 // Returns the helpers in the order that they're first needed.
 fn needs_of(draft: Draft, author_count: Int) -> List<Need> {
-  mentions = draft.bodies.map(body => terms.mentions(body).filter(rule => rule >= author_count))
-  var users_by_helper = Map<Int, List<Int>>()
-  for user in 0..author_count {
-    for helper in order.depth_first(mentions, mentions[user]) {
-      users_by_helper.get_or_insert(helper, []).push(user)
+  proved require 0 <= author_count <= draft.bodies.size and draft.has_all_mentions()
+  claim every j in 0..result.size {
+    every i in 0..j { result[i].helper != result[j].helper }
+  }
+
+  claim every need in result { author_count <= need.helper < draft.bodies.size }
+  claim every need in result { need.users.size > 0 and 0 <= need.users[0] < author_count }
+  claim every user in 0..draft.bodies.size {
+    every rule in author_count..draft.bodies.size {
+      if terms.refers_to(draft.bodies[user], rule)
+          and (user < author_count or is_needed(user, result)) {
+        is_needed(rule, result)
+      }
     }
   }
 
+  mentions = draft.bodies.map(body => terms.mentions(body).filter(rule => rule >= author_count))
+  prove every at, body in draft.bodies {
+    every rule: Int {
+      mentions[at].has(rule) == (rule >= author_count and terms.refers_to(body, rule))
+    }
+  }
+
+  var users_by_helper = Map<Int, List<Int>>()
+  for user in 0..author_count {
+    invariant every helper, users in users_by_helper {
+      author_count <= helper < mentions.size and users.size > 0 and 0 <= users[0] < author_count
+    }
+
+    invariant every at in 0..mentions.size {
+      if at < user or users_by_helper.has(at) {
+        every other in mentions[at] { users_by_helper.has(other) }
+      }
+    }
+
+    add_user(edit users_by_helper, user, order.depth_first(mentions, mentions[user]))
+  }
+
   users_by_helper.map((helper, users) => Need { helper, users })
+}
+
+fn add_user(edit users_by_helper: Map<Int, List<Int>>, user: Int, helpers: [Int]) {
+  proved require every _, users in users_by_helper { users.size > 0 }
+  claim every helper: Int {
+    users_by_helper.has(helper) == ((old users_by_helper).has(helper) or helpers.has(helper))
+  }
+
+  claim every helper, users in users_by_helper {
+    users.first() == ((old users_by_helper).get(helper)?.first() else user)
+  }
+
+  for helper in helpers { users_by_helper.get_or_insert(helper, []).push(user) }
 }
 
 // The name that a helper would like.

@@ -5,6 +5,9 @@ part of rewriting
 // allow(may-not-terminate): each call has a simpler count, and a long one is halved, so it goes
 // a few hundred calls deep at most.
 fn Rewriter.repeat(edit self, take item: Choice, count: Count) -> Choice {
+  proved require @can_write(item)
+  claim @can_write(result)
+
   if count.max == 0 or item == terms.empty() { return terms.empty() }
   if count == Count.exactly(1) { return item }
   if @has_form(count) { return terms.only(@in_form(item, count)) }
@@ -23,17 +26,26 @@ fn Rewriter.repeat(edit self, take item: Choice, count: Count) -> Choice {
 fn Rewriter.has_form(self, count: Count) -> Bool { terms.repeat_form(count, @notation) is not none }
 
 fn Rewriter.in_form(edit self, take item: Choice, count: Count) -> Term {
+  proved require @can_write(item)
+  claim @can_write_one(result)
+
   if terms.repeat_form(count, @notation) is some(:around(_)) { return :repeat(item, count) }
   :repeat(terms.only(@as_atom(item)), count)
 }
 
 // The helper is only invented if the notation has no form for this.
 fn Rewriter.optional(edit self, take item: Choice, helper: Helper) -> Choice {
+  proved require @can_write(item)
+  claim @can_write(result)
+
   if @has_form(Count.at_most(1)) { return terms.only(@in_form(item, Count.at_most(1))) }
   terms.only(@helper(:plain(terms.empty() + item), helper))
 }
 
 fn Rewriter.zero_or_more(edit self, take item: Choice) -> Choice {
+  proved require @can_write(item)
+  claim @can_write(result)
+
   helper = @repeat_helper(item, Count.at_least(0))
   if @has_form(Count.at_least(1)) { return @optional(@repeat(item, Count.at_least(1)), helper) }
   terms.only(@recursive_helper([], @as_sequence(item), helper))
@@ -46,6 +58,9 @@ fn Rewriter.recursive_helper(
   take step: Sequence,
   helper: Helper,
 ) -> Term {
+  proved require @can_write_all(base), @can_write_all(step)
+  claim @can_write_one(result)
+
   @helper(:recursive([base], step, @notation.recursion), helper)
 }
 
@@ -55,6 +70,9 @@ fn is_long(count: Count) -> Bool {
 }
 
 fn Rewriter.long_repeat(edit self, unit: Term, count: Count) -> Term {
+  proved require @can_write_one(unit)
+  claim @can_write_one(result)
+
   key = (copy unit, count)
   if @long_repeats.get(key) is some(known) { return known }
   term = @helper(:plain(@split_repeat(unit, count)), @repeat_helper(terms.only(unit), count))
@@ -63,6 +81,9 @@ fn Rewriter.long_repeat(edit self, unit: Term, count: Count) -> Term {
 }
 
 fn Rewriter.split_repeat(edit self, unit: Term, count: Count) -> Choice {
+  proved require @can_write_one(unit)
+  claim @can_write(result)
+
   item = terms.only(unit)
   match count.split(open_min: if @has_form(Count.at_least(0)) { 0 } else { 1 }) {
     :after(times, rest) => @concatenation(@repeat(item, Count.exactly(times)), @repeat(item, rest))
@@ -73,6 +94,9 @@ fn Rewriter.split_repeat(edit self, unit: Term, count: Count) -> Choice {
 }
 
 fn Rewriter.concatenation(edit self, take first: Choice, take second: Choice) -> Choice {
+  proved require @can_write(first), @can_write(second)
+  claim @can_write(result)
+
   [@as_sequence(first) + @as_sequence(second)]
 }
 

@@ -4,6 +4,7 @@ part lists, repeats, terminals
 
 import ../notations { Notation }
 import ./char_sets { CharSet }
+import ./checking
 import ./classes
 import ./counts { Count }
 import ./expressions { Expr, Rule }
@@ -37,6 +38,14 @@ pub type Purpose =
 // The bodies are those of the author's rules, followed by one for each helper.
 pub data Draft { bodies: List<Choice>, helpers: List<Helper> }
 
+pub spec fn Draft.has_all_mentions(self) -> Bool {
+  every body in @bodies {
+    every rule: Int {
+      if terms.refers_to(body, rule) { 0 <= rule < @bodies.size }
+    }
+  }
+}
+
 pub data Helper {
   purpose: Purpose,
   // The position of the author's rule that it repeats, if it repeats one.
@@ -53,14 +62,56 @@ type Rewriter {
   // A large set is only listed once, however often it's used.
   sets: Map<CharSet, Term> = Map(),
 }
+  claim every _, at in @positions { 0 <= at < @positions.size }
+  // A helper only refers to the rules before it.
+  claim every at, entry in @helpers.entry_list() { entry.key.is_writable(@positions.size + at) }
+  claim every _, term in @long_repeats { term.is_writable(@positions.size + @helpers.size) }
+  claim every _, term in @sets { term.is_writable(@positions.size + @helpers.size) }
+  claim every method {
+    identical(@positions, old @positions) and @helpers.size >= old @helpers.size
+  }
 
-// The rules have to be a checked grammar's.
+spec fn Rewriter.can_write(self, choice: Choice) -> Bool {
+  every sequence in choice { @can_write_all(sequence) }
+}
+
+spec fn Rewriter.can_write_all(self, sequence: Sequence) -> Bool {
+  every term in sequence { @can_write_one(term) }
+}
+
+spec fn Rewriter.can_write_one(self, term: Term) -> Bool {
+  term.is_writable(@positions.size + @helpers.size)
+}
+
 pub fn rewrite(rules: [Rule], notation: Notation) -> Draft fails Unwritable {
-  var rewriter = Rewriter { notation, positions: Map() }
-  for at, rule in rules { rewriter.positions[rule.name] = at }
+  proved require checking.has_unique_names(rules)
+  claim if succeeds { result.bodies.size == rules.size + result.helpers.size }
+  claim if succeeds { result.has_all_mentions() }
 
-  var bodies = List<Body>(), helpers = List<Helper>()
-  for rule in rules {
+  var (bodies, helpers) = bodies_and_helpers(rules, notation)
+  absorb_helpers(edit bodies, rules.size)
+  Draft { bodies: alternatives_of(bodies), helpers }
+}
+
+// An author's rule may refer to any rule, and a helper to those before it.
+spec fn are_writable(bodies: [Body], author_count: Int) -> Bool {
+  every at, body in bodies {
+    body.is_writable(if at < author_count { bodies.size } else { at })
+  }
+}
+
+fn bodies_and_helpers(rules: [Rule], notation: Notation) -> (List<Body>, List<Helper>)
+    fails Unwritable {
+  proved require checking.has_unique_names(rules)
+  claim if succeeds { result.0.size == rules.size + result.1.size }
+  claim if succeeds { are_writable(result.0, rules.size) }
+
+  var rewriter = Rewriter { notation, positions: positions_of(rules) }
+  var bodies = List<Body>()
+  for at, rule in rules {
+    invariant bodies.size == at and rewriter.positions.size == rules.size
+    invariant every body in bodies { body.is_writable(rules.size + rewriter.helpers.size) }
+
     choice = rewriter.rewrite(rule.body) catch e {
       fail Unwritable { rule: rule.name, character: e.character }
     }
@@ -68,19 +119,34 @@ pub fn rewrite(rules: [Rule], notation: Notation) -> Draft fails Unwritable {
     bodies.push(:plain(choice))
   }
 
-  for (body, helper) in rewriter.helpers.into_list() {
-    bodies.push(body)
-    helpers.push(helper)
+  (helper_bodies, helpers) = taken_apart(rewriter.helpers)
+  (bodies + helper_bodies, helpers)
+}
+
+// It moves the bodies, which `keys` would copy.
+fn taken_apart(take helpers: Map<Body, Helper>) -> (List<Body>, List<Helper>) {
+  claim result.0 == helpers.keys() and result.1 == helpers.values()
+
+  var keys = List<Body>(), values = List<Helper>()
+  for (body, helper) in helpers.into_list() {
+    keys.push(body)
+    values.push(helper)
   }
 
-  absorb_helpers(edit bodies, rules.size)
-  Draft { bodies: alternatives_of(bodies), helpers }
+  (keys, values)
+}
+
+fn positions_of(rules: [Rule]) -> Map<Text, Int> {
+  checking.positions_of(rules) catch _ { panic("the names were checked") }
 }
 
 // Gives a rule the body of the helper that it's only a name for, so that nothing mentions the
 // helper any more. A shared helper stays, or `year ::= pin` could come of two rules that only look
 // alike.
 fn absorb_helpers(edit bodies: List<Body>, author_count: Int) {
+  proved require are_writable(bodies, author_count)
+  claim bodies.size == old bodies.size and are_writable(bodies, author_count)
+
   var uses = List.filled(bodies.size, 0)
   for rule in bodies.flat_map(body => body.mentions()) { uses[rule] += 1 }
   for rule in 0..author_count {
@@ -91,12 +157,17 @@ fn absorb_helpers(edit bodies: List<Body>, author_count: Int) {
 }
 
 fn alternatives_of(take bodies: List<Body>) -> List<Choice> {
+  claim result.size == bodies.size
+  claim every at, body in bodies { result[at] == body.alternatives(at) }
+
   var choices = List<Choice>()
   for rule, body in take bodies { choices.push(body.alternatives(rule)) }
   choices
 }
 
 fn Rewriter.rewrite(edit self, expr: Expr) -> Choice fails Unspellable {
+  claim if succeeds { @can_write(result) }
+
   match expr {
     :literal(text) => [@literal(text, is_any_case: false)]
     :any_case(text) => [@literal(text, is_any_case: true)]
@@ -113,6 +184,8 @@ fn Rewriter.rewrite(edit self, expr: Expr) -> Choice fails Unspellable {
 }
 
 fn Rewriter.sequence(edit self, parts: [Expr]) -> Choice fails Unspellable {
+  claim if succeeds { @can_write(result) }
+
   if parts.size == 1 { return @rewrite(parts[0]) }
   [parts.flat_map(part => @as_sequence(@rewrite(part)))]
 }
@@ -127,10 +200,16 @@ fn Rewriter.nothing(edit self) -> Term {
 }
 
 fn Rewriter.as_sequence(edit self, take choice: Choice) -> Sequence {
+  proved require @can_write(choice)
+  claim @can_write_all(result)
+
   if choice.size == 1 { choice.remove(0) } else { [@as_atom(choice)] }
 }
 
 fn Rewriter.as_atom(edit self, take choice: Choice) -> Term {
+  proved require @can_write(choice)
+  claim @can_write_one(result)
+
   if terms.sole_term(choice) is some(term) and term.is_atom(@notation) { return term }
   if @notation.group is not none { return :group(choice) }
   @helper(:plain(choice), Helper { purpose: :group })
@@ -139,11 +218,17 @@ fn Rewriter.as_atom(edit self, take choice: Choice) -> Term {
 // Returns one name or terminal, which is cheap to write many times. Otherwise nested repeats would
 // double in size at each level.
 fn Rewriter.as_unit(edit self, take choice: Choice) -> Term {
+  proved require @can_write(choice)
+  claim @can_write_one(result)
+
   if terms.sole_term(choice) is some(term) and term.is_word() { return term }
   @helper(:plain(choice), Helper { purpose: :group })
 }
 
 // Refers to the helper with this body, which is invented if it's new.
 fn Rewriter.helper(edit self, body: Body, take helper: Helper) -> Term {
+  proved require body.is_writable(@positions.size + @helpers.size)
+  claim @can_write_one(result)
+
   :rule(@positions.size + @helpers.position_or_insert(body, helper))
 }

@@ -5,6 +5,8 @@ part of rewriting
 data Unspellable { character: Char }
 
 fn Rewriter.literal(edit self, text: Str, is_any_case: Bool) -> Sequence fails Unspellable {
+  claim if succeeds { @can_write_all(result) }
+
   literals.split(text.char_list(), is_any_case, @notation.literals).map(piece => {
     if piece.way is not :both_cases { return @terminal(piece) }
     letter = piece.chars[0].lower_ascii()
@@ -31,6 +33,8 @@ fn Rewriter.class_of_one(self, c: Char) -> Term fails Unspellable {
 
 // A set gets a helper if it takes more than one terminal.
 fn Rewriter.chars(edit self, set: CharSet, purpose: Purpose) -> Term fails Unspellable {
+  claim if succeeds { @can_write_one(result) }
+
   if set.is_empty() { return @nothing() }
   if @sets.get(set) is some(known) { return known }
   var terminals = @set_terminals(set)

@@ -32,6 +32,11 @@ pub type Body =
 
 // The body as it's written for the rule with this position.
 pub fn Body.alternatives(take self, rule: Int) -> Choice {
+  claim every other: Int {
+    refers_to(result, other)
+      == (@refers_to(other) or (other == rule and self is :recursive(_, _, _)))
+  }
+
   match take self {
     :plain(choice) => choice
     :recursive(base, step, :left) => base + [[Term.rule(rule)] + step]
@@ -97,27 +102,72 @@ pub fn Term.is_atom(self, notation: Notation) -> Bool {
 // Whether it's one name or terminal.
 pub fn Term.is_word(self) -> Bool { self is :quoted(_, _) | :coded(_) | :class(_, _) | :rule(_) }
 
+pub spec fn refers_to(choice: Choice, rule: Int) -> Bool {
+  any sequence in choice {
+    any term in sequence { term.refers_to(rule) }
+  }
+}
+
+pub spec fn Term.refers_to(self, rule: Int) -> Bool {
+  match self {
+    :quoted(_, _) | :coded(_) | :class(_, _) => false
+    :rule(other) => other == rule
+    :group(choice) | :repeat(choice, _) => refers_to(choice, rule)
+    :list(first, second, _) => first.refers_to(rule) or second.refers_to(rule)
+  }
+}
+
+pub spec fn Body.refers_to(self, rule: Int) -> Bool {
+  match self {
+    :plain(choice) => refers_to(choice, rule)
+    :recursive(base, step, _) => refers_to(base, rule) or any term in step { term.refers_to(rule) }
+  }
+}
+
 // The rules that a choice refers to by their positions, from left to right.
 pub fn mentions(choice: Choice) -> List<Int> {
+  claim every rule: Int { result.has(rule) == refers_to(choice, rule) }
+
   var rules = List<Int>()
   add_mentions(choice, edit rules)
   rules
 }
 
 fn add_mentions(choice: Choice, edit rules: List<Int>) {
+  claim every rule: Int {
+    rules.has(rule) == ((old rules).has(rule) or refers_to(choice, rule))
+  }
+
   for sequence in choice {
     for term in sequence { term.add_mentions(edit rules) }
   }
 }
 
 fn Term.add_mentions(self, edit rules: List<Int>) {
+  claim every rule: Int {
+    rules.has(rule) == ((old rules).has(rule) or @refers_to(rule))
+  }
+
   match self {
     :quoted(_, _) | :coded(_) | :class(_, _) => {}
-    :rule(rule) => rules.push(rule)
+    :rule(other) => rules.push(other)
     :group(choice) | :repeat(choice, _) => add_mentions(choice, edit rules)
     :list(first, second, _) => {
       first.add_mentions(edit rules)
       second.add_mentions(edit rules)
     }
+  }
+}
+
+// Whether it refers only to the first so many rules.
+pub spec fn Term.is_writable(self, rule_count: Int) -> Bool {
+  every rule: Int {
+    if @refers_to(rule) { 0 <= rule < rule_count }
+  }
+}
+
+pub spec fn Body.is_writable(self, rule_count: Int) -> Bool {
+  every rule: Int {
+    if @refers_to(rule) { 0 <= rule < rule_count }
   }
 }
