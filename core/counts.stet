@@ -17,14 +17,19 @@ pub fn Count.between(min: Times, max: Times) -> Count {
   Count { min, max }
 }
 
-spec fn Count.allows(self, times: Int) -> Bool {
+// A number of repeats in a claim. It has no limit, where `every n: Int` stops at 64 bits.
+pub spec data Tally { n: Int }
+
+pub spec fn Count.allows(self, times: Int) -> Bool {
   @min <= times and (@max is none or times <= (@max else 0))
 }
 
 // How many more items may follow the first one.
 internal fn Count.after_first(self) -> Count {
   require @max != 0
-  claim every times: Int { result.allows(times) == (times >= 0 and @allows(times + 1)) }
+  claim every times: Tally {
+    result.allows(times.n) == (times.n >= 0 and @allows(times.n + 1))
+  }
 
   Count { min: max(@min - 1, 0), max: @max.map(most => most - 1) }
 }
@@ -40,7 +45,7 @@ internal type Split =
   | either(fewer: Count, more: Count)
 
 // In how many ways a split makes up a number of repeats.
-spec fn Split.ways(self, times: Int) -> Int {
+internal spec fn Split.ways(self, times: Int) -> Int {
   match self {
     :after(first, rest) => if rest.allows(times - first) { 1 } else { 0 }
     :either(fewer, more) => [fewer, more].count(count => count.allows(times))
@@ -52,8 +57,8 @@ internal fn Count.split(self, open_min: Times) -> Split {
   require if @max is some(max) { max > 1 } else { @min > open_min }
 
   // No number of repeats is lost or added, and none can be parsed in two ways.
-  claim every times: Int {
-    result.ways(times) == if @allows(times) { 1 } else { 0 }
+  claim every times: Tally {
+    result.ways(times.n) == if @allows(times.n) { 1 } else { 0 }
   }
 
   max = @max else return :after(@min - open_min, Count.at_least(open_min))
