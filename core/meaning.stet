@@ -1,0 +1,129 @@
+// For claims: what an author's expressions match, and what rewritten terms do.
+
+part proofs/joining
+
+import ../notations { Notation }
+import ./char_sets { CharSet }
+import ./expressions { Expr, Rule }
+import ./spans { Spans }
+import ./terms { Body, Choice, Sequence, Term }
+
+// A string, and the parts of it that each rule is supposed to match, by the rule's position.
+pub spec data Chart { text: List<Char>, rows: List<Spans> }
+
+pub spec fn Chart.rule(self, at: Int) -> Spans {
+  opaque
+
+  claim result.size == @text.size
+
+  if @rows.get(at) is some(row) and row.size == @text.size {
+    row
+  } else {
+    spans.nothing(@text.size)
+  }
+}
+
+pub spec fn Chart.char(self, c: Char, is_any_case: Bool) -> Spans {
+  opaque
+
+  claim result.size == @text.size
+
+  spans.spans_where(
+    @text.size,
+    (from, to) => to == from + 1
+      and @text.get(from) is some(found)
+      and (found == c or (is_any_case and found.lower_ascii() == c.lower_ascii())),
+  )
+}
+
+pub spec fn Chart.literal(self, chars: [Char], is_any_case: Bool) -> Spans {
+  opaque
+
+  claim result.size == @text.size
+
+  spans.all_of(chars.map(c => @char(c, is_any_case)), @text.size)
+}
+
+pub spec fn Chart.class(self, set: CharSet, is_negated: Bool) -> Spans {
+  opaque
+
+  claim result.size == @text.size
+
+  spans.spans_where(
+    @text.size,
+    (from, to) => to == from + 1
+      and @text.get(from) is some(found)
+      and set.has(found) != is_negated,
+  )
+}
+
+// What an expression in one of these rules matches.
+pub spec fn Chart.expr(self, expr: Expr, rules: [Rule]) -> Spans {
+  claim result.size == @text.size
+
+  match expr {
+    :literal(text) => @literal(text.chars.remaining(), false)
+    :any_case(text) => @literal(text.chars.remaining(), true)
+    :chars(set) => @class(set, false)
+    :rule(name) => if rules.find_where(rule => rule.name == name) is some(at) {
+      @rule(at)
+    } else {
+      spans.nothing(@text.size)
+    }
+    :sequence(parts) => spans.all_of(parts.map(part => @expr(part, rules)), @text.size)
+    :choice(parts) => spans.any_of(parts.map(part => @expr(part, rules)), @text.size)
+    :repeat(item, count) => @expr(item, rules).repeated(count)
+    :separated(item, separator, count) =>
+      @expr(item, rules).separated(@expr(separator, rules), count)
+  }
+}
+
+// A chart, and the notation that terms are in.
+pub spec data Reading { chart: Chart, notation: Notation }
+
+pub spec fn Reading.term(self, term: Term) -> Spans {
+  claim result.size == @chart.text.size
+
+  match term {
+    :quoted(at, chars) =>
+      @chart.literal(chars, @notation.literals.quotes.get(at) is some(quote) and quote.ignores_case)
+    :coded(chars) => @chart.literal(chars, false)
+    :class(inside, is_negated) => @chart.class(inside, is_negated)
+    :rule(at) => @chart.rule(at)
+    :group(choice) => @choice(choice)
+    :repeat(item, count) => @choice(item).repeated(count)
+    :list(first, second, count) => if terms.list_form(count, @notation) is some(form)
+        and form.is_separator_first {
+      @term(second).separated(@term(first), count)
+    } else {
+      @term(first).separated(@term(second), count)
+    }
+  }
+}
+
+pub spec fn Reading.sequence(self, sequence: Sequence) -> Spans {
+  opaque
+
+  claim result.size == @chart.text.size
+
+  spans.all_of(sequence.map(term => @term(term)), @chart.text.size)
+}
+
+pub spec fn Reading.choice(self, choice: Choice) -> Spans {
+  opaque
+
+  claim result.size == @chart.text.size
+
+  spans.any_of(choice.map(sequence => @sequence(sequence)), @chart.text.size)
+}
+
+// A recursive body is its base with any number of steps.
+pub spec fn Reading.body(self, body: Body) -> Spans {
+  claim result.size == @chart.text.size
+
+  match body {
+    :plain(choice) => @choice(choice)
+    :recursive(base, step, :left) => @choice(base).then(@sequence(step).star())
+    :recursive(base, step, :right) => @sequence(step).star().then(@choice(base))
+  }
+}
