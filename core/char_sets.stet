@@ -105,6 +105,8 @@ internal fn CharSet.ranges_where(self, keep: fn(CharRange) -> Bool) -> CharSet {
 }
 
 internal fn CharSet.members(self) -> List<Char> {
+  claim every c: Char { result.has(c) == @has(c) }
+
   var chars = List<Char>()
   for range in @ranges {
     for code in Int(range.first)..=Int(range.last) {

@@ -17,6 +17,8 @@ pub fn plan(set: CharSet, class: Class) -> Plan {
     set.has(c) == (result.inside.has(c) != result.is_negated or result.listed.has(c))
   }
 
+  claim not (result.is_negated and result.inside.is_empty())
+
   // A set that runs to the end of Unicode was nearly always meant as "anything but".
   others = set.complement()
   if set.has('\u{10ffff}') and can_negate(others, class) {
@@ -39,6 +41,11 @@ fn can_negate(others: CharSet, class: Class) -> Bool {
 
 // What goes inside each class. There's one for each range, if a class can't hold several.
 pub fn Plan.insides(self, class: Class) -> List<CharSet> {
+  claim every c: Char {
+    result.any(inside => inside.has(c) != @is_negated)
+      == (not @inside.is_empty() and @inside.has(c) != @is_negated)
+  }
+
   if @inside.is_empty() { return [] }
   if @is_negated or class.separator is not none { return [@inside] }
   codes_last(@inside, class).map(range => CharSet.range(range.first, range.last))

@@ -28,9 +28,20 @@ spec fn keeps_case(way: Way, chars: [Char], is_any_case: Bool, style: LiteralSty
   }
 }
 
+// Only a quote or a run of codes holds several characters.
+spec fn has_right_size(way: Way, size: Int) -> Bool {
+  size == 1 or (size > 1 and way is :quoted(_) | :coded)
+}
+
+pub spec fn Piece.is_right(self, is_any_case: Bool, style: LiteralStyle) -> Bool {
+  has_right_size(@way, @chars.size)
+    and keeps_case(@way, @chars, is_any_case, style)
+    and (is_any_case or @way is not :both_cases)
+}
+
 pub fn split(chars: [Char], is_any_case: Bool, style: LiteralStyle) -> List<Piece> {
   claim result.flat_map(piece => piece.chars) == chars
-  claim every piece in result { keeps_case(piece.way, piece.chars, is_any_case, style) }
+  claim every piece in result { piece.is_right(is_any_case, style) }
 
   var pieces = List<Piece>(), at = 0
   while at < chars.size {
@@ -46,6 +57,7 @@ pub fn split(chars: [Char], is_any_case: Bool, style: LiteralStyle) -> List<Piec
 fn first_piece(chars: [Char], is_any_case: Bool, style: LiteralStyle) -> (Way, Int) {
   require not chars.is_empty()
   claim 1 <= result.1 <= chars.size and keeps_case(result.0, chars[..result.1], is_any_case, style)
+  claim has_right_size(result.0, result.1) and (is_any_case or result.0 is not :both_cases)
 
   sizes = style.quotes.map(quote => quotable_size(chars, is_any_case, quote))
   if sizes.max() is some(most) and most > 0 and sizes.find(most) is some(at) {

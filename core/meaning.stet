@@ -1,6 +1,6 @@
 // For claims: what an author's expressions match, and what rewritten terms do.
 
-part proofs/joining
+part proofs/characters, proofs/joining
 
 import ../notations { Notation }
 import ./char_sets { CharSet }

@@ -2,13 +2,15 @@
 
 part lists, repeats, terminals
 
-import ../notations { Notation }
+import ../notations { Class, Notation }
 import ./char_sets { CharSet }
 import ./checking
-import ./classes
+import ./classes { Plan }
 import ./counts { Count }
 import ./expressions { Expr, Rule }
 import ./literals { Piece }
+import ./meaning { Chart, Reading }
+import ./spans
 import ./terms { Body, Choice, Sequence, Term }
 
 // A rule needs a character that the notation has no way to write.
@@ -67,9 +69,30 @@ type Rewriter {
   claim every at, entry in @helpers.entry_list() { entry.key.is_writable(@positions.size + at) }
   claim every _, term in @long_repeats { term.is_writable(@positions.size + @helpers.size) }
   claim every _, term in @sets { term.is_writable(@positions.size + @helpers.size) }
-  claim every method {
-    identical(@positions, old @positions) and @helpers.size >= old @helpers.size
+  claim every set, term in @sets {
+    every reading: Reading {
+      if @admits(reading) { reading.term(term) == reading.chart.class(set, false) }
+    }
   }
+  // Helpers are only ever added.
+  claim every method {
+    identical(@positions, old @positions)
+      and identical(@notation, old @notation)
+      and @helpers.size >= old @helpers.size
+  }
+  claim every method {
+    every reading: Reading {
+      if @admits(reading) { (old self).admits(reading) }
+    }
+  }
+
+// Whether a reading is in this notation, and has each helper match just what its body does. The
+// author's rules may match anything. Each method claims what its result matches in such a reading.
+spec fn Rewriter.admits(self, reading: Reading) -> Bool {
+  identical(reading.notation, @notation) and every at, entry in @helpers.entry_list() {
+    reading.chart.rule(@positions.size + at) == reading.body(entry.key)
+  }
+}
 
 spec fn Rewriter.can_write(self, choice: Choice) -> Bool {
   every sequence in choice { @can_write_all(sequence) }
@@ -169,8 +192,8 @@ fn Rewriter.rewrite(edit self, expr: Expr) -> Choice fails Unspellable {
   claim if succeeds { @can_write(result) }
 
   match expr {
-    :literal(text) => [@literal(text, is_any_case: false)]
-    :any_case(text) => [@literal(text, is_any_case: true)]
+    :literal(text) => [@literal(text.char_list(), is_any_case: false)]
+    :any_case(text) => [@literal(text.char_list(), is_any_case: true)]
     :chars(set) => terms.only(@chars(set, :chars))
     :rule(name) => terms.only(:rule(@positions[name]))
     :sequence(parts) => @sequence(parts)
@@ -196,12 +219,25 @@ fn Rewriter.choice(edit self, take alternatives: List<Sequence>) -> Choice {
 
 // Few notations can write a choice of nothing, but in all of them `a ::= a` matches nothing.
 fn Rewriter.nothing(edit self) -> Term {
+  claim every reading: Reading {
+    if @admits(reading) {
+      reading.term(result) == spans.nothing(reading.chart.text.size)
+    }
+  } by {
+    spans.nothing_then(reading.sequence([]).star())
+  }
+
+  claim @can_write_one(result)
+
   @helper(:recursive([], [], :left), Helper { purpose: :nothing })
 }
 
 fn Rewriter.as_sequence(edit self, take choice: Choice) -> Sequence {
   proved require @can_write(choice)
   claim @can_write_all(result)
+  claim every reading: Reading {
+    if @admits(reading) { reading.sequence(result) == reading.choice(choice) }
+  }
 
   if choice.size == 1 { choice.remove(0) } else { [@as_atom(choice)] }
 }
@@ -209,6 +245,9 @@ fn Rewriter.as_sequence(edit self, take choice: Choice) -> Sequence {
 fn Rewriter.as_atom(edit self, take choice: Choice) -> Term {
   proved require @can_write(choice)
   claim @can_write_one(result)
+  claim every reading: Reading {
+    if @admits(reading) { reading.term(result) == reading.choice(choice) }
+  }
 
   if terms.sole_term(choice) is some(term) and term.is_atom(@notation) { return term }
   if @notation.group is not none { return :group(choice) }
@@ -220,6 +259,9 @@ fn Rewriter.as_atom(edit self, take choice: Choice) -> Term {
 fn Rewriter.as_unit(edit self, take choice: Choice) -> Term {
   proved require @can_write(choice)
   claim @can_write_one(result)
+  claim every reading: Reading {
+    if @admits(reading) { reading.term(result) == reading.choice(choice) }
+  }
 
   if terms.sole_term(choice) is some(term) and term.is_word() { return term }
   @helper(:plain(choice), Helper { purpose: :group })
@@ -229,6 +271,9 @@ fn Rewriter.as_unit(edit self, take choice: Choice) -> Term {
 fn Rewriter.helper(edit self, body: Body, take helper: Helper) -> Term {
   proved require body.is_writable(@positions.size + @helpers.size)
   claim @can_write_one(result)
+  claim every reading: Reading {
+    if @admits(reading) { reading.term(result) == reading.body(body) }
+  }
 
   :rule(@positions.size + @helpers.position_or_insert(body, helper))
 }

@@ -4,17 +4,74 @@ part of rewriting
 
 data Unspellable { character: Char }
 
-fn Rewriter.literal(edit self, text: Str, is_any_case: Bool) -> Sequence fails Unspellable {
+fn Rewriter.literal(edit self, chars: [Char], is_any_case: Bool) -> Sequence fails Unspellable {
   claim if succeeds { @can_write_all(result) }
+  claim every reading: Reading {
+    if succeeds and @admits(reading) {
+      reading.sequence(result) == reading.chart.literal(chars, is_any_case)
+    }
+  }
 
-  literals.split(text.char_list(), is_any_case, @notation.literals).map(piece => {
-    if piece.way is not :both_cases { return @terminal(piece) }
-    letter = piece.chars[0].lower_ascii()
-    @chars(CharSet.of("{letter}{letter.upper_ascii()}"), :any_case(letter))
-  })
+  pieces = literals.split(chars, is_any_case, @notation.literals)
+  var sequence = Sequence()
+  for at, piece in pieces {
+    invariant @can_write_all(sequence)
+    invariant every reading: Reading {
+      if @admits(reading) {
+        (old self).admits(reading)
+          and reading.sequence(sequence)
+            == reading.chart.literal(pieces[..at].flat_map(each => each.chars), is_any_case)
+      }
+    }
+
+    spec done = pieces[..at].flat_map(each => each.chars)
+    prove every chart: Chart {
+      chart.literal(done + piece.chars, is_any_case)
+        == chart.literal(done, is_any_case).then(chart.literal(piece.chars, is_any_case))
+    } by {
+      meaning.joined_literals(chart, done, piece.chars, is_any_case)
+    }
+
+    sequence.push(@piece(piece, is_any_case))
+  }
+
+  sequence
+}
+
+fn Rewriter.piece(edit self, piece: Piece, is_any_case: Bool) -> Term fails Unspellable {
+  proved require piece.is_right(is_any_case, @notation.literals)
+  claim if succeeds { @can_write_one(result) }
+  claim every reading: Reading {
+    if succeeds and @admits(reading) {
+      reading.term(result) == reading.chart.literal(piece.chars, is_any_case)
+    }
+  }
+
+  if piece.way is not :both_cases { return @terminal(piece) }
+  letter = piece.chars[0].lower_ascii()
+  capital = letter.upper_ascii()
+  cases = CharSet.range(letter, letter).union(CharSet.range(capital, capital))
+  prove every chart: Chart {
+    chart.class(cases, false) == chart.char(piece.chars[0], true)
+  } by {
+    meaning.char_as_set(chart, piece.chars[0], true, cases)
+  }
+
+  @chars(cases, :any_case(letter))
 }
 
 fn Rewriter.terminal(self, piece: Piece) -> Term fails Unspellable {
+  claim if succeeds { @can_write_one(result) }
+  claim every reading: Reading {
+    every is_any_case: Bool {
+      if succeeds and @admits(reading) and piece.is_right(is_any_case, @notation.literals) {
+        reading.term(result) == reading.chart.literal(piece.chars, is_any_case)
+      }
+    }
+  } by {
+    meaning.only_letters_have_case(reading.chart, piece.chars)
+  }
+
   match piece.way {
     :quoted(at) => :quoted(at, piece.chars)
     :coded => :coded(piece.chars)
@@ -24,6 +81,13 @@ fn Rewriter.terminal(self, piece: Piece) -> Term fails Unspellable {
 }
 
 fn Rewriter.class_of_one(self, c: Char) -> Term fails Unspellable {
+  claim if succeeds { @can_write_one(result) }
+  claim every reading: Reading {
+    if succeeds { reading.term(result) == reading.chart.char(c, false) }
+  } by {
+    meaning.char_as_set(reading.chart, c, false, CharSet.range(c, c))
+  }
+
   if @notation.class is some(class) and classes.can_hold(c, class) {
     return :class(CharSet.range(c, c), false)
   }
@@ -34,27 +98,78 @@ fn Rewriter.class_of_one(self, c: Char) -> Term fails Unspellable {
 // A set gets a helper if it takes more than one terminal.
 fn Rewriter.chars(edit self, set: CharSet, purpose: Purpose) -> Term fails Unspellable {
   claim if succeeds { @can_write_one(result) }
+  claim every reading: Reading {
+    if succeeds and @admits(reading) { reading.term(result) == reading.chart.class(set, false) }
+  } by {
+    if set.is_empty() {
+      spans.same_spans(reading.chart.class(set, false), spans.nothing(reading.chart.text.size))
+    }
+  }
 
   if set.is_empty() { return @nothing() }
   if @sets.get(set) is some(known) { return known }
-  var terminals = @set_terminals(set)
-  term = if terminals.size == 1 {
-    terminals.remove(0)
+  terminals = @set_terminals(set)
+  term = if terminals is [[only]] {
+    copy only
   } else {
-    @helper(:plain(terminals.map(terminal => [copy terminal])), Helper { purpose })
+    @helper(:plain(terminals), Helper { purpose })
   }
 
   @sets[set] = term
   term
 }
 
-fn Rewriter.set_terminals(self, set: CharSet) -> List<Term> fails Unspellable {
+// Each alternative is one terminal.
+fn Rewriter.set_terminals(self, set: CharSet) -> Choice fails Unspellable {
+  claim if succeeds { @can_write(result) }
+  claim every reading: Reading {
+    if succeeds and @admits(reading) { reading.choice(result) == reading.chart.class(set, false) }
+  } by {
+    spans.same_spans(reading.choice(result), reading.chart.class(set, false))
+  }
+
   class = @notation.class else return @listed(set)
   if set.ranges is [range] and range.first == range.last { return @listed(set) }
   plan = classes.plan(set, class)
-  plan.insides(class).map(inside => Term.class(inside, plan.is_negated)) + @listed(plan.listed)
+  in_classes(plan, class) + @listed(plan.listed)
 }
 
-fn Rewriter.listed(self, set: CharSet) -> List<Term> fails Unspellable {
-  set.members().map(c => @terminal(literals.split([c], false, @notation.literals)[0]))
+fn in_classes(plan: Plan, class: Class) -> Choice {
+  proved require not (plan.is_negated and plan.inside.is_empty())
+  claim every sequence in result { sequence is [:class(_, _)] }
+  claim every reading: Reading {
+    reading.choice(result) == reading.chart.class(plan.inside, plan.is_negated)
+  } by {
+    spans.same_spans(reading.choice(result), reading.chart.class(plan.inside, plan.is_negated))
+  }
+
+  insides = plan.insides(class)
+  choice: Choice = insides.map(inside => [Term.class(inside, plan.is_negated)])
+  prove every reading: Reading {
+    every at, inside in insides {
+      reading.sequence(choice[at]) == reading.chart.class(inside, plan.is_negated)
+    }
+  }
+
+  choice
+}
+
+fn Rewriter.listed(self, set: CharSet) -> Choice fails Unspellable {
+  claim if succeeds { @can_write(result) }
+  claim every reading: Reading {
+    if succeeds and @admits(reading) { reading.choice(result) == reading.chart.class(set, false) }
+  } by {
+    spans.same_spans(reading.choice(result), reading.chart.class(set, false))
+  }
+
+  set.members().map(c => [@one_char(c)])
+}
+
+fn Rewriter.one_char(self, c: Char) -> Term fails Unspellable {
+  claim if succeeds { @can_write_one(result) }
+  claim every reading: Reading {
+    if succeeds and @admits(reading) { reading.term(result) == reading.chart.char(c, false) }
+  }
+
+  @terminal(literals.split([c], false, @notation.literals)[0])
 }

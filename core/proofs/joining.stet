@@ -54,3 +54,9 @@ pub proof fn joined_choices(reading: Reading, a: Choice, b: Choice) {
 
   spans.same_spans(reading.choice(a + b), reading.choice(a).either(reading.choice(b)))
 }
+
+pub proof fn pushed_term(reading: Reading, sequence: Sequence, term: Term) {
+  claim reading.sequence(sequence + [term]) == reading.sequence(sequence).then(reading.term(term))
+
+  joined_sequences(reading, sequence, [term])
+}

@@ -97,6 +97,12 @@ pub proof fn then_empty(a: Spans) {
   same_spans(empty(a.size).then(a), a)
 }
 
+pub proof fn nothing_then(a: Spans) {
+  claim nothing(a.size).then(a) == nothing(a.size)
+
+  same_spans(nothing(a.size).then(a), nothing(a.size))
+}
+
 pub proof fn all_of_joined(a: [Spans], b: [Spans], size: Int) {
   require size >= 0, every part in b { part.size == size }
   claim all_of(a + b, size) == all_of(a, size).then(all_of(b, size))
