@@ -9,7 +9,25 @@ fn Rewriter.separated(
   count: Count,
 ) -> Choice {
   proved require @can_write(item), @can_write(separator)
+  proved require count.max != 0
   claim @can_write(result)
+  claim every reading: Reading {
+    if @admits(reading) {
+      reading.choice(result) == reading.choice(item).separated(reading.choice(separator), count)
+    }
+  } by {
+    spans.separated_from_first(
+      reading.choice(item),
+      reading.choice(separator),
+      count,
+      count.after_first(),
+    )
+    spans.repeated_simply(
+      reading.choice(item)
+        .then(reading.choice(separator).then(reading.choice(item)).repeated(count.after_first())),
+      Count.at_most(1),
+    )
+  }
 
   if terms.list_form(count, @notation) is not none {
     return terms.only(@in_list_form(item, separator, count))
@@ -28,7 +46,22 @@ fn Rewriter.nonempty_list(
   count: Count,
 ) -> Choice {
   proved require @can_write(item), @can_write(separator)
+  proved require count.max != 0
   claim @can_write(result)
+  claim every reading: Reading {
+    if @admits(reading) {
+      reading.choice(result) == reading.choice(item)
+        .then(reading.choice(separator).then(reading.choice(item)).repeated(count.after_first()))
+    }
+  } by {
+    spans.separated_from_first(
+      reading.choice(item),
+      reading.choice(separator),
+      Count.at_least(1),
+      Count.at_least(0),
+    )
+    spans.star_slides(reading.choice(item), reading.choice(separator))
+  }
 
   further = count.after_first()
   is_any_length = further == Count.at_least(0)
@@ -58,6 +91,11 @@ fn Rewriter.in_list_form(
 ) -> Term {
   proved require @can_write(item), @can_write(separator)
   claim @can_write_one(result)
+  claim every reading: Reading {
+    if @admits(reading) {
+      reading.term(result) == reading.choice(item).separated(reading.choice(separator), count)
+    }
+  }
 
   var first = @as_atom(item), second = @as_atom(separator)
   if terms.list_form(count, @notation)?.is_separator_first == true { swap(edit first, edit second) }

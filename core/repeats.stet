@@ -7,6 +7,13 @@ part of rewriting
 fn Rewriter.repeat(edit self, take item: Choice, count: Count) -> Choice {
   proved require @can_write(item)
   claim @can_write(result)
+  claim every reading: Reading {
+    if @admits(reading) {
+      reading.choice(result) == reading.choice(item).repeated(count)
+    }
+  } by {
+    spans.repeated_simply(reading.choice(item), count)
+  }
 
   if count.max == 0 or item == terms.empty() { return terms.empty() }
   if count == Count.exactly(1) { return item }
@@ -28,6 +35,9 @@ fn Rewriter.has_form(self, count: Count) -> Bool { terms.repeat_form(count, @not
 fn Rewriter.in_form(edit self, take item: Choice, count: Count) -> Term {
   proved require @can_write(item)
   claim @can_write_one(result)
+  claim every reading: Reading {
+    if @admits(reading) { reading.term(result) == reading.choice(item).repeated(count) }
+  }
 
   if terms.repeat_form(count, @notation) is some(:around(_)) { return :repeat(item, count) }
   :repeat(terms.only(@as_atom(item)), count)
@@ -37,6 +47,13 @@ fn Rewriter.in_form(edit self, take item: Choice, count: Count) -> Term {
 fn Rewriter.optional(edit self, take item: Choice, helper: Helper) -> Choice {
   proved require @can_write(item)
   claim @can_write(result)
+  claim every reading: Reading {
+    if @admits(reading) {
+      reading.choice(result) == reading.choice(item).repeated(Count.at_most(1))
+    }
+  } by {
+    spans.repeated_simply(reading.choice(item), Count.at_most(1))
+  }
 
   if @has_form(Count.at_most(1)) { return terms.only(@in_form(item, Count.at_most(1))) }
   terms.only(@helper(:plain(terms.empty() + item), helper))
@@ -45,6 +62,13 @@ fn Rewriter.optional(edit self, take item: Choice, helper: Helper) -> Choice {
 fn Rewriter.zero_or_more(edit self, take item: Choice) -> Choice {
   proved require @can_write(item)
   claim @can_write(result)
+  claim every reading: Reading {
+    if @admits(reading) { reading.choice(result) == reading.choice(item).star() }
+  } by {
+    spans.repeated_simply(reading.choice(item), Count.at_least(0))
+    spans.repeated_simply(reading.choice(item).repeated(Count.at_least(1)), Count.at_most(1))
+    spans.then_empty(reading.choice(item).star())
+  }
 
   helper = @repeat_helper(item, Count.at_least(0))
   if @has_form(Count.at_least(1)) { return @optional(@repeat(item, Count.at_least(1)), helper) }
@@ -60,6 +84,13 @@ fn Rewriter.recursive_helper(
 ) -> Term {
   proved require @can_write_all(base), @can_write_all(step)
   claim @can_write_one(result)
+  claim every reading: Reading {
+    (first, steps) = (reading.sequence(base), reading.sequence(step).star())
+    if @admits(reading) {
+      reading.term(result)
+        == if @notation.recursion == :left { first.then(steps) } else { steps.then(first) }
+    }
+  }
 
   @helper(:recursive([base], step, @notation.recursion), helper)
 }
@@ -72,6 +103,9 @@ fn is_long(count: Count) -> Bool {
 fn Rewriter.long_repeat(edit self, unit: Term, count: Count) -> Term {
   proved require @can_write_one(unit)
   claim @can_write_one(result)
+  claim every reading: Reading {
+    if @admits(reading) { reading.term(result) == reading.term(unit).repeated(count) }
+  }
 
   key = (copy unit, count)
   if @long_repeats.get(key) is some(known) { return known }
@@ -83,9 +117,17 @@ fn Rewriter.long_repeat(edit self, unit: Term, count: Count) -> Term {
 fn Rewriter.split_repeat(edit self, unit: Term, count: Count) -> Choice {
   proved require @can_write_one(unit)
   claim @can_write(result)
+  claim every reading: Reading {
+    if @admits(reading) { reading.choice(result) == reading.term(unit).repeated(count) }
+  }
 
   item = terms.only(unit)
-  match count.split(open_min: if @has_form(Count.at_least(0)) { 0 } else { 1 }) {
+  split = count.split(open_min: if @has_form(Count.at_least(0)) { 0 } else { 1 })
+  prove every a: Spans { a.repeated(count) == a.split_up(split) } by {
+    spans.repeated_split(a, count, split)
+  }
+
+  match split {
     :after(times, rest) => @concatenation(@repeat(item, Count.exactly(times)), @repeat(item, rest))
     :either(fewer, more) if fewer.max == 0 =>
       @optional(@repeat(item, more), @repeat_helper(item, count))
@@ -96,6 +138,11 @@ fn Rewriter.split_repeat(edit self, unit: Term, count: Count) -> Choice {
 fn Rewriter.concatenation(edit self, take first: Choice, take second: Choice) -> Choice {
   proved require @can_write(first), @can_write(second)
   claim @can_write(result)
+  claim every reading: Reading {
+    if @admits(reading) {
+      reading.choice(result) == reading.choice(first).then(reading.choice(second))
+    }
+  }
 
   [@as_sequence(first) + @as_sequence(second)]
 }

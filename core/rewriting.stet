@@ -10,7 +10,7 @@ import ./counts { Count }
 import ./expressions { Expr, Rule }
 import ./literals { Piece }
 import ./meaning { Chart, Reading }
-import ./spans
+import ./spans { Spans }
 import ./terms { Body, Choice, Sequence, Term }
 
 // A rule needs a character that the notation has no way to write.
@@ -72,6 +72,11 @@ type Rewriter {
   claim every set, term in @sets {
     every reading: Reading {
       if @admits(reading) { reading.term(term) == reading.chart.class(set, false) }
+    }
+  }
+  claim every key, term in @long_repeats {
+    every reading: Reading {
+      if @admits(reading) { reading.term(term) == reading.term(key.0).repeated(key.1) }
     }
   }
   // Helpers are only ever added.

@@ -158,8 +158,8 @@ pub proof fn repeated_either(a: Spans, count: Count, fewer: Count, more: Count) 
 
 // If `rest` is what's left of a count after the first few, those can stand before it or after it.
 pub proof fn repeated_after(a: Spans, count: Count, first: Int, rest: Count) {
-  require first >= 0, rest.min + first == count.min
-  require if rest.max is some(max) { count.max == max + first } else { count.max is none }
+  require first >= 0
+  require every times: Tally { count.allows(times.n) == rest.allows(times.n - first) }
   claim a.times(first).then(a.repeated(rest)) == a.repeated(count)
   claim a.repeated(rest).then(a.times(first)) == a.repeated(count)
 
@@ -171,7 +171,9 @@ pub proof fn repeated_after(a: Spans, count: Count, first: Int, rest: Count) {
   } by {
     times_add(a, first, times.n)
     times_add(a, times.n, first)
-    times_within(a, count, first + times.n)
+    total = Tally { n: first + times.n }
+    prove count.allows(total.n)
+    times_within(a, count, total.n)
   }
 
   prove every times: Tally {
@@ -187,6 +189,33 @@ pub proof fn repeated_after(a: Spans, count: Count, first: Int, rest: Count) {
 
   same_spans(a.times(first).then(a.repeated(rest)), a.repeated(count))
   same_spans(a.repeated(rest).then(a.times(first)), a.repeated(count))
+}
+
+internal spec fn Spans.split_up(self, split: Split) -> Spans {
+  match split {
+    :after(times, rest) => @repeated(Count { min: times, max: times }).then(@repeated(rest))
+    :either(fewer, more) if fewer.max == 0 => @repeated(more).repeated(Count { min: 0, max: 1 })
+    :either(fewer, more) => @repeated(fewer).either(@repeated(more))
+  }
+}
+
+internal proof fn repeated_split(a: Spans, count: Count, split: Split) {
+  require every times: Tally {
+    split.ways(times.n) == if count.allows(times.n) { 1 } else { 0 }
+  }
+
+  claim a.repeated(count) == a.split_up(split)
+
+  if split is :after(times, rest) {
+    repeated_exactly(a, Count { min: times, max: times })
+    repeated_after(a, count, times, rest)
+  }
+
+  if split is :either(fewer, more) {
+    repeated_either(a, count, fewer, more)
+    repeated_simply(a, fewer)
+    repeated_simply(a.repeated(more), Count { min: 0, max: 1 })
+  }
 }
 
 // The counts that have simpler forms.
