@@ -70,12 +70,26 @@ pub spec fn Chart.expr(self, expr: Expr, rules: [Rule]) -> Spans {
     } else {
       spans.nothing(@text.size)
     }
-    :sequence(parts) => spans.all_of(parts.map(part => @expr(part, rules)), @text.size)
-    :choice(parts) => spans.any_of(parts.map(part => @expr(part, rules)), @text.size)
+    :sequence(parts) => @all_of(parts, rules)
+    :choice(alternatives) => @any_of(alternatives, rules)
     :repeat(item, count) => @expr(item, rules).repeated(count)
     :separated(item, separator, count) =>
       @expr(item, rules).separated(@expr(separator, rules), count)
   }
+}
+
+pub spec fn Chart.all_of(self, parts: [Expr], rules: [Rule]) -> Spans {
+  claim result.size == @text.size
+
+  spans.all_of(parts.map(part => @expr(part, rules)), @text.size)
+}
+
+pub spec fn Chart.any_of(self, alternatives: [Expr], rules: [Rule]) -> Spans {
+  opaque
+
+  claim result.size == @text.size
+
+  spans.any_of(alternatives.map(each => @expr(each, rules)), @text.size)
 }
 
 // A chart, and the notation that terms are in.

@@ -56,6 +56,7 @@ pub data Helper {
 
 type Rewriter {
   notation: read Notation,
+  rules: ProofOnly<List<Rule>>,
   positions: Map<Text, Int>,
   // Keeping the helpers by their bodies is what shares the identical ones.
   helpers: Map<Body, Helper> = Map(),
@@ -64,7 +65,8 @@ type Rewriter {
   // A large set is only listed once, however often it's used.
   sets: Map<CharSet, Term> = Map(),
 }
-  claim every _, at in @positions { 0 <= at < @positions.size }
+  claim @positions.size == @rules.size
+  claim every name, at in @positions { @rules.find_where(rule => rule.name == name) == at }
   // A helper only refers to the rules before it.
   claim every at, entry in @helpers.entry_list() { entry.key.is_writable(@positions.size + at) }
   claim every _, term in @long_repeats { term.is_writable(@positions.size + @helpers.size) }
@@ -81,7 +83,7 @@ type Rewriter {
   }
   // Helpers are only ever added.
   claim every method {
-    identical(@positions, old @positions)
+    @rules == old @rules
       and identical(@notation, old @notation)
       and @helpers.size >= old @helpers.size
   }
@@ -128,16 +130,39 @@ spec fn are_writable(bodies: [Body], author_count: Int) -> Bool {
   }
 }
 
+// If each helper matches just what its body does, each of the author's rules has a body that
+// matches what the author's own does.
+spec fn match_alike(bodies: [Body], rules: [Rule], notation: Notation) -> Bool {
+  bodies.size >= rules.size and every chart: Chart {
+    reading = Reading { chart, notation }
+    if every at in rules.size..bodies.size { chart.rule(at) == reading.body(bodies[at]) } {
+      every at, rule in rules { reading.body(bodies[at]) == chart.expr(rule.body, rules) }
+    }
+  }
+}
+
 fn bodies_and_helpers(rules: [Rule], notation: Notation) -> (List<Body>, List<Helper>)
     fails Unwritable {
   proved require checking.has_unique_names(rules)
   claim if succeeds { result.0.size == rules.size + result.1.size }
-  claim if succeeds { are_writable(result.0, rules.size) }
+  claim if succeeds {
+    are_writable(result.0, rules.size) and match_alike(result.0, rules, notation)
+  }
 
-  var rewriter = Rewriter { notation, positions: positions_of(rules) }
+  var rewriter = Rewriter { notation, rules: proof_only(rules), positions: positions_of(rules) }
   var bodies = List<Body>()
   for at, rule in rules {
-    invariant bodies.size == at and rewriter.positions.size == rules.size
+    invariant bodies.size == at
+      and rewriter.rules == rules
+      and identical(rewriter.notation, notation)
+    invariant every reading: Reading {
+      if rewriter.admits(reading) {
+        every i in 0..at {
+          reading.body(bodies[i]) == reading.chart.expr(rules[i].body, rules)
+        }
+      }
+    }
+
     invariant every body in bodies { body.is_writable(rules.size + rewriter.helpers.size) }
 
     choice = rewriter.rewrite(rule.body) catch e {
@@ -195,6 +220,11 @@ fn alternatives_of(take bodies: List<Body>) -> List<Choice> {
 
 fn Rewriter.rewrite(edit self, expr: Expr) -> Choice fails Unspellable {
   claim if succeeds { @can_write(result) }
+  claim every reading: Reading {
+    if succeeds and @admits(reading) { reading.choice(result) == reading.chart.expr(expr, @rules) }
+  } by {
+    meaning.short_counts(reading.chart, expr, @rules)
+  }
 
   match expr {
     :literal(text) => [@literal(text.char_list(), is_any_case: false)]
@@ -202,7 +232,7 @@ fn Rewriter.rewrite(edit self, expr: Expr) -> Choice fails Unspellable {
     :chars(set) => terms.only(@chars(set, :chars))
     :rule(name) => terms.only(:rule(@positions[name]))
     :sequence(parts) => @sequence(parts)
-    :choice(alternatives) => @choice(alternatives.flat_map(each => @rewrite(each)))
+    :choice(alternatives) => @choice(alternatives)
     // What a count leaves out isn't rewritten, since the notation may not be able to write it.
     :repeat(_, count) | :separated(_, _, count) if count.max == 0 => terms.empty()
     :separated(item, _, count) if count.max == 1 => @repeat(@rewrite(item), count)
@@ -213,13 +243,54 @@ fn Rewriter.rewrite(edit self, expr: Expr) -> Choice fails Unspellable {
 
 fn Rewriter.sequence(edit self, parts: [Expr]) -> Choice fails Unspellable {
   claim if succeeds { @can_write(result) }
+  claim every reading: Reading {
+    if succeeds and @admits(reading) {
+      reading.choice(result) == reading.chart.all_of(parts, @rules)
+    }
+  } by {
+    if parts.size == 1 { spans.then_empty(reading.chart.expr(parts[0], @rules)) }
+  }
 
   if parts.size == 1 { return @rewrite(parts[0]) }
-  [parts.flat_map(part => @as_sequence(@rewrite(part)))]
+  var sequence = Sequence()
+  for at, part in parts {
+    invariant @can_write_all(sequence)
+    invariant every reading: Reading {
+      if @admits(reading) {
+        (old self).admits(reading)
+          and reading.sequence(sequence) == reading.chart.all_of(parts[..at], @rules)
+      }
+    }
+
+    sequence.append(@as_sequence(@rewrite(part)))
+  }
+
+  [sequence]
 }
 
-fn Rewriter.choice(edit self, take alternatives: List<Sequence>) -> Choice {
-  if alternatives.is_empty() { terms.only(@nothing()) } else { alternatives }
+fn Rewriter.choice(edit self, alternatives: [Expr]) -> Choice fails Unspellable {
+  claim if succeeds { @can_write(result) }
+  claim every reading: Reading {
+    if succeeds and @admits(reading) {
+      reading.choice(result) == reading.chart.any_of(alternatives, @rules)
+    }
+  }
+
+  if alternatives.is_empty() { return terms.only(@nothing()) }
+  var choice = Choice()
+  for at, each in alternatives {
+    invariant @can_write(choice)
+    invariant every reading: Reading {
+      if @admits(reading) {
+        (old self).admits(reading)
+          and reading.choice(choice) == reading.chart.any_of(alternatives[..at], @rules)
+      }
+    }
+
+    choice.append(@rewrite(each))
+  }
+
+  choice
 }
 
 // Few notations can write a choice of nothing, but in all of them `a ::= a` matches nothing.

@@ -60,3 +60,39 @@ pub proof fn pushed_term(reading: Reading, sequence: Sequence, term: Term) {
 
   joined_sequences(reading, sequence, [term])
 }
+
+pub proof fn last_alternative(chart: Chart, alternatives: [Expr], rules: [Rule]) {
+  about chart.any_of(alternatives, rules)
+  claim chart.any_of(alternatives, rules)
+    == if alternatives.last() is some(last) {
+      chart.any_of(alternatives[..alternatives.size - 1], rules).either(chart.expr(last, rules))
+    } else {
+      spans.nothing(chart.text.size)
+    }
+
+  unfold chart.any_of(alternatives, rules)
+  if alternatives.last() is some(last) {
+    earlier = chart.any_of(alternatives[..alternatives.size - 1], rules)
+    unfold chart.any_of(alternatives[..alternatives.size - 1], rules)
+    spans.same_spans(chart.any_of(alternatives, rules), earlier.either(chart.expr(last, rules)))
+  } else {
+    spans.same_spans(chart.any_of(alternatives, rules), spans.nothing(chart.text.size))
+  }
+}
+
+// What a count of at most one leaves out makes no difference.
+pub proof fn short_counts(chart: Chart, expr: Expr, rules: [Rule]) {
+  claim if expr is :repeat(_, count) | :separated(_, _, count) and count.max == 0 {
+    chart.expr(expr, rules) == spans.empty(chart.text.size)
+  }
+
+  claim if expr is :separated(item, _, count) and count.max == 1 {
+    chart.expr(expr, rules) == chart.expr(item, rules).repeated(count)
+  }
+
+  if expr is :repeat(item, count) { spans.repeated_simply(chart.expr(item, rules), count) }
+  if expr is :separated(item, separator, count) and (count.max == 0 or count.max == 1) {
+    spans.repeated_simply(chart.expr(item, rules), count)
+    spans.separated_briefly(chart.expr(item, rules), chart.expr(separator, rules), count)
+  }
+}
