@@ -1,9 +1,10 @@
 // For claims: what an author's expressions match, and what rewritten terms do.
 
-part proofs/characters, proofs/joining
+part proofs/characters, proofs/charts, proofs/joining
 
 import ../notations { Notation }
 import ./char_sets { CharSet }
+import ./counts { Count }
 import ./expressions { Expr, Rule }
 import ./spans { Spans }
 import ./terms { Body, Choice, Sequence, Term }
