@@ -80,10 +80,18 @@ pub fn Grammar.render(self, notation: Notation, width: Int = 80) -> Rendering fa
     }
   }
 
-  // The text is spelled from an outline, in which each rule that's referred to is defined once.
+  // The text is spelled from an outline, in which each rule that's referred to is defined once, and
+  // each of the author's rules describes the same strings. The spelling is only tested.
   claim if succeeds {
     outline = rendering.outline(@rules, notation)
-    result == outline.write(notation, width) and outline.defines_each_mention_once()
+    result == outline.write(notation, width)
+      and outline.defines_each_mention_once()
+      and outline.means_the_same_as(@rules, notation)
+  }
+
+  // The start rule is written first.
+  claim if succeeds and @rules.first() is some(start) {
+    result.rules.first()?.origin is some(:author(name)) and name == start.name
   }
 
   rendering.outline(@rules, notation).write(notation, width)

@@ -4,6 +4,7 @@ import ../notations { NameStyle, Notation }
 import ./checking
 import ./counts { Count }
 import ./expressions { Rule }
+import ./languages { Rewritten }
 import ./layout
 import ./naming
 import ./order
@@ -56,6 +57,28 @@ pub spec fn Outline.defines_each_mention_once(self) -> Bool {
   are_distinct(@entries) and are_closed(@entries, @bodies)
 }
 
+// Each of the author's rules is written, and describes the same strings as it did.
+pub spec fn Outline.means_the_same_as(self, rules: [Rule], notation: Notation) -> Bool {
+  have_authors(@entries, rules) and @as_rewritten(notation).means_the_same_as(rules)
+}
+
+spec fn Outline.as_rewritten(self, notation: Notation) -> Rewritten {
+  Rewritten { bodies: @bodies, defined: @entries.map(entry => entry.rule), notation }
+}
+
+spec fn have_authors(entries: [Entry], rules: [Rule]) -> Bool {
+  (every at in 0..rules.size {
+    any entry in entries { entry.rule == at }
+  })
+    and every entry in entries {
+      if rules.get(entry.rule) is some(rule) {
+        entry.origin is :author(name) and name == rule.name
+      } else {
+        entry.origin is :helper(_, _)
+      }
+    }
+}
+
 spec fn are_distinct(entries: [Entry]) -> Bool {
   every j in 0..entries.size {
     every i in 0..j { entries[i].rule != entries[j].rule }
@@ -75,6 +98,9 @@ spec fn are_closed(entries: [Entry], bodies: [Choice]) -> Bool {
 pub fn outline(rules: [Rule], notation: Notation) -> Outline fails Unwritable {
   proved require checking.has_unique_names(rules)
   claim if succeeds { result.defines_each_mention_once() }
+  claim if succeeds { result.means_the_same_as(rules, notation) } by {
+    languages.unused_rules_dont_matter(result.as_rewritten(notation), rules)
+  }
 
   draft = rewriting.rewrite(rules, notation)
   Outline { entries: arrange(rules, draft, notation.names), bodies: draft.bodies }
@@ -86,6 +112,8 @@ pub fn Outline.write(self, notation: Notation, width: Int) -> Rendering {
   claim every at, entry in @entries {
     result.rules[at].name == entry.name and result.rules[at].origin == entry.origin
   }
+
+  claim before layout.Page.definition(_, rule, body, _) { @bodies.get(rule) == body }
 
   // Wherever a body refers to a rule, the page has the name that the rule is defined by.
   claim before layout.Page.definition(page, own, body, _) {
@@ -111,7 +139,8 @@ pub fn Outline.write(self, notation: Notation, width: Int) -> Rendering {
 // Names the rules, and returns them in reading order.
 fn arrange(rules: [Rule], draft: Draft, style: NameStyle) -> List<Entry> {
   proved require draft.bodies.size == rules.size + draft.helpers.size and draft.has_all_mentions()
-  claim are_distinct(result) and are_closed(result, draft.bodies)
+  claim are_distinct(result) and are_closed(result, draft.bodies) and have_authors(result, rules)
+  claim rules.is_empty() or (result.first() is some(start) and start.rule == 0)
   claim every j in 0..result.size {
     every i in 0..j { not naming.clash(result[i].name, result[j].name, style) }
   }

@@ -8,6 +8,7 @@ import ./checking
 import ./classes { Plan }
 import ./counts { Count }
 import ./expressions { Expr, Rule }
+import ./languages { are_writable, match_alike }
 import ./literals { Piece }
 import ./meaning { Chart, Reading }
 import ./spans { Spans }
@@ -117,28 +118,16 @@ pub fn rewrite(rules: [Rule], notation: Notation) -> Draft fails Unwritable {
   proved require checking.has_unique_names(rules)
   claim if succeeds { result.bodies.size == rules.size + result.helpers.size }
   claim if succeeds { result.has_all_mentions() }
+  claim if succeeds {
+    languages.all_defined(result.bodies, notation).means_the_same_as(rules)
+  }
 
   var (bodies, helpers) = bodies_and_helpers(rules, notation)
   absorb_helpers(edit bodies, rules.size)
-  Draft { bodies: alternatives_of(bodies), helpers }
-}
-
-// An author's rule may refer to any rule, and a helper to those before it.
-spec fn are_writable(bodies: [Body], author_count: Int) -> Bool {
-  every at, body in bodies {
-    body.is_writable(if at < author_count { bodies.size } else { at })
-  }
-}
-
-// If each helper matches just what its body does, each of the author's rules has a body that
-// matches what the author's own does.
-spec fn match_alike(bodies: [Body], rules: [Rule], notation: Notation) -> Bool {
-  bodies.size >= rules.size and every chart: Chart {
-    reading = Reading { chart, notation }
-    if every at in rules.size..bodies.size { chart.rule(at) == reading.body(bodies[at]) } {
-      every at, rule in rules { reading.body(bodies[at]) == chart.expr(rule.body, rules) }
-    }
-  }
+  spec absorbed = bodies
+  draft = Draft { bodies: alternatives_of(bodies), helpers }
+  proof languages.same_strings(rules, absorbed, draft.bodies, notation)
+  draft
 }
 
 fn bodies_and_helpers(rules: [Rule], notation: Notation) -> (List<Body>, List<Helper>)
@@ -199,6 +188,12 @@ fn positions_of(rules: [Rule]) -> Map<Text, Int> {
 fn absorb_helpers(edit bodies: List<Body>, author_count: Int) {
   proved require are_writable(bodies, author_count)
   claim bodies.size == old bodies.size and are_writable(bodies, author_count)
+  claim every at, body in bodies { at < author_count or body == (old bodies)[at] }
+  claim every reading: Reading {
+    if languages.solves(reading, old bodies, author_count) {
+      every at, body in bodies { reading.body(body) == reading.body((old bodies)[at]) }
+    }
+  }
 
   var uses = List.filled(bodies.size, 0)
   for rule in bodies.flat_map(body => body.mentions()) { uses[rule] += 1 }
@@ -212,6 +207,7 @@ fn absorb_helpers(edit bodies: List<Body>, author_count: Int) {
 fn alternatives_of(take bodies: List<Body>) -> List<Choice> {
   claim result.size == bodies.size
   claim every at, body in bodies { result[at] == body.alternatives(at) }
+  claim languages.are_unrolled(result, bodies)
 
   var choices = List<Choice>()
   for rule, body in take bodies { choices.push(body.alternatives(rule)) }

@@ -3,6 +3,8 @@
 import ../notations { Form, ListForm, Notation, Side }
 import ./char_sets { CharSet }
 import ./counts { Count }
+import ./languages
+import ./meaning { Reading }
 
 // One part of a sequence.
 pub type Term =
@@ -35,6 +37,10 @@ pub fn Body.alternatives(take self, rule: Int) -> Choice {
   claim every other: Int {
     refers_to(result, other)
       == (@refers_to(other) or (other == rule and self is :recursive(_, _, _)))
+  }
+
+  claim every reading: Reading {
+    reading.choice(result) == languages.unrolled(reading, self, rule)
   }
 
   match take self {
