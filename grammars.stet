@@ -80,14 +80,14 @@ pub fn Grammar.render(self, notation: Notation, width: Int = 80) -> Rendering fa
     }
   }
 
-  // The text is spelled from an outline, in which each rule that's referred to is defined once, and
-  // each of the author's rules describes the same strings. The spelling is only tested.
-  claim if succeeds {
-    outline = rendering.outline(@rules, notation)
-    result == outline.write(notation, width)
-      and outline.defines_each_mention_once()
-      and outline.means_the_same_as(@rules, notation)
-  }
+  // The text is spelled from an outline. There, each rule that's referred to is defined once, each
+  // of the author's rules describes the same strings, and only what the notation has is used. The
+  // spelling is only tested.
+  spec outline = rendering.outline(@rules, notation)
+  claim if succeeds { result == outline.write(notation, width) }
+  claim if succeeds { outline.defines_each_mention_once() }
+  claim if succeeds { outline.means_the_same_as(@rules, notation) }
+  claim if succeeds { outline.keeps_to(notation) }
 
   // The start rule is written first.
   claim if succeeds and @rules.first() is some(start) {

@@ -54,7 +54,11 @@ pub fn CharSet.of(members: Str) -> CharSet {
 
 pub fn CharSet.has(self, c: Char) -> Bool { @ranges.any(range => range.has(c)) }
 
-pub fn CharSet.is_empty(self) -> Bool { @ranges.is_empty() }
+pub fn CharSet.is_empty(self) -> Bool {
+  claim if not result { @has(@ranges[0].first) }
+
+  @ranges.is_empty()
+}
 
 pub fn CharSet.union(take self, other: CharSet) -> CharSet {
   claim every c: Char { result.has(c) == ((old self).has(c) or other.has(c)) }

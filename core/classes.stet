@@ -2,6 +2,7 @@
 
 import ../notations { Class }
 import ./char_sets { CharRange, CharSet }
+import ./expressible { has_class }
 import ./literals
 
 pub data Plan {
@@ -12,12 +13,22 @@ pub data Plan {
   listed: CharSet,
 }
 
+pub spec fn Plan.suits(self, class: Class) -> Bool {
+  if @is_negated {
+    has_class(class, @inside, true)
+  } else {
+    every c: Char {
+      if @inside.has(c) { class.covers.has(c) }
+    }
+  }
+}
+
 pub fn plan(set: CharSet, class: Class) -> Plan {
   claim every c: Char {
     set.has(c) == (result.inside.has(c) != result.is_negated or result.listed.has(c))
   }
 
-  claim not (result.is_negated and result.inside.is_empty())
+  claim result.suits(class)
 
   // A set that runs to the end of Unicode was nearly always meant as "anything but".
   others = set.complement()
@@ -44,6 +55,11 @@ pub fn Plan.insides(self, class: Class) -> List<CharSet> {
   claim every c: Char {
     result.any(inside => inside.has(c) != @is_negated)
       == (not @inside.is_empty() and @inside.has(c) != @is_negated)
+  }
+
+  claim result.is_empty() == @inside.is_empty()
+  claim if @suits(class) {
+    every inside in result { has_class(class, inside, @is_negated) }
   }
 
   if @inside.is_empty() { return [] }

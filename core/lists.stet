@@ -90,6 +90,7 @@ fn Rewriter.in_list_form(
   count: Count,
 ) -> Term {
   proved require @can_write(item), @can_write(separator)
+  proved require terms.list_form(count, @notation) is not none
   claim @can_write_one(result)
   claim every reading: Reading {
     if @admits(reading) {

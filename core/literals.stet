@@ -28,13 +28,23 @@ spec fn keeps_case(way: Way, chars: [Char], is_any_case: Bool, style: LiteralSty
   }
 }
 
-// Only a quote or a run of codes holds several characters.
-spec fn has_right_size(way: Way, size: Int) -> Bool {
-  size == 1 or (size > 1 and way is :quoted(_) | :coded)
+// Whether the style has this way, and lets it be used for these characters.
+pub spec fn can_write(way: Way, chars: [Char], style: LiteralStyle) -> Bool {
+  match way {
+    :quoted(at) => style.quotes.get(at) is some(quote)
+      and (chars.size == 1 or (chars.size > 1 and not quote.is_single))
+      and every c in chars {
+        (quote.holds.has(c) or quote.escapes.has(c)) and (c <= '\u{7f}' or not quote.ignores_case)
+      }
+    :coded => style.code is some(code)
+      and (chars.size == 1 or (chars.size > 1 and code.joiner is not none))
+      and every c in chars { code.reaches.has(c) }
+    :both_cases | :in_class => chars.size == 1
+  }
 }
 
 pub spec fn Piece.is_right(self, is_any_case: Bool, style: LiteralStyle) -> Bool {
-  has_right_size(@way, @chars.size)
+  can_write(@way, @chars, style)
     and keeps_case(@way, @chars, is_any_case, style)
     and (is_any_case or @way is not :both_cases)
 }
@@ -57,7 +67,8 @@ pub fn split(chars: [Char], is_any_case: Bool, style: LiteralStyle) -> List<Piec
 fn first_piece(chars: [Char], is_any_case: Bool, style: LiteralStyle) -> (Way, Int) {
   require not chars.is_empty()
   claim 1 <= result.1 <= chars.size and keeps_case(result.0, chars[..result.1], is_any_case, style)
-  claim has_right_size(result.0, result.1) and (is_any_case or result.0 is not :both_cases)
+  claim can_write(result.0, chars[..result.1], style)
+    and (is_any_case or result.0 is not :both_cases)
 
   sizes = style.quotes.map(quote => quotable_size(chars, is_any_case, quote))
   if sizes.max() is some(most) and most > 0 and sizes.find(most) is some(at) {

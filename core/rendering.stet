@@ -3,6 +3,7 @@
 import ../notations { NameStyle, Notation }
 import ./checking
 import ./counts { Count }
+import ./expressible
 import ./expressions { Rule }
 import ./languages { Rewritten }
 import ./layout
@@ -57,6 +58,10 @@ pub spec fn Outline.defines_each_mention_once(self) -> Bool {
   are_distinct(@entries) and are_closed(@entries, @bodies)
 }
 
+pub spec fn Outline.keeps_to(self, notation: Notation) -> Bool {
+  every body in @bodies { expressible.has_choice(notation, body) }
+}
+
 // Each of the author's rules is written, and describes the same strings as it did.
 pub spec fn Outline.means_the_same_as(self, rules: [Rule], notation: Notation) -> Bool {
   have_authors(@entries, rules) and @as_rewritten(notation).means_the_same_as(rules)
@@ -97,7 +102,10 @@ spec fn are_closed(entries: [Entry], bodies: [Choice]) -> Bool {
 
 pub fn outline(rules: [Rule], notation: Notation) -> Outline fails Unwritable {
   proved require checking.has_unique_names(rules)
-  claim if succeeds { result.defines_each_mention_once() }
+  claim if succeeds {
+    result.defines_each_mention_once() and result.keeps_to(notation)
+  }
+
   claim if succeeds { result.means_the_same_as(rules, notation) } by {
     languages.unused_rules_dont_matter(result.as_rewritten(notation), rules)
   }

@@ -33,7 +33,7 @@ fn Rewriter.repeat(edit self, take item: Choice, count: Count) -> Choice {
 fn Rewriter.has_form(self, count: Count) -> Bool { terms.repeat_form(count, @notation) is not none }
 
 fn Rewriter.in_form(edit self, take item: Choice, count: Count) -> Term {
-  proved require @can_write(item)
+  proved require @can_write(item), terms.repeat_form(count, @notation) is not none
   claim @can_write_one(result)
   claim every reading: Reading {
     if @admits(reading) { reading.term(result) == reading.choice(item).repeated(count) }

@@ -7,6 +7,7 @@ import ./char_sets { CharSet }
 import ./checking
 import ./classes { Plan }
 import ./counts { Count }
+import ./expressible { has_body, has_choice, has_term }
 import ./expressions { Expr, Rule }
 import ./languages { are_writable, match_alike }
 import ./literals { Piece }
@@ -70,8 +71,9 @@ type Rewriter {
   claim every name, at in @positions { @rules.find_where(rule => rule.name == name) == at }
   // A helper only refers to the rules before it.
   claim every at, entry in @helpers.entry_list() { entry.key.is_writable(@positions.size + at) }
-  claim every _, term in @long_repeats { term.is_writable(@positions.size + @helpers.size) }
-  claim every _, term in @sets { term.is_writable(@positions.size + @helpers.size) }
+  claim every body, _ in @helpers { has_body(@notation, body) }
+  claim every _, term in @long_repeats { @can_write_one(term) }
+  claim every _, term in @sets { @can_write_one(term) }
   claim every set, term in @sets {
     every reading: Reading {
       if @admits(reading) { reading.term(term) == reading.chart.class(set, false) }
@@ -103,7 +105,7 @@ spec fn Rewriter.admits(self, reading: Reading) -> Bool {
 }
 
 spec fn Rewriter.can_write(self, choice: Choice) -> Bool {
-  every sequence in choice { @can_write_all(sequence) }
+  choice.size > 0 and every sequence in choice { @can_write_all(sequence) }
 }
 
 spec fn Rewriter.can_write_all(self, sequence: Sequence) -> Bool {
@@ -111,7 +113,7 @@ spec fn Rewriter.can_write_all(self, sequence: Sequence) -> Bool {
 }
 
 spec fn Rewriter.can_write_one(self, term: Term) -> Bool {
-  term.is_writable(@positions.size + @helpers.size)
+  term.is_writable(@positions.size + @helpers.size) and has_term(@notation, term)
 }
 
 pub fn rewrite(rules: [Rule], notation: Notation) -> Draft fails Unwritable {
@@ -120,6 +122,10 @@ pub fn rewrite(rules: [Rule], notation: Notation) -> Draft fails Unwritable {
   claim if succeeds { result.has_all_mentions() }
   claim if succeeds {
     languages.all_defined(result.bodies, notation).means_the_same_as(rules)
+  }
+
+  claim if succeeds {
+    every body in result.bodies { has_choice(notation, body) }
   }
 
   var (bodies, helpers) = bodies_and_helpers(rules, notation)
@@ -138,6 +144,10 @@ fn bodies_and_helpers(rules: [Rule], notation: Notation) -> (List<Body>, List<He
     are_writable(result.0, rules.size) and match_alike(result.0, rules, notation)
   }
 
+  claim if succeeds {
+    every body in result.0 { has_body(notation, body) }
+  }
+
   var rewriter = Rewriter { notation, rules: proof_only(rules), positions: positions_of(rules) }
   var bodies = List<Body>()
   for at, rule in rules {
@@ -152,6 +162,7 @@ fn bodies_and_helpers(rules: [Rule], notation: Notation) -> (List<Body>, List<He
       }
     }
 
+    invariant every body in bodies { has_body(notation, body) }
     invariant every body in bodies { body.is_writable(rules.size + rewriter.helpers.size) }
 
     choice = rewriter.rewrite(rule.body) catch e {
@@ -194,6 +205,8 @@ fn absorb_helpers(edit bodies: List<Body>, author_count: Int) {
       every at, body in bodies { reading.body(body) == reading.body((old bodies)[at]) }
     }
   }
+
+  claim every body in bodies { (old bodies).has(body) }
 
   var uses = List.filled(bodies.size, 0)
   for rule in bodies.flat_map(body => body.mentions()) { uses[rule] += 1 }
@@ -275,7 +288,7 @@ fn Rewriter.choice(edit self, alternatives: [Expr]) -> Choice fails Unspellable 
   if alternatives.is_empty() { return terms.only(@nothing()) }
   var choice = Choice()
   for at, each in alternatives {
-    invariant @can_write(choice)
+    invariant if at == 0 { choice.is_empty() } else { @can_write(choice) }
     invariant every reading: Reading {
       if @admits(reading) {
         (old self).admits(reading)
@@ -316,7 +329,7 @@ fn Rewriter.as_sequence(edit self, take choice: Choice) -> Sequence {
 
 fn Rewriter.as_atom(edit self, take choice: Choice) -> Term {
   proved require @can_write(choice)
-  claim @can_write_one(result)
+  claim @can_write_one(result) and expressible.is_operand(@notation, result)
   claim every reading: Reading {
     if @admits(reading) { reading.term(result) == reading.choice(choice) }
   }
@@ -341,7 +354,7 @@ fn Rewriter.as_unit(edit self, take choice: Choice) -> Term {
 
 // Refers to the helper with this body, which is invented if it's new.
 fn Rewriter.helper(edit self, body: Body, take helper: Helper) -> Term {
-  proved require body.is_writable(@positions.size + @helpers.size)
+  proved require body.is_writable(@positions.size + @helpers.size), has_body(@notation, body)
   claim @can_write_one(result)
   claim every reading: Reading {
     if @admits(reading) { reading.term(result) == reading.body(body) }

@@ -61,6 +61,7 @@ fn Rewriter.piece(edit self, piece: Piece, is_any_case: Bool) -> Term fails Unsp
 }
 
 fn Rewriter.terminal(self, piece: Piece) -> Term fails Unspellable {
+  proved require literals.can_write(piece.way, piece.chars, @notation.literals)
   claim if succeeds { @can_write_one(result) }
   claim every reading: Reading {
     every is_any_case: Bool {
@@ -121,6 +122,7 @@ fn Rewriter.chars(edit self, set: CharSet, purpose: Purpose) -> Term fails Unspe
 
 // Each alternative is one terminal.
 fn Rewriter.set_terminals(self, set: CharSet) -> Choice fails Unspellable {
+  proved require not set.is_empty()
   claim if succeeds { @can_write(result) }
   claim every reading: Reading {
     if succeeds and @admits(reading) { reading.choice(result) == reading.chart.class(set, false) }
@@ -135,8 +137,12 @@ fn Rewriter.set_terminals(self, set: CharSet) -> Choice fails Unspellable {
 }
 
 fn in_classes(plan: Plan, class: Class) -> Choice {
-  proved require not (plan.is_negated and plan.inside.is_empty())
-  claim every sequence in result { sequence is [:class(_, _)] }
+  proved require plan.suits(class)
+  claim result.is_empty() == plan.inside.is_empty()
+  claim every sequence in result {
+    sequence is [:class(inside, is_negated)] and expressible.has_class(class, inside, is_negated)
+  }
+
   claim every reading: Reading {
     reading.choice(result) == reading.chart.class(plan.inside, plan.is_negated)
   } by {
@@ -155,7 +161,10 @@ fn in_classes(plan: Plan, class: Class) -> Choice {
 }
 
 fn Rewriter.listed(self, set: CharSet) -> Choice fails Unspellable {
-  claim if succeeds { @can_write(result) }
+  claim if succeeds {
+    if set.is_empty() { result.is_empty() } else { @can_write(result) }
+  }
+
   claim every reading: Reading {
     if succeeds and @admits(reading) { reading.choice(result) == reading.chart.class(set, false) }
   } by {

@@ -3,6 +3,7 @@
 import ../notations { Form, ListForm, Notation, Side }
 import ./char_sets { CharSet }
 import ./counts { Count }
+import ./expressible { has_body, has_choice }
 import ./languages
 import ./meaning { Reading }
 
@@ -41,6 +42,10 @@ pub fn Body.alternatives(take self, rule: Int) -> Choice {
 
   claim every reading: Reading {
     reading.choice(result) == languages.unrolled(reading, self, rule)
+  }
+
+  claim every notation: Notation {
+    if has_body(notation, self) { has_choice(notation, result) }
   }
 
   match take self {

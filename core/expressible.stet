@@ -1,0 +1,58 @@
+// For claims: whether rewritten terms use only what a notation has.
+
+import ../notations { Class, Notation }
+import ./char_sets { CharSet }
+import ./literals
+import ./terms { Body, Choice, Sequence, Term }
+
+pub spec fn has_choice(notation: Notation, choice: Choice) -> Bool {
+  choice.size > 0 and every sequence in choice { has_sequence(notation, sequence) }
+}
+
+pub spec fn has_sequence(notation: Notation, sequence: Sequence) -> Bool {
+  every term in sequence { has_term(notation, term) }
+}
+
+pub spec fn has_term(notation: Notation, term: Term) -> Bool {
+  match term {
+    :quoted(at, chars) => literals.can_write(:quoted(at), chars, notation.literals)
+    :coded(chars) => literals.can_write(:coded, chars, notation.literals)
+    :class(inside, is_negated) =>
+      notation.class is some(class) and has_class(class, inside, is_negated)
+    :rule(_) => true
+    :group(choice) => notation.group is not none and has_choice(notation, choice)
+    :repeat(item, count) => terms.repeat_form(count, notation) is some(form)
+      and has_choice(notation, item)
+      and (form is :around(_) or (item is [[operand]] and is_operand(notation, operand)))
+    :list(first, second, count) => terms.list_form(count, notation) is not none
+      and has_term(notation, first)
+      and is_operand(notation, first)
+      and has_term(notation, second)
+      and is_operand(notation, second)
+  }
+}
+
+pub spec fn has_body(notation: Notation, body: Body) -> Bool {
+  match body {
+    :plain(choice) => has_choice(notation, choice)
+    :recursive(base, step, _) => has_sequence(notation, step)
+      and every sequence in base { has_sequence(notation, sequence) }
+  }
+}
+
+pub spec fn has_class(class: Class, inside: CharSet, is_negated: Bool) -> Bool {
+  (inside.ranges.size == 1 or (inside.ranges.size > 1 and class.separator is not none))
+    and (class.negated is not none or not is_negated)
+    and every c: Char {
+      if inside.has(c) { class.covers.has(c) }
+    }
+}
+
+// An operator is never put straight on another's result, since `item*?` can mean something else.
+pub spec fn is_operand(notation: Notation, term: Term) -> Bool {
+  if term is :repeat(_, count) {
+    return terms.repeat_form(count, notation) is some(:around(_))
+  }
+
+  term is not :list(_, _, _)
+}
