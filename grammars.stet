@@ -5,6 +5,7 @@ pub module
 import ./core/char_sets
 import ./core/checking { defines_all_mentions, has_unique_names }
 import ./core/counts
+import ./core/expressible
 import ./core/expressions
 import ./core/naming { clash }
 import ./core/rendering
@@ -88,6 +89,9 @@ pub fn Grammar.render(self, notation: Notation, width: Int = 80) -> Rendering fa
   claim if succeeds { outline.defines_each_mention_once() }
   claim if succeeds { outline.means_the_same_as(@rules, notation) }
   claim if succeeds { outline.keeps_to(notation) }
+
+  // It's never refused for a character that the notation can write.
+  claim if fails Unwritable { character, .. } { expressible.lacks(notation, character) }
 
   // The start rule is written first.
   claim if succeeds and @rules.first() is some(start) {

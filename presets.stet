@@ -105,14 +105,7 @@ pub fn w3c_ebnf() -> Notation {
 // Invisible XML 1.0, which has separated lists of its own. Its parsers take any grammar.
 pub fn ixml() -> Notation {
   // It's an error to write one of these by its code, so they go in quotes.
-  var noncharacters = CharSet.range('\u{fdd0}', '\u{fdef}')
-  for plane in 0..=16 {
-    for end in [0xfffe, 0xffff] {
-      c = Char.of(u32(plane * 0x10000 + end)) else panic("no plane ends with a surrogate")
-      noncharacters = noncharacters.union(CharSet.range(c, c))
-    }
-  }
-
+  noncharacters = unicode_noncharacters()
   quotes = both_quotes(printable_ascii.union(noncharacters))
   code = Code { before: "#", reaches: noncharacters.complement() }
   Notation {
@@ -138,6 +131,26 @@ pub fn ixml() -> Notation {
     list_of_zero_or_more: ListForm { between: "**" },
     list_of_one_or_more: ListForm { between: "++" },
   }
+}
+
+fn unicode_noncharacters() -> CharSet {
+  claim every c: Char {
+    result.has(c) == (c is '\u{fdd0}'..='\u{fdef}' or Int(c) % 0x10000 >= 0xfffe)
+  }
+
+  var set = CharSet.range('\u{fdd0}', '\u{fdef}')
+  for plane in 0..17 {
+    invariant every c: Char {
+      set.has(c)
+        == (c is '\u{fdd0}'..='\u{fdef}'
+          or (Int(c) / 0x10000 < plane and Int(c) % 0x10000 >= 0xfffe))
+    }
+
+    last = u32(plane * 0x10000 + 0xffff)
+    set = set.union(CharSet.range(Char(last - 1), Char(last)))
+  }
+
+  set
 }
 
 // The rules section of a Bison file, for a lexer that returns each character as a token. It has

@@ -2,6 +2,7 @@
 
 import ../notations { Class, Notation }
 import ./char_sets { CharSet }
+import ./classes
 import ./literals
 import ./terms { Body, Choice, Sequence, Term }
 
@@ -55,4 +56,10 @@ pub spec fn is_operand(notation: Notation, term: Term) -> Bool {
   }
 
   term is not :list(_, _, _)
+}
+
+// Whether no quote, no code and no class of the notation's can hold a character.
+pub spec fn lacks(notation: Notation, c: Char) -> Bool {
+  literals.lack(notation.literals, c)
+    and not (notation.class is some(class) and classes.can_hold(c, class))
 }

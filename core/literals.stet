@@ -43,6 +43,21 @@ pub spec fn can_write(way: Way, chars: [Char], style: LiteralStyle) -> Bool {
   }
 }
 
+// Whether no literal can be of exactly this character.
+pub spec fn lack(style: LiteralStyle, c: Char) -> Bool {
+  not (style.code is some(code) and code.reaches.has(c))
+    and every quote in style.quotes { not fits(c, false, quote) }
+}
+
+// A character is only left to a class if it has to be.
+pub spec fn Piece.is_last_resort(self, style: LiteralStyle) -> Bool {
+  if @way is :in_class {
+    every c in @chars { lack(style, c) }
+  } else {
+    true
+  }
+}
+
 pub spec fn Piece.is_right(self, is_any_case: Bool, style: LiteralStyle) -> Bool {
   can_write(@way, @chars, style)
     and keeps_case(@way, @chars, is_any_case, style)
@@ -52,6 +67,7 @@ pub spec fn Piece.is_right(self, is_any_case: Bool, style: LiteralStyle) -> Bool
 pub fn split(chars: [Char], is_any_case: Bool, style: LiteralStyle) -> List<Piece> {
   claim result.flat_map(piece => piece.chars) == chars
   claim every piece in result { piece.is_right(is_any_case, style) }
+  claim every piece in result { piece.is_last_resort(style) }
 
   var pieces = List<Piece>(), at = 0
   while at < chars.size {
@@ -69,6 +85,7 @@ fn first_piece(chars: [Char], is_any_case: Bool, style: LiteralStyle) -> (Way, I
   claim 1 <= result.1 <= chars.size and keeps_case(result.0, chars[..result.1], is_any_case, style)
   claim can_write(result.0, chars[..result.1], style)
     and (is_any_case or result.0 is not :both_cases)
+  claim if result.0 is :in_class { lack(style, chars[0]) }
 
   sizes = style.quotes.map(quote => quotable_size(chars, is_any_case, quote))
   if sizes.max() is some(most) and most > 0 and sizes.find(most) is some(at) {

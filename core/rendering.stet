@@ -106,6 +106,8 @@ pub fn outline(rules: [Rule], notation: Notation) -> Outline fails Unwritable {
     result.defines_each_mention_once() and result.keeps_to(notation)
   }
 
+  claim if fails Unwritable { character, .. } { expressible.lacks(notation, character) }
+
   claim if succeeds { result.means_the_same_as(rules, notation) } by {
     languages.unused_rules_dont_matter(result.as_rewritten(notation), rules)
   }

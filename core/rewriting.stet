@@ -7,7 +7,7 @@ import ./char_sets { CharSet }
 import ./checking
 import ./classes { Plan }
 import ./counts { Count }
-import ./expressible { has_body, has_choice, has_term }
+import ./expressible { has_body, has_choice, has_term, lacks }
 import ./expressions { Expr, Rule }
 import ./languages { are_writable, match_alike }
 import ./literals { Piece }
@@ -124,6 +124,8 @@ pub fn rewrite(rules: [Rule], notation: Notation) -> Draft fails Unwritable {
     languages.all_defined(result.bodies, notation).means_the_same_as(rules)
   }
 
+  claim if fails Unwritable { character, .. } { lacks(notation, character) }
+
   claim if succeeds {
     every body in result.bodies { has_choice(notation, body) }
   }
@@ -143,6 +145,8 @@ fn bodies_and_helpers(rules: [Rule], notation: Notation) -> (List<Body>, List<He
   claim if succeeds {
     are_writable(result.0, rules.size) and match_alike(result.0, rules, notation)
   }
+
+  claim if fails Unwritable { character, .. } { lacks(notation, character) }
 
   claim if succeeds {
     every body in result.0 { has_body(notation, body) }
@@ -235,6 +239,8 @@ fn Rewriter.rewrite(edit self, expr: Expr) -> Choice fails Unspellable {
     meaning.short_counts(reading.chart, expr, @rules)
   }
 
+  claim if fails Unspellable { character } { lacks(@notation, character) }
+
   match expr {
     :literal(text) => [@literal(text.char_list(), is_any_case: false)]
     :any_case(text) => [@literal(text.char_list(), is_any_case: true)]
@@ -260,6 +266,8 @@ fn Rewriter.sequence(edit self, parts: [Expr]) -> Choice fails Unspellable {
     if parts.size == 1 { spans.then_empty(reading.chart.expr(parts[0], @rules)) }
   }
 
+  claim if fails Unspellable { character } { lacks(@notation, character) }
+
   if parts.size == 1 { return @rewrite(parts[0]) }
   var sequence = Sequence()
   for at, part in parts {
@@ -284,6 +292,8 @@ fn Rewriter.choice(edit self, alternatives: [Expr]) -> Choice fails Unspellable 
       reading.choice(result) == reading.chart.any_of(alternatives, @rules)
     }
   }
+
+  claim if fails Unspellable { character } { lacks(@notation, character) }
 
   if alternatives.is_empty() { return terms.only(@nothing()) }
   var choice = Choice()

@@ -12,6 +12,8 @@ fn Rewriter.literal(edit self, chars: [Char], is_any_case: Bool) -> Sequence fai
     }
   }
 
+  claim if fails Unspellable { character } { lacks(@notation, character) }
+
   pieces = literals.split(chars, is_any_case, @notation.literals)
   var sequence = Sequence()
   for at, piece in pieces {
@@ -40,12 +42,15 @@ fn Rewriter.literal(edit self, chars: [Char], is_any_case: Bool) -> Sequence fai
 
 fn Rewriter.piece(edit self, piece: Piece, is_any_case: Bool) -> Term fails Unspellable {
   proved require piece.is_right(is_any_case, @notation.literals)
+  proved require piece.is_last_resort(@notation.literals)
   claim if succeeds { @can_write_one(result) }
   claim every reading: Reading {
     if succeeds and @admits(reading) {
       reading.term(result) == reading.chart.literal(piece.chars, is_any_case)
     }
   }
+
+  claim if fails Unspellable { character } { lacks(@notation, character) }
 
   if piece.way is not :both_cases { return @terminal(piece) }
   letter = piece.chars[0].lower_ascii()
@@ -62,6 +67,7 @@ fn Rewriter.piece(edit self, piece: Piece, is_any_case: Bool) -> Term fails Unsp
 
 fn Rewriter.terminal(self, piece: Piece) -> Term fails Unspellable {
   proved require literals.can_write(piece.way, piece.chars, @notation.literals)
+  proved require piece.is_last_resort(@notation.literals)
   claim if succeeds { @can_write_one(result) }
   claim every reading: Reading {
     every is_any_case: Bool {
@@ -72,6 +78,8 @@ fn Rewriter.terminal(self, piece: Piece) -> Term fails Unspellable {
   } by {
     meaning.only_letters_have_case(reading.chart, piece.chars)
   }
+
+  claim if fails Unspellable { character } { lacks(@notation, character) }
 
   match piece.way {
     :quoted(at) => :quoted(at, piece.chars)
@@ -88,6 +96,9 @@ fn Rewriter.class_of_one(self, c: Char) -> Term fails Unspellable {
   } by {
     meaning.char_as_set(reading.chart, c, false, CharSet.range(c, c))
   }
+
+  proved require literals.lack(@notation.literals, c)
+  claim if fails Unspellable { character } { lacks(@notation, character) }
 
   if @notation.class is some(class) and classes.can_hold(c, class) {
     return :class(CharSet.range(c, c), false)
@@ -106,6 +117,8 @@ fn Rewriter.chars(edit self, set: CharSet, purpose: Purpose) -> Term fails Unspe
       spans.same_spans(reading.chart.class(set, false), spans.nothing(reading.chart.text.size))
     }
   }
+
+  claim if fails Unspellable { character } { lacks(@notation, character) }
 
   if set.is_empty() { return @nothing() }
   if @sets.get(set) is some(known) { return known }
@@ -129,6 +142,8 @@ fn Rewriter.set_terminals(self, set: CharSet) -> Choice fails Unspellable {
   } by {
     spans.same_spans(reading.choice(result), reading.chart.class(set, false))
   }
+
+  claim if fails Unspellable { character } { lacks(@notation, character) }
 
   class = @notation.class else return @listed(set)
   if set.ranges is [range] and range.first == range.last { return @listed(set) }
@@ -165,6 +180,8 @@ fn Rewriter.listed(self, set: CharSet) -> Choice fails Unspellable {
     if set.is_empty() { result.is_empty() } else { @can_write(result) }
   }
 
+  claim if fails Unspellable { character } { lacks(@notation, character) }
+
   claim every reading: Reading {
     if succeeds and @admits(reading) { reading.choice(result) == reading.chart.class(set, false) }
   } by {
@@ -179,6 +196,8 @@ fn Rewriter.one_char(self, c: Char) -> Term fails Unspellable {
   claim every reading: Reading {
     if succeeds and @admits(reading) { reading.term(result) == reading.chart.char(c, false) }
   }
+
+  claim if fails Unspellable { character } { lacks(@notation, character) }
 
   @terminal(literals.split([c], false, @notation.literals)[0])
 }
