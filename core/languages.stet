@@ -3,9 +3,11 @@
 // A rule describes a string if it has to match it, in every chart where each rule matches at least
 // what its body does. That's the usual least solution, in which `a ::= a` describes nothing.
 
-part proofs/solving
+part proofs/examples, proofs/solving
 
 import ../notations { Notation }
+import ./char_sets { CharSet }
+import ./counts { Count, Tally }
 import ./expressions { Rule }
 import ./meaning { Chart, Reading }
 import ./spans { Spans }

@@ -6,7 +6,7 @@ pub spec fn Reading.is_like(self, other: Reading) -> Bool {
   @chart.text == other.chart.text and identical(@notation, other.notation)
 }
 
-proof fn same_literal(a: Chart, b: Chart, chars: [Char], is_any_case: Bool) {
+pub proof fn same_literal(a: Chart, b: Chart, chars: [Char], is_any_case: Bool) {
   require a.text == b.text
   claim a.literal(chars, is_any_case) == b.literal(chars, is_any_case)
 
