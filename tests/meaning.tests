@@ -384,11 +384,13 @@ fn span(expr: Expr, rules: Map<Text, Expr>, edit known: Map<Text, Count>) -> Cou
   }
 }
 
-// The one recursive rule that's expected is `a ::= "0" | a "0"`.
+// The only recursive rules that are expected are those for `"0"*` and `"0"+`.
 fn rule_span(name: Str, rules: Map<Text, Expr>, edit known: Map<Text, Count>) -> Count {
-  zero = Expr.literal("0")
-  plus = Expr.choice([:sequence([zero]), :sequence([:rule(name), zero])])
-  if rules[name] == plus { Count.at_least(1) } else { span(rules[name], rules, edit known) }
+  (body, zero) = (rules[name], Expr.literal("0"))
+  longer = Expr.sequence([:rule(name), zero])
+  if body == :choice([:sequence([:sequence([])]), longer]) { return Count.at_least(0) }
+  if body == :choice([:sequence([zero]), longer]) { return Count.at_least(1) }
+  span(body, rules, edit known)
 }
 
 fn expect_exact_in_few_rules(count: Count, notation: Notation, dialect: Dialect) {
@@ -412,6 +414,13 @@ test "a huge count takes few helpers, and is exact" {
   )
 
   expect_exact_in_few_rules(count, notations.bnf(), :bnf(Extras {}))
+  for standard in Standard.all {
+    expect_exact_in_few_rules(count, preset(standard), :standard(standard))
+  }
+}
+
+test "a count of any size is exact in each standard notation" (min: u32, more: u32?) {
+  count = Count { min, max: more.map(extra => Int(min) + extra) }
   for standard in Standard.all {
     expect_exact_in_few_rules(count, preset(standard), :standard(standard))
   }
