@@ -46,7 +46,6 @@ pub fn positions_of(rules: [Rule]) -> Map<Text, Int> fails GrammarError {
   var positions = Map<Text, Int>()
   for at, rule in rules {
     invariant every name, i in positions { 0 <= i < at and rules[i].name == name }
-    invariant every i in 0..at { positions.get(rules[i].name) == i }
 
     if positions.has(rule.name) { fail :defined_twice(rule.name) }
     positions[rule.name] = at

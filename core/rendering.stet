@@ -204,7 +204,6 @@ fn arrange(rules: [Rule], draft: Draft, style: NameStyle) -> List<Entry> {
     prove in_order.has(rules.size + at)
   }
 
-  prove every entry in entries { 0 <= entry.rule < rules.size or is_needed(entry.rule, needs) }
   entries
 }
 

@@ -271,7 +271,6 @@ fn Rewriter.sequence(edit self, parts: [Expr]) -> Choice fails Unspellable {
   if parts.size == 1 { return @rewrite(parts[0]) }
   var sequence = Sequence()
   for at, part in parts {
-    invariant @can_write_all(sequence)
     invariant every reading: Reading {
       if @admits(reading) {
         (old self).admits(reading)
@@ -299,12 +298,6 @@ fn Rewriter.choice(edit self, alternatives: [Expr]) -> Choice fails Unspellable 
   var choice = Choice()
   for at, each in alternatives {
     invariant if at == 0 { choice.is_empty() } else { @can_write(choice) }
-    invariant every reading: Reading {
-      if @admits(reading) {
-        (old self).admits(reading)
-          and reading.choice(choice) == reading.chart.any_of(alternatives[..at], @rules)
-      }
-    }
 
     choice.append(@rewrite(each))
   }

@@ -17,7 +17,6 @@ fn Rewriter.literal(edit self, chars: [Char], is_any_case: Bool) -> Sequence fai
   pieces = literals.split(chars, is_any_case, @notation.literals)
   var sequence = Sequence()
   for at, piece in pieces {
-    invariant @can_write_all(sequence)
     invariant every reading: Reading {
       if @admits(reading) {
         (old self).admits(reading)
@@ -58,8 +57,6 @@ fn Rewriter.piece(edit self, piece: Piece, is_any_case: Bool) -> Term fails Unsp
   cases = CharSet.range(letter, letter).union(CharSet.range(capital, capital))
   prove every chart: Chart {
     chart.class(cases, false) == chart.char(piece.chars[0], true)
-  } by {
-    meaning.char_as_set(chart, piece.chars[0], true, cases)
   }
 
   @chars(cases, :any_case(letter))
@@ -93,8 +90,6 @@ fn Rewriter.class_of_one(self, c: Char) -> Term fails Unspellable {
   claim if succeeds { @can_write_one(result) }
   claim every reading: Reading {
     if succeeds { reading.term(result) == reading.chart.char(c, false) }
-  } by {
-    meaning.char_as_set(reading.chart, c, false, CharSet.range(c, c))
   }
 
   proved require literals.lack(@notation.literals, c)

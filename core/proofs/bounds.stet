@@ -53,7 +53,6 @@ pub proof fn separated_grows(a: Spans, b: Spans, wider_a: Spans, wider_b: Spans,
     a.listed(b, items.n).is_within(wider_a.listed(wider_b, items.n))
   } by {
     times_grows(step, wider_step, items.n - 1)
-    then_grows(a, step.times(items.n - 1), wider_a, wider_step.times(items.n - 1))
   }
 }
 
@@ -69,13 +68,9 @@ pub proof fn star_solves(base: Spans, step: Spans) {
   steps = step.star()
   repeated_simply(step, Count { min: 0, max: none })
   repeated_simply(step, Count { min: 1, max: none })
-  then_empty(base)
   then_regroups(base, steps, step)
-  then_regroups(step, steps, base)
   then_grows(base, empty(base.size), base, steps)
-  then_grows(empty(base.size), base, steps, base)
   then_grows(base, steps.then(step), base, steps)
-  then_grows(step.then(steps), base, steps, base)
 }
 
 // It's also the least solution.
@@ -105,9 +100,7 @@ proof fn steps_after(base: Spans, step: Spans, x: Spans, n: Int) {
   require base.size == step.size, x.size == step.size, base.is_within(x), x.then(step).is_within(x)
   claim base.then(step.times(n)).is_within(x)
 
-  if n <= 0 {
-    then_empty(base)
-  } else {
+  if n > 0 {
     steps_after(base, step, x, n - 1)
     then_regroups(base, step.times(n - 1), step)
     then_grows(base.then(step.times(n - 1)), step, x, step)
@@ -119,10 +112,7 @@ proof fn steps_before(base: Spans, step: Spans, x: Spans, n: Int) {
   decreases n
   claim step.times(n).then(base).is_within(x)
 
-  if n <= 0 {
-    then_empty(base)
-  } else {
-    then_grows(step, base, step, x)
+  if n > 0 {
     steps_before(step.then(base), step, x, n - 1)
     then_regroups(step.times(n - 1), step, base)
   }

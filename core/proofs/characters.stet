@@ -8,16 +8,12 @@ pub proof fn char_has(chart: Chart, c: Char, is_any_case: Bool, from: Int, to: I
     == (to == from + 1
       and chart.text.get(from) is some(found)
       and (found == c or (is_any_case and found.lower_ascii() == c.lower_ascii())))
-
-  unfold chart.char(c, is_any_case)
 }
 
 pub proof fn class_has(chart: Chart, set: CharSet, is_negated: Bool, from: Int, to: Int) {
   about chart.class(set, is_negated).has(from, to)
   claim chart.class(set, is_negated).has(from, to)
     == (to == from + 1 and chart.text.get(from) is some(found) and set.has(found) != is_negated)
-
-  unfold chart.class(set, is_negated)
 }
 
 pub proof fn short_literal(chart: Chart, chars: [Char], is_any_case: Bool) {
@@ -29,9 +25,6 @@ pub proof fn short_literal(chart: Chart, chars: [Char], is_any_case: Bool) {
   claim if chars.size == 1 {
     chart.literal(chars, is_any_case) == chart.char(chars[0], is_any_case)
   }
-
-  unfold chart.literal(chars, is_any_case)
-  if chars.size == 1 { spans.then_empty(chart.char(chars[0], is_any_case)) }
 }
 
 pub proof fn joined_literals(chart: Chart, a: [Char], b: [Char], is_any_case: Bool) {
@@ -39,7 +32,6 @@ pub proof fn joined_literals(chart: Chart, a: [Char], b: [Char], is_any_case: Bo
     == chart.literal(a, is_any_case).then(chart.literal(b, is_any_case))
 
   (first, second) = (a.map(c => chart.char(c, is_any_case)), b.map(c => chart.char(c, is_any_case)))
-  prove (a + b).map(c => chart.char(c, is_any_case)) == first + second
   spans.all_of_joined(first, second, chart.text.size)
 }
 
@@ -49,21 +41,6 @@ pub proof fn only_letters_have_case(chart: Chart, chars: [Char]) {
   }
 
   if every c in chars { c is not 'a'..='z' | 'A'..='Z' } {
-    prove every c in chars { chart.char(c, true) == chart.char(c, false) } by {
-      spans.same_spans(chart.char(c, true), chart.char(c, false))
-    }
-
-    prove chars.map(c => chart.char(c, true)) == chars.map(c => chart.char(c, false))
+    prove every c in chars { chart.char(c, true) == chart.char(c, false) }
   }
-}
-
-// One character, in one case or in both, is the same as a set.
-pub proof fn char_as_set(chart: Chart, c: Char, is_any_case: Bool, set: CharSet) {
-  require every other: Char {
-    set.has(other) == (other == c or (is_any_case and other.lower_ascii() == c.lower_ascii()))
-  }
-
-  claim chart.class(set, false) == chart.char(c, is_any_case)
-
-  spans.same_spans(chart.class(set, false), chart.char(c, is_any_case))
 }

@@ -9,31 +9,16 @@ pub spec fn Reading.is_like(self, other: Reading) -> Bool {
 pub proof fn same_literal(a: Chart, b: Chart, chars: [Char], is_any_case: Bool) {
   require a.text == b.text
   claim a.literal(chars, is_any_case) == b.literal(chars, is_any_case)
-
-  prove every c in chars { a.char(c, is_any_case) == b.char(c, is_any_case) } by {
-    spans.same_spans(a.char(c, is_any_case), b.char(c, is_any_case))
-  }
-
-  prove chars.map(c => a.char(c, is_any_case)) == chars.map(c => b.char(c, is_any_case))
 }
 
 pub proof fn same_expr(a: Chart, b: Chart, expr: Expr, rules: [Rule]) {
   require a.text == b.text, every at in 0..rules.size { a.rule(at) == b.rule(at) }
   claim a.expr(expr, rules) == b.expr(expr, rules)
 
-  if expr is :literal(text) | :any_case(text) {
-    same_literal(a, b, text.chars.remaining(), expr is :any_case(_))
-  }
-
-  if expr is :chars(set) { spans.same_spans(a.class(set, false), b.class(set, false)) }
   if expr is :sequence(parts) | :choice(parts) {
     prove every part in parts { a.expr(part, rules) == b.expr(part, rules) } by {
       same_expr(a, b, part, rules)
     }
-
-    prove parts.map(part => a.expr(part, rules)) == parts.map(part => b.expr(part, rules))
-    unfold a.any_of(parts, rules)
-    unfold b.any_of(parts, rules)
   }
 
   if expr is :repeat(item, _) | :separated(item, _, _) { same_expr(a, b, item, rules) }
@@ -48,12 +33,6 @@ proof fn term_grows(a: Reading, b: Reading, term: Term) {
 
   claim a.term(term).is_within(b.term(term))
 
-  if term is :quoted(_, chars) | :coded(chars) {
-    same_literal(a.chart, b.chart, chars, true)
-    same_literal(a.chart, b.chart, chars, false)
-  }
-
-  if term is :rule(rule) { prove term.refers_to(rule) }
   if term is :group(choice) { choice_grows(a, b, choice) }
   if term is :repeat(item, count) {
     choice_grows(a, b, item)
@@ -64,7 +43,6 @@ proof fn term_grows(a: Reading, b: Reading, term: Term) {
     term_grows(a, b, first)
     term_grows(a, b, second)
     spans.separated_grows(a.term(first), a.term(second), b.term(first), b.term(second), count)
-    spans.separated_grows(a.term(second), a.term(first), b.term(second), b.term(first), count)
   }
 }
 
@@ -87,8 +65,6 @@ pub proof fn sequence_grows(a: Reading, b: Reading, sequence: Sequence) {
     sequence.map(term => b.term(term)),
     a.chart.text.size,
   )
-  unfold a.sequence(sequence)
-  unfold b.sequence(sequence)
 }
 
 pub proof fn choice_grows(a: Reading, b: Reading, choice: Choice) {
@@ -115,10 +91,11 @@ pub proof fn body_grows(a: Reading, b: Reading, body: Body) {
   if body is :plain(choice) { choice_grows(a, b, choice) }
   if body is :recursive(base, step, _) {
     (steps, wider_steps) = (a.sequence(step).star(), b.sequence(step).star())
+
+    // The base and the steps both grow, on whichever side the steps are.
     choice_grows(a, b, base)
     sequence_grows(a, b, step)
     spans.repeated_grows(a.sequence(step), b.sequence(step), Count { min: 0, max: none })
     spans.then_grows(a.choice(base), steps, b.choice(base), wider_steps)
-    spans.then_grows(steps, a.choice(base), wider_steps, b.choice(base))
   }
 }

@@ -47,10 +47,6 @@ pub proof fn a_repeat_describes_its_counts(
     } by {
       run_from_start(chart, set, times.n, text.size)
     }
-
-    if count.allows(text.size) {
-      spans.times_within(chart.class(set, false), count, text.size)
-    }
   }
 
   lone_rule(rules, text, is_expected)
@@ -80,14 +76,6 @@ proof fn lone_rule(rules: [Rule], text: [Char], is_match: Bool) {
   if rules[0].body is :literal(literal) {
     meaning.same_literal(blank, least, literal.chars.remaining(), false)
   }
-
-  if rules[0].body is :repeat(:chars(set), _) {
-    spans.same_spans(blank.class(set, false), least.class(set, false))
-  }
-
-  prove least.rule(0) == least.expr(rules[0].body, rules)
-  prove follows(least, rules)
-  unfold describes(rules, 0, text)
 }
 
 proof fn literal_from_start(chart: Chart, chars: [Char], to: Int) {
@@ -104,9 +92,6 @@ proof fn literal_from_start(chart: Chart, chars: [Char], to: Int) {
     }
 
     meaning.joined_literals(chart, earlier, [last], false)
-    prove earlier + [last] == chars
-    prove chart.char(last, false).has(earlier.size, to)
-      == (to == chars.size and chart.text.get(earlier.size) == last)
   }
 }
 
@@ -125,7 +110,5 @@ proof fn run_from_start(chart: Chart, set: CharSet, n: Int, to: Int) {
     } by {
       run_from_start(chart, set, n - 1, middle)
     }
-
-    prove one.has(n - 1, to) == (to == n and n <= chart.text.size and set.has(chart.text[n - 1]))
   }
 }

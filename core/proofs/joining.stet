@@ -10,7 +10,6 @@ pub proof fn short_sequence(reading: Reading, sequence: Sequence) {
 
   claim if sequence.size == 1 { reading.sequence(sequence) == reading.term(sequence[0]) }
 
-  unfold reading.sequence(sequence)
   if sequence.size == 1 { spans.then_empty(reading.term(sequence[0])) }
 }
 
@@ -18,8 +17,6 @@ pub proof fn choice_has(reading: Reading, choice: Choice, from: Int, to: Int) {
   about reading.choice(choice).has(from, to)
   claim reading.choice(choice).has(from, to)
     == any sequence in choice { reading.sequence(sequence).has(from, to) }
-
-  unfold reading.choice(choice)
 }
 
 pub proof fn short_choice(reading: Reading, choice: Choice) {
@@ -29,10 +26,6 @@ pub proof fn short_choice(reading: Reading, choice: Choice) {
   }
 
   claim if choice.size == 1 { reading.choice(choice) == reading.sequence(choice[0]) }
-
-  if choice.size == 0 {
-    spans.same_spans(reading.choice(choice), spans.nothing(reading.chart.text.size))
-  }
 
   if choice.size == 1 {
     spans.same_spans(reading.choice(choice), reading.sequence(choice[0]))
@@ -44,7 +37,6 @@ pub proof fn joined_sequences(reading: Reading, a: Sequence, b: Sequence) {
   claim reading.sequence(a + b) == reading.sequence(a).then(reading.sequence(b))
 
   (first, second) = (a.map(term => reading.term(term)), b.map(term => reading.term(term)))
-  prove (a + b).map(term => reading.term(term)) == first + second
   spans.all_of_joined(first, second, reading.chart.text.size)
 }
 
@@ -53,12 +45,6 @@ pub proof fn joined_choices(reading: Reading, a: Choice, b: Choice) {
   claim reading.choice(a + b) == reading.choice(a).either(reading.choice(b))
 
   spans.same_spans(reading.choice(a + b), reading.choice(a).either(reading.choice(b)))
-}
-
-pub proof fn pushed_term(reading: Reading, sequence: Sequence, term: Term) {
-  claim reading.sequence(sequence + [term]) == reading.sequence(sequence).then(reading.term(term))
-
-  joined_sequences(reading, sequence, [term])
 }
 
 pub proof fn last_alternative(chart: Chart, alternatives: [Expr], rules: [Rule]) {
@@ -90,7 +76,6 @@ pub proof fn short_counts(chart: Chart, expr: Expr, rules: [Rule]) {
     chart.expr(expr, rules) == chart.expr(item, rules).repeated(count)
   }
 
-  if expr is :repeat(item, count) { spans.repeated_simply(chart.expr(item, rules), count) }
   if expr is :separated(item, separator, count) and (count.max == 0 or count.max == 1) {
     spans.repeated_simply(chart.expr(item, rules), count)
     spans.separated_briefly(chart.expr(item, rules), chart.expr(separator, rules), count)

@@ -6,12 +6,6 @@ part of spans
 pub proof fn same_spans(a: Spans, b: Spans) {
   require a.size == b.size, a.is_within(b), b.is_within(a)
   claim a == b
-
-  prove every from in 0..=a.size { a.marks[from] == b.marks[from] } by {
-    prove every to in 0..=a.size { a.marks[from][to] == b.marks[from][to] } by {
-      prove a.has(from, to) == b.has(from, to)
-    }
-  }
 }
 
 pub proof fn empty_has(size: Int, from: Int, to: Int) {
@@ -20,8 +14,6 @@ pub proof fn empty_has(size: Int, from: Int, to: Int) {
   require size >= 0
 
   claim empty(size).has(from, to) == (0 <= from <= size and from == to)
-
-  unfold empty(size)
 }
 
 pub proof fn nothing_has(size: Int, from: Int, to: Int) {
@@ -30,8 +22,6 @@ pub proof fn nothing_has(size: Int, from: Int, to: Int) {
   require size >= 0
 
   claim not nothing(size).has(from, to)
-
-  unfold nothing(size)
 }
 
 pub proof fn either_has(a: Spans, b: Spans, from: Int, to: Int) {
@@ -40,8 +30,6 @@ pub proof fn either_has(a: Spans, b: Spans, from: Int, to: Int) {
   require a.size == b.size
 
   claim a.either(b).has(from, to) == (a.has(from, to) or b.has(from, to))
-
-  unfold a.either(b)
 }
 
 pub proof fn then_has(a: Spans, b: Spans, from: Int, to: Int) {
@@ -51,8 +39,6 @@ pub proof fn then_has(a: Spans, b: Spans, from: Int, to: Int) {
 
   claim a.then(b).has(from, to)
     == any middle in from..=to { a.has(from, middle) and b.has(middle, to) }
-
-  unfold a.then(b)
 }
 
 pub proof fn any_of_has(alternatives: [Spans], size: Int, from: Int, to: Int) {
@@ -62,16 +48,12 @@ pub proof fn any_of_has(alternatives: [Spans], size: Int, from: Int, to: Int) {
 
   claim any_of(alternatives, size).has(from, to)
     == (to <= size and any each in alternatives { each.has(from, to) })
-
-  unfold any_of(alternatives, size)
 }
 
 pub proof fn repeated_has(a: Spans, count: Count, from: Int, to: Int) {
   about a.repeated(count).has(from, to)
   claim a.repeated(count).has(from, to)
     == any times: Tally { count.allows(times.n) and a.times(times.n).has(from, to) }
-
-  unfold a.repeated(count)
 }
 
 pub proof fn separated_has(a: Spans, separator: Spans, count: Count, from: Int, to: Int) {
@@ -79,8 +61,6 @@ pub proof fn separated_has(a: Spans, separator: Spans, count: Count, from: Int, 
   claim a.separated(separator, count).has(from, to) == any items: Tally {
     count.allows(items.n) and a.listed(separator, items.n).has(from, to)
   }
-
-  unfold a.separated(separator, count)
 }
 
 pub proof fn then_regroups(a: Spans, b: Spans, c: Spans) {
@@ -92,16 +72,9 @@ pub proof fn then_regroups(a: Spans, b: Spans, c: Spans) {
 
 pub proof fn then_empty(a: Spans) {
   claim a.then(empty(a.size)) == a and empty(a.size).then(a) == a
-
-  same_spans(a.then(empty(a.size)), a)
-  same_spans(empty(a.size).then(a), a)
 }
 
-pub proof fn nothing_then(a: Spans) {
-  claim nothing(a.size).then(a) == nothing(a.size)
-
-  same_spans(nothing(a.size).then(a), nothing(a.size))
-}
+pub proof fn nothing_then(a: Spans) { claim nothing(a.size).then(a) == nothing(a.size) }
 
 pub proof fn all_of_joined(a: [Spans], b: [Spans], size: Int) {
   require size >= 0, every part in b { part.size == size }
@@ -109,7 +82,6 @@ pub proof fn all_of_joined(a: [Spans], b: [Spans], size: Int) {
 
   if b.last() is some(last) {
     all_of_joined(a, b[..b.size - 1], size)
-    prove (a + b)[..a.size + b.size - 1] == a + b[..b.size - 1]
     then_regroups(all_of(a, size), all_of(b[..b.size - 1], size), last)
   } else {
     then_empty(all_of(a, size))
@@ -133,17 +105,11 @@ proof fn times_add(a: Spans, m: Int, n: Int) {
 pub proof fn times_within(a: Spans, count: Count, n: Int) {
   require count.allows(n)
   claim a.times(n).is_within(a.repeated(count))
-
-  times = Tally { n }
-  prove count.allows(times.n)
 }
 
 pub proof fn repeated_exactly(a: Spans, count: Count) {
   require count.max == count.min
   claim a.repeated(count) == a.times(count.min)
-
-  times_within(a, count, count.min)
-  same_spans(a.repeated(count), a.times(count.min))
 }
 
 pub proof fn repeated_either(a: Spans, count: Count, fewer: Count, more: Count) {
@@ -213,7 +179,6 @@ internal proof fn repeated_split(a: Spans, count: Count, split: Split) {
 
   if split is :either(fewer, more) {
     repeated_either(a, count, fewer, more)
-    repeated_simply(a, fewer)
     repeated_simply(a.repeated(more), Count { min: 0, max: 1 })
   }
 }
@@ -235,9 +200,7 @@ pub proof fn repeated_simply(a: Spans, count: Count) {
   zero = Count { min: 0, max: 0 }
   one = Count { min: 1, max: 1 }
   then_empty(a)
-  prove a.times(1) == a
   repeated_exactly(a, zero)
-  repeated_exactly(a, one)
   repeated_either(a, Count { min: 0, max: 1 }, zero, one)
   repeated_either(a, Count { min: 0, max: none }, zero, Count { min: 1, max: none })
   repeated_after(a, Count { min: 1, max: none }, 1, Count { min: 0, max: none })
@@ -251,8 +214,6 @@ pub proof fn repeated_simply(a: Spans, count: Count) {
 proof fn times_empty(size: Int, n: Int) {
   require size >= 0
   claim empty(size).times(n) == empty(size)
-
-  then_empty(empty(size))
 }
 
 // A list is its first item and then the rest, unless it's empty.
@@ -271,15 +232,7 @@ pub proof fn separated_from_first(a: Spans, separator: Spans, count: Count, furt
   prove every items: Tally {
     if count.allows(items.n) and items.n > 0 { a.listed(separator, items.n).is_within(nonempty) }
   } by {
-    times = Tally { n: items.n - 1 }
-    prove further.allows(times.n)
     times_within(step, further, items.n - 1)
-  }
-
-  prove every times: Tally {
-    if further.allows(times.n) { a.then(step.times(times.n)).is_within(whole) }
-  } by {
-    listed_within(a, separator, count, times.n + 1)
   }
 
   if count.min == 0 {
@@ -293,9 +246,6 @@ pub proof fn separated_from_first(a: Spans, separator: Spans, count: Count, furt
 proof fn listed_within(a: Spans, separator: Spans, count: Count, n: Int) {
   require count.allows(n)
   claim a.listed(separator, n).is_within(a.separated(separator, count))
-
-  items = Tally { n }
-  prove count.allows(items.n)
 }
 
 // A list of at most one has no separators.
@@ -307,8 +257,6 @@ pub proof fn separated_briefly(a: Spans, separator: Spans, count: Count) {
   prove every items: Tally {
     if count.allows(items.n) { a.listed(separator, items.n) == a.times(items.n) }
   }
-
-  same_spans(a.separated(separator, count), a.repeated(count))
 }
 
 // A separator can go with the item before it, or the one after it.
@@ -371,10 +319,7 @@ proof fn times_slide(a: Spans, separator: Spans, n: Int) {
   if n == 0 {
     then_empty(a)
   } else {
-    earlier = a.then(separator).times(n - 1)
     times_slide(a, separator, n - 1)
-    then_regroups(earlier, a, separator)
-    then_regroups(earlier.then(a), separator, a)
     then_regroups(a, separator.then(a).times(n - 1), separator.then(a))
   }
 }

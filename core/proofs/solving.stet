@@ -57,15 +57,6 @@ pub proof fn same_strings(rules: [Rule], bodies: [Body], choices: [Choice], nota
   }
 
   prove every rule in 0..rules.size {
-    every text: List<Char> {
-      if describes(rules, rule, text) { rewritten.describes(rule, text) }
-    }
-  } by {
-    unfold describes(rules, rule, text)
-    unfold rewritten.describes(rule, text)
-  }
-
-  prove every rule in 0..rules.size {
     every chart: Chart {
       if follows(chart, rules) and rewritten.describes(rule, chart.text) {
         chart.rule(rule).has(0, chart.text.size)
@@ -73,7 +64,6 @@ pub proof fn same_strings(rules: [Rule], bodies: [Body], choices: [Choice], nota
     }
   } by {
     nothing_is_added(chart, rules, bodies, choices, notation)
-    unfold rewritten.describes(rule, chart.text)
   }
 }
 
@@ -137,12 +127,9 @@ proof fn nothing_is_added(
     meaning.same_expr(chart, exact.chart, rule.body, rules)
   }
 
-  prove every at in 0..bodies.size { tight.chart.rule(at).is_within(exact.chart.rule(at)) }
   prove every at, body in bodies { unrolled(tight, body, at).is_within(tight.chart.rule(at)) } by {
     unrolled_within(tight, exact, body, at)
   }
-
-  prove identical(tight, Reading { chart: tight.chart, notation })
 }
 
 proof fn unrolled_within(tight: Reading, exact: Reading, body: Body, at: Int) {
@@ -209,12 +196,12 @@ proof fn solved_solves(given: Reading, bodies: [Body], author_count: Int) {
   if bodies.size > author_count {
     earlier = solved(given, bodies[..bodies.size - 1], author_count)
     solved_solves(given, bodies[..bodies.size - 1], author_count)
-    prove every at in 0..bodies.size - 1 { exact.chart.rule(at) == earlier.chart.rule(at) }
     prove every at in author_count..bodies.size {
       exact.body(bodies[at]) == earlier.body(bodies[at])
     } by {
-      meaning.body_grows(exact, earlier, bodies[at])
+      // No helper refers to the last one, so each body matches neither more nor less than it did.
       meaning.body_grows(earlier, exact, bodies[at])
+      meaning.body_grows(exact, earlier, bodies[at])
       spans.same_spans(exact.body(bodies[at]), earlier.body(bodies[at]))
     }
   }
@@ -274,15 +261,6 @@ pub proof fn unused_rules_dont_matter(used: Rewritten, rules: [Rule]) {
       meaning.choice_grows(filled, given, used.bodies[at])
     }
 
-    prove identical(filled, Reading { chart: filled.chart, notation: used.notation })
     prove all.is_followed_by(filled.chart)
-    unfold all.describes(rule, chart.text)
-  }
-
-  prove every rule in 0..rules.size {
-    every text: List<Char> { used.describes(rule, text) == all.describes(rule, text) }
-  } by {
-    unfold used.describes(rule, text)
-    unfold all.describes(rule, text)
   }
 }
