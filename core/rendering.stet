@@ -58,6 +58,7 @@ pub spec fn Outline.defines_each_mention_once(self) -> Bool {
   are_distinct(@entries) and are_closed(@entries, @bodies)
 }
 
+// The bodies use only what the notation has.
 pub spec fn Outline.keeps_to(self, notation: Notation) -> Bool {
   every body in @bodies { expressible.has_choice(notation, body) }
 }
@@ -71,6 +72,7 @@ spec fn Outline.as_rewritten(self, notation: Notation) -> Rewritten {
   Rewritten { bodies: @bodies, defined: @entries.map(entry => entry.rule), notation }
 }
 
+// Each of the author's rules has an entry, and an entry's origin is true of its position.
 spec fn have_authors(entries: [Entry], rules: [Rule]) -> Bool {
   (every at in 0..rules.size {
     any entry in entries { entry.rule == at }
@@ -123,6 +125,7 @@ pub fn Outline.write(self, notation: Notation, width: Int) -> Rendering {
     result.rules[at].name == entry.name and result.rules[at].origin == entry.origin
   }
 
+  // Each rule is written with its own body.
   claim before layout.Page.definition(_, rule, body, _) { @bodies.get(rule) == body }
 
   // Wherever a body refers to a rule, the page has the name that the rule is defined by.

@@ -9,7 +9,7 @@ import ./classes { Plan }
 import ./counts { Count }
 import ./expressible { has_body, has_choice, has_term, lacks }
 import ./expressions { Expr, Rule }
-import ./languages { are_writable, match_alike }
+import ./languages { have_valid_mentions, match_alike }
 import ./literals { Piece }
 import ./meaning { Chart, Reading }
 import ./spans { Spans }
@@ -42,6 +42,7 @@ pub type Purpose =
 // The bodies are those of the author's rules, followed by one for each helper.
 pub data Draft { bodies: List<Choice>, helpers: List<Helper> }
 
+// Whether there's a body for each rule that one refers to.
 pub spec fn Draft.has_all_mentions(self) -> Bool {
   every body in @bodies {
     every rule: Int {
@@ -70,8 +71,11 @@ type Rewriter {
   claim @positions.size == @rules.size
   claim every name, at in @positions { @rules.find_where(rule => rule.name == name) == at }
   // A helper only refers to the rules before it.
-  claim every at, entry in @helpers.entry_list() { entry.key.is_writable(@positions.size + at) }
+  claim every at, entry in @helpers.entry_list() {
+    entry.key.refers_only_below(@positions.size + at)
+  }
   claim every body, _ in @helpers { has_body(@notation, body) }
+  // What's remembered can still be written, and still matches what it was made for.
   claim every _, term in @long_repeats { @can_write_one(term) }
   claim every _, term in @sets { @can_write_one(term) }
   claim every set, term in @sets {
@@ -104,6 +108,7 @@ spec fn Rewriter.admits(self, reading: Reading) -> Bool {
   }
 }
 
+// Whether it uses only what the notation has, and only the rules that there are so far.
 spec fn Rewriter.can_write(self, choice: Choice) -> Bool {
   choice.size > 0 and every sequence in choice { @can_write_all(sequence) }
 }
@@ -113,7 +118,7 @@ spec fn Rewriter.can_write_all(self, sequence: Sequence) -> Bool {
 }
 
 spec fn Rewriter.can_write_one(self, term: Term) -> Bool {
-  term.is_writable(@positions.size + @helpers.size) and has_term(@notation, term)
+  term.refers_only_below(@positions.size + @helpers.size) and has_term(@notation, term)
 }
 
 pub fn rewrite(rules: [Rule], notation: Notation) -> Draft fails Unwritable {
@@ -138,12 +143,13 @@ pub fn rewrite(rules: [Rule], notation: Notation) -> Draft fails Unwritable {
   draft
 }
 
+// Returns the bodies of the author's rules and then the helpers', and why each helper was invented.
 fn bodies_and_helpers(rules: [Rule], notation: Notation) -> (List<Body>, List<Helper>)
     fails Unwritable {
   proved require checking.has_unique_names(rules)
   claim if succeeds { result.0.size == rules.size + result.1.size }
   claim if succeeds {
-    are_writable(result.0, rules.size) and match_alike(result.0, rules, notation)
+    have_valid_mentions(result.0, rules.size) and match_alike(result.0, rules, notation)
   }
 
   claim if fails Unwritable { character, .. } { lacks(notation, character) }
@@ -167,7 +173,7 @@ fn bodies_and_helpers(rules: [Rule], notation: Notation) -> (List<Body>, List<He
     }
 
     invariant every body in bodies { has_body(notation, body) }
-    invariant every body in bodies { body.is_writable(rules.size + rewriter.helpers.size) }
+    invariant every body in bodies { body.refers_only_below(rules.size + rewriter.helpers.size) }
 
     choice = rewriter.rewrite(rule.body) catch e {
       fail Unwritable { rule: rule.name, character: e.character }
@@ -201,8 +207,8 @@ fn positions_of(rules: [Rule]) -> Map<Text, Int> {
 // helper any more. A shared helper stays, or `year ::= pin` could come of two rules that only look
 // alike.
 fn absorb_helpers(edit bodies: List<Body>, author_count: Int) {
-  proved require are_writable(bodies, author_count)
-  claim bodies.size == old bodies.size and are_writable(bodies, author_count)
+  proved require have_valid_mentions(bodies, author_count)
+  claim bodies.size == old bodies.size and have_valid_mentions(bodies, author_count)
   claim every at, body in bodies { at < author_count or body == (old bodies)[at] }
   claim every reading: Reading {
     if languages.solves(reading, old bodies, author_count) {
@@ -357,7 +363,7 @@ fn Rewriter.as_unit(edit self, take choice: Choice) -> Term {
 
 // Refers to the helper with this body, which is invented if it's new.
 fn Rewriter.helper(edit self, body: Body, take helper: Helper) -> Term {
-  proved require body.is_writable(@positions.size + @helpers.size), has_body(@notation, body)
+  proved require body.refers_only_below(@positions.size + @helpers.size), has_body(@notation, body)
   claim @can_write_one(result)
   claim every reading: Reading {
     if @admits(reading) { reading.term(result) == reading.body(body) }

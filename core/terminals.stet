@@ -87,12 +87,12 @@ fn Rewriter.terminal(self, piece: Piece) -> Term fails Unspellable {
 }
 
 fn Rewriter.class_of_one(self, c: Char) -> Term fails Unspellable {
+  proved require literals.lack(@notation.literals, c)
   claim if succeeds { @can_write_one(result) }
   claim every reading: Reading {
     if succeeds { reading.term(result) == reading.chart.char(c, false) }
   }
 
-  proved require literals.lack(@notation.literals, c)
   claim if fails Unspellable { character } { lacks(@notation, character) }
 
   if @notation.class is some(class) and classes.can_hold(c, class) {

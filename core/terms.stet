@@ -171,13 +171,13 @@ fn Term.add_mentions(self, edit rules: List<Int>) {
 }
 
 // Whether it refers only to the first so many rules.
-pub spec fn Term.is_writable(self, rule_count: Int) -> Bool {
+pub spec fn Term.refers_only_below(self, rule_count: Int) -> Bool {
   every rule: Int {
     if @refers_to(rule) { 0 <= rule < rule_count }
   }
 }
 
-pub spec fn Body.is_writable(self, rule_count: Int) -> Bool {
+pub spec fn Body.refers_only_below(self, rule_count: Int) -> Bool {
   every rule: Int {
     if @refers_to(rule) { 0 <= rule < rule_count }
   }

@@ -3,13 +3,13 @@
 part of languages
 
 // An author's rule may refer to any rule, and a helper to those before it.
-pub spec fn are_writable(bodies: [Body], author_count: Int) -> Bool {
+pub spec fn have_valid_mentions(bodies: [Body], author_count: Int) -> Bool {
   every at, body in bodies {
-    body.is_writable(if at < author_count { bodies.size } else { at })
+    body.refers_only_below(if at < author_count { bodies.size } else { at })
   }
 }
 
-// Whether each of the helpers at these positions matches just what its body does.
+// Whether each helper, from this position on, matches just what its body does.
 pub spec fn solves(reading: Reading, bodies: [Body], from: Int) -> Bool {
   every at, body in bodies {
     if at >= from { reading.chart.rule(at) == reading.body(body) }
@@ -44,7 +44,7 @@ pub spec fn are_unrolled(choices: [Choice], bodies: [Body]) -> Bool {
 }
 
 pub proof fn same_strings(rules: [Rule], bodies: [Body], choices: [Choice], notation: Notation) {
-  require are_writable(bodies, rules.size), match_alike(bodies, rules, notation)
+  require have_valid_mentions(bodies, rules.size), match_alike(bodies, rules, notation)
   require are_unrolled(choices, bodies)
 
   spec rewritten = all_defined(choices, notation)
@@ -75,7 +75,7 @@ proof fn nothing_is_lost(
   choices: [Choice],
   notation: Notation,
 ) {
-  require are_writable(bodies, rules.size), match_alike(bodies, rules, notation)
+  require have_valid_mentions(bodies, rules.size), match_alike(bodies, rules, notation)
   require are_unrolled(choices, bodies), all_defined(choices, notation).is_followed_by(chart)
   claim follows(chart, rules)
 
@@ -107,7 +107,7 @@ proof fn nothing_is_added(
   choices: [Choice],
   notation: Notation,
 ) {
-  require are_writable(bodies, rules.size), match_alike(bodies, rules, notation)
+  require have_valid_mentions(bodies, rules.size), match_alike(bodies, rules, notation)
   require are_unrolled(choices, bodies), follows(chart, rules)
 
   spec exact = solved(Reading { chart, notation }, bodies, rules.size)
@@ -182,7 +182,7 @@ spec fn solved(given: Reading, bodies: [Body], author_count: Int) -> Reading {
 
 spec fn helpers_look_back(bodies: [Body], author_count: Int) -> Bool {
   every at, body in bodies {
-    if at >= author_count { body.is_writable(at) }
+    if at >= author_count { body.refers_only_below(at) }
   }
 }
 
