@@ -1,6 +1,6 @@
 // A character is either written so that it reads back, or refused because the notation lacks it.
-import grammars { CharSet, Expr, Grammar, Rule, Unwritable }
-import grammars/notations
+import grammars { CharSet, Count, Expr, Grammar, Rule, Unwritable }
+import grammars/notations { Notation }
 import ./meaning
 import ./reading { Dialect, Extras, Standard }
 
@@ -29,7 +29,7 @@ fn is_unwritable(c: Char, dialect: Dialect) -> Bool {
 
 // The body has to describe each of the members, which are in order, and nothing else.
 fn expect_written_or_refused(body: Expr, members: [Char], dialect: Dialect) {
-  notation = if dialect is :standard(standard) { meaning.preset(standard) } else { notations.bnf() }
+  notation = notation_of(dialect)
   grammar = Grammar([Rule("a", body)])
   if members.first_where(c => is_unwritable(c, dialect)) is some(c) {
     expect grammar.render(notation) fails Unwritable { rule: "a", character: found } and found == c
@@ -38,6 +38,10 @@ fn expect_written_or_refused(body: Expr, members: [Char], dialect: Dialect) {
 
   read_back = reading.read_rules(grammar.render(notation).text(), dialect)
   expect meaning.members(read_back[0].body) == CharSet.of(Text.from_chars(members))
+}
+
+fn notation_of(dialect: Dialect) -> Notation {
+  if dialect is :standard(standard) { meaning.preset(standard) } else { notations.bnf() }
 }
 
 fn dialects() -> List<Dialect> {
@@ -72,3 +76,43 @@ test "each character can be the only one that a set leaves out" {
     expect meaning.members(reading.read_rules(text, :standard(standard))[0].body) == set
   }
 }
+
+test "a set of many ranges reads back" (members: List<Char>) {
+  for dialect in dialects() {
+    writable = (members + ['0']).filter(c => not is_unwritable(c, dialect)).sorted()
+    expect_written_or_refused(:chars(CharSet.of(Text.from_chars(writable))), writable, dialect)
+  }
+}
+
+// What each character may be in turn, for a rule whose strings are all of one length.
+fn positions(expr: Expr, rules: [Rule]) -> List<CharSet> {
+  match expr {
+    :literal(text) => text.char_list().map(c => CharSet.of("{c}"))
+    :any_case(text) => text.char_list().map(c => CharSet.of("{c.lower_ascii()}{c.upper_ascii()}"))
+    :rule(name) => positions(
+      (rules.first_where(rule => rule.name == name) else panic("it's defined")).body,
+      rules,
+    )
+    :sequence(parts) => parts.flat_map(part => positions(part, rules))
+    :choice([only]) => positions(only, rules)
+    :repeat(item, count) if count == Count.exactly(1) => positions(item, rules)
+    else => [meaning.members(expr)]
+  }
+}
+
+fn expect_same_literal(chars: [Char], width: Int) {
+  for dialect in dialects() {
+    writable = Text.from_chars(chars.filter(c => not is_unwritable(c, dialect)))
+    for body in [Expr.literal(writable), :any_case(writable)] {
+      text = Grammar([Rule("a", body)]).render(notation_of(dialect), width).text()
+      read_back = reading.read_rules(text, dialect)
+      expect positions(read_back[0].body, read_back) == positions(body, [])
+    }
+  }
+}
+
+test "a literal of any length reads back" (chars: List<Char>, width: Int) {
+  expect_same_literal(chars, width)
+}
+
+test "a literal of all the edges reads back" { expect_same_literal(edges(), each(0, 80, 100_000)) }

@@ -76,9 +76,15 @@ fn Dice.text(edit self) -> Text {
 
 fn Dice.char(edit self) -> Char { @alphabet[@rng.below(@alphabet.size)] }
 
-fn expect_same_strings(rules: [Rule], world: World, notation: Notation, dialect: Dialect) {
+fn expect_same_strings(
+  rules: [Rule],
+  world: World,
+  notation: Notation,
+  dialect: Dialect,
+  width: Int = 50,
+) {
   grammar = Grammar(rules)
-  rendering = grammar.render(notation, width: 50)
+  rendering = grammar.render(notation, width)
   read_back = reading.read_rules(rendering.text(), dialect)
   expect read_back.size == rendering.rules.size
 
@@ -231,6 +237,29 @@ test "no rule takes a name that the notation has for its own use, in any case" {
       rules = [Rule("a", :sequence([:rule(name), :rule(name)])), Rule(name, :literal("0"))]
       expect_same_strings(rules, world, preset(standard), :standard(standard))
     }
+  }
+}
+
+test "any names can be read in each standard notation, at any width" (
+  names: Set<Text>,
+  width: Int,
+) {
+  all = names.keys() + awkward_names.filter(name => not names.has(name))
+
+  // Each rule has its own literal, and refers to the next.
+  rules = List.filled_by(all.size, at => {
+    next = Expr.repeat(:rule(all[(at + 1) % all.size]), Count.at_most(1))
+    Rule(all[at], :sequence([:literal(at.to_radix(2, 0)), next]))
+  })
+
+  for standard in Standard.all {
+    expect_same_strings(
+      rules,
+      World { alphabet: ['0', '1'], max_size: 12 },
+      preset(standard),
+      :standard(standard),
+      width,
+    )
   }
 }
 
