@@ -16,10 +16,12 @@
 4. No two rules get names that the notation takes for the same, and an invented name is never mine.
 5. The text uses only what I said that the notation can express.
 6. Identical helpers are written once, and each is traced to the rules of mine that need it.
+7. A helper's purpose is true of the strings that it describes.
 
 ## Other rules
 - Each helper comes right after the first rule that needs it. In a notation with comments, it has one
   that names up to three such rules.
+- A shared helper has the purpose that it was first made for, though another might fit it too.
 - A helper is named for the rule that it repeats, or else for the first rule that needs it.
 - A rule that would only be another name for a helper takes its place, unless the helper is shared.
   A helper is never replaced by an author's rule that happens to be the same.

@@ -73,22 +73,49 @@ The package believes your description. It has to be of a notation whose choices 
 whose repeats aren't greedy, so PEGs are out.
 
 ## What's proved
-- A rendering's `rules` include one for each of yours. No two of them have the same name, and none
-  has a name that the notation reserves. No helper has the name that you gave a rule. In a notation
-  that ignores the case of names, all of that holds whatever their case.
-- A literal is split into pieces with no character lost, added or moved. Of the letters A to Z, a
-  case-sensitive one is never given quotes that ignore case, and an any-case one is never given exact
-  quotes or a code.
-- Each step that splits a count allows exactly the same numbers of repeats, each in one way.
-- Ranges, unions, intersections, differences and complements have exactly the members that they
-  should, and dividing a set between a class and a list loses and adds none.
+Rendering has two stages. It first makes an *outline*, which is the rules to be written, with their
+names, and their bodies as trees of quotes, codes, classes, groups, repeats and references. Then it
+spells the outline as text. The proofs reach as far as the outline, for every grammar and notation.
+The main claims are in grammars.stet, and core/languages.stet says what "the same strings" means.
+
+- **The same strings.** Each of your rules describes exactly the same strings in the outline as in
+  your grammar, however long they are. That includes the case of each letter, and every count.
+- **Defined once.** Each rule that a body in the outline refers to is in the outline exactly once. So
+  is each of your rules, and the start rule comes first. The speller is given each rule's own body,
+  and one name for each rule, which is for both its definition and the references to it.
+- **Names.** No two rules have the same name, none has a name in the notation's `reserved` list, and
+  no helper has a name that you gave a rule. That holds even with spaces left out, and whatever the
+  case in a notation that ignores it.
+- **Only what the notation has.** The outline uses only the quotes, codes, classes, brackets, repeats
+  and lists that the notation describes. A quote, a code or a class only has characters that its
+  `holds`, `escapes`, `reaches` or `covers` allow, and an operator is never put straight on another.
+- **Refusals.** `Unwritable` only names a character for which the notation has no quote, code or
+  class. For the presets, those are exactly the ones in the table above. Invisible XML has no code for
+  a noncharacter.
+- **Grammars.** `Grammar(rules)` succeeds just when there's a rule, no name is defined twice and none
+  is undefined. It has just the rules that you gave it, with the first still first.
+- **Sets and counts.** Ranges, unions, intersections, differences and complements have exactly the
+  members that they should. Each step that splits a count allows each number of repeats in one way.
+
+The proofs are about calls that return. It isn't proved that a call ends, or that it never panics.
+Whether a quote or a class can hold a character is decided by the same functions in the claim about
+refusals as in the code, and so is which of a notation's forms goes with a count.
 
 ## What's only tested
-- That the text as a whole describes the same strings, uses only what the notation has, and defines
-  every name in it. The tests read renderings back with separate readers, and compare all short
-  strings with the original's. They do so for random grammars, in each notation above and in random
-  mixes of features. No other tool, such as Bison itself, has read the output.
-- Spelling and escaping, the layout, the reading order, and the sharing and tracing of helpers.
+- **The spelling:** that the text says what the outline does. That covers escapes, codes, classes,
+  operators and their counts, and the line breaks. It's also only tested that the presets describe
+  their standards, including their reserved names. The tests read renderings back with separate
+  readers. No other tool, such as Bison itself, has read the output.
+  - For random grammars, in each preset and in random mixes of features, they compare all strings of
+    up to four characters.
+  - In each preset, they compare repeats with small and huge counts, lists with small ones, long
+    literals, and the characters at each edge of what it can write.
+- That a name is one that the notation allows, and is close to yours.
+- That a refusal names the right rule, and a character that it really needs.
+- The layout, the reading order, and the sharing, tracing and `purpose` of helpers.
+- `CharSet.of`, the short functions that build expressions and counts, `text()` and `name_of`.
+
+As it spells a class, the package checks that each range's ends can be written, and panics if not.
 
 ## Limits
 - The strings are kept, but not the parse trees, and nothing is done about a parser's conflicts.
