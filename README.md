@@ -122,3 +122,5 @@ As it spells a class, the package checks that each range's ends can be written, 
 - 100,000 rules take about a second. A count in the millions takes a few dozen helpers. A set is listed
   member by member where a notation has no ranges, however large it is.
 - Nesting within one rule uses the stack.
+- Your own `stet prove` or release checks the conditions that the package's helpers put on each other.
+  That took about 17 s on four cores the first time, and is cached afterward.
