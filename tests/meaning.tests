@@ -222,11 +222,17 @@ pub fn preset(standard: Standard) -> Notation {
   }
 }
 
-test "each standard notation keeps the meaning" (seed: u64) {
+fn expect_same_in_each_standard(seed: u64) {
   for standard in Standard.all {
     chars = printable + if standard == :bison { "\n\t\u{1}" } else { "\n\té" }
     expect_same_for_drawn_rules(seed, chars, preset(standard), :standard(standard))
   }
+}
+
+test "each standard notation keeps the meaning" (seed: u64) { expect_same_in_each_standard(seed) }
+
+test "a drawn grammar that spells out a recursive helper shares it" {
+  expect_same_in_each_standard(25_769_803_781)
 }
 
 test "no rule takes a name that the notation has for its own use, in any case" {

@@ -139,6 +139,21 @@ test "a shared helper is traced to each rule that needs it, by the author's name
   expect rendering.name_of("a-ratio-plus") is none
 }
 
+test "a part that spells out a recursive helper shares it" {
+  x = literal("x")
+  (star, list) = (zero_or_more(x), separated(x, literal(","), Count.at_least(1)))
+  left = [optional(sequence([star, x])), choice([x, sequence([list, literal(","), x])])]
+  expect lines([Rule("a", sequence(left))], bnf()) == [
+    `<a>      ::= <a-star> <a-list>`,
+    `<a-star> ::= "" | <a-star> "x"`,
+    `<a-list> ::= "x" | <a-list> "," "x"`,
+  ]
+
+  right = sequence([optional(sequence([x, star])), literal(";")])
+  expect lines([Rule("a", right)], Notation { ..bnf(), recursion: :right })
+    == [`<a>      ::= <a-star> ";"`, `<a-star> ::= "" | "x" <a-star>`]
+}
+
 test "a rule is its own helper, unless another rule shares that" {
   bits = chars(CharSet.of("01"))
   expect lines([Rule("bits", one_or_more(rule("bit"))), Rule("bit", bits)], bnf())
