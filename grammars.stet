@@ -82,13 +82,14 @@ pub fn Grammar.render(self, notation: Notation, width: Int = 80) -> Rendering fa
   }
 
   // The text is spelled from an outline. There, each rule that's referred to is defined once, each
-  // of the author's rules describes the same strings, and only what the notation has is used. The
-  // spelling is only tested.
+  // of the author's rules describes the same strings, only what the notation has is used, and no
+  // two helpers have the same body. The spelling is only tested.
   spec outline = rendering.outline(@rules, notation)
   claim if succeeds { result == outline.write(notation, width) }
   claim if succeeds { outline.defines_each_mention_once() }
   claim if succeeds { outline.means_the_same_as(@rules, notation) }
   claim if succeeds { outline.keeps_to(notation) }
+  claim if succeeds { outline.has_distinct_helpers() }
 
   // It's never refused for a character that the notation can write.
   claim if fails Unwritable { character, .. } { expressible.lacks(notation, character) }

@@ -63,6 +63,17 @@ pub spec fn Outline.keeps_to(self, notation: Notation) -> Bool {
   every body in @bodies { expressible.has_choice(notation, body) }
 }
 
+// No two helpers are written with the same body.
+pub spec fn Outline.has_distinct_helpers(self) -> Bool {
+  every j, later in @entries {
+    every earlier in @entries[..j] {
+      if earlier.origin is :helper(_, _) and later.origin is :helper(_, _) {
+        @bodies.get(earlier.rule) != @bodies.get(later.rule)
+      }
+    }
+  }
+}
+
 // Each of the author's rules is written, and describes the same strings as it did.
 pub spec fn Outline.means_the_same_as(self, rules: [Rule], notation: Notation) -> Bool {
   have_authors(@entries, rules) and @as_rewritten(notation).means_the_same_as(rules)
@@ -105,7 +116,9 @@ spec fn are_closed(entries: [Entry], bodies: [Choice]) -> Bool {
 pub fn outline(rules: [Rule], notation: Notation) -> Outline fails Unwritable {
   proved require checking.has_unique_names(rules)
   claim if succeeds {
-    result.defines_each_mention_once() and result.keeps_to(notation)
+    result.defines_each_mention_once()
+      and result.keeps_to(notation)
+      and result.has_distinct_helpers()
   }
 
   claim if fails Unwritable { character, .. } { expressible.lacks(notation, character) }
