@@ -63,6 +63,9 @@ type Rewriter {
   positions: Map<Text, Int>,
   // Keeping the helpers by their bodies is what shares the identical ones.
   helpers: Map<Body, Helper> = Map(),
+  // The recursive helpers, by their alternatives. A part of a rule can come to just those, as
+  // `(x* x)?` comes to `"" | x-star x`.
+  recursions: Map<Choice, Int> = Map(),
   // Both halves of a long repeat ask for the same shorter ones.
   long_repeats: Map<(Term, Count), Term> = Map(),
   // A large set is only listed once, however often it's used.
@@ -75,9 +78,22 @@ type Rewriter {
     entry.key.refers_only_below(@positions.size + at)
   }
   claim every body, _ in @helpers { has_body(@notation, body) }
+  // No helper spells out a recursive one.
+  claim every choice, _ in @recursions { not @helpers.has(:plain(choice)) }
+  claim every at, entry in @helpers.entry_list() {
+    if entry.key.alternatives(@positions.size + at) returns choice {
+      entry.key is :plain(_) or @recursions.has(choice)
+    }
+  }
   // What's remembered can still be written, and still matches what it was made for.
+  claim every _, rule in @recursions { 0 <= rule < @positions.size + @helpers.size }
   claim every _, term in @long_repeats { @can_write_one(term) }
   claim every _, term in @sets { @can_write_one(term) }
+  claim every choice, rule in @recursions {
+    every reading: Reading {
+      if @admits(reading) { reading.chart.rule(rule) == reading.choice(choice) }
+    }
+  }
   claim every set, term in @sets {
     every reading: Reading {
       if @admits(reading) { reading.term(term) == reading.chart.class(set, false) }
@@ -126,6 +142,12 @@ pub fn rewrite(rules: [Rule], notation: Notation) -> Draft fails Unwritable {
   claim if succeeds { result.bodies.size == rules.size + result.helpers.size }
   claim if succeeds { result.has_all_mentions() }
   claim if succeeds {
+    every j in rules.size..result.bodies.size {
+      every i in rules.size..j { result.bodies[i] != result.bodies[j] }
+    }
+  }
+
+  claim if succeeds {
     languages.all_defined(result.bodies, notation).means_the_same_as(rules)
   }
 
@@ -148,6 +170,16 @@ fn bodies_and_helpers(rules: [Rule], notation: Notation) -> (List<Body>, List<He
     fails Unwritable {
   proved require checking.has_unique_names(rules)
   claim if succeeds { result.0.size == rules.size + result.1.size }
+  claim if succeeds {
+    every j in rules.size..result.0.size {
+      every i in rules.size..j {
+        if result.0[i].alternatives(i) returns earlier {
+          if result.0[j].alternatives(j) returns later { earlier != later }
+        }
+      }
+    }
+  }
+
   claim if succeeds {
     have_valid_mentions(result.0, rules.size) and match_alike(result.0, rules, notation)
   }
@@ -369,5 +401,31 @@ fn Rewriter.helper(edit self, body: Body, take helper: Helper) -> Term {
     if @admits(reading) { reading.term(result) == reading.body(body) }
   }
 
-  :rule(@positions.size + @helpers.position_or_insert(body, helper))
+  if body is :plain(choice) and @recursions.get(choice) is some(known) { return :rule(known) }
+  rule = @positions.size + @helpers.position_or_insert(body, helper)
+  prove every reading: Reading {
+    if reading.chart.rule(rule) == reading.body(body) {
+      languages.unrolled(reading, body, rule) == reading.body(body)
+    }
+  } by {
+    languages.unrolls_to_itself(reading, body, rule)
+  }
+
+  if body is :recursive(_, _, _) {
+    alternatives = (copy body).alternatives(rule)
+    prove terms.refers_to(alternatives, rule)
+    prove not @helpers.has(:plain(alternatives)) by {
+      if (old @helpers).has(body) {
+        prove (old @helpers).entry_list()[rule - @positions.size].key == body
+        prove @recursions.has(alternatives)
+      } else {
+        prove every entry in old @helpers.entry_list() { not entry.key.refers_to(rule) }
+        prove Body.plain(alternatives).refers_to(rule)
+      }
+    }
+
+    @recursions[alternatives] = rule
+  }
+
+  :rule(rule)
 }

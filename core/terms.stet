@@ -35,6 +35,7 @@ pub type Body =
 
 // The body as it's written for the rule with this position.
 pub fn Body.alternatives(take self, rule: Int) -> Choice {
+  claim if self is :plain(choice) { result == choice }
   claim every other: Int {
     refers_to(result, other)
       == (@refers_to(other) or (other == rule and self is :recursive(_, _, _)))

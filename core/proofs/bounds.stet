@@ -96,6 +96,22 @@ pub proof fn star_is_least(base: Spans, step: Spans, x: Spans) {
   }
 }
 
+// Each of those two is also exactly its base, or itself with one more step.
+pub proof fn star_unrolls(base: Spans, step: Spans) {
+  require base.size == step.size
+
+  spec left = base.then(step.star())
+  spec right = step.star().then(base)
+  claim base.either(left.then(step)) == left and base.either(step.then(right)) == right
+
+  (longer_left, longer_right) = (base.either(left.then(step)), base.either(step.then(right)))
+  star_solves(base, step)
+  star_is_least(base, step, longer_left)
+  same_spans(longer_left, left)
+  star_is_least(base, step, longer_right)
+  same_spans(longer_right, right)
+}
+
 proof fn steps_after(base: Spans, step: Spans, x: Spans, n: Int) {
   require base.size == step.size, x.size == step.size, base.is_within(x), x.then(step).is_within(x)
   claim base.then(step.times(n)).is_within(x)

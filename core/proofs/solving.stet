@@ -43,6 +43,16 @@ pub spec fn are_unrolled(choices: [Choice], bodies: [Body]) -> Bool {
   }
 }
 
+// A helper that matches just what its body does also matches just what its alternatives do.
+pub proof fn unrolls_to_itself(reading: Reading, body: Body, rule: Int) {
+  require reading.chart.rule(rule) == reading.body(body)
+  claim unrolled(reading, body, rule) == reading.body(body)
+
+  if body is :recursive(base, step, _) {
+    spans.star_unrolls(reading.choice(base), reading.sequence(step))
+  }
+}
+
 pub proof fn same_strings(rules: [Rule], bodies: [Body], choices: [Choice], notation: Notation) {
   require have_valid_mentions(bodies, rules.size), match_alike(bodies, rules, notation)
   require are_unrolled(choices, bodies)
