@@ -375,7 +375,10 @@ fn Rewriter.as_atom(edit self, take choice: Choice) -> Term {
     if @admits(reading) { reading.term(result) == reading.choice(choice) }
   }
 
-  if terms.sole_term(choice) is some(term) and term.is_atom(@notation) { return term }
+  if terms.sole_term(choice) is some(term) and term.is_atom(@notation) {
+    return choice[0].remove(0)  // Returning `term` would copy all that's nested in it.
+  }
+
   if @notation.group is not none { return :group(choice) }
   @helper(:plain(choice), Helper { purpose: :group })
 }
