@@ -40,6 +40,12 @@ test "a choice of nothing matches nothing" {
     == [`<a>       ::= "x" <nothing>`, `<nothing> ::= <nothing>`]
 }
 
+test "a rule isn't named like the mark for the empty string" {
+  rules = [Rule("a", choice([literal("x"), rule("empty")])), Rule("empty", literal(""))]
+  expect lines(rules, Notation { ..bnf(), empty: "<empty>" })
+    == [`<a>       ::= "x" | <empty-2>`, `<empty-2> ::= <empty>`]
+}
+
 test "a character that can't be written is named, with its rule" {
   rules = [Rule("file", rule("line")), Rule("line", literal("a\n"))]
   expect lines(rules, bnf()) fails Unwritable { rule: "line", character: '\n' }
