@@ -1,0 +1,84 @@
+// A notation's own marks may be words, and a reader mustn't be able to take a rule for one.
+import grammars {
+  Count, Grammar, Rule, any_case, choice, literal, one_or_more, optional, rule, separated, sequence,
+  zero_or_more,
+}
+import grammars/notations { Brackets, Form, ListForm, NameStyle, Notation }
+
+type Shape = prefix | suffix | around
+
+// Each mark is a different word, in whatever brackets a name has.
+fn wordy(names: NameStyle, shape: Shape) -> Notation {
+  Notation {
+    ..notations.bnf(),
+    names,
+    defines: spelled("is", names),
+    terminator: " {spelled("stop", names)}",
+    choice_mark: spelled("or", names),
+    sequence_mark: " {spelled("then", names)}",
+    empty: spelled("empty", names),
+    group: brackets("group", names),
+    comment: brackets("note", names),
+    optional: form("maybe", shape, names),
+    zero_or_more: form("any", shape, names),
+    one_or_more: form("some", shape, names),
+    list_of_zero_or_more: list_form("list", names),
+    list_of_one_or_more: list_form("series", names),
+  }
+}
+
+fn spelled(word: Str, names: NameStyle) -> Text { "{names.open}{word}{names.close}" }
+
+fn brackets(word: Str, names: NameStyle) -> Brackets {
+  Brackets("{spelled(word, names)} ", " {spelled("end{word}", names)}")
+}
+
+fn form(word: Str, shape: Shape, names: NameStyle) -> Form {
+  match shape {
+    :prefix => :prefix("{spelled(word, names)} ")
+    :suffix => :suffix(" {spelled(word, names)}")
+    :around => :around(brackets(word, names))
+  }
+}
+
+fn list_form(word: Str, names: NameStyle) -> ListForm {
+  ends = brackets(word, names)
+  ListForm { before: ends.open, between: " {spelled("in{word}", names)} ", after: ends.close }
+}
+
+// The words that a notation writes for itself, in a grammar that has each construct.
+fn own_words(notation: Notation) -> Set<Text> {
+  x = literal("x")
+  body = sequence([
+    choice([x, literal("")]),
+    optional(x),
+    zero_or_more(x),
+    one_or_more(x),
+    separated(x, x, Count.at_least(0)),
+    separated(x, x, Count.at_least(1)),
+    any_case("x"),
+  ])
+
+  rendering = Grammar([Rule("a", body)]).render(notation)
+  names = rendering.rules.map(written => spelled(written.name, notation.names))
+  words = rendering.text().words().map(word => copy word)
+
+  // A comment's own "for" can't be taken for a rule.
+  Set.of(words.filter(word => not names.has(word) and not word.starts_with(`"`) and word != "for"))
+}
+
+test "no rule is written as one of the notation's own words" {
+  names = each(NameStyle {}, NameStyle { open: "<", close: ">" }, NameStyle { ignores_case: true })
+  notation = wordy(names, each(Shape.all))
+  taken = own_words(notation)
+  wanted = taken.keys().flat_map(word => [copy word, word.upper_ascii()])
+  for written in Grammar(wanted.map(name => Rule(name, rule(name)))).render(notation).rules {
+    seen = if names.ignores_case { written.name.lower_ascii() } else { copy written.name }
+    expect not taken.has(spelled(seen, names))
+  }
+}
+
+test "a mark that only has a word in it takes no name" {
+  notation = each(notations.iso_ebnf(), notations.bison())
+  expect Grammar([Rule("empty", literal(""))]).render(notation).name_of("empty") == "empty"
+}
