@@ -30,6 +30,7 @@
 - A name that's taken gets a number, starting at 2. A rule whose name needed no change has the first
   right to it, then the author's other rules, and then helpers.
 - ABNF's core rules, such as DIGIT, and Bison's `error` count as taken. They're never referred to.
+- A notation's mark counts as taken if it's written just as a name would be, like `<empty>` or `or`.
 - Spaces never tell two names apart, since ISO EBNF ignores them.
 - A repeat of up to 8 that a notation can't count is written out, and a longer one is halved.
 - A choice of no alternatives, or an empty set, matches nothing, and is written as `a ::= a`.

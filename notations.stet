@@ -72,7 +72,8 @@ pub data NameStyle {
   letter_case: LetterCase = :as_written,
   // Whether the notation takes `item` and `Item` for one name.
   ignores_case: Bool = false,
-  // Names that already mean something in the notation.
+  // Names that already mean something in the notation. A mark that's just a name, such as `<empty>`
+  // or `or`, needn't be listed. A word in a longer mark, a code or a `counted` form has to be.
   reserved: List<Text> = [],
   // What goes around a name, as in `<item>`.
   open: Text = "",

@@ -1,7 +1,7 @@
 // Gives every rule a name that the notation allows, and can tell from all the others.
 
 import unicode
-import ../notations { NameStyle }
+import ../notations { NameStyle, Notation }
 
 // The holder of a name that no rule may be given.
 const nobody = -1
@@ -10,6 +10,49 @@ const nobody = -1
 pub spec fn clash(a: Str, b: Str, style: NameStyle) -> Bool {
   (left, right) = (a.replace(" ", ""), b.replace(" ", ""))
   left == right or (style.ignores_case and left.lower_ascii() == right.lower_ascii())
+}
+
+// The notation's style, which also reserves each mark that's written as a name would be, such as
+// `<empty>` or `or`.
+pub fn style_of(notation: Notation) -> NameStyle {
+  claim result.ignores_case == notation.names.ignores_case
+  claim every word in notation.names.reserved { result.reserved.has(word) }
+
+  style = notation.names
+  words = marks(notation).filter_map(mark => {
+    inside = try mark.trim().strip_prefix(style.open)
+    copy try inside.strip_suffix(style.close)
+  })
+
+  NameStyle { ..style, reserved: style.reserved + words }
+}
+
+// What a notation writes around and between names and terminals, apart from its counts.
+fn marks(notation: Notation) -> List<Text> {
+  var found: List<Text> = [
+    notation.defines,
+    notation.terminator,
+    notation.choice_mark,
+    notation.sequence_mark,
+    notation.empty,
+  ]
+
+  for pair in [notation.group, notation.comment] {
+    if pair is some(brackets) { found.extend([brackets.open, brackets.close]) }
+  }
+
+  for form in [notation.optional, notation.zero_or_more, notation.one_or_more] {
+    match form else continue {
+      :prefix(operator) | :suffix(operator) => found.push(operator)
+      :around(brackets) => found.extend([brackets.open, brackets.close])
+    }
+  }
+
+  for form in [notation.list_of_zero_or_more, notation.list_of_one_or_more] {
+    if form is some(list) { found.extend([list.before, list.between, list.after]) }
+  }
+
+  found
 }
 
 // Returns names for the author's rules, followed by names for the helpers. Each is as close to the
