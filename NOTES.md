@@ -7,7 +7,14 @@
 - **What is a string made of?** It's taken to be Unicode text. Surrogate code points aren't
   characters, so a range such as `%x80-10FFFF` is written across them.
 - **What if a notation has no way to write a character,** as with a line break in classic BNF?
-  Rendering fails and names the rule and the character, since any text would describe other strings.
+  Rendering fails and names the rule and the character. It does so even where a negated class could
+  take the character in by a detour, as `[^a] | "a"` would for the set of all characters.
+- **Does a negated class match characters that the class doesn't `cover`?** It's taken to, so a class
+  that covers ASCII is still written `[^a]`. A tool whose classes match one byte has to leave out
+  `negated`. The alternative is to list every other character, or to refuse.
+- **Does the W3C's `[^a]` match control characters?** It's taken to match any Unicode character but
+  `a`. XML 1.0 can be read as keeping each class to the characters that XML allows.
+- **Should ABNF's lines end in CR LF,** as RFC 5234 has them? They end in LF, as in every notation.
 
 ## Rules that must always hold
 1. Every rendering describes the same strings as my grammar, or else I get a failure and no text.
@@ -22,7 +29,8 @@
 - Each helper comes right after the first rule that needs it. In a notation with comments, it has one
   that names up to three such rules.
 - A shared helper has the purpose that it was first made for, though another might fit it too.
-- A helper is named for the rule that it repeats, or else for the first rule that needs it.
+- A helper is named for the rule that it repeats, or else for the first rule that needs it. Those
+  for a letter in either case and for no string at all are called `letter x` and `nothing`.
 - A rule that would only be another name for a helper takes its place, unless the helper is shared.
   A helper is never replaced by an author's rule that happens to be the same.
 - Names become ASCII: accents are dropped, and other characters become words such as `u6570`. One that

@@ -70,7 +70,8 @@ fn braces(count: Count) -> Form? { :suffix("\{{count.min},{try count.max}}") }
 fn my_notation() -> Notation { Notation { ..notations.w3c_ebnf(), counted: braces } }
 ```
 The package believes your description. It has to be of a notation whose choices have no order and
-whose repeats aren't greedy, so PEGs are out.
+whose repeats aren't greedy, so PEGs are out. If a count, a code or part of a mark could be read as a
+rule's name, as in `list(`, put that word in `names.reserved`.
 
 ## What's proved
 Rendering has two stages. It first makes an *outline*, which is the rules to be written, with their
@@ -86,12 +87,14 @@ The main claims are in grammars.stet, and core/languages.stet says what "the sam
 - **Names.** No two rules have the same name, none has a name in the notation's `reserved` list, and
   no helper has a name that you gave a rule. That holds even with spaces left out, and whatever the
   case in a notation that ignores it.
+- **Sharing.** No two helpers have the same body.
 - **Only what the notation has.** The outline uses only the quotes, codes, classes, brackets, repeats
-  and lists that the notation describes. A quote, a code or a class only has characters that its
-  `holds`, `escapes`, `reaches` or `covers` allow, and an operator is never put straight on another.
-- **Refusals.** `Unwritable` only names a character for which the notation has no quote, code or
-  class. For the presets, those are exactly the ones in the table above. Invisible XML has no code for
-  a noncharacter.
+  and lists that the notation describes, and never puts an operator straight on another. A quote or a
+  code only has characters that its `holds`, `escapes` or `reaches` allow. A class only lists those
+  that it `covers`, though a negated one matches all the rest.
+- **Refusals.** `Unwritable` only names a character that the notation can't write by itself, in a
+  quote, a code or a class. For the presets, those are exactly the ones in the table above, so only
+  `bnf()` and `bison()` ever refuse a grammar. Invisible XML has no code for a noncharacter.
 - **Grammars.** `Grammar(rules)` succeeds just when there's a rule, no name is defined twice and none
   is undefined. It has just the rules that you gave it, with the first still first.
 - **Sets and counts.** Ranges, unions, intersections, differences and complements have exactly the
@@ -103,24 +106,29 @@ refusals as in the code, and so is which of a notation's forms goes with a count
 
 ## What's only tested
 - **The spelling:** that the text says what the outline does. That covers escapes, codes, classes,
-  operators and their counts, and the line breaks. It's also only tested that the presets describe
-  their standards, including their reserved names. The tests read renderings back with separate
-  readers. No other tool, such as Bison itself, has read the output.
+  operators and their counts, the line breaks, and that nothing in a quote ends it early. It's also
+  only tested that the presets describe their standards, including their reserved names. The tests
+  read renderings back with separate readers. No other tool, such as Bison itself, has read a preset's
+  output.
   - For random grammars, in each preset and in random mixes of features, they compare all strings of
     up to four characters.
   - In each preset, they compare repeats with small and huge counts, lists with small ones, long
     literals, and the characters at each edge of what it can write.
-- That a name is one that the notation allows, and is close to yours.
-- That a refusal names the right rule, and a character that it really needs.
-- The layout, the reading order, and the sharing, tracing and `purpose` of helpers.
+- That a name is one that the notation allows, isn't one of its marks, and is close to yours.
+- That a grammar is only refused if the rule that's named has that character in it.
+- The layout, the reading order, and the tracing and `purpose` of helpers.
+- That two recursive helpers are shared if they would differ only in their own names.
 - `CharSet.of`, the short functions that build expressions and counts, `text()` and `name_of`.
 
 As it spells a class, the package checks that each range's ends can be written, and panics if not.
 
 ## Limits
 - The strings are kept, but not the parse trees, and nothing is done about a parser's conflicts.
-- 100,000 rules take about a second. A count in the millions takes a few dozen helpers. A set is listed
-  member by member where a notation has no ranges, however large it is.
-- Nesting within one rule uses the stack.
+- 100,000 rules take about a second. A count in the millions takes a few dozen helpers.
+- A range is listed member by member, however large it is, if the notation has no class or its class
+  can't write one of the range's ends. All of Unicode comes to about 12 MB.
+- Nesting within one rule uses the stack. 30,000 levels fit in a native program, and too many panic.
+- Give `choice` and `sequence` their whole lists. Nested two at a time, they take time that grows with
+  the square of their length: about half a second for 20,000 parts.
 - Your own `stet prove` or release checks the conditions that the package's helpers put on each other.
   That took about 17 s on four cores the first time, and is cached afterward.

@@ -124,6 +124,7 @@ pub data Class {
   // its `holds` has to leave out whatever has a meaning there, such as `]`, `^` and the dash.
   quote: Quote? = none,
   code: Code? = none,
-  // The characters that a class may be used for. The others are listed as literals.
+  // The characters that may be inside a class. The others are listed as literals, unless a negated
+  // class takes them in.
   covers: CharSet = CharSet.all(),
 }
