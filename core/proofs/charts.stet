@@ -33,6 +33,7 @@ proof fn term_grows(a: Reading, b: Reading, term: Term) {
 
   claim a.term(term).is_within(b.term(term))
 
+  // A term with others inside it matches more because they do.
   if term is :group(choice) { choice_grows(a, b, choice) }
   if term is :repeat(item, count) {
     choice_grows(a, b, item)
