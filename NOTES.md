@@ -1,31 +1,38 @@
 # Notes
 
 ## Open questions
-- **What is "reading order"?** It's taken to mean top-down: the first rule, then each rule where it's
-  first mentioned, depth first. The order that the author listed the rules in only picks the first
-  rule, and orders those that it never reaches.
-- **What is a string made of?** It's taken to be Unicode text. Surrogate code points aren't
-  characters, so a range such as `%x80-10FFFF` is written across them.
-- **What if a notation has no way to write a character,** as with a line break in classic BNF?
-  Rendering fails and names the rule and the character. It does so even where a negated class could
-  take the character in by a detour, as `[^a] | "a"` would for the set of all characters.
-- **Does a negated class match characters that the class doesn't `cover`?** It's taken to, so a class
-  that covers ASCII is still written `[^a]`. A tool whose classes match one byte has to leave out
-  `negated`. The alternative is to list every other character, or to refuse.
-- **Does the W3C's `[^a]` match control characters?** It's taken to match any Unicode character but
-  `a`. XML 1.0 can be read as keeping each class to the characters that XML allows.
-- **Should ABNF's lines end in CR LF,** as RFC 5234 has them? They end in LF, as in every notation.
+- **What if two tokens have one name,** or names that the notation takes for the same? The text
+  couldn't say which terminal is meant, which would break rule 1. So neither is used, and a grammar
+  that needs one is refused. The alternative is to use the first, or to panic.
 
 ## Rules that must always hold
-1. Every rendering describes the same strings as my grammar, or else I get a failure and no text.
+1. Every rendering describes the same strings as my grammar, or else I get a failure and no text. In
+   a byte notation, each of my rules matches exactly the UTF-8 of the strings that it describes. None
+   is lost, and no ill-formed bytes get through.
 2. My case-sensitive literals stay case-sensitive, even where quotes ignore case.
-3. Every rule that the text refers to is defined in it exactly once, and none of my rules is lost.
+3. Every name in the text is either a rule that's defined exactly once or a token that the result
+   lists, and never both. None of my rules is lost.
 4. No two rules get names that the notation takes for the same, and an invented name is never mine.
 5. The text uses only what I said that the notation can express.
 6. Identical helpers are written once, and each is traced to the rules of mine that need it.
-7. A helper's purpose is true of the strings that it describes.
+7. A helper's purpose is true of the strings that it describes. One that matches only part of a
+   character never says that it's for a set of characters.
+8. A notation of characters that has no tokens gives the same text and the same failures as it did
+   before there were bytes and tokens.
 
 ## Other rules
+- Reading order is top-down: the first rule, then each rule where it's first mentioned, depth first.
+  The order that the author listed the rules in only picks the first rule, and orders those that it
+  never reaches.
+- A string is Unicode text. Surrogate code points aren't characters, so a range such as
+  `%x80-10FFFF` is written across them.
+- If a notation has no way to write a character, rendering fails and names the rule and the
+  character. It does so even where a negated class could take the character in by a detour, as
+  `[^a] | "a"` would for the set of all characters.
+- A negated class matches characters that the class doesn't `cover`, so a class that covers ASCII is
+  still written `[^a]`.
+- The W3C's `[^a]` matches any Unicode character but `a`, including control characters.
+- Lines end in LF in every notation, including ABNF.
 - Each helper comes right after the first rule that needs it. In a notation with comments, it has one
   that names up to three such rules.
 - A shared helper has the purpose that it was first made for, though another might fit it too.
@@ -43,3 +50,26 @@
 - A repeat of up to 8 that a notation can't count is written out, and a longer one is halved.
 - A choice of no alternatives, or an empty set, matches nothing, and is written as `a ::= a`.
 - What a count leaves out, such as the separator in a list of one, isn't written and can't fail.
+
+### Bytes
+- In a byte notation, codes and classes stand for single bytes, and never name a value above FF.
+  Quotes are used only for ASCII, whatever they could hold, and that includes a class's quote.
+- A negated class would match any one byte that it doesn't list, so a byte notation never uses one.
+- A character is matched as its UTF-8 in shortest form. No surrogate is matched, even by a range that
+  runs across them, nor anything above U+10FFFF.
+- Counts and lists count the author's items, and never bytes. Only A to Z match in either case.
+- A set matches each of its characters in one way, and gives Bison no conflict, alone or repeated.
+- A set is written by ranges of bytes, and never character by character. Its ASCII members are one
+  alternative, and so are members that differ only in their last byte.
+- If the bytes for one place in a character take more than one terminal, they get a helper. Its
+  purpose is `:bytes`, and it's named like `string byte`.
+- If a needed byte can't be written, the failure names the rule, and the first character of the
+  literal or set whose UTF-8 has that byte.
+- Bison over bytes and ABNF over bytes never refuse a grammar.
+
+### Tokens
+- A token is used only where no quote, code or class can write its terminal. If it's at the end of a
+  range, a class still writes the rest of the range.
+- A token is written in the brackets that names have, and otherwise as given. It's never defined.
+- A token's name counts as taken, whether it's used or not.
+- The result lists just the tokens that the text uses, each once, in order of value.
