@@ -8,6 +8,7 @@ import ./core/counts
 import ./core/expressible
 import ./core/expressions
 import ./core/naming { clash }
+import ./core/narrowing
 import ./core/rendering
 import ./core/rewriting
 import ./notations { Notation }
@@ -22,6 +23,7 @@ pub type GrammarError = checking.GrammarError
 pub type Unwritable = rewriting.Unwritable
 pub type Rendering = rendering.Rendering
 pub type WrittenRule = rendering.WrittenRule
+pub type Token = rendering.Token
 pub type Origin = rendering.Origin
 pub type Purpose = rewriting.Purpose
 
@@ -84,22 +86,24 @@ pub fn Grammar.render(self, notation: Notation, width: Int = 80) -> Rendering fa
   // The text is spelled from an outline. There, each rule that's referred to is defined once, each
   // of the author's rules describes the same strings, only what the notation has is used, and no
   // two helpers have the same body. The spelling is only tested.
-  spec outline = rendering.outline(@rules, notation)
-  claim if succeeds { result == outline.write(notation, width) }
+  spec usable = narrowing.narrowed(notation)
+  spec outline = rendering.outline(@rules, usable)
+  claim if succeeds { result == outline.write(usable, width) }
   claim if succeeds { outline.defines_each_mention_once() }
-  claim if succeeds { outline.means_the_same_as(@rules, notation) }
-  claim if succeeds { outline.keeps_to(notation) }
+  claim if succeeds { outline.means_the_same_as(@rules, usable) }
+  claim if succeeds { outline.keeps_to(usable) }
   claim if succeeds { outline.has_distinct_helpers() }
 
   // It's never refused for a character that the notation can write.
-  claim if fails Unwritable { character, .. } { expressible.lacks(notation, character) }
+  claim if fails Unwritable { character, .. } { expressible.lacks(usable, character) }
 
   // The start rule is written first.
   claim if succeeds and @rules.first() is some(start) {
     result.rules.first()?.origin is some(:author(name)) and name == start.name
   }
 
-  rendering.outline(@rules, notation).write(notation, width)
+  narrowed = narrowing.narrowed(notation)
+  rendering.outline(@rules, narrowed).write(narrowed, width)
 }
 
 // Exactly this text, in this case.

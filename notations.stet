@@ -17,6 +17,10 @@ pub data Notation {
   names: NameStyle = NameStyle {},
   literals: LiteralStyle,
   class: Class? = none,
+  // Names for terminals, which are used where no quote, code or class can write one. A name is
+  // written as it's given, in the brackets that names have. One that two terminals share isn't
+  // used.
+  tokens: Map<Char, Text> = Map(),
   // What goes between a rule's name and its body.
   defines: Text = "::=",
   // What ends a rule, with any space before it.

@@ -20,6 +20,7 @@ pub spec fn has_term(notation: Notation, term: Term) -> Bool {
     :coded(chars) => literals.can_write(:coded, chars, notation.literals)
     :class(inside, is_negated) =>
       notation.class is some(class) and has_class(class, inside, is_negated)
+    :token(c) => notation.tokens.has(c) and needs_token(notation, c)
     :rule(_) => true
     :group(choice) => notation.group is not none and has_choice(notation, choice)
     :repeat(item, count) => terms.repeat_form(count, notation) is some(form)
@@ -59,7 +60,11 @@ pub spec fn is_operand(notation: Notation, term: Term) -> Bool {
 }
 
 // Whether no quote, no code and no class of the notation's can hold a character.
-pub spec fn lacks(notation: Notation, c: Char) -> Bool {
+pub spec fn needs_token(notation: Notation, c: Char) -> Bool {
   literals.lack(notation.literals, c)
     and not (notation.class is some(class) and classes.can_hold(c, class))
+}
+
+pub spec fn lacks(notation: Notation, c: Char) -> Bool {
+  needs_token(notation, c) and not notation.tokens.has(c)
 }

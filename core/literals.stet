@@ -8,7 +8,7 @@ pub type Way =
   | coded
   // One letter that may be in either case, which the notation can only write as a set of two.
   | both_cases
-  // One character that no literal can hold, though a class may be able to.
+  // One character that no literal can hold, though a class or a token may be able to.
   | in_class
 
 pub data Piece { way: Way, chars: List<Char> }

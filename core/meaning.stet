@@ -104,6 +104,7 @@ pub spec fn Reading.term(self, term: Term) -> Spans {
       @chart.literal(chars, @notation.literals.quotes.get(at) is some(quote) and quote.ignores_case)
     :coded(chars) => @chart.literal(chars, false)
     :class(inside, is_negated) => @chart.class(inside, is_negated)
+    :token(c) => @chart.char(c, false)
     :rule(at) => @chart.rule(at)
     :group(choice) => @choice(choice)
     :repeat(item, count) => @choice(item).repeated(count)

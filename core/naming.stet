@@ -55,6 +55,16 @@ fn marks(notation: Notation) -> List<Text> {
   found
 }
 
+// Leaves out the tokens that share a name, since the text couldn't say which terminal is meant.
+pub fn unambiguous(tokens: Map<Char, Text>, style: NameStyle) -> Map<Char, Text> {
+  var seen = Set<Text>(), repeated = Set<Text>()
+  for _, name in tokens {
+    if not seen.add(identity(name, style)) { repeated.add(identity(name, style)) }
+  }
+
+  tokens.filter((_, name) => not repeated.has(identity(name, style)))
+}
+
 // Returns names for the author's rules, followed by names for the helpers. Each is as close to the
 // given one as the style allows, and ends with a number if that's taken.
 pub fn assign(authors: [Text], helpers: [Text], style: NameStyle) -> List<Text> {

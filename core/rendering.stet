@@ -12,8 +12,15 @@ import ./order
 import ./rewriting { Draft, Helper, Purpose, Unwritable }
 import ./terms { Choice }
 
-// The rules in reading order. Each helper comes after the first rule that needs it.
-pub data Rendering { rules: List<WrittenRule> }
+pub data Rendering {
+  // They're in reading order. Each helper comes after the first rule that needs it.
+  rules: List<WrittenRule>,
+  // The tokens that the text uses and doesn't define, in order of value.
+  tokens: List<Token> = [],
+}
+
+// A name, without any brackets around it, and the terminal that it stands for.
+pub data Token { name: Text, value: Char }
 
 pub data WrittenRule {
   // The rule's name in this notation, without any brackets around it.
@@ -159,7 +166,13 @@ pub fn Outline.write(self, notation: Notation, width: Int) -> Rendering {
     text: page.definition(entry.rule, @bodies[entry.rule], entry.users),
   })
 
-  Rendering { rules: written }
+  Rendering { rules: written, tokens: @tokens(notation) }
+}
+
+fn Outline.tokens(self, notation: Notation) -> List<Token> {
+  var used = Set<Char>()
+  for entry in @entries { terms.add_tokens(@bodies[entry.rule], edit used) }
+  used.keys().sorted_by(c => Int(c)).map(c => Token { name: notation.tokens[c], value: c })
 }
 
 // Names the rules, and returns them in reading order.

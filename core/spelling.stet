@@ -54,6 +54,7 @@ fn Speller.add_term(edit self, term: Term) {
     :coded(chars) => @word.add(literals.in_codes(chars, @notation.literals.code else lacking()))
     :class(inside, is_negated) =>
       @word.add(classes.spell(inside, is_negated, @notation.class else lacking()))
+    :token(c) => @word.add("{@notation.names.open}{@notation.tokens[c]}{@notation.names.close}")
     :rule(rule) => @word.add(@names[rule])
     :group(choice) => @add_bracketed(choice, @notation.group else lacking())
     :repeat(item, count) => @add_repeat(item, count)

@@ -81,12 +81,12 @@ fn Rewriter.terminal(self, piece: Piece) -> Term fails Unspellable {
   match piece.way {
     :quoted(at) => :quoted(at, piece.chars)
     :coded => :coded(piece.chars)
-    :in_class => @class_of_one(piece.chars[0])
+    :in_class => @class_or_token(piece.chars[0])
     :both_cases => panic("a letter in both cases is written as a set")
   }
 }
 
-fn Rewriter.class_of_one(self, c: Char) -> Term fails Unspellable {
+fn Rewriter.class_or_token(self, c: Char) -> Term fails Unspellable {
   proved require literals.lack(@notation.literals, c)
   claim if succeeds { @can_write_one(result) }
   claim every reading: Reading {
@@ -99,6 +99,7 @@ fn Rewriter.class_of_one(self, c: Char) -> Term fails Unspellable {
     return :class(CharSet.range(c, c), false)
   }
 
+  if @notation.tokens.has(c) { return :token(c) }
   fail Unspellable { character: c }
 }
 

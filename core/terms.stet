@@ -13,6 +13,8 @@ pub type Term =
   | quoted(quote: Int, chars: List<Char>)
   | coded(List<Char>)
   | class(inside: CharSet, is_negated: Bool)
+  // The notation's name for this terminal.
+  | token(Char)
   // The rule with this position. The author's rules come first, and then the helpers.
   | rule(Int)
   | group(Choice)
@@ -105,14 +107,16 @@ pub fn list_form(count: Count, notation: Notation) -> ListForm? {
 // mean other things.
 pub fn Term.is_atom(self, notation: Notation) -> Bool {
   match self {
-    :quoted(_, _) | :coded(_) | :class(_, _) | :rule(_) | :group(_) => true
+    :quoted(_, _) | :coded(_) | :class(_, _) | :token(_) | :rule(_) | :group(_) => true
     :repeat(_, count) => repeat_form(count, notation) is some(:around(_))
     :list(_, _, _) => false
   }
 }
 
 // Whether it's one name or terminal.
-pub fn Term.is_word(self) -> Bool { self is :quoted(_, _) | :coded(_) | :class(_, _) | :rule(_) }
+pub fn Term.is_word(self) -> Bool {
+  self is :quoted(_, _) | :coded(_) | :class(_, _) | :token(_) | :rule(_)
+}
 
 pub spec fn refers_to(choice: Choice, rule: Int) -> Bool {
   any sequence in choice {
@@ -122,7 +126,7 @@ pub spec fn refers_to(choice: Choice, rule: Int) -> Bool {
 
 pub spec fn Term.refers_to(self, rule: Int) -> Bool {
   match self {
-    :quoted(_, _) | :coded(_) | :class(_, _) => false
+    :quoted(_, _) | :coded(_) | :class(_, _) | :token(_) => false
     :rule(other) => other == rule
     :group(choice) | :repeat(choice, _) => refers_to(choice, rule)
     :list(first, second, _) => first.refers_to(rule) or second.refers_to(rule)
@@ -161,7 +165,7 @@ fn Term.add_mentions(self, edit rules: List<Int>) {
   }
 
   match self {
-    :quoted(_, _) | :coded(_) | :class(_, _) => {}
+    :quoted(_, _) | :coded(_) | :class(_, _) | :token(_) => {}
     :rule(other) => rules.push(other)
     :group(choice) | :repeat(choice, _) => add_mentions(choice, edit rules)
     :list(first, second, _) => {
@@ -181,5 +185,43 @@ pub spec fn Term.refers_only_below(self, rule_count: Int) -> Bool {
 pub spec fn Body.refers_only_below(self, rule_count: Int) -> Bool {
   every rule: Int {
     if @refers_to(rule) { 0 <= rule < rule_count }
+  }
+}
+
+pub spec fn uses_token(choice: Choice, c: Char) -> Bool {
+  any sequence in choice {
+    any term in sequence { term.uses_token(c) }
+  }
+}
+
+pub spec fn Term.uses_token(self, c: Char) -> Bool {
+  match self {
+    :quoted(_, _) | :coded(_) | :class(_, _) | :rule(_) => false
+    :token(other) => other == c
+    :group(choice) | :repeat(choice, _) => uses_token(choice, c)
+    :list(first, second, _) => first.uses_token(c) or second.uses_token(c)
+  }
+}
+
+// Adds the terminals that a choice writes as tokens.
+pub fn add_tokens(choice: Choice, edit used: Set<Char>) {
+  claim every c: Char { used.has(c) == ((old used).has(c) or uses_token(choice, c)) }
+
+  for sequence in choice {
+    for term in sequence { term.add_tokens(edit used) }
+  }
+}
+
+fn Term.add_tokens(self, edit used: Set<Char>) {
+  claim every c: Char { used.has(c) == ((old used).has(c) or @uses_token(c)) }
+
+  match self {
+    :quoted(_, _) | :coded(_) | :class(_, _) | :rule(_) => {}
+    :token(c) => used.add(c)
+    :group(choice) | :repeat(choice, _) => add_tokens(choice, edit used)
+    :list(first, second, _) => {
+      first.add_tokens(edit used)
+      second.add_tokens(edit used)
+    }
   }
 }
