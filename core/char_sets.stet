@@ -108,6 +108,24 @@ internal fn CharSet.ranges_where(self, keep: fn(CharRange) -> Bool) -> CharSet {
   merged(@ranges.filter(keep))
 }
 
+// The set without the characters at the ends of its ranges that pass a test.
+internal fn CharSet.trimmed(self, drop: fn(Char) -> Bool) -> CharSet {
+  claim every c: Char {
+    if result.has(c) { @has(c) }
+  }
+
+  merged(@ranges.filter_map(range => range.trimmed(drop)))
+}
+
+fn CharRange.trimmed(self, drop: fn(Char) -> Bool) -> CharRange? {
+  claim if result is some(rest) { @first <= rest.first and rest.last <= @last }
+
+  var first = @first, last = @last
+  while first < last and drop(first) { first = next(first) }
+  while first < last and drop(last) { last = previous(last) }
+  if drop(first) { none } else { CharRange { first, last } }
+}
+
 internal fn CharSet.members(self) -> List<Char> {
   claim every c: Char { result.has(c) == @has(c) }
 

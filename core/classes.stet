@@ -23,7 +23,7 @@ pub spec fn Plan.suits(self, class: Class) -> Bool {
   }
 }
 
-pub fn plan(set: CharSet, class: Class) -> Plan {
+pub fn plan(set: CharSet, class: Class, tokens: Map<Char, Text>) -> Plan {
   claim every c: Char {
     set.has(c) == (result.inside.has(c) != result.is_negated or result.listed.has(c))
   }
@@ -36,8 +36,11 @@ pub fn plan(set: CharSet, class: Class) -> Plan {
     return Plan { inside: others, is_negated: true, listed: CharSet.empty() }
   }
 
+  // If a range ends in a token, the class can still have the rest of it.
+  covered = set.intersection(class.covers).trimmed(c => tokens.has(c) and not can_hold(c, class))
+
   // A character by itself reads better as a literal than as a range.
-  inside = set.intersection(class.covers).ranges_where(range => {
+  inside = covered.ranges_where(range => {
     can_write(range, class) and (class.separator is not none or range.first < range.last)
   })
 

@@ -11,7 +11,7 @@ const dotted = Class {
 }
 
 fn written(set: CharSet, class: Class) -> Text {
-  planned = plan(set, class)
+  planned = plan(set, class, Map())
   spelled = planned.insides(class).map(inside => spell(inside, planned.is_negated, class))
   (spelled + planned.listed.members().map(c => "{c}")).join(" ")
 }

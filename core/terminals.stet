@@ -143,7 +143,7 @@ fn Rewriter.set_terminals(self, set: CharSet) -> Choice fails Unspellable {
 
   class = @notation.class else return @listed(set)
   if set.ranges is [range] and range.first == range.last { return @listed(set) }
-  plan = classes.plan(set, class)
+  plan = classes.plan(set, class, @notation.tokens)
   in_classes(plan, class) + @listed(plan.listed)
 }
 

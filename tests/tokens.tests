@@ -91,3 +91,16 @@ test "a name that two terminals share stands for neither" {
   expect render(literal("\n"), notation) fails Unwritable { character: '\n', .. }
   expect Grammar([Rule("EOL", literal("\t"))]).render(notation).text() == "<EOL-2> ::= <TAB>\n"
 }
+
+test "a class writes the rest of a range that ends in tokens, and spans those inside it" {
+  code = Code { before: "#", reaches: CharSet.of("\0\u{1}\t\u{10ffff}").complement() }
+  class = Class { brackets: Brackets("[", "]"), code }
+  notation = with_tokens(
+    Notation { literals: LiteralStyle { quotes: [] }, names: bnf().names, class },
+    [('\0', "NUL"), ('\u{1}', "SOH"), ('\t', "TAB"), ('\u{10ffff}', "LAST")],
+  )
+
+  expect render(chars(CharSet.all()), notation).text()
+    == "<a> ::= [#02-#10FFFE] | <NUL> | <SOH> | <LAST>\n"
+  expect render(chars(CharSet.of("\0\u{1}")), notation).text() == "<a> ::= <NUL> | <SOH>\n"
+}
