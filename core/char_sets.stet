@@ -163,7 +163,7 @@ fn merged(ranges: [CharRange]) -> CharSet {
 
 fn is_gap_between(low: Char, high: Char) -> Bool { low < high and next(low) < high }
 
-fn next(c: Char) -> Char {
+internal fn next(c: Char) -> Char {
   require c < last_char
 
   if c == before_surrogates { return after_surrogates }
