@@ -14,6 +14,7 @@ pub type Times = counts.Times
 
 // Whatever is none is something that the notation lacks, and is written another way.
 pub data Notation {
+  terminals: Terminals = :characters,
   names: NameStyle = NameStyle {},
   literals: LiteralStyle,
   class: Class? = none,
@@ -45,6 +46,11 @@ pub data Notation {
   // Which end of a helper refers back to it. LR parsers prefer left, and LL parsers need right.
   recursion: Side = :left,
 }
+
+// What a notation's quotes, codes, classes and tokens stand for. With `:utf8_bytes`, a rule matches
+// the UTF-8 of its strings. The description then gives each byte as the character with its number,
+// from '\0' to '\u{ff}', and quotes are only used for ASCII.
+pub type Terminals = characters | utf8_bytes
 
 pub fn no_counts(_count: Count) -> Form? { none }
 

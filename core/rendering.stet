@@ -304,6 +304,7 @@ fn stem(helper: Helper, first_user: Int, rules: [Rule]) -> Text {
     :repeat(count) => "{subject} {count_words(count)}"
     :list(count) => if count.min == 0 { "{subject} opt list" } else { "{subject} list" }
     :chars => "{subject} char"
+    :bytes => "{subject} byte"
     :any_case(letter) => "letter {letter}"
     :nothing => "nothing"
   }

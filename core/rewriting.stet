@@ -1,6 +1,6 @@
 // Rewrites an author's rules with only what a notation can express, inventing helpers for the rest.
 
-part lists, repeats, terminals
+part encoding, lists, repeats, terminals
 
 import ../notations { Class, Notation }
 import ./char_sets { CharSet }
@@ -13,6 +13,7 @@ import ./languages { have_valid_mentions, match_alike }
 import ./literals { Piece }
 import ./meaning { Chart, Reading }
 import ./spans { Spans }
+import ./utf8 { Pattern }
 import ./terms { Body, Choice, Sequence, Term }
 
 // A rule needs a character that the notation has no way to write.
@@ -34,6 +35,8 @@ pub type Purpose =
   | list(Count)
   // For a character set.
   | chars
+  // For a set of bytes, each of which is only a part of a character.
+  | bytes
   // For this lower-case letter and its capital.
   | any_case(Char)
   // To match no string at all.
@@ -70,6 +73,8 @@ type Rewriter {
   long_repeats: Map<(Term, Count), Term> = Map(),
   // A large set is only listed once, however often it's used.
   sets: Map<CharSet, Term> = Map(),
+  // In a byte notation, those sets are of bytes, and these are the author's sets of characters.
+  encoded_sets: Map<CharSet, Term> = Map(),
 }
   claim @positions.size == @rules.size
   claim every name, at in @positions { @rules.find_where(rule => rule.name == name) == at }
@@ -280,9 +285,9 @@ fn Rewriter.rewrite(edit self, expr: Expr) -> Choice fails Unspellable {
   claim if fails Unspellable { character } { lacks(@notation, character) }
 
   match expr {
-    :literal(text) => [@literal(text.char_list(), is_any_case: false)]
-    :any_case(text) => [@literal(text.char_list(), is_any_case: true)]
-    :chars(set) => terms.only(@chars(set, :chars))
+    :literal(text) => [@text(text.char_list(), is_any_case: false)]
+    :any_case(text) => [@text(text.char_list(), is_any_case: true)]
+    :chars(set) => terms.only(@set(set))
     :rule(name) => terms.only(:rule(@positions[name]))
     :sequence(parts) => @sequence(parts)
     :choice(alternatives) => @choice(alternatives)

@@ -1,4 +1,4 @@
-// Rewrites literals and character sets.
+// Rewrites literals and sets of the notation's terminals, which are characters or bytes.
 
 part of rewriting
 
@@ -103,7 +103,6 @@ fn Rewriter.class_or_token(self, c: Char) -> Term fails Unspellable {
   fail Unspellable { character: c }
 }
 
-// A set gets a helper if it takes more than one terminal.
 fn Rewriter.chars(edit self, set: CharSet, purpose: Purpose) -> Term fails Unspellable {
   claim if succeeds { @can_write_one(result) }
   claim every reading: Reading {
@@ -118,15 +117,20 @@ fn Rewriter.chars(edit self, set: CharSet, purpose: Purpose) -> Term fails Unspe
 
   if set.is_empty() { return @nothing() }
   if @sets.get(set) is some(known) { return known }
-  terminals = @set_terminals(set)
-  term = if terminals is [[only]] {
-    copy only
-  } else {
-    @helper(:plain(terminals), Helper { purpose })
-  }
-
+  term = @as_one_term(@set_terminals(set), purpose)
   @sets[set] = term
   term
+}
+
+// A set gets a helper if it takes more than one term.
+fn Rewriter.as_one_term(edit self, take choice: Choice, purpose: Purpose) -> Term {
+  proved require @can_write(choice)
+  claim @can_write_one(result)
+  claim every reading: Reading {
+    if @admits(reading) { reading.term(result) == reading.choice(choice) }
+  }
+
+  if choice is [[only]] { copy only } else { @helper(:plain(choice), Helper { purpose }) }
 }
 
 // Each alternative is one terminal.

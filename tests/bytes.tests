@@ -1,0 +1,106 @@
+// What renderings look like in a notation whose terminals are UTF-8 bytes.
+import grammars {
+  CharSet, Count, Expr, Grammar, Origin, Purpose, Rule, Token, Unwritable, any_case, chars, literal,
+  repeat, rule, sequence,
+}
+import grammars/notations { Brackets, Class, Code, LiteralStyle, Notation, Quote }
+
+fn over_bytes(notation: Notation) -> Notation { Notation { ..notation, terminals: :utf8_bytes } }
+
+fn lines(body: Expr, notation: Notation) -> List<Text> {
+  Grammar([Rule("a", body)]).render(notation).text().lines().map(line => copy line)
+}
+
+test "a set is written by ranges of bytes, and never by a negated class" {
+  expect lines(chars(CharSet.of("a").complement()), over_bytes(notations.w3c_ebnf())) == [
+    "a ::= [#x00-#x60#x62-#x7F]",
+    "    | [#xC2-#xDF] [#x80-#xBF]",
+    "    | #xE0 [#xA0-#xBF] [#x80-#xBF]",
+    "    | [#xE1-#xEC] [#x80-#xBF] [#x80-#xBF]",
+    "    | #xED [#x80-#x9F] [#x80-#xBF]",
+    "    | [#xEE-#xEF] [#x80-#xBF] [#x80-#xBF]",
+    "    | #xF0 [#x90-#xBF] [#x80-#xBF] [#x80-#xBF]",
+    "    | [#xF1-#xF3] [#x80-#xBF] [#x80-#xBF] [#x80-#xBF]",
+    "    | #xF4 [#x80-#x8F] [#x80-#xBF] [#x80-#xBF]",
+  ]
+}
+
+test "quotes are only used for ASCII, whatever they could hold" {
+  quote = Quote {
+    open: "'",
+    close: "'",
+    holds: CharSet.all(),
+    escapes: Map.of_pairs([('©', "&c")]),
+  }
+
+  code = Code { before: "#" }
+  notation = Notation {
+    terminals: :utf8_bytes,
+    literals: LiteralStyle { quotes: [quote], code },
+    class: Class { brackets: Brackets("[", "]"), quote, code },
+  }
+
+  expect lines(literal("né"), notation) == ["a ::= 'n' #C3 #A9"]
+  expect lines(chars(CharSet.of("xyéê")), notation) == ["a ::= ['x'-'y'] | #C3 [#A9-#AA]"]
+  expect lines(literal("né"), over_bytes(notations.bnf())) fails Unwritable { character: 'é', .. }
+}
+
+test "a count is of whole characters" {
+  abnf = over_bytes(notations.abnf())
+  expect lines(repeat(literal("é"), Count.exactly(2)), abnf) == ["a = 2%xC3.A9"]
+  expect lines(repeat(chars(CharSet.of("éê")), Count.exactly(2)), abnf)
+    == ["a      = 2a-char", "a-char = %xC3 %xA9-AA  ; for a"]
+}
+
+test "a helper for a part of a character is for bytes, and isn't the set with the same numbers" {
+  body = sequence([chars(CharSet.of("02éë")), chars(CharSet.of("\u{a9}\u{ab}"))])
+  rendering = Grammar([Rule("a", body)]).render(over_bytes(notations.abnf()))
+  expect rendering.text().lines() == [
+    `a        = a-char a-char-3`,
+    `a-char   = a-char-2 / %xC3 a-byte  ; for a`,
+    `a-char-2 = "0" / "2"  ; for a`,
+    `a-byte   = %xA9 / %xAB  ; for a`,
+    `a-char-3 = %xC2 a-byte  ; for a`,
+  ]
+
+  expect rendering.rules[1..].map(written => written.origin)
+    == [Purpose.chars, :chars, :bytes, :chars].map(purpose => Origin.helper(purpose, ["a"]))
+}
+
+fn without_byte(byte: Char) -> Notation {
+  code = Code { before: "#", reaches: CharSet.of("{byte}").complement() }
+  Notation { terminals: :utf8_bytes, literals: LiteralStyle { quotes: [], code } }
+}
+
+// The character that a failure names, if there is one.
+fn refused(body: Expr, byte: Char) -> Char? {
+  grammar = Grammar([Rule("a", rule("b")), Rule("b", body)])
+  _ = grammar.render(without_byte(byte)) catch e {
+    expect e.rule == "b"
+    return e.character
+  }
+
+  none
+}
+
+test refused {
+  literal("é€😀"), '\u{82}'                => '€'
+  literal("é€😀"), '\u{e9}'                => none
+  any_case("éx"), 'X'                      => 'X'
+  chars(CharSet.of("é€😀")), '\u{98}'      => '😀'
+  chars(CharSet.all()), '\u{ed}'           => '\u{d000}'
+  chars(CharSet.all()), '\u{f4}'           => '\u{100000}'
+  chars(CharSet.all()), '\u{c0}'           => none
+  chars(CharSet.range('Ā', 'ſ')), '\u{bf}' => 'Ŀ'
+}
+
+test "a token stands for a byte" {
+  notation = Notation {
+    ..without_byte('\u{a9}'),
+    tokens: Map.of_pairs([('\u{a9}', "BYTE_A9"), ('é', "E_ACUTE")]),
+  }
+
+  rendering = Grammar([Rule("a", literal("é"))]).render(notation)
+  expect rendering.text() == "a ::= #C3 BYTE_A9\n"
+  expect rendering.tokens == [Token { name: "BYTE_A9", value: '\u{a9}' }]
+}
