@@ -40,6 +40,9 @@ pub fn abnf_7405() -> Notation {
   notation
 }
 
+// ABNF as in RFC 5234, for a format that's specified in octets of UTF-8.
+pub fn abnf_bytes() -> Notation { Notation { ..abnf(), terminals: :utf8_bytes } }
+
 // Most tools define these for every grammar.
 const abnf_core_rules: List<Text> = [
   "ALPHA", "BIT", "CHAR", "CR", "CRLF", "CTL", "DIGIT", "DQUOTE", "HEXDIG", "HTAB", "LF", "LWSP",
@@ -163,7 +166,7 @@ pub fn bison() -> Notation {
     names: NameStyle { letter_case: :lower, reserved: ["error"] },
     literals: LiteralStyle {
       quotes: [Quote { open: "'", close: "'", escapes, is_single: true }],
-      code: Code { before: `'\x`, after: "'", reaches: CharSet.range('\u{1}', '\u{7f}') },
+      code: bison_code(last: '\u{7f}'),
     },
     defines: ":",
     terminator: " ;",
@@ -171,6 +174,20 @@ pub fn bison() -> Notation {
     can_wrap: true,
     comment: Brackets("/* ", " */"),
   }
+}
+
+// The rules section of a Bison file, for a lexer that returns each byte of UTF-8 as a token. Zero
+// would end the input, so the lexer returns `NUL` for it.
+pub fn bison_bytes() -> Notation {
+  var notation = bison()
+  notation.terminals = :utf8_bytes
+  notation.literals.code = bison_code(last: '\u{ff}')
+  notation.tokens['\0'] = "NUL"
+  notation
+}
+
+fn bison_code(last: Char) -> Code {
+  Code { before: `'\x`, after: "'", reaches: CharSet.range('\u{1}', last) }
 }
 
 const printable_ascii = CharSet.range(' ', '~')

@@ -1,6 +1,6 @@
 // Reads rendered text back. It's written from each notation's own definition, and knows nothing of
 // the package's descriptions. It refuses whatever the notation doesn't have.
-import grammars { CharSet, Count, Expr, Rule }
+import grammars { CharSet, Count, Expr, Rule, Token }
 
 // What a made-up notation has on top of BNF.
 pub data Extras {
@@ -36,24 +36,31 @@ fn Dialect.standard_of(self) -> Standard? {
   if self is :standard(standard) { standard } else { none }
 }
 
+// What the terminals are. A byte is read as the character with its number, and a token as its
+// value.
+pub data Lexer { has_bytes: Bool = false, tokens: List<Token> = [] }
+
 pub data Unreadable { why: Text, at: Text }
 
 // A rule, and the names in its body from left to right.
 pub data Definition { name: Text, body: Expr, mentions: List<Text> }
 
-// Fails unless each rule that's mentioned is defined, and only once.
-pub fn read_definitions(text: Str, dialect: Dialect) -> List<Definition> {
-  var found = List<Definition>(), defined = Set<Text>()
+// Fails unless each rule that's mentioned is defined, and only once, and each token is used.
+pub fn read_definitions(text: Str, dialect: Dialect, lexer: Lexer = Lexer {}) -> List<Definition> {
+  var found = List<Definition>(), defined = Set.of(lexer.tokens.map(token => token.name))
+  var used_tokens = Set<Text>()
   for definition in definitions(text) {
-    var reader = Reader { rest: definition, dialect }
+    var reader = Reader { rest: definition, dialect, lexer }
     rule = reader.definition()
     if not defined.add(rule.name) {
       fail Unreadable { why: "it's defined twice", at: definition }
     }
 
+    used_tokens.extend(reader.tokens)
     found.push(Definition { name: rule.name, body: rule.body, mentions: reader.mentioned })
   }
 
+  if used_tokens.size != lexer.tokens.size { fail Unreadable { why: "a token is spare", at: text } }
   for name in found.flat_map(each => each.mentions) {
     if not defined.has(name) { fail Unreadable { why: "it isn't defined", at: name } }
   }
@@ -61,8 +68,8 @@ pub fn read_definitions(text: Str, dialect: Dialect) -> List<Definition> {
   found
 }
 
-pub fn read_rules(text: Str, dialect: Dialect) -> List<Rule> {
-  read_definitions(text, dialect).map(each => Rule(each.name, each.body))
+pub fn read_rules(text: Str, dialect: Dialect, lexer: Lexer = Lexer {}) -> List<Rule> {
+  read_definitions(text, dialect, lexer).map(each => Rule(each.name, each.body))
 }
 
 // An indented line continues the one above.
@@ -75,7 +82,13 @@ fn definitions(text: Str) -> List<Text> {
   found
 }
 
-type Reader { rest: Str, dialect: Dialect, mentioned: List<Text> = [] }
+type Reader {
+  rest: Str,
+  dialect: Dialect,
+  lexer: read Lexer,
+  mentioned: List<Text> = [],
+  tokens: List<Text> = [],
+}
 
 fn Reader.definition(edit self) -> Rule {
   name = @name()
@@ -197,7 +210,8 @@ fn Reader.bison_symbol(edit self) -> Expr {
   if @eat("%empty") { return :sequence([]) }
   if not @eat("'") { return @mention() }
   c = if @eat_here(`\x`) { @hex_char() } else { @c_char() }
-  @insist('\0' < c < '\u{80}' and @eat_here("'"), "it should be one ASCII character")
+  @insist(c < '\u{80}' or @lexer.has_bytes, "it should be ASCII")
+  @insist(c != '\0' and @eat_here("'"), "it should be one character, and not zero")
   :literal("{c}")
 }
 
@@ -344,6 +358,11 @@ fn Reader.unreserved(self, take name: Text, reserved: [Text]) -> Text {
 
 fn Reader.mention(edit self) -> Expr {
   name = @name()
+  if @lexer.tokens.first_where(token => token.name == name) is some(token) {
+    @tokens.push(name)
+    return :literal("{token.value}")
+  }
+
   @mentioned.push(name)
   :rule(name)
 }
@@ -357,6 +376,7 @@ fn Reader.choice_up_to(edit self, close: Str) -> Expr {
 fn Reader.text_up_to(edit self, close: u8) -> Text {
   text = @run_of(c => c != close)
   @insist(@eat_here("{Char(close)}"), "the quote should close")
+  @insist(text.is_ascii() or not @lexer.has_bytes, "a quote of bytes can only hold ASCII")
   @insist(not text.has_controls(), "a quote can't hold a control character")
   @insist(not text.contains("\u{2028}") and not text.contains("\u{2029}"), "it's a line break")
   text
@@ -374,6 +394,7 @@ fn Reader.ascii_up_to(edit self, close: u8) -> Text {
 
 fn Reader.hex_char(edit self) -> Char {
   code = @run_of(c => c.to_digit(16) is not none).parse_digits(16) else fail @error("no number")
+  @insist(code <= 0xff or not @lexer.has_bytes, "it isn't a byte")
   Char.of(u32(code)) else fail @error("it isn't a character")
 }
 
