@@ -1,10 +1,11 @@
 // The presets over bytes, read back and compared with the UTF-8 that a Text has.
 import grammars {
-  CharSet, Count, Expr, Grammar, Origin, Rendering, Rule, Token, Unwritable, any_case, chars,
-  literal, repeat, rule, sequence,
+  CharSet, Count, Expr, Grammar, Origin, Purpose, Rendering, Rule, Token, Unwritable, any_case,
+  chars, literal, repeat, rule, sequence,
 }
 import codec
 import grammars/notations { Code, Notation }
+import ./characters
 import ./meaning
 import ./model { World }
 import ./reading { Lexer, Standard }
@@ -110,6 +111,53 @@ test "Bison writes all characters in under 100 lines, with a token for zero" {
   rendering = Grammar([Rule(name, chars(CharSet.all()))]).render(notations.bison_bytes(), 80)
   expect rendering.text().lines().size < 100
   expect rendering.tokens == [Token { name: "NUL", value: '\0' }]
+}
+
+// A helper's strings are either all whole characters, or all single bytes that aren't.
+fn expect_true_purpose(purpose: Purpose, strings: [List<u8>]) {
+  match purpose {
+    :chars => expect strings.all(string => string.utf8()?.char_count() == 1)
+    :bytes => expect strings.all(string => string is [byte] and byte >= 0x80)
+    else => panic("a set needs no other helpers")
+  }
+}
+
+// It's a little before a multiple of 64, 4,096 or 262,144, and may run well past it.
+data Stretch { power: Power, multiple: u8, before: u8, length: u16 }
+
+type Power = Int where 1 <= it <= 3
+
+fn Stretch.set(self) -> CharSet {
+  first = (Int(@multiple) * 64.pow(@power) - @before).floor_mod(0x110000)
+  ends = [first, min(first + @length % 5000, 0x10ffff)].map(n => Char.of(u32(n)) else '\u{e000}')
+  CharSet.range(ends[0], ends[1])
+}
+
+test "any set matches each member's UTF-8 in one way, with helpers that are true to their purposes" (
+  first: Stretch,
+  others: [Stretch],
+) {
+  var set = first.set()
+  for other in others.first_items(4) { set = set.union(other.set()) }
+  wanted = members(set).map(c => copy "{c}".bytes)
+  for standard in both + [:w3c] {
+    rendering = render(chars(set), standard)
+    rules = read_back(rendering, standard)
+    expect parses(rules[0].body, rules).sorted() == wanted
+    for at, written in rendering.rules {
+      if written.origin is :helper(purpose, _) {
+        expect_true_purpose(purpose, parses(rules[at].body, rules))
+      }
+    }
+  }
+}
+
+test "a literal of any length is its UTF-8" (text: Text) {
+  exact = text.bytes.map(byte => CharSet.of("{Char(byte)}"))
+  for standard in both {
+    rules = read_back(render(literal(text), standard), standard)
+    expect characters.positions(rules[0].body, rules) == exact
+  }
 }
 
 test "a range can run from one length into the next" {

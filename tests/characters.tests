@@ -85,7 +85,7 @@ test "a set of many ranges reads back" (members: List<Char>) {
 }
 
 // What each character may be in turn, for a rule whose strings are all of one length.
-fn positions(expr: Expr, rules: [Rule]) -> List<CharSet> {
+pub fn positions(expr: Expr, rules: [Rule]) -> List<CharSet> {
   match expr {
     :literal(text) => text.char_list().map(c => CharSet.of("{c}"))
     :any_case(text) => text.char_list().map(c => CharSet.of("{c.lower_ascii()}{c.upper_ascii()}"))

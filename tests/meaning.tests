@@ -5,7 +5,7 @@ import grammars/notations {
   Brackets, Class, Code, Form, ListForm, LiteralStyle, Notation, Quote, Side,
 }
 import ./model { World }
-import ./reading { Definition, Dialect, Extras, Standard }
+import ./reading { Definition, Dialect, Extras, Lexer, Standard }
 
 // Characters that some notation gives a meaning to.
 const printable = "\"'\\ -]^#x0F,"
@@ -85,17 +85,18 @@ fn expect_same_strings(
 ) {
   grammar = Grammar(rules)
   rendering = grammar.render(notation, width)
-  read_back = reading.read_rules(rendering.text(), dialect)
+  lexer = Lexer { has_bytes: notation.terminals == :utf8_bytes, tokens: rendering.tokens }
+  read_back = reading.read_rules(rendering.text(), dialect, lexer)
   expect read_back.size == rendering.rules.size
 
-  wanted = world.strings_by_rule(rules)
+  wanted = if lexer.has_bytes { world.utf8_by_rule(rules) } else { world.strings_by_rule(rules) }
   found = world.strings_by_rule(read_back)
   expect rendering.rules[0].origin == :author(rules[0].name)
   for at, written in rendering.rules {
     if written.origin is :author(name) { expect found[read_back[at].name] == wanted[name] }
   }
 
-  expect_true_traces(rendering, reading.read_definitions(rendering.text(), dialect))
+  expect_true_traces(rendering, reading.read_definitions(rendering.text(), dialect, lexer))
 }
 
 // Follows each of the author's rules through the text, to see which helpers it really needs.
@@ -209,6 +210,54 @@ test "a notation with any mix of features keeps the meaning" (
     Notation { ..made_up(extras), recursion: side },
     :bnf(extras),
   )
+}
+
+// Gives a token to each terminal up to FF. Some have names that drawn rules and helpers want.
+fn with_tokens(notation: Notation) -> Notation {
+  var tokens = Map<Char, Text>()
+  for code in 0..=0xff { tokens[Char(u8(code))] = "T{code}" }
+  for (c, name) in [('\0', "a"), ('\t', "nothing"), ('\n', "a-char"), (',', "ab")] {
+    tokens[c] = name
+  }
+
+  Notation { ..notation, tokens }
+}
+
+test "a notation with tokens keeps the meaning" (seed: u64, extras: Extras) {
+  expect_same_for_drawn_rules(seed, "\0\t\n,é\u{80}", with_tokens(made_up(extras)), :bnf(extras))
+}
+
+// The strings have a lead byte and a continuation byte, which may or may not make a character.
+fn expect_utf8_for_drawn_rules(seed: u64, notation: Notation, dialect: Dialect) {
+  var rng = random.new(seed)
+  ascii = "\0\t\"',-]\u{7f}"[rng.below(8)]
+  lead = u8([0xc1, 0xc2, 0xc3, 0xdf, 0xe0, 0xe1, 0xed, 0xef, 0xf0, 0xf4, 0xf5][rng.below(11)])
+  tail = u8([0x80, 0x8f, 0x90, 0x9f, 0xa0, 0xbf][rng.below(6)])
+  (other, _) = [lead, tail, tail, tail].decode_char(0) else ('€', 3)
+
+  var dice = Dice(seed, "{Char(ascii)}{other}", can_negate: true)
+  world = World { alphabet: ['a', 'A', Char(ascii), Char(lead), Char(tail)], max_size: 5 }
+  expect_same_strings(dice.rules(), world, notation, dialect)
+}
+
+test "the presets over bytes match just the UTF-8 of each rule's strings" (seed: u64) {
+  expect_utf8_for_drawn_rules(seed, notations.bison_bytes(), :standard(:bison))
+  expect_utf8_for_drawn_rules(seed, notations.abnf_bytes(), :standard(:abnf))
+}
+
+test "the other standards can be over bytes too" (seed: u64) {
+  standard = [Standard.abnf_7405, :iso, :w3c, :ixml][Int(seed % 4)]
+  notation = Notation { ..preset(standard), terminals: :utf8_bytes }
+  expect_utf8_for_drawn_rules(seed, notation, :standard(standard))
+}
+
+test "a byte notation with any mix of features matches just the UTF-8" (
+  seed: u64,
+  extras: Extras,
+  side: Side,
+) {
+  notation = Notation { ..with_tokens(made_up(extras)), terminals: :utf8_bytes, recursion: side }
+  expect_utf8_for_drawn_rules(seed, notation, :bnf(extras))
 }
 
 pub fn preset(standard: Standard) -> Notation {

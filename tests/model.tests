@@ -1,5 +1,5 @@
 // What a grammar means, worked out the slow way: all the short strings that each rule describes.
-import grammars { Count, Expr, Rule }
+import grammars { CharSet, Count, Expr, Rule }
 
 // The strings of at most `max_size` characters from an alphabet.
 pub data World { alphabet: List<Char>, max_size: Int }
@@ -20,6 +20,25 @@ pub fn World.strings_by_rule(self, rules: [Rule]) -> Map<Text, Strings> {
 
     if not has_grown { return known }
   }
+}
+
+// In a world whose alphabet is of bytes, the UTF-8 of the strings that each rule describes.
+pub fn World.utf8_by_rule(self, rules: [Rule]) -> Map<Text, Strings> {
+  // Each character that the bytes can spell, with its spelling.
+  var chars = List<Char>(), spellings = List<List<u8>>()
+  for string in @lists(@one_char(_ => true), empty_string(), Count.between(1, 4)) {
+    bytes = string.map(at => u8(Int(@alphabet[at])))
+    if bytes.utf8() is some(text) and text.char_list() is [c] {
+      chars.push(c)
+      spellings.push(string)
+    }
+  }
+
+  decoded = World { ..self, alphabet: chars }.strings_by_rule(rules)
+  Map.of(rules, rule => {
+    encoded = decoded[rule.name].map(string => string.flat_map(at => spellings[at]))
+    (copy rule.name, Set.of(encoded.filter(string => string.size <= @max_size)))
+  })
 }
 
 fn World.strings(self, expr: Expr, known: Map<Text, Strings>) -> Strings {
@@ -83,4 +102,10 @@ test "the model finds the balanced strings" {
   rules = [Rule("s", :repeat(nested, Count.at_least(0)))]
   found = World { alphabet: ['(', ')'], max_size: 5 }.strings_by_rule(rules)
   expect found["s"].keys().sorted() == [[], [0, 0, 1, 1], [0, 1], [0, 1, 0, 1]]
+}
+
+test "the model finds the UTF-8 of two characters" {
+  rules = [Rule("s", :repeat(:chars(CharSet.all()), Count.exactly(2)))]
+  found = World { alphabet: ['a', '\u{c3}', '\u{a9}'], max_size: 3 }.utf8_by_rule(rules)
+  expect found["s"].keys().sorted() == [[0, 0], [0, 1, 2], [1, 2, 0]]
 }
