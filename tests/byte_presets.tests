@@ -123,9 +123,9 @@ fn expect_true_purpose(purpose: Purpose, strings: [List<u8>]) {
 }
 
 // It's a little before a multiple of 64, 4,096 or 262,144, and may run well past it.
-data Stretch { power: Power, multiple: u8, before: u8, length: u16 }
+pub data Stretch { power: Power, multiple: u8, before: u8, length: u16 }
 
-type Power = Int where 1 <= it <= 3
+pub type Power = Int where 1 <= it <= 3
 
 fn Stretch.set(self) -> CharSet {
   first = (Int(@multiple) * 64.pow(@power) - @before).floor_mod(0x110000)
@@ -133,12 +133,17 @@ fn Stretch.set(self) -> CharSet {
   CharSet.range(ends[0], ends[1])
 }
 
+pub fn Stretch.union(self, others: [Stretch]) -> CharSet {
+  var set = @set()
+  for other in others.first_items(4) { set = set.union(other.set()) }
+  set
+}
+
 test "any set matches each member's UTF-8 in one way, with helpers that are true to their purposes" (
   first: Stretch,
   others: [Stretch],
 ) {
-  var set = first.set()
-  for other in others.first_items(4) { set = set.union(other.set()) }
+  set = first.union(others)
   wanted = members(set).map(c => copy "{c}".bytes)
   for standard in both + [:w3c] {
     rendering = render(chars(set), standard)
