@@ -1,7 +1,7 @@
 // Renders grammars far larger than real ones. Work that's quadratic in their size would take hours.
 import grammars {
   CharSet, Count, Grammar, Rule, any_case, chars, choice, literal, optional, repeat, rule,
-  separated, sequence,
+  separated, sequence, zero_or_more,
 }
 import grammars/notations { Code, Notation }
 
@@ -26,6 +26,33 @@ fn chain() -> List<Rule> {
   })
 }
 
+fn check_bytes() {
+  bison = notations.bison_bytes()
+  any_but_quote = chars(CharSet.of(`"`).complement())
+  strings = List.filled_by(many, at => {
+    Rule("r{at}", sequence([literal("€"), zero_or_more(any_but_quote), rule("r{(at + 1) % many}")]))
+  })
+
+  check("rules that share most of Unicode", strings, bison, `'\xE2' '\x82' '\xAC'`, many)
+
+  ranges = List.filled_by(many, at => {
+    Rule("r{at}", chars(CharSet.range(astral(at), astral(3 * at + 5000))))
+  })
+
+  check("rules that each have a range", ranges, bison, "\nr1 ", 1)
+
+  scattered = CharSet.of(Text.from_chars(List.filled_by(0x80000, at => astral(2 * at))))
+  check("every other character", [Rule("a", chars(scattered))], bison, "a_byte", 0x4000 + 1)
+
+  text = literal("é€😀\0".repeat(250_000))
+  check("a long literal in bytes", [Rule("a", text)], bison, "NUL", 250_000)
+
+  most = repeat(any_but_quote, Count.at_most(Int.max_value()))
+  check("the largest count of a set", [Rule("a", most)], bison, "NUL", 1)
+}
+
+fn astral(offset: Int) -> Char { Char(u32(0x10000 + offset)) }
+
 fn main() {
   bnf = notations.bnf()
   presets = [
@@ -35,6 +62,8 @@ fn main() {
     notations.w3c_ebnf(),
     notations.ixml(),
     notations.bison(),
+    notations.abnf_bytes(),
+    notations.bison_bytes(),
   ]
   for notation in presets { check("a chain of rules", chain(), notation, "@", many) }
 
@@ -55,4 +84,6 @@ fn main() {
   for _ in 0..10_000 { deep = optional(sequence([literal("<"), deep])) }
   check("deep nesting in helpers", [Rule("a", deep)], bnf, "::=", 10_000)
   check("deep nesting in brackets", [Rule("a", deep)], notations.w3c_ebnf(), ")?", 10_000)
+
+  check_bytes()
 }
