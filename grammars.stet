@@ -83,9 +83,23 @@ pub fn Grammar.render(self, notation: Notation, width: Int = 80) -> Rendering fa
     }
   }
 
+  // No rule has a token's name, whether or not it's used, and no two listed tokens have one name.
+  claim if succeeds {
+    every written in result.rules {
+      every _, name in notation.tokens { not clash(written.name, name, notation.names) }
+    }
+  }
+
+  claim if succeeds {
+    every token in result.tokens {
+      notation.tokens.get(token.value) == token.name
+        and naming.is_alone(token.value, notation.tokens, notation.names)
+    }
+  }
+
   // The text is spelled from an outline. There, each rule that's referred to is defined once, each
   // of the author's rules describes the same strings, only what the notation has is used, and no
-  // two helpers have the same body. The spelling is only tested.
+  // two helpers have the same body. The result lists just its tokens. The spelling is only tested.
   spec usable = narrowing.narrowed(notation)
   spec outline = rendering.outline(@rules, usable)
   claim if succeeds { result == outline.write(usable, width) }
@@ -93,9 +107,10 @@ pub fn Grammar.render(self, notation: Notation, width: Int = 80) -> Rendering fa
   claim if succeeds { outline.means_the_same_as(@rules, usable) }
   claim if succeeds { outline.keeps_to(usable) }
   claim if succeeds { outline.has_distinct_helpers() }
+  claim if succeeds { outline.has_just(result.tokens, usable) }
 
   // It's never refused for a character that the notation can write.
-  claim if fails Unwritable { character, .. } { expressible.lacks(usable, character) }
+  claim if fails Unwritable { character, .. } { expressible.refuses(usable, character) }
 
   // The start rule is written first.
   claim if succeeds and @rules.first() is some(start) {

@@ -3,6 +3,16 @@
 part of rewriting
 
 fn Rewriter.text(edit self, chars: [Char], is_any_case: Bool) -> Sequence fails Unspellable {
+  claim if succeeds { @can_write_all(result) }
+  claim every reading: Reading {
+    if succeeds and @admits(reading) {
+      reading.sequence(result)
+        == reading.chart.authors_text(chars, is_any_case, @notation.terminals)
+    }
+  }
+
+  claim if fails Unspellable { character } { refuses(@notation, character) }
+
   if @notation.terminals is :characters { return @literal(chars, is_any_case) }
   @literal(chars.flat_map(c => utf8.bytes_of(c)), is_any_case) catch e {
     fail Unspellable { character: first_with_byte(e.character, chars) }
@@ -10,10 +20,26 @@ fn Rewriter.text(edit self, chars: [Char], is_any_case: Bool) -> Sequence fails 
 }
 
 fn Rewriter.set(edit self, set: CharSet) -> Term fails Unspellable {
-  if @notation.terminals is :characters or set.is_empty() { return @chars(set, :chars) }
+  claim if succeeds { @can_write_one(result) }
+  claim every reading: Reading {
+    if succeeds and @admits(reading) {
+      reading.term(result) == reading.chart.authors_set(set, @notation.terminals)
+    }
+  }
+
+  claim if fails Unspellable { character } { refuses(@notation, character) }
+
+  if @notation.terminals is :characters { return @chars(set, :chars) }
+  if set.is_empty() { return @nothing() }
   if @encoded_sets.get(set) is some(known) { return known }
   choice = @patterns(utf8.patterns(set)) catch e {
     fail Unspellable { character: first_with_byte(e.character, set.members()) }
+  }
+
+  prove every reading: Reading {
+    if @admits(reading) { reading.choice(choice) == reading.chart.encoded_class(set) }
+  } by {
+    spans.same_spans(reading.choice(choice), reading.chart.encoded_class(set))
   }
 
   term = @as_one_term(choice, :chars)
@@ -22,21 +48,66 @@ fn Rewriter.set(edit self, set: CharSet) -> Term fails Unspellable {
 }
 
 fn Rewriter.patterns(edit self, patterns: [Pattern]) -> Choice fails Unspellable {
+  claim if succeeds {
+    result.size == patterns.size and every each in result { @can_write_all(each) }
+  }
+
+  claim every reading: Reading {
+    if succeeds and @admits(reading) {
+      every at, pattern in patterns {
+        reading.sequence(result[at]) == reading.chart.pattern(pattern)
+      }
+    }
+  }
+
+  claim if fails Unspellable { character } { lacks(@notation, character) }
+
   var choice = Choice()
-  for pattern in patterns { choice.push(@pattern(pattern)) }
+  for at, pattern in patterns {
+    invariant choice.size == at and every each in choice { @can_write_all(each) }
+    invariant every reading: Reading {
+      if @admits(reading) {
+        (old self).admits(reading) and every i in 0..at {
+          reading.sequence(choice[i]) == reading.chart.pattern(patterns[i])
+        }
+      }
+    }
+
+    choice.push(@pattern(pattern))
+  }
+
   choice
 }
 
 fn Rewriter.pattern(edit self, pattern: Pattern) -> Sequence fails Unspellable {
+  claim if succeeds { @can_write_all(result) }
+  claim every reading: Reading {
+    if succeeds and @admits(reading) { reading.sequence(result) == reading.chart.pattern(pattern) }
+  }
+
+  claim if fails Unspellable { character } { lacks(@notation, character) }
+
   // Only ASCII has a whole character in one byte.
   purpose: Purpose = if pattern.size == 1 { :chars } else { :bytes }
   var sequence = Sequence()
-  for bytes in pattern { sequence.push(@chars(bytes, purpose)) }
+  for at, bytes in pattern {
+    invariant every reading: Reading {
+      if @admits(reading) {
+        (old self).admits(reading)
+          and reading.sequence(sequence) == reading.chart.pattern(pattern[..at])
+      }
+    }
+
+    sequence.push(@chars(bytes, purpose))
+  }
+
   sequence
 }
 
 // Returns the character to name when a byte can't be written.
 fn first_with_byte(byte: Char, chars: [Char]) -> Char {
+  claim utf8.encoded(result).has(byte)
+
   // An ASCII byte is its own character, and may be the other case of one of these.
   if byte < '\u{80}' { return byte }
   chars.first_where(c => utf8.bytes_of(c).has(byte)) else panic("the byte came from one of them")

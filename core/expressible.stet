@@ -5,6 +5,7 @@ import ./char_sets { CharSet }
 import ./classes
 import ./literals
 import ./terms { Body, Choice, Sequence, Term }
+import ./utf8
 
 pub spec fn has_choice(notation: Notation, choice: Choice) -> Bool {
   choice.size > 0 and every sequence in choice { has_sequence(notation, sequence) }
@@ -59,7 +60,7 @@ pub spec fn is_operand(notation: Notation, term: Term) -> Bool {
   term is not :list(_, _, _)
 }
 
-// Whether no quote, no code and no class of the notation's can hold a character.
+// Whether no quote, no code and no class of the notation's can hold a terminal.
 pub spec fn needs_token(notation: Notation, c: Char) -> Bool {
   literals.lack(notation.literals, c)
     and not (notation.class is some(class) and classes.can_hold(c, class))
@@ -67,4 +68,12 @@ pub spec fn needs_token(notation: Notation, c: Char) -> Bool {
 
 pub spec fn lacks(notation: Notation, c: Char) -> Bool {
   needs_token(notation, c) and not notation.tokens.has(c)
+}
+
+// Whether one of the author's characters needs a terminal that the notation lacks.
+pub spec fn refuses(notation: Notation, c: Char) -> Bool {
+  match notation.terminals {
+    :characters => lacks(notation, c)
+    :utf8_bytes => any byte in utf8.encoded(c) { lacks(notation, byte) }
+  }
 }

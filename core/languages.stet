@@ -5,7 +5,7 @@
 
 part proofs/examples, proofs/solving
 
-import ../notations { Notation }
+import ../notations { Notation, Terminals }
 import ./char_sets { CharSet }
 import ./counts { Count, Tally }
 import ./expressions { Rule }
@@ -13,17 +13,21 @@ import ./meaning { Chart, Reading }
 import ./spans { Spans }
 import ./terms { Body, Choice }
 
-// Whether the author's rule with this position describes a text.
-pub spec fn describes(rules: [Rule], rule: Int, text: [Char]) -> Bool {
+// Whether the author's rule with this position describes a string of these terminals.
+pub spec fn describes(rules: [Rule], rule: Int, text: [Char], terminals: Terminals) -> Bool {
   opaque
 
   every chart: Chart {
-    if chart.text == text and follows(chart, rules) { chart.rule(rule).has(0, text.size) }
+    if chart.text == text and follows(chart, rules, terminals) {
+      chart.rule(rule).has(0, text.size)
+    }
   }
 }
 
-spec fn follows(chart: Chart, rules: [Rule]) -> Bool {
-  every at, rule in rules { chart.expr(rule.body, rules).is_within(chart.rule(at)) }
+spec fn follows(chart: Chart, rules: [Rule], terminals: Terminals) -> Bool {
+  every at, rule in rules {
+    chart.expr(rule.body, rules, terminals).is_within(chart.rule(at))
+  }
 }
 
 // Rewritten rules. Only the bodies whose positions are `defined` count.
@@ -47,7 +51,9 @@ spec fn Rewritten.is_followed_by(self, chart: Chart) -> Bool {
 // Whether each of the author's rules describes the same strings as it did, however long they are.
 pub spec fn Rewritten.means_the_same_as(self, rules: [Rule]) -> Bool {
   every rule in 0..rules.size {
-    every text: List<Char> { @describes(rule, text) == describes(rules, rule, text) }
+    every text: List<Char> {
+      @describes(rule, text) == describes(rules, rule, text, @notation.terminals)
+    }
   }
 }
 

@@ -1,13 +1,14 @@
 // For claims: what an author's expressions match, and what rewritten terms do.
 
-part proofs/characters, proofs/charts, proofs/joining
+part proofs/characters, proofs/bytes, proofs/charts, proofs/joining
 
-import ../notations { Notation }
+import ../notations { Notation, Terminals }
 import ./char_sets { CharSet }
 import ./counts { Count }
 import ./expressions { Expr, Rule }
 import ./spans { Spans }
 import ./terms { Body, Choice, Sequence, Term }
+import ./utf8
 
 // A string, and the parts of it that each rule is supposed to match, by the rule's position.
 pub spec data Chart { text: List<Char>, rows: List<Spans> }
@@ -58,39 +59,75 @@ pub spec fn Chart.class(self, set: CharSet, is_negated: Bool) -> Spans {
   )
 }
 
+// Where the author's text is, in a string of these terminals.
+pub spec fn Chart.authors_text(
+  self,
+  chars: [Char],
+  is_any_case: Bool,
+  terminals: Terminals,
+) -> Spans {
+  claim result.size == @text.size
+
+  match terminals {
+    :characters => @literal(chars, is_any_case)
+    :utf8_bytes => @literal(utf8.encoded_text(chars), is_any_case)
+  }
+}
+
+// Where a member of the author's set is, in a string of these terminals.
+pub spec fn Chart.authors_set(self, set: CharSet, terminals: Terminals) -> Spans {
+  claim result.size == @text.size
+
+  match terminals {
+    :characters => @class(set, false)
+    :utf8_bytes => @encoded_class(set)
+  }
+}
+
+pub spec fn Chart.encoded_class(self, set: CharSet) -> Spans {
+  opaque
+
+  claim result.size == @text.size
+
+  spans.spans_where(
+    @text.size,
+    (from, to) => 0 <= from <= to <= @text.size and utf8.is_member(@text[from..to], set),
+  )
+}
+
 // What an expression in one of these rules matches.
-pub spec fn Chart.expr(self, expr: Expr, rules: [Rule]) -> Spans {
+pub spec fn Chart.expr(self, expr: Expr, rules: [Rule], terminals: Terminals) -> Spans {
   claim result.size == @text.size
 
   match expr {
-    :literal(text) => @literal(text.chars.remaining(), false)
-    :any_case(text) => @literal(text.chars.remaining(), true)
-    :chars(set) => @class(set, false)
+    :literal(text) => @authors_text(text.chars.remaining(), false, terminals)
+    :any_case(text) => @authors_text(text.chars.remaining(), true, terminals)
+    :chars(set) => @authors_set(set, terminals)
     :rule(name) => if rules.find_where(rule => rule.name == name) is some(at) {
       @rule(at)
     } else {
       spans.nothing(@text.size)
     }
-    :sequence(parts) => @all_of(parts, rules)
-    :choice(alternatives) => @any_of(alternatives, rules)
-    :repeat(item, count) => @expr(item, rules).repeated(count)
+    :sequence(parts) => @all_of(parts, rules, terminals)
+    :choice(alternatives) => @any_of(alternatives, rules, terminals)
+    :repeat(item, count) => @expr(item, rules, terminals).repeated(count)
     :separated(item, separator, count) =>
-      @expr(item, rules).separated(@expr(separator, rules), count)
+      @expr(item, rules, terminals).separated(@expr(separator, rules, terminals), count)
   }
 }
 
-pub spec fn Chart.all_of(self, parts: [Expr], rules: [Rule]) -> Spans {
+pub spec fn Chart.all_of(self, parts: [Expr], rules: [Rule], terminals: Terminals) -> Spans {
   claim result.size == @text.size
 
-  spans.all_of(parts.map(part => @expr(part, rules)), @text.size)
+  spans.all_of(parts.map(part => @expr(part, rules, terminals)), @text.size)
 }
 
-pub spec fn Chart.any_of(self, alternatives: [Expr], rules: [Rule]) -> Spans {
+pub spec fn Chart.any_of(self, alternatives: [Expr], rules: [Rule], terminals: Terminals) -> Spans {
   opaque
 
   claim result.size == @text.size
 
-  spans.any_of(alternatives.map(each => @expr(each, rules)), @text.size)
+  spans.any_of(alternatives.map(each => @expr(each, rules, terminals)), @text.size)
 }
 
 // A chart, and the notation that terms are in.

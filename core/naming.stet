@@ -55,11 +55,36 @@ fn marks(notation: Notation) -> List<Text> {
   found
 }
 
+// Whether a terminal has a token, whose name is no other's.
+pub spec fn is_alone(c: Char, tokens: Map<Char, Text>, style: NameStyle) -> Bool {
+  tokens.get(c) is some(name)
+    and every other, other_name in tokens { other == c or not clash(name, other_name, style) }
+}
+
 // Leaves out the tokens that share a name, since the text couldn't say which terminal is meant.
 pub fn unambiguous(tokens: Map<Char, Text>, style: NameStyle) -> Map<Char, Text> {
-  var seen = Set<Text>(), repeated = Set<Text>()
-  for _, name in tokens {
-    if not seen.add(identity(name, style)) { repeated.add(identity(name, style)) }
+  claim every c: Char {
+    result.get(c) == if is_alone(c, tokens, style) { tokens.get(c) } else { none }
+  }
+
+  var holders = Map<Text, Char>(), repeated = Set<Text>()
+  for c, name in tokens {
+    invariant every key, holder in holders {
+      not _rest.has(holder) and tokens.get(holder) is some(own) and identity(own, style) == key
+    }
+
+    invariant every done, own in tokens {
+      _rest.has(done)
+        or holders.get(identity(own, style)) == done
+        or repeated.has(identity(own, style))
+    }
+
+    invariant every each, own in tokens {
+      if repeated.has(identity(own, style)) { not is_alone(each, tokens, style) }
+    }
+
+    key = identity(name, style)
+    if holders.has(key) { repeated.add(key) } else { holders[key] = c }
   }
 
   tokens.filter((_, name) => not repeated.has(identity(name, style)))

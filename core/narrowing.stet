@@ -1,6 +1,6 @@
 // Narrows a notation's description to the part of it that a rendering may use.
 
-import ../notations { Class, Code, LiteralStyle, Notation, Quote }
+import ../notations { Class, Code, LiteralStyle, NameStyle, Notation, Quote }
 import ./char_sets { CharSet }
 import ./naming
 
@@ -9,6 +9,31 @@ const bytes = CharSet.range('\0', '\u{ff}')
 
 // Every token's name is taken, whether or not the token can be used.
 pub fn narrowed(notation: Notation) -> Notation {
+  claim identical(result, Notation {
+    ..notation,
+    names: NameStyle { ..notation.names, reserved: result.names.reserved },
+    literals: result.literals,
+    class: result.class,
+    tokens: result.tokens,
+  })
+
+  claim result.names.reserved == notation.names.reserved + notation.tokens.values()
+  claim every c: Char {
+    result.tokens.get(c)
+      == if naming.is_alone(c, notation.tokens, notation.names) {
+        notation.tokens.get(c)
+      } else {
+        none
+      }
+  }
+
+  claim if notation.terminals is :characters {
+    identical(result.literals, notation.literals) and identical(result.class, notation.class)
+  } else {
+    are_byte_literals(result.literals, notation.literals)
+      and is_byte_class(result.class, notation.class)
+  }
+
   var usable = copy notation
   usable.names.reserved.append(notation.tokens.values())
   usable.tokens = naming.unambiguous(notation.tokens, notation.names)
@@ -46,4 +71,42 @@ fn ascii_quote(quote: Quote) -> Quote {
     holds: quote.holds.intersection(ascii),
     escapes: quote.escapes.filter((c, _) => ascii.has(c)),
   }
+}
+
+// Each of these says that a part is as it was given, apart from what a byte notation can't use.
+spec fn are_byte_literals(usable: LiteralStyle, given: LiteralStyle) -> Bool {
+  is_byte_code(usable.code, given.code)
+    and usable.quotes.size == given.quotes.size
+    and every at, quote in given.quotes { is_ascii_quote(usable.quotes[at], quote) }
+}
+
+spec fn is_byte_class(usable: Class?, given: Class?) -> Bool {
+  class = usable else return given is none
+  own = given else return false
+  class.negated is none
+    and (class.brackets, class.separator, class.dash) == (own.brackets, own.separator, own.dash)
+    and is_up_to('\u{ff}', class.covers, own.covers)
+    and is_byte_code(class.code, own.code)
+    and is_ascii_quote(class.quote, own.quote)
+}
+
+spec fn is_byte_code(usable: Code?, given: Code?) -> Bool {
+  code = usable else return given is none
+  own = given else return false
+  identical(code, Code { ..own, reaches: code.reaches })
+    and is_up_to('\u{ff}', code.reaches, own.reaches)
+}
+
+spec fn is_ascii_quote(usable: Quote?, given: Quote?) -> Bool {
+  quote = usable else return given is none
+  own = given else return false
+  identical(quote, Quote { ..own, holds: quote.holds, escapes: quote.escapes })
+    and is_up_to('\u{7f}', quote.holds, own.holds)
+    and every c: Char {
+      quote.escapes.get(c) == if c <= '\u{7f}' { own.escapes.get(c) } else { none }
+    }
+}
+
+spec fn is_up_to(last: Char, usable: CharSet, given: CharSet) -> Bool {
+  every c: Char { usable.has(c) == (c <= last and given.has(c)) }
 }

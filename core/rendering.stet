@@ -65,6 +65,24 @@ pub spec fn Outline.defines_each_mention_once(self) -> Bool {
   are_distinct(@entries) and are_closed(@entries, @bodies)
 }
 
+// Whether a written body uses this terminal's token.
+pub spec fn Outline.uses_token(self, c: Char) -> Bool {
+  any entry in @entries {
+    @bodies.get(entry.rule) is some(body) and terms.uses_token(body, c)
+  }
+}
+
+// Whether these are just the tokens that are used, each once and in order, with the names given.
+pub spec fn Outline.has_just(self, tokens: [Token], notation: Notation) -> Bool {
+  (every c: Char {
+    @uses_token(c) == any token in tokens { token.value == c }
+  })
+    and (every token in tokens { notation.tokens.get(token.value) == token.name })
+    and every j in 0..tokens.size {
+      every i in 0..j { tokens[i].value < tokens[j].value }
+    }
+}
+
 // The bodies use only what the notation has.
 pub spec fn Outline.keeps_to(self, notation: Notation) -> Bool {
   every body in @bodies { expressible.has_choice(notation, body) }
@@ -128,7 +146,7 @@ pub fn outline(rules: [Rule], notation: Notation) -> Outline fails Unwritable {
       and result.has_distinct_helpers()
   }
 
-  claim if fails Unwritable { character, .. } { expressible.lacks(notation, character) }
+  claim if fails Unwritable { character, .. } { expressible.refuses(notation, character) }
 
   claim if succeeds { result.means_the_same_as(rules, notation) } by {
     languages.unused_rules_dont_matter(result.as_rewritten(notation), rules)
@@ -144,6 +162,8 @@ pub fn Outline.write(self, notation: Notation, width: Int) -> Rendering {
   claim every at, entry in @entries {
     result.rules[at].name == entry.name and result.rules[at].origin == entry.origin
   }
+
+  claim @has_just(result.tokens, notation)
 
   // Each rule is written with its own body.
   claim before layout.Page.definition(_, rule, body, _) { @bodies.get(rule) == body }
@@ -170,8 +190,19 @@ pub fn Outline.write(self, notation: Notation, width: Int) -> Rendering {
 }
 
 fn Outline.tokens(self, notation: Notation) -> List<Token> {
+  claim @has_just(result, notation)
+
   var used = Set<Char>()
-  for entry in @entries { terms.add_tokens(@bodies[entry.rule], edit used) }
+  for at, entry in @entries {
+    invariant every c: Char {
+      used.has(c) == any i in 0..at {
+        @bodies.get(@entries[i].rule) is some(body) and terms.uses_token(body, c)
+      }
+    }
+
+    terms.add_tokens(@bodies[entry.rule], edit used)
+  }
+
   used.keys().sorted_by(c => Int(c)).map(c => Token { name: notation.tokens[c], value: c })
 }
 

@@ -7,7 +7,7 @@ import ./char_sets { CharSet }
 import ./checking
 import ./classes { Plan }
 import ./counts { Count }
-import ./expressible { has_body, has_choice, has_term, lacks }
+import ./expressible { has_body, has_choice, has_term, lacks, refuses }
 import ./expressions { Expr, Rule }
 import ./languages { have_valid_mentions, match_alike }
 import ./literals { Piece }
@@ -94,6 +94,7 @@ type Rewriter {
   claim every _, rule in @recursions { 0 <= rule < @positions.size + @helpers.size }
   claim every _, term in @long_repeats { @can_write_one(term) }
   claim every _, term in @sets { @can_write_one(term) }
+  claim every _, term in @encoded_sets { @can_write_one(term) }
   claim every choice, rule in @recursions {
     every reading: Reading {
       if @admits(reading) { reading.chart.rule(rule) == reading.choice(choice) }
@@ -102,6 +103,11 @@ type Rewriter {
   claim every set, term in @sets {
     every reading: Reading {
       if @admits(reading) { reading.term(term) == reading.chart.class(set, false) }
+    }
+  }
+  claim every set, term in @encoded_sets {
+    every reading: Reading {
+      if @admits(reading) { reading.term(term) == reading.chart.encoded_class(set) }
     }
   }
   claim every key, term in @long_repeats {
@@ -156,7 +162,7 @@ pub fn rewrite(rules: [Rule], notation: Notation) -> Draft fails Unwritable {
     languages.all_defined(result.bodies, notation).means_the_same_as(rules)
   }
 
-  claim if fails Unwritable { character, .. } { lacks(notation, character) }
+  claim if fails Unwritable { character, .. } { refuses(notation, character) }
 
   claim if succeeds {
     every body in result.bodies { has_choice(notation, body) }
@@ -189,7 +195,7 @@ fn bodies_and_helpers(rules: [Rule], notation: Notation) -> (List<Body>, List<He
     have_valid_mentions(result.0, rules.size) and match_alike(result.0, rules, notation)
   }
 
-  claim if fails Unwritable { character, .. } { lacks(notation, character) }
+  claim if fails Unwritable { character, .. } { refuses(notation, character) }
 
   claim if succeeds {
     every body in result.0 { has_body(notation, body) }
@@ -204,7 +210,7 @@ fn bodies_and_helpers(rules: [Rule], notation: Notation) -> (List<Body>, List<He
     invariant every reading: Reading {
       if rewriter.admits(reading) {
         every i in 0..at {
-          reading.body(bodies[i]) == reading.chart.expr(rules[i].body, rules)
+          reading.body(bodies[i]) == reading.chart.expr(rules[i].body, rules, notation.terminals)
         }
       }
     }
@@ -277,12 +283,14 @@ fn alternatives_of(take bodies: List<Body>) -> List<Choice> {
 fn Rewriter.rewrite(edit self, expr: Expr) -> Choice fails Unspellable {
   claim if succeeds { @can_write(result) }
   claim every reading: Reading {
-    if succeeds and @admits(reading) { reading.choice(result) == reading.chart.expr(expr, @rules) }
+    if succeeds and @admits(reading) {
+      reading.choice(result) == reading.chart.expr(expr, @rules, @notation.terminals)
+    }
   } by {
-    meaning.short_counts(reading.chart, expr, @rules)
+    meaning.short_counts(reading.chart, expr, @rules, @notation.terminals)
   }
 
-  claim if fails Unspellable { character } { lacks(@notation, character) }
+  claim if fails Unspellable { character } { refuses(@notation, character) }
 
   match expr {
     :literal(text) => [@text(text.char_list(), is_any_case: false)]
@@ -303,13 +311,15 @@ fn Rewriter.sequence(edit self, parts: [Expr]) -> Choice fails Unspellable {
   claim if succeeds { @can_write(result) }
   claim every reading: Reading {
     if succeeds and @admits(reading) {
-      reading.choice(result) == reading.chart.all_of(parts, @rules)
+      reading.choice(result) == reading.chart.all_of(parts, @rules, @notation.terminals)
     }
   } by {
-    if parts.size == 1 { spans.then_empty(reading.chart.expr(parts[0], @rules)) }
+    if parts.size == 1 {
+      spans.then_empty(reading.chart.expr(parts[0], @rules, @notation.terminals))
+    }
   }
 
-  claim if fails Unspellable { character } { lacks(@notation, character) }
+  claim if fails Unspellable { character } { refuses(@notation, character) }
 
   if parts.size == 1 { return @rewrite(parts[0]) }
   var sequence = Sequence()
@@ -317,7 +327,8 @@ fn Rewriter.sequence(edit self, parts: [Expr]) -> Choice fails Unspellable {
     invariant every reading: Reading {
       if @admits(reading) {
         (old self).admits(reading)
-          and reading.sequence(sequence) == reading.chart.all_of(parts[..at], @rules)
+          and reading.sequence(sequence)
+            == reading.chart.all_of(parts[..at], @rules, @notation.terminals)
       }
     }
 
@@ -331,11 +342,11 @@ fn Rewriter.choice(edit self, alternatives: [Expr]) -> Choice fails Unspellable 
   claim if succeeds { @can_write(result) }
   claim every reading: Reading {
     if succeeds and @admits(reading) {
-      reading.choice(result) == reading.chart.any_of(alternatives, @rules)
+      reading.choice(result) == reading.chart.any_of(alternatives, @rules, @notation.terminals)
     }
   }
 
-  claim if fails Unspellable { character } { lacks(@notation, character) }
+  claim if fails Unspellable { character } { refuses(@notation, character) }
 
   if alternatives.is_empty() { return terms.only(@nothing()) }
   var choice = Choice()

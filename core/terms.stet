@@ -207,8 +207,21 @@ pub spec fn Term.uses_token(self, c: Char) -> Bool {
 pub fn add_tokens(choice: Choice, edit used: Set<Char>) {
   claim every c: Char { used.has(c) == ((old used).has(c) or uses_token(choice, c)) }
 
-  for sequence in choice {
-    for term in sequence { term.add_tokens(edit used) }
+  for at, sequence in choice {
+    invariant every c: Char {
+      used.has(c) == ((old used).has(c) or uses_token(choice[..at], c))
+    }
+
+    for done, term in sequence {
+      invariant every c: Char {
+        used.has(c)
+          == ((old used).has(c)
+            or uses_token(choice[..at], c)
+            or any i in 0..done { sequence[i].uses_token(c) })
+      }
+
+      term.add_tokens(edit used)
+    }
   }
 }
 

@@ -11,18 +11,21 @@ pub proof fn same_literal(a: Chart, b: Chart, chars: [Char], is_any_case: Bool) 
   claim a.literal(chars, is_any_case) == b.literal(chars, is_any_case)
 }
 
-pub proof fn same_expr(a: Chart, b: Chart, expr: Expr, rules: [Rule]) {
+pub proof fn same_expr(a: Chart, b: Chart, expr: Expr, rules: [Rule], terminals: Terminals) {
   require a.text == b.text, every at in 0..rules.size { a.rule(at) == b.rule(at) }
-  claim a.expr(expr, rules) == b.expr(expr, rules)
+  claim a.expr(expr, rules, terminals) == b.expr(expr, rules, terminals)
 
+  if expr is :chars(set) { spans.same_spans(a.encoded_class(set), b.encoded_class(set)) }
   if expr is :sequence(parts) | :choice(parts) {
-    prove every part in parts { a.expr(part, rules) == b.expr(part, rules) } by {
-      same_expr(a, b, part, rules)
+    prove every part in parts {
+      a.expr(part, rules, terminals) == b.expr(part, rules, terminals)
+    } by {
+      same_expr(a, b, part, rules, terminals)
     }
   }
 
-  if expr is :repeat(item, _) | :separated(item, _, _) { same_expr(a, b, item, rules) }
-  if expr is :separated(_, separator, _) { same_expr(a, b, separator, rules) }
+  if expr is :repeat(item, _) | :separated(item, _, _) { same_expr(a, b, item, rules, terminals) }
+  if expr is :separated(_, separator, _) { same_expr(a, b, separator, rules, terminals) }
 }
 
 proof fn term_grows(a: Reading, b: Reading, term: Term) {

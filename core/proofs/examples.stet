@@ -7,7 +7,7 @@ pub proof fn a_literal_describes_only_itself(rules: [Rule], literal: Text, text:
   require rules is [rule] and rule.body is :literal(own) and own == literal
 
   spec chars = literal.chars.remaining()
-  claim describes(rules, 0, text) == (text == chars)
+  claim describes(rules, 0, text, :characters) == (text == chars)
 
   prove every chart: Chart {
     if chart.text == text {
@@ -32,7 +32,7 @@ pub proof fn a_repeat_describes_its_counts(
     and times == count
 
   spec is_expected = count.allows(text.size) and every c in text { set.has(c) }
-  claim describes(rules, 0, text) == is_expected
+  claim describes(rules, 0, text, :characters) == is_expected
 
   prove every chart: Chart {
     if chart.text == text {
@@ -54,10 +54,10 @@ pub proof fn a_repeat_describes_its_counts(
 
 pub proof fn a_rule_for_itself_describes_nothing(rules: [Rule], text: [Char]) {
   require rules is [rule] and rule.body is :rule(name) and name == rule.name
-  claim not describes(rules, 0, text)
+  claim not describes(rules, 0, text, :characters)
 
   blank = Chart { text, rows: [] }
-  prove follows(blank, rules) and not blank.rule(0).has(0, text.size)
+  prove follows(blank, rules, :characters) and not blank.rule(0).has(0, text.size)
 }
 
 // A grammar of one rule that refers to none describes what its body matches.
@@ -65,14 +65,14 @@ proof fn lone_rule(rules: [Rule], text: [Char], is_match: Bool) {
   require rules is [rule] and rule.body is :literal(_) | :repeat(:chars(_), _)
   require every chart: Chart {
     if chart.text == text {
-      chart.expr(rules[0].body, rules).has(0, text.size) == is_match
+      chart.expr(rules[0].body, rules, :characters).has(0, text.size) == is_match
     }
   }
 
-  claim describes(rules, 0, text) == is_match
+  claim describes(rules, 0, text, :characters) == is_match
 
   blank = Chart { text, rows: [] }
-  least = Chart { text, rows: [blank.expr(rules[0].body, rules)] }
+  least = Chart { text, rows: [blank.expr(rules[0].body, rules, :characters)] }
   if rules[0].body is :literal(literal) {
     meaning.same_literal(blank, least, literal.chars.remaining(), false)
   }

@@ -47,37 +47,50 @@ pub proof fn joined_choices(reading: Reading, a: Choice, b: Choice) {
   spans.same_spans(reading.choice(a + b), reading.choice(a).either(reading.choice(b)))
 }
 
-pub proof fn last_alternative(chart: Chart, alternatives: [Expr], rules: [Rule]) {
-  about chart.any_of(alternatives, rules)
-  claim chart.any_of(alternatives, rules)
+pub proof fn last_alternative(
+  chart: Chart,
+  alternatives: [Expr],
+  rules: [Rule],
+  terminals: Terminals,
+) {
+  about chart.any_of(alternatives, rules, terminals)
+  claim chart.any_of(alternatives, rules, terminals)
     == if alternatives.last() is some(last) {
-      chart.any_of(alternatives[..alternatives.size - 1], rules).either(chart.expr(last, rules))
+      chart.any_of(alternatives[..alternatives.size - 1], rules, terminals)
+        .either(chart.expr(last, rules, terminals))
     } else {
       spans.nothing(chart.text.size)
     }
 
-  unfold chart.any_of(alternatives, rules)
+  unfold chart.any_of(alternatives, rules, terminals)
   if alternatives.last() is some(last) {
-    earlier = chart.any_of(alternatives[..alternatives.size - 1], rules)
-    unfold chart.any_of(alternatives[..alternatives.size - 1], rules)
-    spans.same_spans(chart.any_of(alternatives, rules), earlier.either(chart.expr(last, rules)))
+    earlier = chart.any_of(alternatives[..alternatives.size - 1], rules, terminals)
+    unfold chart.any_of(alternatives[..alternatives.size - 1], rules, terminals)
+    spans.same_spans(
+      chart.any_of(alternatives, rules, terminals),
+      earlier.either(chart.expr(last, rules, terminals)),
+    )
   } else {
-    spans.same_spans(chart.any_of(alternatives, rules), spans.nothing(chart.text.size))
+    spans.same_spans(chart.any_of(alternatives, rules, terminals), spans.nothing(chart.text.size))
   }
 }
 
 // What a count of at most one leaves out makes no difference.
-pub proof fn short_counts(chart: Chart, expr: Expr, rules: [Rule]) {
+pub proof fn short_counts(chart: Chart, expr: Expr, rules: [Rule], terminals: Terminals) {
   claim if expr is :repeat(_, count) | :separated(_, _, count) and count.max == 0 {
-    chart.expr(expr, rules) == spans.empty(chart.text.size)
+    chart.expr(expr, rules, terminals) == spans.empty(chart.text.size)
   }
 
   claim if expr is :separated(item, _, count) and count.max == 1 {
-    chart.expr(expr, rules) == chart.expr(item, rules).repeated(count)
+    chart.expr(expr, rules, terminals) == chart.expr(item, rules, terminals).repeated(count)
   }
 
   if expr is :separated(item, separator, count) and (count.max == 0 or count.max == 1) {
-    spans.repeated_simply(chart.expr(item, rules), count)
-    spans.separated_briefly(chart.expr(item, rules), chart.expr(separator, rules), count)
+    spans.repeated_simply(chart.expr(item, rules, terminals), count)
+    spans.separated_briefly(
+      chart.expr(item, rules, terminals),
+      chart.expr(separator, rules, terminals),
+      count,
+    )
   }
 }

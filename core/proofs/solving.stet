@@ -21,7 +21,9 @@ pub spec fn match_alike(bodies: [Body], rules: [Rule], notation: Notation) -> Bo
   bodies.size >= rules.size and every chart: Chart {
     reading = Reading { chart, notation }
     if solves(reading, bodies, rules.size) {
-      every at, rule in rules { reading.body(bodies[at]) == chart.expr(rule.body, rules) }
+      every at, rule in rules {
+        reading.body(bodies[at]) == chart.expr(rule.body, rules, notation.terminals)
+      }
     }
   }
 }
@@ -61,14 +63,14 @@ pub proof fn same_strings(rules: [Rule], bodies: [Body], choices: [Choice], nota
   claim rewritten.means_the_same_as(rules)
 
   prove every chart: Chart {
-    if rewritten.is_followed_by(chart) { follows(chart, rules) }
+    if rewritten.is_followed_by(chart) { follows(chart, rules, notation.terminals) }
   } by {
     nothing_is_lost(chart, rules, bodies, choices, notation)
   }
 
   prove every rule in 0..rules.size {
     every chart: Chart {
-      if follows(chart, rules) and rewritten.describes(rule, chart.text) {
+      if follows(chart, rules, notation.terminals) and rewritten.describes(rule, chart.text) {
         chart.rule(rule).has(0, chart.text.size)
       }
     }
@@ -87,7 +89,7 @@ proof fn nothing_is_lost(
 ) {
   require have_valid_mentions(bodies, rules.size), match_alike(bodies, rules, notation)
   require are_unrolled(choices, bodies), all_defined(choices, notation).is_followed_by(chart)
-  claim follows(chart, rules)
+  claim follows(chart, rules, notation.terminals)
 
   given = Reading { chart, notation }
   exact = solved(given, bodies, rules.size)
@@ -101,11 +103,13 @@ proof fn nothing_is_lost(
 
   solved_solves(given, bodies, rules.size)
   solved_is_least(given, bodies, rules.size)
-  prove every at, rule in rules { chart.expr(rule.body, rules).is_within(chart.rule(at)) } by {
-    meaning.same_expr(chart, exact.chart, rule.body, rules)
+  prove every at, rule in rules {
+    chart.expr(rule.body, rules, notation.terminals).is_within(chart.rule(at))
+  } by {
+    meaning.same_expr(chart, exact.chart, rule.body, rules, notation.terminals)
     meaning.body_grows(exact, given, bodies[at])
     prove identical(exact, Reading { chart: exact.chart, notation })
-    prove exact.body(bodies[at]) == exact.chart.expr(rule.body, rules)
+    prove exact.body(bodies[at]) == exact.chart.expr(rule.body, rules, notation.terminals)
   }
 }
 
@@ -118,7 +122,7 @@ proof fn nothing_is_added(
   notation: Notation,
 ) {
   require have_valid_mentions(bodies, rules.size), match_alike(bodies, rules, notation)
-  require are_unrolled(choices, bodies), follows(chart, rules)
+  require are_unrolled(choices, bodies), follows(chart, rules, notation.terminals)
 
   spec exact = solved(Reading { chart, notation }, bodies, rules.size)
   spec tight = charted(exact, bodies.size, at => if bodies.get(at) is some(body) {
@@ -133,8 +137,10 @@ proof fn nothing_is_added(
 
   solved_solves(Reading { chart, notation }, bodies, rules.size)
   prove identical(exact, Reading { chart: exact.chart, notation })
-  prove every at, rule in rules { exact.body(bodies[at]) == chart.expr(rule.body, rules) } by {
-    meaning.same_expr(chart, exact.chart, rule.body, rules)
+  prove every at, rule in rules {
+    exact.body(bodies[at]) == chart.expr(rule.body, rules, notation.terminals)
+  } by {
+    meaning.same_expr(chart, exact.chart, rule.body, rules, notation.terminals)
   }
 
   prove every at, body in bodies { unrolled(tight, body, at).is_within(tight.chart.rule(at)) } by {
