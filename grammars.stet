@@ -109,6 +109,11 @@ pub fn Grammar.render(self, notation: Notation, width: Int = 80) -> Rendering fa
   claim if succeeds { outline.has_distinct_helpers() }
   claim if succeeds { outline.has_just(result.tokens, usable) }
 
+  // A token is only used where no quote, code or class can write its terminal.
+  claim if succeeds {
+    every token in result.tokens { expressible.needs_token(usable, token.value) }
+  }
+
   // It's never refused for a character that the notation can write.
   claim if fails Unwritable { character, .. } { expressible.refuses(usable, character) }
 

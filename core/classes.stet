@@ -37,7 +37,7 @@ pub fn plan(set: CharSet, class: Class, tokens: Map<Char, Text>) -> Plan {
   }
 
   // If a range ends in a token, the class can still have the rest of it.
-  covered = set.intersection(class.covers).trimmed(c => tokens.has(c) and not can_hold(c, class))
+  covered = set.intersection(class.covers).trimmed(c => tokens.has(c))
 
   // A character by itself reads better as a literal than as a range.
   inside = covered.ranges_where(range => {

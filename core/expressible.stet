@@ -21,7 +21,7 @@ pub spec fn has_term(notation: Notation, term: Term) -> Bool {
     :coded(chars) => literals.can_write(:coded, chars, notation.literals)
     :class(inside, is_negated) =>
       notation.class is some(class) and has_class(class, inside, is_negated)
-    :token(c) => notation.tokens.has(c) and needs_token(notation, c)
+    :token(c) => notation.tokens.has(c)
     :rule(_) => true
     :group(choice) => notation.group is not none and has_choice(notation, choice)
     :repeat(item, count) => terms.repeat_form(count, notation) is some(form)

@@ -2,12 +2,15 @@
 
 import ../notations { Class, Code, LiteralStyle, NameStyle, Notation, Quote }
 import ./char_sets { CharSet }
+import ./classes
+import ./expressible { needs_token }
+import ./literals
 import ./naming
 
 const ascii = CharSet.range('\0', '\u{7f}')
 const bytes = CharSet.range('\0', '\u{ff}')
 
-// Every token's name is taken, whether or not the token can be used.
+// A token is only kept if nothing else can write its terminal, but every token's name is taken.
 pub fn narrowed(notation: Notation) -> Notation {
   claim identical(result, Notation {
     ..notation,
@@ -20,7 +23,7 @@ pub fn narrowed(notation: Notation) -> Notation {
   claim result.names.reserved == notation.names.reserved + notation.tokens.values()
   claim every c: Char {
     result.tokens.get(c)
-      == if naming.is_alone(c, notation.tokens, notation.names) {
+      == if naming.is_alone(c, notation.tokens, notation.names) and needs_token(result, c) {
         notation.tokens.get(c)
       } else {
         none
@@ -36,13 +39,23 @@ pub fn narrowed(notation: Notation) -> Notation {
 
   var usable = copy notation
   usable.names.reserved.append(notation.tokens.values())
-  usable.tokens = naming.unambiguous(notation.tokens, notation.names)
   if notation.terminals is :utf8_bytes {
     usable.literals = byte_literals(notation.literals)
     usable.class = notation.class.map(class => byte_class(class))
   }
 
+  tokens = naming.unambiguous(notation.tokens, notation.names)
+  usable.tokens = tokens.filter((c, _) => not has_other_way(usable, c))
   usable
+}
+
+fn has_other_way(notation: Notation, c: Char) -> Bool {
+  claim result == not needs_token(notation, c)
+
+  style = notation.literals
+  style.quotes.any(quote => literals.fits(c, false, quote))
+    or (style.code is some(code) and code.reaches.has(c))
+    or (notation.class is some(class) and classes.can_hold(c, class))
 }
 
 fn byte_literals(style: LiteralStyle) -> LiteralStyle {
