@@ -7,6 +7,7 @@ import ./core/checking { defines_all_mentions, has_unique_names }
 import ./core/counts
 import ./core/expressible
 import ./core/expressions
+import ./core/languages
 import ./core/naming { clash }
 import ./core/narrowing
 import ./core/rendering
@@ -108,6 +109,13 @@ pub fn Grammar.render(self, notation: Notation, width: Int = 80) -> Rendering fa
   claim if succeeds { outline.keeps_to(usable) }
   claim if succeeds { outline.has_distinct_helpers() }
   claim if succeeds { outline.has_just(result.tokens, usable) }
+
+  // In a byte notation, that means that each rule describes just the UTF-8 of its strings.
+  claim if succeeds and notation.terminals is :utf8_bytes {
+    outline.as_rewritten(usable).is_the_utf8_of(@rules)
+  } by {
+    languages.bytes_are_the_utf8(outline.as_rewritten(usable), @rules)
+  }
 
   // A token is only used where no quote, code or class can write its terminal.
   claim if succeeds {

@@ -3,15 +3,16 @@
 // A rule describes a string if it has to match it, in every chart where each rule matches at least
 // what its body does. That's the usual least solution, in which `a ::= a` describes nothing.
 
-part proofs/examples, proofs/solving
+part proofs/examples, proofs/solving, proofs/transcoding
 
 import ../notations { Notation, Terminals }
 import ./char_sets { CharSet }
 import ./counts { Count, Tally }
-import ./expressions { Rule }
+import ./expressions { Expr, Rule }
 import ./meaning { Chart, Reading }
-import ./spans { Spans }
+import ./spans { Cuts, Spans }
 import ./terms { Body, Choice }
+import ./utf8
 
 // Whether the author's rule with this position describes a string of these terminals.
 pub spec fn describes(rules: [Rule], rule: Int, text: [Char], terminals: Terminals) -> Bool {
@@ -53,6 +54,18 @@ pub spec fn Rewritten.means_the_same_as(self, rules: [Rule]) -> Bool {
   every rule in 0..rules.size {
     every text: List<Char> {
       @describes(rule, text) == describes(rules, rule, text, @notation.terminals)
+    }
+  }
+}
+
+// Whether each of the author's rules describes the UTF-8 of each of its strings, and no other
+// bytes.
+pub spec fn Rewritten.is_the_utf8_of(self, rules: [Rule]) -> Bool {
+  every rule in 0..rules.size {
+    every bytes: List<Char> {
+      text = utf8.readable(bytes)
+      @describes(rule, bytes)
+        == (bytes == utf8.encoded_text(text) and describes(rules, rule, text, :characters))
     }
   }
 }

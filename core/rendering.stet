@@ -104,7 +104,7 @@ pub spec fn Outline.means_the_same_as(self, rules: [Rule], notation: Notation) -
   have_authors(@entries, rules) and @as_rewritten(notation).means_the_same_as(rules)
 }
 
-spec fn Outline.as_rewritten(self, notation: Notation) -> Rewritten {
+pub spec fn Outline.as_rewritten(self, notation: Notation) -> Rewritten {
   Rewritten { bodies: @bodies, defined: @entries.map(entry => entry.rule), notation }
 }
 

@@ -1,7 +1,7 @@
 // For claims: the parts of one string that something matches, and how those combine. The rewriting
 // relies on some laws about them, which are in proofs/.
 
-part proofs/bounds, proofs/laws
+part proofs/bounds, proofs/cuts, proofs/laws
 
 import ./counts { Count, Split, Tally }
 

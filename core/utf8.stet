@@ -1,7 +1,7 @@
 // The UTF-8 of characters and of sets. A byte is kept as the character with the same number, so
 // that it can be written as any other terminal is.
 
-part proofs/decoding
+part proofs/decoding, proofs/strings
 
 import ./char_sets { CharRange, CharSet }
 

@@ -48,3 +48,35 @@ pub proof fn last_byte(chart: Chart, pattern: [CharSet]) {
     spans.same_spans(chart.pattern(pattern), spans.empty(chart.text.size))
   }
 }
+
+proof fn literal_has(chart: Chart, chars: [Char], is_any_case: Bool, from: Int, to: Int) {
+  claim chart.literal(chars, is_any_case).has(from, to)
+    == (0 <= from
+      and to == from + chars.size
+      and to <= chart.text.size
+      and every i in 0..chars.size { is_like(chart.text[from + i], chars[i], is_any_case) })
+
+  if chars.last() is some(last) {
+    earlier = chars[..chars.size - 1]
+    literal_has(chart, earlier, is_any_case, from, to - 1)
+    joined_literals(chart, earlier, [last], is_any_case)
+    prove earlier + [last] == chars
+  }
+}
+
+pub spec fn is_like(found: Char, c: Char, is_any_case: Bool) -> Bool {
+  found == c or (is_any_case and found.lower_ascii() == c.lower_ascii())
+}
+
+// Only a whole character of ASCII has a byte that's a letter.
+pub proof fn encoded_char_has(chart: Chart, c: Char, is_any_case: Bool, from: Int, to: Int) {
+  require 0 <= from <= to <= chart.text.size
+  claim chart.literal(utf8.encoded(c), is_any_case).has(from, to)
+    == (utf8.decoded(chart.text[from..to]) is some(found) and is_like(found, c, is_any_case))
+
+  bytes = chart.text[from..to]
+  literal_has(chart, utf8.encoded(c), is_any_case, from, to)
+  utf8.decodes_to(bytes, c)
+  if utf8.decoded(bytes) is some(found) { utf8.decodes_to(bytes, found) }
+  if bytes is [only] { utf8.decodes_to(bytes, only) }
+}

@@ -51,8 +51,6 @@ pub spec fn encoded(c: Char) -> [Char] {
   [Char(u8(0xf0 + n / 262_144)), one, two, three]
 }
 
-pub spec fn encoded_text(chars: [Char]) -> [Char] { chars.flat_map(c => encoded(c)) }
-
 // Each character has just one encoding, which no other has.
 pub proof fn decodes_to(bytes: [Char], c: Char) {
   claim (decoded(bytes) == c) == (bytes == encoded(c))
