@@ -45,8 +45,8 @@ demo/main.stet is a longer example.
 defined twice. A count or a range that runs backward is a caller's mistake, and panics.
 
 `grammar.render(notation, width: 80)` fails with `Unwritable` if the grammar needs a character that
-the notation can't write. Its result has `text()`, `name_of(your_name)` and `rules`. Each of those
-rules has a `name`, a `text` and an `origin`, which is `:author(your_name)` or
+the notation can't write. Its result has `text()`, `name_of(your_name)`, `tokens` and `rules`. Each of
+those rules has a `name`, a `text` and an `origin`, which is `:author(your_name)` or
 `:helper(purpose, needed_by)`.
 
 ## Notations
@@ -58,6 +58,8 @@ rules has a `name`, a `text` and an `origin`, which is `:author(your_name)` or
 | `w3c_ebnf()` | The EBNF of XML 1.0 | |
 | `ixml()` | Invisible XML 1.0 | |
 | `bison()` | The rules of a Bison file, for a lexer that returns each character | NUL, and all beyond ASCII |
+| `bison_bytes()` | The same over UTF-8 bytes, with the token `NUL` for zero | |
+| `abnf_bytes()` | RFC 5234 over UTF-8 bytes, from `%x00` to `%xFF` | |
 
 To describe another, fill in a `Notation` or change one of those. notations.stet explains each field.
 This is the W3C's EBNF with counts such as `{2,5}`:
@@ -73,28 +75,85 @@ The package believes your description. It has to be of a notation whose choices 
 whose repeats aren't greedy, so PEGs are out. If a count, a code or part of a mark could be read as a
 rule's name, as in `list(`, put that word in `names.reserved`.
 
+### Bytes
+A notation with `terminals: :utf8_bytes` matches the UTF-8 of your strings, and no ill-formed bytes.
+Your grammar is still of characters, and its counts still count your items. In `abnf_bytes()`,
+`literal("né")` is `%x6E.C3.A9`, and the set from `à` to `ÿ` is `%xC3 %xA0-BF`. A helper that
+matches only a part of a character has the purpose `:bytes`.
+
+Wherever a byte notation or its tokens have a `Char`, it stands for the byte with that number, so
+`'\u{c3}'` is the byte C3. If a byte can't be written, `Unwritable` names a character that needs it.
+
+### Tokens
+Any notation can name single terminals, as in `tokens: Map.of_pairs([('\t', "TAB")])`. A token is only
+used where no quote, code or class can write its terminal, and no rule is given its name. The text
+doesn't define it, so the result's `tokens` has the `name` and `value` of each one that you have to
+declare. If two terminals are given one name, it's used for neither.
+
+### A whole Bison file
+```stet
+fn bison_file(grammar: Grammar) -> Text {
+  rendering = grammar.render(notations.bison_bytes())
+  declarations = rendering.tokens.map(token => "%token {token.name}\n").join("")
+  zero = rendering.tokens.first_where(token => token.value == '\0')?.name else "YYUNDEF"
+  """
+    %code \{
+      #include <stdio.h>
+      int yylex(void);
+      void yyerror(const char *message);
+    }
+    {declarations}%%
+    {rendering.text()}%%
+    int yylex(void) \{
+      int byte = getchar();
+      return byte == EOF ? YYEOF : byte == 0 ? {zero} : byte;
+    }
+    void yyerror(const char *message) \{ fprintf(stderr, "%s\\n", message); }
+    int main(void) \{ return yyparse(); }
+    """
+}
+```
+The lexer has to return one token for each byte of the file, and skip nothing:
+
+| For | It returns |
+|-|-|
+| A byte from 01 to FF | Its value, from 1 to 255. Read it as an `unsigned char`, since Bison takes a negative number for the end |
+| A zero byte | `NUL` if the rendering lists it, and otherwise `YYUNDEF`, which is a syntax error. Never 0, or the rest of the file would be ignored |
+| The end of the file | `YYEOF`, which is 0 |
+
+`YYEOF` and `YYUNDEF` need Bison 3.6. Bison starts from the first rule, as your grammar does.
+demo/parser.stet prints such a file.
+
 ## What's proved
 Rendering has two stages. It first makes an *outline*, which is the rules to be written, with their
-names, and their bodies as trees of quotes, codes, classes, groups, repeats and references. Then it
-spells the outline as text. The proofs reach as far as the outline, for every grammar and notation.
-The main claims are in grammars.stet, and core/languages.stet says what "the same strings" means.
+names, and their bodies as trees of quotes, codes, classes, tokens, groups, repeats and references.
+Then it spells the outline as text. The proofs reach as far as the outline, for every grammar and
+notation. The main claims are in grammars.stet, and core/languages.stet says what "the same strings"
+means.
 
 - **The same strings.** Each of your rules describes exactly the same strings in the outline as in
   your grammar, however long they are. That includes the case of each letter, and every count.
+- **Just their UTF-8.** In a byte notation, each of your rules describes the UTF-8 of each of its
+  strings, and no other bytes. core/proofs/decoding.stet says what UTF-8 is.
 - **Defined once.** Each rule that a body in the outline refers to is in the outline exactly once. So
   is each of your rules, and the start rule comes first. The speller is given each rule's own body,
   and one name for each rule, which is for both its definition and the references to it.
 - **Names.** No two rules have the same name, none has a name in the notation's `reserved` list, and
   no helper has a name that you gave a rule. That holds even with spaces left out, and whatever the
   case in a notation that ignores it.
+- **Tokens.** The result lists just the tokens that the outline uses, each once, in order of value and
+  with the name that you gave it. No quote, code or class can write a listed token's terminal by
+  itself, and no other token has its name. No rule has the name of any token, used or not.
 - **Sharing.** No two helpers have the same body.
 - **Only what the notation has.** The outline uses only the quotes, codes, classes, brackets, repeats
   and lists that the notation describes, and never puts an operator straight on another. A quote or a
   code only has characters that its `holds`, `escapes` or `reaches` allow. A class only lists those
-  that it `covers`, though a negated one matches all the rest.
+  that it `covers`, though a negated one matches all the rest. In a byte notation, quotes only have
+  ASCII, codes and classes have nothing above FF, and no class is negated.
 - **Refusals.** `Unwritable` only names a character that the notation can't write by itself, in a
-  quote, a code or a class. For the presets, those are exactly the ones in the table above, so only
-  `bnf()` and `bison()` ever refuse a grammar. Invisible XML has no code for a noncharacter.
+  quote, a code, a class or a token whose name is its own. In a byte notation, it's one whose UTF-8
+  has such a byte. For the presets, those are exactly the ones in the table above, so only `bnf()` and
+  `bison()` ever refuse a grammar. Invisible XML has no code for a noncharacter.
 - **Grammars.** `Grammar(rules)` succeeds just when there's a rule, no name is defined twice and none
   is undefined. It has just the rules that you gave it, with the first still first.
 - **Sets and counts.** Ranges, unions, intersections, differences and complements have exactly the
@@ -102,18 +161,24 @@ The main claims are in grammars.stet, and core/languages.stet says what "the sam
 
 The proofs are about calls that return. It isn't proved that a call ends, or that it never panics.
 Whether a quote or a class can hold a character is decided by the same functions in the claim about
-refusals as in the code, and so is which of a notation's forms goes with a count.
+refusals or tokens as in the code, and so is which of a notation's forms goes with a count.
 
 ## What's only tested
 - **The spelling:** that the text says what the outline does. That covers escapes, codes, classes,
-  operators and their counts, the line breaks, and that nothing in a quote ends it early. It's also
-  only tested that the presets describe their standards, including their reserved names. The tests
-  read renderings back with separate readers. No other tool, such as Bison itself, has read a preset's
-  output.
+  tokens, operators and their counts, the line breaks, and that nothing in a quote ends it early.
+  It's also only tested that the presets describe their standards, including their reserved names.
+  The tests read renderings back with separate readers. No other tool, such as Bison itself, has
+  read a preset's output.
   - For random grammars, in each preset and in random mixes of features, they compare all strings of
     up to four characters.
   - In each preset, they compare repeats with small and huge counts, lists with small ones, long
     literals, and the characters at each edge of what it can write.
+  - Over bytes, they compare strings of up to five bytes for random grammars, including ill-formed
+    ones, and every member of random sets and of the set of all characters.
+- That the proofs' UTF-8 is the same as Stet's own, which is tested for every character.
+- That a set over bytes matches each character in one way, is written by ranges, and gives Bison no
+  conflict, alone or repeated. The tests have their own SLR(1) check for that. Bison hasn't built the
+  whole file above.
 - That a name is one that the notation allows, isn't one of its marks, and is close to yours.
 - That a grammar is only refused if the rule that's named has that character in it.
 - The layout, the reading order, and the tracing and `purpose` of helpers.
@@ -123,10 +188,13 @@ refusals as in the code, and so is which of a notation's forms goes with a count
 As it spells a class, the package checks that each range's ends can be written, and panics if not.
 
 ## Limits
-- The strings are kept, but not the parse trees, and nothing is done about a parser's conflicts.
+- The strings are kept, but not the parse trees, and nothing is done about a parser's conflicts. One
+  set has none, but two that can start at the same place may conflict if they share a first byte,
+  even with no character in common.
 - 100,000 rules take about a second. A count in the millions takes a few dozen helpers.
 - A range is listed member by member, however large it is, if the notation has no class or its class
-  can't write one of the range's ends. All of Unicode comes to about 12 MB.
+  can't write one of the range's ends, and no token can. All of Unicode comes to about 12 MB. Over
+  bytes, only the bytes are listed, which takes about 70 lines of Bison.
 - Nesting within one rule uses the stack. 30,000 levels fit in a native program, and too many panic.
 - Give `choice` and `sequence` their whole lists. Nested two at a time, they take time that grows with
   the square of their length: about half a second for 20,000 parts.
