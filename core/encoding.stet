@@ -63,19 +63,7 @@ fn Rewriter.patterns(edit self, patterns: [Pattern]) -> Choice fails Unspellable
   claim if fails Unspellable { character } { lacks(@notation, character) }
 
   var choice = Choice()
-  for at, pattern in patterns {
-    invariant choice.size == at and every each in choice { @can_write_all(each) }
-    invariant every reading: Reading {
-      if @admits(reading) {
-        (old self).admits(reading) and every i in 0..at {
-          reading.sequence(choice[i]) == reading.chart.pattern(patterns[i])
-        }
-      }
-    }
-
-    choice.push(@pattern(pattern))
-  }
-
+  for pattern in patterns { choice.push(@pattern(pattern)) }
   choice
 }
 
@@ -90,17 +78,7 @@ fn Rewriter.pattern(edit self, pattern: Pattern) -> Sequence fails Unspellable {
   // Only ASCII has a whole character in one byte.
   purpose: Purpose = if pattern.size == 1 { :chars } else { :bytes }
   var sequence = Sequence()
-  for at, bytes in pattern {
-    invariant every reading: Reading {
-      if @admits(reading) {
-        (old self).admits(reading)
-          and reading.sequence(sequence) == reading.chart.pattern(pattern[..at])
-      }
-    }
-
-    sequence.push(@chars(bytes, purpose))
-  }
-
+  for bytes in pattern { sequence.push(@chars(bytes, purpose)) }
   sequence
 }
 

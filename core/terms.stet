@@ -208,10 +208,6 @@ pub fn add_tokens(choice: Choice, edit used: Set<Char>) {
   claim every c: Char { used.has(c) == ((old used).has(c) or uses_token(choice, c)) }
 
   for at, sequence in choice {
-    invariant every c: Char {
-      used.has(c) == ((old used).has(c) or uses_token(choice[..at], c))
-    }
-
     for done, term in sequence {
       invariant every c: Char {
         used.has(c)

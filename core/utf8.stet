@@ -41,16 +41,7 @@ pub fn patterns(set: CharSet) -> List<Pattern> {
   claim result.is_empty() == set.ranges.is_empty()
 
   var found = List<Pattern>()
-  for at, range in set.ranges {
-    invariant found.is_empty() == (at == 0)
-    invariant every bytes: List<Char> {
-      any_matches(found, bytes)
-        == any i in 0..at { is_between(bytes, set.ranges[i].first, set.ranges[i].last) }
-    }
-
-    add_range(edit found, range)
-  }
-
+  for range in set.ranges { add_range(edit found, range) }
   found
 }
 
@@ -118,7 +109,6 @@ fn end_of_run(first: Char, limit: Char) -> Char {
   var step = 1
   while from % (step * 64) == 0 and from + step * 64 <= to {
     invariant step is 1 | 64 | 4096 | 262_144
-    invariant from % step == 0 and from + step <= to
 
     step *= 64
   }

@@ -44,8 +44,6 @@ pub proof fn last_byte(chart: Chart, pattern: [CharSet]) {
     }
 
     spans.same_spans(chart.pattern(pattern), earlier.then(chart.class(last, false)))
-  } else {
-    spans.same_spans(chart.pattern(pattern), spans.empty(chart.text.size))
   }
 }
 
@@ -59,8 +57,6 @@ proof fn literal_has(chart: Chart, chars: [Char], is_any_case: Bool, from: Int, 
   if chars.last() is some(last) {
     earlier = chars[..chars.size - 1]
     literal_has(chart, earlier, is_any_case, from, to - 1)
-    joined_literals(chart, earlier, [last], is_any_case)
-    prove earlier + [last] == chars
   }
 }
 
@@ -74,9 +70,5 @@ pub proof fn encoded_char_has(chart: Chart, c: Char, is_any_case: Bool, from: In
   claim chart.literal(utf8.encoded(c), is_any_case).has(from, to)
     == (utf8.decoded(chart.text[from..to]) is some(found) and is_like(found, c, is_any_case))
 
-  bytes = chart.text[from..to]
   literal_has(chart, utf8.encoded(c), is_any_case, from, to)
-  utf8.decodes_to(bytes, c)
-  if utf8.decoded(bytes) is some(found) { utf8.decodes_to(bytes, found) }
-  if bytes is [only] { utf8.decodes_to(bytes, only) }
 }

@@ -40,11 +40,6 @@ pub spec fn Cuts.source(self, b: Spans, size: Int) -> Spans {
   })
 }
 
-pub proof fn source_is_carried(cuts: Cuts, b: Spans, size: Int) {
-  require size >= 0
-  claim cuts.carry(cuts.source(b, size), b)
-}
-
 pub proof fn source_is_most(cuts: Cuts, a: Spans, b: Spans, wider: Spans) {
   require cuts.carry(a, b), b.is_within(wider)
   claim a.is_within(cuts.source(wider, a.size))
@@ -53,11 +48,6 @@ pub proof fn source_is_most(cuts: Cuts, a: Spans, b: Spans, wider: Spans) {
 proof fn carries_to_wider(cuts: Cuts, a: Spans, b: Spans, wider: Spans) {
   require cuts.carry(a, b), b.is_within(wider)
   claim cuts.carry(a, wider)
-}
-
-pub proof fn empty_carries(cuts: Cuts, size_here: Int, size_there: Int) {
-  require size_here >= 0, size_there >= 0, cuts.fit(size_here, size_there)
-  claim cuts.carry(empty(size_here), empty(size_there))
 }
 
 pub proof fn then_carries(cuts: Cuts, a: Spans, next_a: Spans, b: Spans, next_b: Spans) {
@@ -74,9 +64,7 @@ pub proof fn all_of_carries(cuts: Cuts, a: [Spans], b: [Spans], size_here: Int, 
 
   claim cuts.carry(all_of(a, size_here), all_of(b, size_there))
 
-  if a.size == 0 {
-    empty_carries(cuts, size_here, size_there)
-  } else {
+  if a.size > 0 {
     last = a.size - 1
     all_of_carries(cuts, a[..last], b[..last], size_here, size_there)
     then_carries(
@@ -105,8 +93,6 @@ proof fn times_carries(cuts: Cuts, a: Spans, b: Spans, n: Int) {
   if n > 0 {
     times_carries(cuts, a, b, n - 1)
     then_carries(cuts, a.times(n - 1), a, b.times(n - 1), b)
-  } else {
-    empty_carries(cuts, a.size, b.size)
   }
 }
 
@@ -133,19 +119,16 @@ pub proof fn separated_carries(
 
   (step_a, step_b) = (separator_a.then(a), separator_b.then(b))
   then_carries(cuts, separator_a, a, separator_b, b)
-  empty_carries(cuts, a.size, b.size)
   prove every items: Tally {
     cuts.carry(a.listed(separator_a, items.n), b.listed(separator_b, items.n))
   } by {
     times_carries(cuts, step_a, step_b, items.n - 1)
-    then_carries(cuts, a, step_a.times(items.n - 1), b, step_b.times(items.n - 1))
   }
 
   whole = b.separated(separator_b, count)
   prove every items: Tally {
     if count.allows(items.n) { cuts.carry(a.listed(separator_a, items.n), whole) }
   } by {
-    listed_within(b, separator_b, count, items.n)
     carries_to_wider(cuts, a.listed(separator_a, items.n), b.listed(separator_b, items.n), whole)
   }
 

@@ -17,12 +17,8 @@ pub proof fn all_of_an_encoding_is_readable(text: [Char]) {
   claim readable(encoded_text(text)) == text
 
   if text.first() is some(c) {
-    (bytes, size) = (encoded_text(text), encoded(c).size)
     prove text == [c] + text[1..]
-    prove bytes == encoded(c) + encoded_text(text[1..])
-    prove bytes[..size] == encoded(c) and bytes[size..] == encoded_text(text[1..])
     decodes_to(encoded(c), c)
-    lead_gives_size(bytes, size)
     all_of_an_encoding_is_readable(text[1..])
   }
 }
@@ -33,11 +29,6 @@ spec fn first_size(bytes: [Char]) -> Int {
 
   lead = bytes.first() else return 1
   if lead < '\u{c0}' { 1 } else if lead < '\u{e0}' { 2 } else if lead < '\u{f0}' { 3 } else { 4 }
-}
-
-proof fn lead_gives_size(bytes: [Char], size: Int) {
-  require 0 <= size <= bytes.size
-  claim if decoded(bytes[..size]) is not none { size == first_size(bytes) }
 }
 
 // Whether some bytes start with a text's UTF-8, and have no character right after it.
@@ -51,23 +42,10 @@ pub proof fn spell_what_is_readable(bytes: [Char]) {
   claim spell(bytes, readable(bytes))
 
   size = first_size(bytes)
-  if size <= bytes.size and decoded(bytes[..size]) is some(c) {
-    rest = readable(bytes[size..])
-    decodes_to(bytes[..size], c)
+  if size <= bytes.size and decoded(bytes[..size]) is not none {
     spell_what_is_readable(bytes[size..])
-    prove encoded_text(readable(bytes)) == bytes[..size] + encoded_text(rest)
-    done = encoded_text(rest).size
-    prove every end in size + done..=bytes.size { decoded(bytes[size + done..end]) is none } by {
-      prove bytes[size + done..end] == bytes[size..][done..end - size]
-    }
-  } else {
-    prove every end in 0..=bytes.size { decoded(bytes[0..end]) is none } by {
-      lead_gives_size(bytes, end)
-    }
   }
 }
-
-pub proof fn spell_their_own_text(text: [Char]) { claim spell(encoded_text(text), text) }
 
 // Where each character's bytes start, and then where the last one's end.
 pub spec fn starts(text: [Char]) -> List<Int> {
@@ -85,11 +63,6 @@ proof fn bytes_of_one(text: [Char], i: Int) {
   spec at = starts(text)
   claim 0 <= at[i] < at[i + 1] <= encoded_text(text).size
   claim encoded_text(text)[at[i]..at[i + 1]] == encoded(text[i])
-
-  prove text[..i + 1] == text[..i] + [text[i]]
-  prove encoded_text(text[..i + 1]) == encoded_text(text[..i]) + encoded(text[i])
-  prove text == text[..i + 1] + text[i + 1..]
-  prove encoded_text(text) == encoded_text(text[..i + 1]) + encoded_text(text[i + 1..])
 }
 
 pub proof fn starts_are_inside(bytes: [Char], text: [Char]) {
@@ -97,9 +70,7 @@ pub proof fn starts_are_inside(bytes: [Char], text: [Char]) {
 
   spec at = starts(text)
   claim at[0] == 0 and at[text.size] == encoded_text(text).size and at[text.size] <= bytes.size
-  claim every i in 0..text.size { 0 <= at[i] < at[i + 1] <= bytes.size } by {
-    bytes_of_one(text, i)
-  }
+  claim every i in 0..text.size { 0 <= at[i] < at[i + 1] <= bytes.size }
 }
 
 // From where a character starts, the only one that can be read is that one.
@@ -111,13 +82,5 @@ pub proof fn read_from_start(bytes: [Char], text: [Char], i: Int, end: Int) {
   claim decoded(bytes[at[i]..end])
     == if i < text.size and end == at[i + 1] { text.get(i) } else { none }
 
-  starts_are_inside(bytes, text)
-  if i < text.size {
-    bytes_of_one(text, i)
-    decodes_to(bytes[at[i]..at[i + 1]], text[i])
-    lead_gives_size(bytes[at[i]..], end - at[i])
-    lead_gives_size(bytes[at[i]..], at[i + 1] - at[i])
-    prove bytes[at[i]..][..end - at[i]] == bytes[at[i]..end]
-    prove bytes[at[i]..][..at[i + 1] - at[i]] == bytes[at[i]..at[i + 1]]
-  }
+  if i < text.size { bytes_of_one(text, i) }
 }

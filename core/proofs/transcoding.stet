@@ -49,7 +49,6 @@ proof fn all_utf8_is_described(rules: [Rule], rule: Int, text: [Char]) {
   spec bytes = utf8.encoded_text(text)
   claim describes(rules, rule, bytes, :utf8_bytes)
 
-  utf8.spell_their_own_text(text)
   utf8.starts_are_inside(bytes, text)
   pair = Pair { text, bytes, is_decoding: false }
   prove every chart: Chart {
@@ -97,8 +96,6 @@ spec fn Pair.is_of(self, a: Chart, b: Chart) -> Bool {
 proof fn cuts_fit(pair: Pair) {
   require utf8.spell(pair.bytes, pair.text)
   claim pair.cuts().fit(pair.here().size, pair.there().size)
-
-  utf8.starts_are_inside(pair.bytes, pair.text)
 }
 
 // If a rule describes one string, it matches up to the same cut in any chart of the other.
@@ -114,10 +111,7 @@ proof fn description_carries(pair: Pair, rules: [Rule], rule: Int, b: Chart) {
     rows: range_list(0, rules.size).map(at => cuts.source(b.rule(at), size)),
   }
 
-  prove every at in 0..rules.size { a.rule(at) == cuts.source(b.rule(at), size) }
-  prove every at in 0..rules.size { cuts.carry(a.rule(at), b.rule(at)) } by {
-    spans.source_is_carried(cuts, b.rule(at), size)
-  }
+  prove every at in 0..rules.size { cuts.carry(a.rule(at), b.rule(at)) }
 
   prove every at, own in rules {
     a.expr(own.body, rules, pair.terminals_here()).is_within(a.rule(at))
@@ -130,11 +124,6 @@ proof fn description_carries(pair: Pair, rules: [Rule], rule: Int, b: Chart) {
       b.rule(at),
     )
   }
-
-  prove follows(a, rules, pair.terminals_here())
-  prove a.rule(rule).has(0, size)
-  utf8.starts_are_inside(pair.bytes, pair.text)
-  prove cuts.here[0] == 0
 }
 
 proof fn expr_carries(pair: Pair, a: Chart, b: Chart, expr: Expr, rules: [Rule]) {
@@ -195,6 +184,8 @@ proof fn text_carries(pair: Pair, a: Chart, b: Chart, chars: [Char], is_any_case
     earlier = chars[..chars.size - 1]
     text_carries(pair, a, b, earlier, is_any_case)
     char_carries(pair, a, b, last, is_any_case)
+
+    // In both strings, the text is those two parts in turn.
     last_char(a, chars, is_any_case, here)
     last_char(b, chars, is_any_case, there)
     spans.then_carries(
@@ -204,8 +195,6 @@ proof fn text_carries(pair: Pair, a: Chart, b: Chart, chars: [Char], is_any_case
       b.authors_text(earlier, is_any_case, there),
       b.authors_text([last], is_any_case, there),
     )
-  } else {
-    spans.empty_carries(pair.cuts(), a.text.size, b.text.size)
   }
 }
 
@@ -218,7 +207,6 @@ proof fn last_char(chart: Chart, chars: [Char], is_any_case: Bool, terminals: Te
     == chart.authors_text(earlier, is_any_case, terminals)
       .then(chart.authors_text([last], is_any_case, terminals))
 
-  prove chars == earlier + [last]
   meaning.joined_literals(chart, earlier, [last], is_any_case)
   meaning.joined_literals(chart, utf8.encoded_text(earlier), utf8.encoded_text([last]), is_any_case)
 }
@@ -240,16 +228,6 @@ proof fn agreement_carries(pair: Pair, a: Spans, b: Spans) {
   require utf8.spell(pair.bytes, pair.text),
     if pair.is_decoding { pair.agree(b, a) } else { pair.agree(a, b) }
   claim pair.cuts().carry(a, b)
-
-  utf8.starts_are_inside(pair.bytes, pair.text)
-  cuts = pair.cuts()
-  prove every i in 0..=pair.text.size {
-    every end in 0..=a.size {
-      if a.has(cuts.here[i], end) {
-        i < pair.text.size and cuts.here[i + 1] == end and b.has(cuts.there[i], cuts.there[i + 1])
-      }
-    }
-  }
 }
 
 proof fn char_carries(pair: Pair, a: Chart, b: Chart, c: Char, is_any_case: Bool) {
@@ -262,7 +240,6 @@ proof fn char_carries(pair: Pair, a: Chart, b: Chart, c: Char, is_any_case: Bool
   (of_text, of_bytes) = if pair.is_decoding { (b, a) } else { (a, b) }
   at = utf8.starts(pair.text)
   utf8.starts_are_inside(pair.bytes, pair.text)
-  prove utf8.encoded_text([c]) == utf8.encoded(c)
   prove every i in 0..=pair.text.size {
     every end in at[i]..=pair.bytes.size {
       of_bytes.literal(utf8.encoded(c), is_any_case).has(at[i], end)
@@ -273,7 +250,6 @@ proof fn char_carries(pair: Pair, a: Chart, b: Chart, c: Char, is_any_case: Bool
     meaning.encoded_char_has(of_bytes, c, is_any_case, at[i], end)
   }
 
-  prove pair.agree(of_text.char(c, is_any_case), of_bytes.literal(utf8.encoded(c), is_any_case))
   agreement_carries(pair, in_a, in_b)
 }
 
@@ -296,6 +272,5 @@ proof fn set_carries(pair: Pair, a: Chart, b: Chart, set: CharSet) {
     utf8.read_from_start(pair.bytes, pair.text, i, end)
   }
 
-  prove pair.agree(of_text.class(set, false), of_bytes.encoded_class(set))
   agreement_carries(pair, in_a, in_b)
 }
