@@ -199,4 +199,4 @@ As it spells a class, the package checks that each range's ends can be written, 
 - Give `choice` and `sequence` their whole lists. Nested two at a time, they take time that grows with
   the square of their length: about half a second for 20,000 parts.
 - Your own `stet prove` or release checks the conditions that the package's helpers put on each other.
-  That took about 17 s on four cores the first time, and is cached afterward.
+  That took about 30 s on four cores the first time, and is cached afterward.
