@@ -1,9 +1,13 @@
 # Notes
 
 ## Open questions
-- **What if two tokens have one name,** or names that the notation takes for the same? The text
-  couldn't say which terminal is meant, which would break rule 1. So neither is used, and a grammar
-  that needs one is refused. The alternative is to use the first, or to panic.
+- **What if a note has a comment's own bracket in it,** such as `*/` or `}`? As it is, it would end
+  the comment or open another, and break rule 1. So just those characters are changed, as "Notes on
+  rules" says below. The alternative is to refuse the grammar, which most presets never do today.
+- **Should a note keep to the letter of each standard?** RFC 5234 allows only ASCII in a comment.
+  ISO 14977 does too, and wants each `'`, `"` and `?` there to be one of a pair. A note's accents
+  and apostrophes are written as they're given, so a strict tool may refuse the text. The alternative
+  is to write them by their codes, which would make ordinary prose hard to read.
 
 ## Rules that must always hold
 1. Every rendering describes the same strings as my grammar, or else I get a failure and no text. In
@@ -19,6 +23,8 @@
    character never says that it's for a set of characters.
 8. A notation of characters that has no tokens gives the same text and the same failures as it did
    before there were bytes and tokens.
+9. In a notation with comments, each note is written once, straight above its own rule, wherever that
+   rule comes and whatever it's called there.
 
 ## Other rules
 - Reading order is top-down: the first rule, then each rule where it's first mentioned, depth first.
@@ -72,4 +78,22 @@
   range, a class still writes the rest of the range.
 - A token is written in the brackets that names have, and otherwise as given. It's never defined.
 - A token's name counts as taken, whether it's used or not.
+- If two tokens have one name, or names that the notation takes for the same, neither is used, and a
+  grammar that needs one is refused.
 - The result lists just the tokens that the text uses, each once, in order of value.
+
+### Notes on rules
+- A note goes on lines of its own, with no blank line before its rule. Each starts in the first column
+  and is one whole comment. A notation with no comments leaves notes out.
+- Its words are written in order, with one space between each two. One with no words is no note.
+- Tabs, line breaks and Unicode's other spaces part words too, but a no-break space doesn't.
+- Each line takes as many words as fit in the width, counting the brackets, even where a rule can't
+  carry on in indented lines. A word that's too long gets a line to itself, and isn't cut.
+- A note's lines are the start of its rule's text, and don't move the column that bodies line up in.
+- A helper gets no note. A rule that takes a helper's place keeps its own.
+- A comment's closing bracket in a note gets a space before its last character, as in `* /`. So does
+  the opening one, if comments can nest. If a bracket has several words, that goes for each of them.
+- Such a bracket that's just one character becomes a word like `U+007D`, and so does a control
+  character that isn't a space. That word leaves out any character that's a bracket itself.
+- If a bracket has no space inside it, it gets one where it would run together with the note into
+  a part of such a bracket, as `(*` would with `)`.
