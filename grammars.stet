@@ -51,7 +51,7 @@ pub fn Grammar.new(rules: [Rule]) -> Grammar fails GrammarError {
 }
 
 // Fails only if the grammar needs a character that the notation has no way to write. Lines are
-// wrapped at `width` columns, but never inside a name or a terminal.
+// wrapped at `width` columns, but never inside a name, a terminal or a note's word.
 pub fn Grammar.render(self, notation: Notation, width: Int = 80) -> Rendering fails Unwritable {
   // Each of the author's rules is written.
   claim if succeeds {

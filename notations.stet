@@ -33,7 +33,8 @@ pub data Notation {
   empty: Text = `""`,
   // Whether a rule can carry on in indented lines.
   can_wrap: Bool = false,
-  // If there are comments, each helper gets one that says which rules need it.
+  // If there are comments, notes go in them, and each helper gets one that says which rules need
+  // it.
   comment: Brackets? = none,
   group: Brackets? = none,
   optional: Form? = none,

@@ -15,9 +15,16 @@ pub type Expr =
   | separated(item: Expr, separator: Expr, count: Count)
 
 // Any text can be a name, since it's adapted to each notation.
-pub data Rule { name: Text, body: Expr }
+pub data Rule {
+  name: Text,
+  body: Expr,
+  // It's written above the rule, in a notation that has comments.
+  note: Text = "",
+}
 
-pub fn Rule.new(take name: Text, take body: Expr) -> Rule { Rule { name, body } }
+pub fn Rule.new(take name: Text, take body: Expr, take note: Text = "") -> Rule {
+  Rule { name, body, note }
+}
 
 pub spec fn Expr.refers_to(self, name: Str) -> Bool {
   match self {

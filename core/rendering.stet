@@ -8,6 +8,7 @@ import ./expressions { Rule }
 import ./languages { Rewritten }
 import ./layout
 import ./naming
+import ./notes
 import ./order
 import ./rewriting { Draft, Helper, Purpose, Unwritable }
 import ./terms { Choice }
@@ -26,7 +27,7 @@ pub data WrittenRule {
   // The rule's name in this notation, without any brackets around it.
   name: Text,
   origin: Origin,
-  // The whole definition, which ends with a line break.
+  // The lines of any note, and then the whole definition, which ends with a line break.
   text: Text,
 }
 
@@ -52,6 +53,7 @@ pub data Entry {
   name: Text,
   origin: Origin,
   users: List<Int> = [],
+  note: Text = "",
 }
 
 // A helper's position in the draft, and those of the author's rules that need it.
@@ -183,7 +185,8 @@ pub fn Outline.write(self, notation: Notation, width: Int) -> Rendering {
   written = @entries.map(entry => WrittenRule {
     name: entry.name,
     origin: entry.origin,
-    text: page.definition(entry.rule, @bodies[entry.rule], entry.users),
+    text: notes.written(entry.note, notation, width)
+      + page.definition(entry.rule, @bodies[entry.rule], entry.users),
   })
 
   Rendering { rules: written, tokens: @tokens(notation) }
@@ -245,7 +248,8 @@ fn arrange(rules: [Rule], draft: Draft, style: NameStyle) -> List<Entry> {
 
   entries = in_order.map(at => {
     if at < rules.size {
-      return Entry { rule: at, name: names[at], origin: :author(rules[at].name) }
+      own = rules[at]
+      return Entry { rule: at, name: names[at], origin: :author(own.name), note: own.note }
     }
 
     need = needs[at - rules.size]

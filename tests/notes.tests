@@ -1,0 +1,110 @@
+// How an author's notes are written above their rules.
+import grammars {
+  CharSet, Count, Grammar, Rule, chars, choice, literal, one_or_more, rule, separated, sequence,
+  zero_or_more,
+}
+import grammars/notations { Brackets, Notation, abnf, bison, w3c_ebnf }
+
+fn lines(rules: [Rule], notation: Notation, width: Int = 80) -> List<Text> {
+  Grammar(rules).render(notation, width).text().lines().map(line => copy line)
+}
+
+fn noted(note: Str, notation: Notation, width: Int = 80) -> List<Text> {
+  lines([Rule("a", literal("x"), note)], notation, width)
+}
+
+test "a note is the start of its rule's text, and doesn't move the bodies" {
+  digits = one_or_more(chars(CharSet.range('0', '3')))
+  rendering = Grammar([
+    Rule("scores", separated(rule("score"), literal(","), Count.at_least(1))),
+    Rule("score", choice([literal("nil"), digits]), note: "Digits in base four, or nil."),
+  ]).render(abnf())
+
+  expect rendering.rules.map(written => written.text) == [
+    "scores = score *(\",\" score)\n",
+    "; Digits in base four, or nil.\nscore  = %x6E.69.6C / 1*%x30-33\n",
+  ]
+}
+
+test "a note is in the notation's own brackets, or is left out if it has none" {
+  note = "Just one letter."
+  expect noted(note, notations.bnf()) == [`<a> ::= "x"`]
+  expect noted(note, notations.iso_ebnf()) == ["(* Just one letter. *)", `a = "x" ;`]
+  expect noted(note, w3c_ebnf()) == ["/* Just one letter. */", `a ::= "x"`]
+  expect noted(note, notations.ixml()) == [`{ Just one letter. }`, `a = "x".`]
+  expect noted(note, notations.bison_bytes()) == ["/* Just one letter. */", "a : 'x' ;"]
+}
+
+test "a line takes the words that fit with its brackets, even where a rule can't be wrapped" {
+  note = "one two three four five six"
+  expect noted(note, abnf(), 20) == ["; one two three four", "; five six", "a = %x78"]
+
+  w3c = Notation { ..w3c_ebnf(), can_wrap: each(true, false) }
+  expect noted(note, w3c, 19) == ["/* one two three */", "/* four five six */", `a ::= "x"`]
+  expect noted(note, w3c, 18)
+    == ["/* one two */", "/* three four */", "/* five six */", `a ::= "x"`]
+}
+
+test "a word that's too long gets a line to itself" {
+  expect noted("an extraordinarily long word", abnf(), 10)
+    == ["; an", "; extraordinarily", "; long", "; word", "a = %x78"]
+  expect noted("a b", abnf(), each(0, Int.min_value()))[..2] == ["; a", "; b"]
+}
+
+test "a note's columns are counted as they're seen" {
+  expect noted("né 数字 x", w3c_ebnf(), 13)[..2] == ["/* né 数字 */", "/* x */"]
+  expect noted("né 数字 x", w3c_ebnf(), 12)[..2] == ["/* né */", "/* 数字 x */"]
+}
+
+test "spare spaces are dropped, and a note with no words is no note" {
+  expect noted("   two   words   ", abnf()) == ["; two words", "a = %x78"]
+  expect noted(each("", "   "), abnf()) == ["a = %x78"]
+}
+
+test "space outside a comment's brackets neither indents a note nor leaves a blank line" {
+  notation = Notation { ..abnf(), comment: Brackets(" # ", "\n") }
+  expect noted("Note.", notation) == ["# Note.", "a = %x78"]
+}
+
+test "a note stays with a rule that's moved and renamed" {
+  rules = [
+    Rule("pair", sequence([rule("digit"), rule("sign")])),
+    Rule("sign", literal("+"), note: "Always plus."),
+    Rule("digit", chars(CharSet.range('0', '9')), note: "In base ten."),
+  ]
+
+  expect lines(rules, abnf()) == [
+    "pair    = digit-2 sign",
+    "; In base ten.",
+    "digit-2 = %x30-39",
+    "; Always plus.",
+    `sign    = "+"`,
+  ]
+}
+
+test "a helper gets no note, and keeps its comment" {
+  bit = chars(CharSet.range('0', '1'))
+  rules = [
+    Rule("pair", sequence([rule("a"), rule("b")])),
+    Rule("a", sequence([literal("a"), bit]), note: "First."),
+    Rule("b", sequence([literal("b"), bit]), note: "Second."),
+  ]
+
+  expect lines(rules, bison()) == [
+    "pair   : a b ;",
+    "/* First. */",
+    "a      : 'a' a_char ;",
+    "a_char : '0' | '1' ;  /* for a, b */",
+    "/* Second. */",
+    "b      : 'b' a_char ;",
+  ]
+}
+
+test "a rule that takes a helper's place keeps its note" {
+  expect lines([Rule("ws", zero_or_more(literal(" ")), note: "Any spaces.")], bison())
+    == ["/* Any spaces. */", "ws : %empty | ws ' ' ;"]
+}
+
+test "a rule that's built as a record needs no note" {
+  expect lines([Rule { name: "a", body: literal("x") }], abnf()) == ["a = %x78"]
+}
