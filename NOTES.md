@@ -94,6 +94,6 @@
 - A comment's closing bracket in a note gets a space before its last character, as in `* /`. So does
   the opening one, if comments can nest. If a bracket has several words, that goes for each of them.
 - Such a bracket that's just one character becomes a word like `U+007D`, and so does a control
-  character that isn't a space. That word leaves out any character that's a bracket itself.
+  character that isn't a space. In that word, a character that's a bracket itself becomes a space.
 - If a bracket has no space inside it, it gets one where it would run together with the note into
   a part of such a bracket, as `(*` would with `)`.

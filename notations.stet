@@ -36,6 +36,8 @@ pub data Notation {
   // If there are comments, notes go in them, and each helper gets one that says which rules need
   // it.
   comment: Brackets? = none,
+  // Whether an opening bracket inside a comment may start another, and so can't be left in a note.
+  comments_can_nest: Bool = true,
   group: Brackets? = none,
   optional: Form? = none,
   zero_or_more: Form? = none,

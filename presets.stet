@@ -98,6 +98,7 @@ pub fn w3c_ebnf() -> Notation {
     class: Class { brackets: Brackets("[", "]"), negated: Brackets("[^", "]"), quote: bare, code },
     can_wrap: true,
     comment: Brackets("/* ", " */"),
+    comments_can_nest: false,
     group: Brackets("(", ")"),
     optional: :suffix("?"),
     zero_or_more: :suffix("*"),
@@ -173,6 +174,7 @@ pub fn bison() -> Notation {
     empty: "%empty",
     can_wrap: true,
     comment: Brackets("/* ", " */"),
+    comments_can_nest: false,
   }
 }
 

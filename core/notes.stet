@@ -1,26 +1,95 @@
-// Writes an author's note as lines that are each one whole comment.
+// Writes an author's note as lines that are each one whole comment, whatever the note has in it.
 
 import unicode
 import ../notations { Notation }
 
+type Word = List<Char>
+
 // Returns the lines that go above a rule, each with its line break.
 pub fn written(note: Str, notation: Notation, width: Int) -> Text {
   brackets = notation.comment else return ""
+  if note.is_empty() { return "" }
   (open, close) = (brackets.open.trim_start(), brackets.close.trim_end())
-  words = note.words().list()
+  marks = marks_of(open, close, notation.comments_can_nest)
+  words = words_of(with_codes(note, marks), marks).map(word => Text.from_chars(word))
   var text = "", next = 0
   while next < words.size {
-    var line = "{open}{words[next]}", column = unicode.display_width(line)
+    var line = "{open}{gap(open, words[next], marks)}{words[next]}"
+    var column = unicode.display_width(line)
     next += 1
     while words.get(next) is some(word) {
       column += 1 + unicode.display_width(word)
-      if column + unicode.display_width(close) > width { break }
+      if column + gap(word, close, marks).size + unicode.display_width(close) > width { break }
       line.add(" {word}")
       next += 1
     }
 
-    text.add("{line}{close}\n")
+    text.add("{line}{gap(words[next - 1], close, marks)}{close}\n")
   }
 
   text
+}
+
+// What would end a comment, or open another inside it. One that ends with its line can't nest.
+fn marks_of(open: Str, close: Str, can_nest: Bool) -> List<Word> {
+  brackets = if can_nest and not close.is_empty() { "{open} {close}" } else { "{close}" }
+  unicode.words(brackets).map(word => word.char_list())
+}
+
+// A mark of one character can't be split, so it's written by its code, as a control character is.
+fn with_codes(note: Str, marks: [Word]) -> List<Char> {
+  var chars = List<Char>()
+  for c in note.chars {
+    if is_unfit(c, marks) and not c.is_space() {
+      chars.append(" U+{Int(c).hex(4).upper_ascii()} ".char_list())
+    } else {
+      chars.push(c)
+    }
+  }
+
+  chars
+}
+
+// Splits text at its spaces, and before the last character of each mark.
+fn words_of(chars: [Char], marks: [Word]) -> List<Word> {
+  var words = List<Word>(), word = Word()
+  for c in chars {
+    if is_unfit(c, marks) {
+      end_word(edit word, edit words)
+    } else {
+      if marks.any(mark => completes(word, c, mark)) { end_word(edit word, edit words) }
+      word.push(c)
+    }
+  }
+
+  end_word(edit word, edit words)
+  words
+}
+
+fn end_word(edit word: Word, edit words: List<Word>) {
+  if not word.is_empty() { words.push(replace(edit word, [])) }
+}
+
+fn completes(word: [Char], c: Char, mark: [Char]) -> Bool {
+  mark.last() == c and word.last_items(mark.size - 1) == mark[..mark.size - 1]
+}
+
+// Whether no word may have this character. One may have a no-break space.
+fn is_unfit(c: Char, marks: [Word]) -> Bool {
+  c is '\0'..='\u{1f}' | '\u{7f}'..='\u{9f}'
+    or (c.is_space() and c is not '\u{a0}' | '\u{2007}' | '\u{202f}')
+    or marks.any(mark => mark.size == 1 and mark[0] == c)
+}
+
+// What goes between a bracket and a word. It's a space if they'd run together into part of a mark.
+fn gap(left: Str, right: Str, marks: [Word]) -> Str {
+  before = left.char_list().last() else return ""
+  after = right.char_list().first() else return ""
+  for mark in marks {
+    for at in 1..mark.size {
+      if mark[at - 1] == before and mark[at] == after { return " " }
+    }
+  }
+
+  ""
 }

@@ -108,3 +108,38 @@ test "a rule that takes a helper's place keeps its note" {
 test "a rule that's built as a record needs no note" {
   expect lines([Rule { name: "a", body: literal("x") }], abnf()) == ["a = %x78"]
 }
+
+test "a note can't end its comment, and so add to the grammar" {
+  expect noted("*/ b : 'y' ; /*", bison()) == ["/* * / b : 'y' ; /* */", "a : 'x' ;"]
+  expect noted("From /* to **/.", w3c_ebnf())[0] == "/* From /* to ** /. */"
+  expect noted("one\nb = a\r\n\ttwo\u{85}3\u{2028}4;", abnf())
+    == ["; one b = a two 3 4;", "a = %x78"]
+}
+
+test "a note can't open a comment where they nest" {
+  expect noted("(* x *) (*) (y)", notations.iso_ebnf())[0] == "(* ( * x * ) ( * ) (y) *)"
+  expect noted(`Like {x}`, notations.ixml())[0] == `{ Like U+007B x U+007D }`
+}
+
+test "a control character is written by its code, and a no-break space stays in its word" {
+  expect noted("Ends at\0.", abnf())[0] == "; Ends at U+0000 ."
+  expect noted("10\u{a0}kB or\u{3000}so", abnf(), 1)[..3] == ["; 10\u{a0}kB", "; or", "; so"]
+  expect noted("\t\r\n", abnf()) == ["a = %x78"]
+}
+
+fn first_line(note: Str, open: Str, close: Str, width: Int = 80) -> Text {
+  noted(note, Notation { ..abnf(), comment: Brackets(open, close) }, width)[0]
+}
+
+test "a note is kept from any brackets that I describe" {
+  expect first_line("a]]]b", "--[[ ", " ]]") == "--[[ a] ] ]b ]]"
+  expect first_line("an endnote", "rem ", " endnote") == "rem an endnot e endnote"
+  expect first_line("1+1", "+ ", " +") == "+ 1 U 002B 1 +"
+}
+
+test "a bracket with no space gets one only where it would run together with the note" {
+  expect first_line("Plain.", "(*", "*)") == "(*Plain.*)"
+  expect first_line(") or (", "(*", "*)") == "(* ) or ( *)"
+  expect first_line("a x[1]", "[[", "]]", 11) == "[[a x[1] ]]"
+  expect first_line("a x[1]", "[[", "]]", 10) == "[[a]]"
+}
