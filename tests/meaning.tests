@@ -280,6 +280,60 @@ fn expect_same_in_each_standard(seed: u64) {
 
 test "each standard notation keeps the meaning" (seed: u64) { expect_same_in_each_standard(seed) }
 
+// Brackets that open or close some notation's comment, line breaks, and rules to smuggle in.
+const awkward_words: List<Text> = [
+  "/*",
+  "*/",
+  "(*",
+  "*)",
+  "\{",
+  "}",
+  ";",
+  "*",
+  "/",
+  "(",
+  ")",
+  " ",
+  "\n",
+  "\r",
+  "\0",
+  "é",
+  "z = z",
+]
+
+fn Dice.note(edit self) -> Text {
+  List.filled_by(@rng.below(12), _ => awkward_words[@rng.below(awkward_words.size)][..]).join("")
+}
+
+test "a note keeps the meaning, and only adds lines above its own rule" (seed: u64) {
+  var dice = Dice(seed, printable, can_negate: false)
+  plain = dice.rules()
+  rules = plain.map(rule => Rule { ..rule, note: dice.note() })
+  width = dice.rng.below(40)
+  world = World { alphabet: dice.alphabet, max_size: 3 }
+  for standard in Standard.all {
+    notation = preset(standard)
+    expect_same_strings(rules, world, notation, :standard(standard), width)
+
+    var expected = Grammar(plain).render(notation, width)
+    for edit written in expected.rules {
+      :author(name) = written.origin else continue
+      own = rules.first_where(rule => rule.name == name) else panic("it's the author's")
+      written.text = note_alone(own.note, notation, width) + written.text
+    }
+
+    expect Grammar(rules).render(notation, width) == expected
+  }
+}
+
+// The lines that a note gets in a grammar of one rule.
+pub fn note_alone(note: Str, notation: Notation, width: Int) -> Text {
+  bare = Grammar([Rule("a", :rule("a"))]).render(notation, width).text()
+  noted = Grammar([Rule("a", :rule("a"), note)]).render(notation, width).text()
+  expect noted.ends_with(bare)
+  noted.trim_suffix(bare)
+}
+
 test "a drawn grammar that spells out a recursive helper shares it" {
   expect_same_in_each_standard(25_769_803_781)
 }

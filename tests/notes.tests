@@ -3,7 +3,10 @@ import grammars {
   CharSet, Count, Grammar, Rule, chars, choice, literal, one_or_more, rule, separated, sequence,
   zero_or_more,
 }
+import random
 import grammars/notations { Brackets, Notation, abnf, bison, w3c_ebnf }
+import ./meaning { note_alone }
+import ./reading { after_comment }
 
 fn lines(rules: [Rule], notation: Notation, width: Int = 80) -> List<Text> {
   Grammar(rules).render(notation, width).text().lines().map(line => copy line)
@@ -142,4 +145,47 @@ test "a bracket with no space gets one only where it would run together with the
   expect first_line(") or (", "(*", "*)") == "(* ) or ( *)"
   expect first_line("a x[1]", "[[", "]]", 11) == "[[a x[1] ]]"
   expect first_line("a x[1]", "[[", "]]", 10) == "[[a]]"
+}
+
+fn drawn_text(edit rng: random.Rng, alphabet: Str, size: Int) -> Text {
+  members = alphabet.char_list()
+  Text.from_chars(List.filled_by(size, _ => members[rng.below(members.size)]))
+}
+
+test "each line is one whole comment, in any brackets, and loses nothing but them" (seed: u64) {
+  var rng = random.new(seed)
+  for _ in 0..20 {
+    open = drawn_text(edit rng, "(*é", 1 + rng.below(3))
+    close = drawn_text(edit rng, ")*é", 1 + rng.below(3))
+    space = " ".repeat(rng.below(2))
+    can_nest = rng.below(2) == 0
+    brackets = Brackets(open + space, space + close)
+    notation = Notation { ..abnf(), comment: brackets, comments_can_nest: can_nest }
+    note = drawn_text(edit rng, "(*)éxy \n", rng.below(30))
+
+    // Brackets such as `(*` and `(` run together even in a comment with a plain word.
+    if after_comment("{brackets.open}x{brackets.close}", open, close, can_nest) != "" { continue }
+    text = note_alone(note, notation, rng.below(20))
+    for line in text.lines() { expect after_comment(line, open, close, can_nest) == "" }
+    expect text.bytes.filter(c => c is 'x' | 'y') == note.bytes.filter(c => c is 'x' | 'y')
+  }
+}
+
+test "an ordinary note has its words in order, and each line has as many as fit" (seed: u64) {
+  var rng = random.new(seed)
+  note = drawn_text(edit rng, "abc.,; ", rng.below(200))
+  width = rng.below(50)
+  for (notation, open, close) in [(abnf(), "; ", ""), (bison(), "/* ", " */")] {
+    var left = note.words().list()
+    for line in note_alone(note, notation, width).lines() {
+      fitting = List
+        .filled_by(left.size, at => at + 1)
+        .count(n => "{open}{left[..n].join(" ")}{close}".size <= width)
+      taken = max(fitting, 1)
+      expect line == "{open}{left[..taken].join(" ")}{close}"
+      left.remove_range(0, taken)
+    }
+
+    expect left.is_empty()
+  }
 }

@@ -49,7 +49,7 @@ pub data Definition { name: Text, body: Expr, mentions: List<Text> }
 pub fn read_definitions(text: Str, dialect: Dialect, lexer: Lexer = Lexer {}) -> List<Definition> {
   var found = List<Definition>(), defined = Set.of(lexer.tokens.map(token => token.name))
   var used_tokens = Set<Text>()
-  for definition in definitions(text) {
+  for definition in definitions(text, dialect) {
     var reader = Reader { rest: definition, dialect, lexer }
     rule = reader.definition()
     if not defined.add(rule.name) {
@@ -72,11 +72,17 @@ pub fn read_rules(text: Str, dialect: Dialect, lexer: Lexer = Lexer {}) -> List<
   read_definitions(text, dialect, lexer).map(each => Rule(each.name, each.body))
 }
 
-// An indented line continues the one above.
-fn definitions(text: Str) -> List<Text> {
-  var found = List<Text>()
+// An indented line continues the one above, and so does any line after one that starts a comment.
+fn definitions(text: Str, dialect: Dialect) -> List<Text> {
+  var found = List<Text>(), is_after_comment = false
   for line in text.split_inclusive('\n') {
-    if line.starts_with(" ") { found[found.size - 1].add(line) } else { found.push(line) }
+    if is_after_comment or line.starts_with(" ") {
+      found[found.size - 1].add(line)
+    } else {
+      found.push(line)
+    }
+
+    is_after_comment = dialect.standard_of() is some(known) and line.starts_with(known.comment.0)
   }
 
   found
@@ -407,10 +413,32 @@ fn Reader.run_of(edit self, matches: fn(u8) -> Bool) -> Text {
 
 fn Reader.skip_space(edit self) {
   @rest = @rest.trim_start()
-  (open, close) = @dialect.standard_of()?.comment else return
-  while @eat_here(open) {
-    @rest = (@rest.cut_text(close).1 else fail @error("the comment should close")).trim_start()
+  standard = @dialect.standard_of() else return
+  (open, close) = standard.comment
+  while @rest.starts_with(open) {
+    rest = after_comment(@rest, open, close, can_nest: standard is :iso | :ixml)
+    @rest = (rest else fail @error("the comment should close")).trim_start()
   }
+}
+
+// What's left after the comment that a text starts with, or none if there isn't a whole one.
+pub fn after_comment(text: Str, open: Str, close: Str, can_nest: Bool) -> Str? {
+  from text
+
+  var rest = try text.strip_prefix(open), depth = 1
+  while depth > 0 {
+    if rest.strip_prefix(close) is some(after) {
+      rest = after
+      depth -= 1
+    } else if can_nest and rest.strip_prefix(open) is some(inside) {
+      rest = inside
+      depth += 1
+    } else {
+      _ = try rest.next_char()
+    }
+  }
+
+  rest
 }
 
 fn Reader.is_at_end(edit self) -> Bool {
