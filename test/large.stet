@@ -51,6 +51,23 @@ fn check_bytes() {
   check("the largest count of a set", [Rule("a", most)], bison, "NUL", 1)
 }
 
+fn check_notes() {
+  bison = notations.bison()
+  noted = chain().map(each => Rule { ..each, note: "A long note on {each.name}. ".repeat(5) + "%" })
+  check("a note on each rule", noted, bison, "% */\nr", many)
+
+  x = literal("x")
+  check("a long note", [Rule("a", x, note: "word ".repeat(1_500_000))], bison, "/*", many)
+  check("a long word", [Rule("a", x, note: "é*".repeat(1_000_000))], bison, "/*", 1)
+  check(
+    "a note of brackets",
+    [Rule("a", x, note: "}".repeat(500_000))],
+    notations.ixml(),
+    "7D",
+    500_000,
+  )
+}
+
 fn astral(offset: Int) -> Char { Char(u32(0x10000 + offset)) }
 
 fn main() {
@@ -86,4 +103,5 @@ fn main() {
   check("deep nesting in brackets", [Rule("a", deep)], notations.w3c_ebnf(), ")?", 10_000)
 
   check_bytes()
+  check_notes()
 }
