@@ -10,6 +10,7 @@ import ./core/expressions
 import ./core/languages
 import ./core/naming { clash }
 import ./core/narrowing
+import ./core/notes
 import ./core/rendering
 import ./core/rewriting
 import ./notations { Notation }
@@ -110,7 +111,19 @@ pub fn Grammar.render(self, notation: Notation, width: Int = 80) -> Rendering fa
   claim if succeeds { outline.has_distinct_helpers() }
   claim if succeeds { outline.has_just(result.tokens, usable) }
 
-  // In a byte notation, that means that each rule describes just the UTF-8 of its strings.
+  // The text of each of the author's rules starts with its own note, and no helper is given one.
+  claim if succeeds { outline.has_the_notes_of(@rules) }
+  claim if succeeds {
+    every written in result.rules {
+      every own in @rules {
+        if written.origin is :author(name) and name == own.name {
+          written.text.starts_with(notes.written(own.note, usable, width))
+        }
+      }
+    }
+  }
+
+  // In a byte notation, each rule describes just the UTF-8 of its strings.
   claim if succeeds and notation.terminals is :utf8_bytes {
     outline.as_rewritten(usable).is_the_utf8_of(@rules)
   } by {

@@ -7,6 +7,8 @@ type Word = List<Char>
 
 // Returns the lines that go above a rule, each with its line break.
 pub fn written(note: Str, notation: Notation, width: Int) -> Text {
+  claim if note.is_empty() or notation.comment is none { result.is_empty() }
+
   brackets = notation.comment else return ""
   if note.is_empty() { return "" }
   (open, close) = (brackets.open.trim_start(), brackets.close.trim_end())
@@ -50,10 +52,30 @@ fn with_codes(note: Str, marks: [Word]) -> List<Char> {
   chars
 }
 
+// It can't end a comment or its line, or open another comment.
+spec fn is_harmless(word: [Char], marks: [Word]) -> Bool {
+  (every c in word {
+    c is not '\0'..=' ' | '\u{7f}'..='\u{9f}' | '\u{2028}' | '\u{2029}'
+  })
+    and every mark in marks {
+      every end in 1..=word.size {
+        if 0 < mark.size <= end { word[end - mark.size..end] != mark }
+      }
+    }
+}
+
 // Splits text at its spaces, and before the last character of each mark.
 fn words_of(chars: [Char], marks: [Word]) -> List<Word> {
+  claim every word in result { word.size > 0 and is_harmless(word, marks) }
+  claim result.flat_map(word => word) == chars.filter(c => not is_unfit(c, marks))
+
   var words = List<Word>(), word = Word()
-  for c in chars {
+  for at, c in chars {
+    invariant every done in words { done.size > 0 and is_harmless(done, marks) }
+    invariant is_harmless(word, marks)
+    invariant words.flat_map(done => done) + word
+      == chars[..at].filter(each => not is_unfit(each, marks))
+
     if is_unfit(c, marks) {
       end_word(edit word, edit words)
     } else {

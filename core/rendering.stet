@@ -106,6 +106,15 @@ pub spec fn Outline.means_the_same_as(self, rules: [Rule], notation: Notation) -
   have_authors(@entries, rules) and @as_rewritten(notation).means_the_same_as(rules)
 }
 
+// Each of the author's rules has its own note, and a helper has none.
+pub spec fn Outline.has_the_notes_of(self, rules: [Rule]) -> Bool { have_notes(@entries, rules) }
+
+spec fn have_notes(entries: [Entry], rules: [Rule]) -> Bool {
+  every entry in entries {
+    if rules.get(entry.rule) is some(rule) { entry.note == rule.note } else { entry.note == "" }
+  }
+}
+
 pub spec fn Outline.as_rewritten(self, notation: Notation) -> Rewritten {
   Rewritten { bodies: @bodies, defined: @entries.map(entry => entry.rule), notation }
 }
@@ -146,6 +155,7 @@ pub fn outline(rules: [Rule], notation: Notation) -> Outline fails Unwritable {
     result.defines_each_mention_once()
       and result.keeps_to(notation)
       and result.has_distinct_helpers()
+      and result.has_the_notes_of(rules)
   }
 
   claim if fails Unwritable { character, .. } { expressible.refuses(notation, character) }
@@ -163,6 +173,10 @@ pub fn Outline.write(self, notation: Notation, width: Int) -> Rendering {
   claim result.rules.size == @entries.size
   claim every at, entry in @entries {
     result.rules[at].name == entry.name and result.rules[at].origin == entry.origin
+  }
+
+  claim every at, entry in @entries {
+    result.rules[at].text.starts_with(notes.written(entry.note, notation, width))
   }
 
   claim @has_just(result.tokens, notation)
@@ -213,6 +227,7 @@ fn Outline.tokens(self, notation: Notation) -> List<Token> {
 fn arrange(rules: [Rule], draft: Draft, style: NameStyle) -> List<Entry> {
   proved require draft.bodies.size == rules.size + draft.helpers.size and draft.has_all_mentions()
   claim are_distinct(result) and are_closed(result, draft.bodies) and have_authors(result, rules)
+  claim have_notes(result, rules)
   claim rules.is_empty() or (result.first() is some(start) and start.rule == 0)
   claim every j in 0..result.size {
     every i in 0..j { not naming.clash(result[i].name, result[j].name, style) }
