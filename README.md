@@ -49,6 +49,30 @@ the notation can't write. Its result has `text()`, `name_of(your_name)`, `tokens
 those rules has a `name`, a `text` and an `origin`, which is `:author(your_name)` or
 `:helper(purpose, needed_by)`.
 
+### Notes
+Any rule can have a note, which says in words what it's for. If the first example has
+
+```stet
+Rule(
+  "score",
+  choice([literal("nil"), one_or_more(chars(CharSet.range('0', '3')))]),
+  note: "Digits in base four, or nil.",
+)
+```
+then ABNF gives:
+
+```text
+scores = score *("," score)
+; Digits in base four, or nil.
+score  = %x6E.69.6C / 1*%x30-33
+```
+A note is wrapped at the width, with a whole comment on each line, and is the start of its rule's
+`text`. A line break in it is just a space. A notation with no comments, such as `bnf()`, leaves it out.
+
+A note can't end its comment. In Bison, `*/` is written `* /`, and in Invisible XML, `}` is written
+`U+007D`. An opening bracket is changed in the same way, unless the notation has
+`comments_can_nest: false`, as Bison and the W3C's EBNF do. A control character is written by its code.
+
 ## Notations
 | In `notations` | What it is | What it can't write |
 |-|-|-|
@@ -144,6 +168,11 @@ means.
 - **Tokens.** The result lists just the tokens that the outline uses, each once, in order of value and
   with the name that you gave it. No quote, code or class can write a listed token's terminal by
   itself, and no other token has its name. No rule has the name of any token, used or not.
+- **Notes.** The text of each of your rules starts with the lines that are made from its own note, and
+  no helper is given a note. An empty note has no lines, and nor does any in a notation with no
+  comments. Splitting a note into words leaves none with a control character, a line break or one of
+  the brackets that it's told to keep out. Finding those brackets, and making lines of the words, are
+  only tested.
 - **Sharing.** No two helpers have the same body.
 - **Only what the notation has.** The outline uses only the quotes, codes, classes, brackets, repeats
   and lists that the notation describes, and never puts an operator straight on another. A quote or a
@@ -175,6 +204,8 @@ refusals or tokens as in the code, and so is which of a notation's forms goes wi
     literals, and the characters at each edge of what it can write.
   - Over bytes, they compare strings of up to five bytes for random grammars, including ill-formed
     ones, and every member of random sets and of the set of all characters.
+- That a note is written just once, that its words are kept and wrapped, and that each line is one
+  whole comment. The tests read back random notes, in the standard notations and in random brackets.
 - That the proofs' UTF-8 is the same as Stet's own, which is tested for every character.
 - That a set over bytes matches each character in one way, is written by ranges, and gives Bison no
   conflict, alone or repeated. The tests have their own SLR(1) check for that. Bison hasn't built the
@@ -191,6 +222,9 @@ As it spells a class, the package checks that each range's ends can be written, 
 - The strings are kept, but not the parse trees, and nothing is done about a parser's conflicts. One
   set has none, but two that can start at the same place may conflict if they share a first byte,
   even with no character in common.
+- A note's other characters are written as they are, even over bytes. A tool that keeps strictly to
+  RFC 5234 or ISO 14977 may refuse a comment that isn't ASCII, or in ISO EBNF, one with a lone `'`,
+  `"` or `?`.
 - 100,000 rules take about a second. A count in the millions takes a few dozen helpers.
 - A range is listed member by member, however large it is, if the notation has no class or its class
   can't write one of the range's ends, and no token can. All of Unicode comes to about 12 MB. Over
