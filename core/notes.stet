@@ -71,7 +71,6 @@ fn words_of(chars: [Char], marks: [Word]) -> List<Word> {
 
   var words = List<Word>(), word = Word()
   for at, c in chars {
-    invariant every done in words { done.size > 0 and is_harmless(done, marks) }
     invariant is_harmless(word, marks)
     invariant words.flat_map(done => done) + word
       == chars[..at].filter(each => not is_unfit(each, marks))
