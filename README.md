@@ -169,10 +169,10 @@ means.
   with the name that you gave it. No quote, code or class can write a listed token's terminal by
   itself, and no other token has its name. No rule has the name of any token, used or not.
 - **Notes.** The text of each of your rules starts with the lines that are made from its own note, and
-  no helper is given a note. An empty note has no lines, and nor does any in a notation with no
-  comments. Splitting a note into words leaves none with a control character, a line break or one of
-  the brackets that it's told to keep out. Finding those brackets, and making lines of the words, are
-  only tested.
+  the outline gives no helper a note. An empty note has no lines, and nor does any in a notation with
+  no comments. Splitting a note into words leaves none with a control character, a line break or one
+  of the brackets that it's told to keep out. Finding those brackets, and making lines of the words,
+  are only tested.
 - **Sharing.** No two helpers have the same body.
 - **Only what the notation has.** The outline uses only the quotes, codes, classes, brackets, repeats
   and lists that the notation describes, and never puts an operator straight on another. A quote or a
