@@ -151,53 +151,56 @@ demo/parser.stet prints such a file.
 ## What's proved
 Rendering has two stages. It first makes an *outline*, which is the rules to be written, with their
 names, and their bodies as trees of quotes, codes, classes, tokens, groups, repeats and references.
-Then it spells the outline as text. The proofs reach as far as the outline, for every grammar and
-notation. The main claims are in grammars.stet, and core/languages.stet says what "the same strings"
-means.
+Then it spells the outline as text. The proofs hold for every grammar and notation, but they reach only
+as far as the outline. That the text says the same as the outline is only tested.
 
 - **The same strings.** Each of your rules describes exactly the same strings in the outline as in
   your grammar, however long they are. That includes the case of each letter, and every count.
 - **Just their UTF-8.** In a byte notation, each of your rules describes the UTF-8 of each of its
-  strings, and no other bytes. core/proofs/decoding.stet says what UTF-8 is.
-- **Defined once.** Each rule that a body in the outline refers to is in the outline exactly once. So
-  is each of your rules, and the start rule comes first. The speller is given each rule's own body,
-  and one name for each rule, which is for both its definition and the references to it.
+  strings, and no other bytes.
+- **Defined once.** Each of your rules, and each rule that's referred to, is in the outline exactly
+  once. The start rule comes first. A rule has one name, for its definition and all references to it.
 - **Names.** No two rules have the same name, none has a name in the notation's `reserved` list, and
   no helper has a name that you gave a rule. That holds even with spaces left out, and whatever the
   case in a notation that ignores it.
 - **Tokens.** The result lists just the tokens that the outline uses, each once, in order of value and
   with the name that you gave it. No quote, code or class can write a listed token's terminal by
   itself, and no other token has its name. No rule has the name of any token, used or not.
-- **Notes.** The text of each of your rules starts with the lines that are made from its own note, and
-  the outline gives no helper a note. An empty note has no lines, and nor does any in a notation with
-  no comments. Splitting a note into words leaves none with a control character, a line break or one
-  of the brackets that it's told to keep out. Finding those brackets, and making lines of the words,
-  are only tested.
+- **Notes.** Each of your rules keeps its own note, and no helper gets one. An empty note adds no
+  lines, and nor does any note in a notation with no comments. That a note is written at all, and that
+  it can't end its comment and so change the grammar, are only tested.
 - **Sharing.** No two helpers have the same body.
 - **Only what the notation has.** The outline uses only the quotes, codes, classes, brackets, repeats
-  and lists that the notation describes, and never puts an operator straight on another. A quote or a
-  code only has characters that its `holds`, `escapes` or `reaches` allow. A class only lists those
-  that it `covers`, though a negated one matches all the rest. In a byte notation, quotes only have
-  ASCII, codes and classes have nothing above FF, and no class is negated.
+  and lists that the notation describes, and never puts an operator straight on another, as in `a*?`.
+  A quote or a code only has characters that its `holds`, `escapes` or `reaches` allow. A class only
+  lists those that it `covers`, though a negated one matches all the rest. In a byte notation, quotes
+  only have ASCII, codes and classes have nothing above FF, and no class is negated. `ixml()` never
+  writes a Unicode noncharacter by its code, which Invisible XML forbids.
 - **Refusals.** `Unwritable` only names a character that the notation can't write by itself, in a
   quote, a code, a class or a token whose name is its own. In a byte notation, it's one whose UTF-8
   has such a byte. For the presets, those are exactly the ones in the table above, so only `bnf()` and
-  `bison()` ever refuse a grammar. Invisible XML has no code for a noncharacter.
+  `bison()` ever refuse a grammar. That your grammar really has the character is only tested.
 - **Grammars.** `Grammar(rules)` succeeds just when there's a rule, no name is defined twice and none
   is undefined. It has just the rules that you gave it, with the first still first.
-- **Sets and counts.** Ranges, unions, intersections, differences and complements have exactly the
-  members that they should. Each step that splits a count allows each number of repeats in one way.
+- **Sets.** Ranges, unions, intersections, differences and complements have exactly the members that
+  they should.
+- **Counts.** When a count is split into two simpler ones, each number of repeats is still made in
+  just one way. That's proved of each split, and not of the rules that are written from them.
 
 The proofs are about calls that return. It isn't proved that a call ends, or that it never panics.
-Whether a quote or a class can hold a character is decided by the same functions in the claim about
-refusals or tokens as in the code, and so is which of a notation's forms goes with a count.
+
+The claims about refusals, tokens and what the notation has take two things from the code on trust:
+whether a quote or a class can hold a character, and which of the notation's forms goes with a count.
+
+The main claims are in grammars.stet. core/languages.stet says what "the same strings" means, and
+core/proofs/decoding.stet says what UTF-8 is.
 
 ## What's only tested
 - **The spelling:** that the text says what the outline does. That covers escapes, codes, classes,
-  tokens, operators and their counts, the line breaks, and that nothing in a quote ends it early.
-  It's also only tested that the presets describe their standards, including their reserved names.
-  The tests read renderings back with separate readers. No other tool, such as Bison itself, has
-  read a preset's output.
+  tokens, operators and their counts, the line breaks, and that nothing in a quote or a comment ends
+  it early. It's also only tested that the presets describe their standards, including their reserved
+  names. The tests read renderings back with separate readers. No other tool, such as Bison itself,
+  has read a preset's output.
   - For random grammars, in each preset and in random mixes of features, they compare all strings of
     up to four characters.
   - In each preset, they compare repeats with small and huge counts, lists with small ones, long
