@@ -167,8 +167,9 @@ as far as the outline. That the text says the same as the outline is only tested
   with the name that you gave it. No quote, code or class can write a listed token's terminal by
   itself, and no other token has its name. No rule has the name of any token, used or not.
 - **Notes.** Each of your rules keeps its own note, and no helper gets one. An empty note adds no
-  lines, and nor does any note in a notation with no comments. That a note is written at all, and that
-  it can't end its comment and so change the grammar, are only tested.
+  lines, and nor does any note in a notation with no comments. When a note is split into words, none is
+  left with a line break or a control character. That those words are then written, and that they
+  can't end their comment and so change the grammar, are only tested.
 - **Sharing.** No two helpers have the same body.
 - **Only what the notation has.** The outline uses only the quotes, codes, classes, brackets, repeats
   and lists that the notation describes, and never puts an operator straight on another, as in `a*?`.
