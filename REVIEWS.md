@@ -60,3 +60,60 @@ readers and the LALR(1) check were the reviewer's own.
   100 MB of text.
 - By hand: notes in nine pairs of comment brackets, wide characters, tokens at a range's end, an empty
   mark for the empty string, and README's notation with counts in braces.
+
+## 2027-01-09, a second look, at aa92dc4
+Two more bugs. Both give wrong text with no failure, and both need a notation that the caller
+describes. None was found in a preset. The code hasn't changed since the review above, so its two
+bugs and four questions still stand.
+
+### Bugs
+1. **A rule can be named like a class's mark, so two different grammars give the same text.**
+   ```stet
+   quote = Quote { open: `"`, close: `"` }
+   class = Class { brackets: Brackets("", ""), separator: none, dash: " to ", quote }
+   body = sequence([literal("a"), rule("to"), literal("z")])
+   Grammar([Rule("a", body), Rule("to", literal("-"))])
+     .render(Notation { ..notations.w3c_ebnf(), class })
+     .text()
+   ```
+   - Right: `a ::= "a" to_2 "z"`, which is what comes out when `to` is the choice mark. NOTES.md says
+     that a mark counts as taken if it's written just as a name would be, and notations.stet says that
+     such a mark needn't be listed in `reserved`.
+   - Seen: `a ::= "a" to "z"` and `to ::= "-"`. That's exactly the text for the body
+     `chars(CharSet.range('a', 'z'))`, so the string `a-z` is lost and 26 others get through, against
+     rule 1 in NOTES.md. Likewise, with `negated: Brackets("not ", "")`, a rule `not` and then "x" is
+     written `not "x"`, and so is any character but x.
+2. **A bracket and an operator can run together into a comment's bracket.**
+   ```stet
+   body = sequence([literal("1"), choice([zero_or_more(literal("2")), literal("3")])])
+   comment = Brackets("(* ", " *)")
+   Grammar([Rule("a", body), Rule("b", literal("4"), note: "Four.")])
+     .render(Notation { ..notations.abnf(), comment, comments_can_nest: false })
+     .text()
+   ```
+   - Right: a body that opens no comment, such as `a = "1" ( *"2" / "3")`, or a failure (rule 1 in
+     NOTES.md). The description is true of its notation, and breaks none of README's conditions.
+   - Seen: the lines `a = "1" (*"2" / "3")`, `(* Four. *)` and `b = "4"`. The `(*` opens a comment that
+     runs to the end of the note, so the text is still well formed, and `a` matches only `1`. The
+     W3C's EBNF with the same comments writes a stray closing bracket, in `("3" | "2"*)`.
+
+### For the owner to decide
+- **Should a helper's comment keep to the width?** It's never wrapped, though `render` names only
+  names, terminals and a note's words as what it won't break. In `abnf()` at an RFC's width of 72, four
+  rules with names such as `percent-encoded-octet` that share a set gave a line of 111 columns.
+- **May a class that holds just a range be written with one end?** If only the class can write a
+  character, it's written alone in the brackets. A notation whose class is `range(0x61, 0x7A)` gets
+  `range(0x0A)` for a line feed, which it may not have, and a description can't ask for both ends.
+
+### Tried, with nothing found
+All of it was through separate projects that import the package. No other grammar tool read the text.
+- 40,000 random grammars, in the seven presets over characters and in random mixes of features, gave
+  the same text, names, tracing and failures as the package did before notes (2eb8d7c) and before
+  bytes and tokens (356699a). That's rule 8 in NOTES.md, and the ticket's second rule.
+- In all nine presets, each of these took under 2 s: the set of Unicode's letters and 100 variants of
+  it, a set of 500,000 ranges and its complement, literals of over a million characters, a choice of
+  200,000 words in any case, 50,000 lists in one rule, 20,000 different counts, a cycle of 200,000
+  rules, and 1,000 rules that each refer to all the others.
+- Building the set of letters by one `union` for each took 0.1 s, and 40,000 separate ranges took 1 s.
+- By hand: names in Hangul and Cyrillic, of only punctuation, and with 100,000 accents; codes of 0 and
+  255 digits; a quote that holds control characters; and ranges that end in a noncharacter.
