@@ -280,7 +280,8 @@ fn expect_same_in_each_standard(seed: u64) {
 
 test "each standard notation keeps the meaning" (seed: u64) { expect_same_in_each_standard(seed) }
 
-// Brackets that open or close some notation's comment, line breaks, and rules to smuggle in.
+// Brackets that open or close some notation's comment, line breaks, what a standard keeps out of a
+// comment, and rules to smuggle in.
 const awkward_words: List<Text> = [
   "/*",
   "*/",
@@ -298,6 +299,10 @@ const awkward_words: List<Text> = [
   "\r",
   "\0",
   "é",
+  "'",
+  "\"",
+  "?",
+  "’",
   "z = z",
 ]
 

@@ -417,8 +417,33 @@ fn Reader.skip_space(edit self) {
   (open, close) = standard.comment
   while @rest.starts_with(open) {
     rest = after_comment(@rest, open, close, can_nest: standard is :iso | :ixml)
-    @rest = (rest else fail @error("the comment should close")).trim_start()
+    after = rest else fail @error("the comment should close")
+    inside = @rest[open.size..@rest.size - after.size - close.size]
+    @insist(allows_in_comment(standard, inside), "the standard doesn't allow this comment")
+    @rest = after.trim_start()
   }
+}
+
+// RFC 5234, section 4, and ISO 14977, section 6. It's for one line, without its brackets.
+fn allows_in_comment(standard: Standard, inside: Str) -> Bool {
+  is_printable = inside.bytes.all(c => c is ' '..='~')
+  match standard {
+    :abnf | :abnf_7405 => is_printable
+    :iso => is_printable and is_iso_symbols(inside)
+    :w3c | :ixml | :bison => true
+  }
+}
+
+// A quote has to start a terminal string, which isn't empty, and a `?` a special sequence.
+fn is_iso_symbols(text: Str) -> Bool {
+  var rest = text
+  while rest.find_in(ascii_set(`'"?`)) is some(at) {
+    (between, after) = rest[at + 1..].cut_text(rest[at..at + 1])
+    if between.is_empty() and rest[at] != '?' { return false }
+    rest = after else return false
+  }
+
+  true
 }
 
 // What's left after the comment that a text starts with, or none if there isn't a whole one.
