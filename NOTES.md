@@ -4,10 +4,6 @@
 - **What if a note has a comment's own bracket in it,** such as `*/` or `}`? As it is, it would end
   the comment or open another, and break rule 1. So just those characters are changed, as "Notes on
   rules" says below. The alternative is to refuse the grammar, which most presets never do today.
-- **Should a note keep to the letter of each standard?** RFC 5234 allows only ASCII in a comment.
-  ISO 14977 does too, and wants each `'`, `"` and `?` there to be one of a pair. A note's accents
-  and apostrophes are written as they're given, so a strict tool may refuse the text. The alternative
-  is to write them by their codes, which would make ordinary prose hard to read.
 
 ## Rules that must always hold
 1. Every rendering describes the same strings as my grammar, or else I get a failure and no text. In
@@ -25,6 +21,8 @@
    before there were bytes and tokens.
 9. In a notation with comments, each note is written once, straight above its own rule, wherever that
    rule comes and whatever it's called there.
+10. Whatever my notes say, the ABNF and ISO EBNF presets write only comments that their standards
+    allow.
 
 ## Other rules
 - Reading order is top-down: the first rule, then each rule where it's first mentioned, depth first.
@@ -86,7 +84,8 @@
 - A note goes on lines of its own, with no blank line before its rule. Each starts in the first column
   and is one whole comment. A notation with no comments leaves notes out.
 - Its words are written in order, with one space between each two. One with no words is no note.
-- Tabs, line breaks and Unicode's other spaces part words too, but a no-break space doesn't.
+- Tabs, line breaks and Unicode's other spaces part words too, but a no-break space doesn't,
+  unless comments are kept to ASCII.
 - Each line takes as many words as fit in the width, counting the brackets, even where a rule can't
   carry on in indented lines. A word that's too long gets a line to itself, and isn't cut.
 - A note's lines are the start of its rule's text, and don't move the column that bodies line up in.
@@ -97,3 +96,13 @@
   character that isn't a space. In that word, a character that's a bracket itself becomes a space.
 - If a bracket has no space inside it, it gets one where it would run together with the note into
   a part of such a bracket, as `(*` would with `)`.
+
+### Notes where comments are kept to ASCII
+- The curly quotes are U+2018 to U+201F, and the dashes are Unicode's dash punctuation, which doesn't
+  include the minus sign. A no-break space becomes a plain one first, and so parts words.
+- An accent is only dropped from an ASCII letter. So `ß`, `й` and `≠` are written by their own codes in
+  any word, and an `e` that's followed by a separate accent is always `e`.
+- In ISO EBNF, a pair of quotes has to have something between them, though `??` needn't. What's inside
+  a pair needs no partner, as in `"it's"`.
+- A quote's word is the one that would have been written, after codes and brackets have parted it. If
+  a backquote is a comment's bracket, each quote that has to change is written by its code.

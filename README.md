@@ -73,6 +73,23 @@ A note can't end its comment. In Bison, `*/` is written `* /`, and in Invisible 
 `U+007D`. An opening bracket is changed in the same way, unless the notation has
 `comments_can_nest: false`, as Bison and the W3C's EBNF do. A control character is written by its code.
 
+The ABNF and ISO EBNF presets also keep a note to what their standards allow in a comment:
+
+| The note | ABNF | ISO EBNF |
+|-|-|-|
+| `The café’s 0–9, é or 数` | `; The cafe's 0-9, U+00E9 or U+6570` | ``(* The cafe`s 0-9, U+00E9 or U+6570 *)`` |
+| `Either "x" or digits.` | `; Either "x" or digits.` | `(* Either "x" or digits. *)` |
+| `Is it a " or not?` | `; Is it a " or not?` | `(* Is it a U+0022 or not U+003F *)` |
+
+- Both allow only ASCII. Curly quotes, dashes and no-break spaces become plain ones, accents are dropped
+  in a word that has an ASCII letter, and anything else is written by its code.
+- ISO EBNF also wants each `'`, `"` and `?` paired within one comment. If any line of a note would break
+  that, each quote in the note becomes a backquote if its word has a letter or digit. Its other quotes,
+  and each `?`, are written by their codes.
+
+If your tools take more, `Notation { ..notations.iso_ebnf(), comment_text: :unicode }` makes none of
+those changes, and `comment_text: :ascii` makes only the first.
+
 ## Notations
 | In `notations` | What it is | What it can't write |
 |-|-|-|
@@ -210,6 +227,8 @@ core/proofs/decoding.stet says what UTF-8 is.
     ones, and every member of random sets and of the set of all characters.
 - That a note is written just once, that its words are kept and wrapped, and that each line is one
   whole comment. The tests read back random notes, in the standard notations and in random brackets.
+- That the ABNF and ISO EBNF presets write only comments that their standards allow. The readers refuse
+  any other, and a script puts every character beyond ASCII in a note.
 - That the proofs' UTF-8 is the same as Stet's own, which is tested for every character.
 - That a set over bytes matches each character in one way, is written by ranges, and gives Bison no
   conflict, alone or repeated. The tests have their own SLR(1) check for that. Bison hasn't built the
@@ -226,9 +245,6 @@ As it spells a class, the package checks that each range's ends can be written, 
 - The strings are kept, but not the parse trees, and nothing is done about a parser's conflicts. One
   set has none, but two that can start at the same place may conflict if they share a first byte,
   even with no character in common.
-- A note's other characters are written as they are, even over bytes. A tool that keeps strictly to
-  RFC 5234 or ISO 14977 may refuse a comment that isn't ASCII, or in ISO EBNF, one with a lone `'`,
-  `"` or `?`.
 - 100,000 rules take about a second. A count in the millions takes a few dozen helpers.
 - A range is listed member by member, however large it is, if the notation has no class or its class
   can't write one of the range's ends, and no token can. All of Unicode comes to about 12 MB. Over

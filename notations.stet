@@ -38,6 +38,7 @@ pub data Notation {
   comment: Brackets? = none,
   // Whether an opening bracket inside a comment may start another, and so can't be left in a note.
   comments_can_nest: Bool = true,
+  comment_text: CommentText = :unicode,
   group: Brackets? = none,
   optional: Form? = none,
   zero_or_more: Form? = none,
@@ -54,6 +55,13 @@ pub data Notation {
 // the UTF-8 of its strings. The description then gives each byte as the character with its number,
 // from '\0' to '\u{ff}', and quotes are only used for ASCII.
 pub type Terminals = characters | utf8_bytes
+
+// What a comment may hold. A note is changed to keep to it.
+pub type CommentText =
+  | unicode
+  | ascii
+  // ASCII in which each `'`, `"` and `?` is paired within one comment.
+  | iso_14977
 
 pub fn no_counts(_count: Count) -> Form? { none }
 

@@ -27,6 +27,7 @@ pub fn abnf() -> Notation {
     choice_mark: "/",
     can_wrap: true,
     comment: Brackets("; ", ""),
+    comment_text: :ascii,
     group: Brackets("(", ")"),
     optional: :around(Brackets("[", "]")),
     counted: abnf_count,
@@ -78,6 +79,7 @@ pub fn iso_ebnf() -> Notation {
     empty: "(* empty *)",
     can_wrap: true,
     comment: Brackets("(* ", " *)"),
+    comment_text: :iso_14977,
     group: Brackets("( ", " )"),
     optional: :around(Brackets("[ ", " ]")),
     zero_or_more: :around(Brackets("\{ ", " }")),

@@ -1,7 +1,8 @@
 // Writes an author's note as lines that are each one whole comment, whatever the note has in it.
 
 import unicode
-import ../notations { Notation }
+import ../notations { CommentText, Notation }
+import ./plain
 
 type Word = List<Char>
 
@@ -13,11 +14,25 @@ pub fn written(note: Str, notation: Notation, width: Int) -> Text {
   if note.is_empty() { return "" }
   (open, close) = (brackets.open.trim_start(), brackets.close.trim_end())
   marks = marks_of(open, close, notation.comments_can_nest)
-  words = words_of(with_codes(note, marks), marks).map(word => Text.from_chars(word))
-  var text = "", next = 0
+  words = words_of(with_codes(note, marks, notation.comment_text), marks)
+  var lines = filled(words, open, close, marks, width)
+  if notation.comment_text is :iso_14977 and not lines.all(line => has_only_pairs(line)) {
+    unquoted = words_of(words.flat_map(word => without_quotes(word, marks) + [' ']), marks)
+    lines = filled(unquoted, open, close, marks, width)
+  }
+
+  lines
+    .map(line => "{open}{gap(open, line, marks)}{line}{gap(line, close, marks)}{close}\n")
+    .join("")
+}
+
+// Returns what goes between the brackets on each line.
+fn filled(all: [Word], open: Str, close: Str, marks: [Word], width: Int) -> List<Text> {
+  words = all.map(word => Text.from_chars(word))
+  var lines = List<Text>(), next = 0
   while next < words.size {
-    var line = "{open}{gap(open, words[next], marks)}{words[next]}"
-    var column = unicode.display_width(line)
+    var line = copy words[next]
+    var column = unicode.display_width("{open}{gap(open, line, marks)}{line}")
     next += 1
     while words.get(next) is some(word) {
       column += 1 + unicode.display_width(word)
@@ -26,10 +41,38 @@ pub fn written(note: Str, notation: Notation, width: Int) -> Text {
       next += 1
     }
 
-    text.add("{line}{gap(words[next - 1], close, marks)}{close}\n")
+    lines.push(line)
   }
 
-  text
+  lines
+}
+
+// In ISO 14977, a comment is made of whole symbols. So a quote starts a string, which can't be
+// empty, and a `?` starts a special sequence. Either of those may have the other marks inside it.
+fn has_only_pairs(line: Str) -> Bool {
+  var opened_at: Int? = none
+  for at, byte in line.bytes {
+    if opened_at is some(start) {
+      if byte != line[start] { continue }
+      if at == start + 1 and byte != '?' { return false }
+      opened_at = none
+    } else if byte is '\'' | '"' | '?' {
+      opened_at = at
+    }
+  }
+
+  opened_at is none
+}
+
+// A quote with no letter or digit beside it is likely to be what the note is about.
+fn without_quotes(word: [Char], marks: [Word]) -> List<Char> {
+  takes_backquotes =
+    word.any(c => c is 'a'..='z' | 'A'..='Z' | '0'..='9') and not is_unfit('`', marks)
+  word.flat_map(c => match c {
+    '\'' | '"' if takes_backquotes => ['`']
+    '\'' | '"' | '?' => code_word(c)
+    else => [c]
+  })
 }
 
 // What would end a comment, or open another inside it. One that ends with its line can't nest.
@@ -39,11 +82,13 @@ fn marks_of(open: Str, close: Str, can_nest: Bool) -> List<Word> {
 }
 
 // A mark of one character can't be split, so it's written by its code, as a control character is.
-fn with_codes(note: Str, marks: [Word]) -> List<Char> {
+fn with_codes(note: Str, marks: [Word], allowed: CommentText) -> List<Char> {
+  is_ascii = allowed is not :unicode
+  text: Text = if is_ascii { plain.spelled(note) } else { note }
   var chars = List<Char>()
-  for c in note.chars {
-    if is_unfit(c, marks) and not c.is_space() {
-      chars.append(" U+{Int(c).hex(4).upper_ascii()} ".char_list())
+  for c in text.chars {
+    if (is_unfit(c, marks) or (is_ascii and c > '\u{7f}')) and not c.is_space() {
+      chars.append(code_word(c))
     } else {
       chars.push(c)
     }
@@ -51,6 +96,8 @@ fn with_codes(note: Str, marks: [Word]) -> List<Char> {
 
   chars
 }
+
+fn code_word(c: Char) -> List<Char> { " U+{Int(c).hex(4).upper_ascii()} ".char_list() }
 
 // It can't end a comment or its line, or open another comment.
 spec fn is_harmless(word: [Char], marks: [Word]) -> Bool {

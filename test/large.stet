@@ -66,6 +66,20 @@ fn check_notes() {
     "7D",
     500_000,
   )
+
+  // Each line keeps to ISO 14977 but the last, so all of them are filled twice.
+  quoted = [Rule("a", x, note: "“café” ".repeat(1_000_000) + "it’s")]
+  check("a long note with a lone quote", quoted, notations.iso_ebnf(), "`cafe`", 1_000_000)
+
+  // This is every character beyond ASCII. None may be left as it is.
+  beyond = Text.from_chars(List.filled_by(0x110000 - 0x80, at => Char.of(u32(at + 0x80)) else 'a'))
+  for notation in [notations.abnf(), notations.iso_ebnf()] {
+    text = Grammar([Rule("a", x, note: beyond)]).render(notation).text()
+    found = text.bytes.count(byte => byte is not ' '..='~' | '\n')
+    if found > 0 {
+      fail WrongCount { what: "bytes that aren't printable", expected: 0, found }
+    }
+  }
 }
 
 fn astral(offset: Int) -> Char { Char(u32(0x10000 + offset)) }

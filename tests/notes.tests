@@ -4,7 +4,7 @@ import grammars {
   zero_or_more,
 }
 import random
-import grammars/notations { Brackets, Notation, abnf, bison, w3c_ebnf }
+import grammars/notations { Brackets, CommentText, Notation, abnf, bison, w3c_ebnf }
 import ./meaning { note_alone }
 import ./reading { after_comment }
 
@@ -126,7 +126,8 @@ test "a note can't open a comment where they nest" {
 
 test "a control character is written by its code, and a no-break space stays in its word" {
   expect noted("Ends at\0.", abnf())[0] == "; Ends at U+0000 ."
-  expect noted("10\u{a0}kB or\u{3000}so", abnf(), 1)[..3] == ["; 10\u{a0}kB", "; or", "; so"]
+  lenient = Notation { ..abnf(), comment_text: :unicode }
+  expect noted("10\u{a0}kB or\u{3000}so", lenient, 1)[..3] == ["; 10\u{a0}kB", "; or", "; so"]
   expect noted("\t\r\n", abnf()) == ["a = %x78"]
 }
 
@@ -152,7 +153,10 @@ fn drawn_text(edit rng: random.Rng, alphabet: Str, size: Int) -> Text {
   Text.from_chars(List.filled_by(size, _ => members[rng.below(members.size)]))
 }
 
-test "each line is one whole comment, in any brackets, and loses nothing but them" (seed: u64) {
+test "each line is one whole comment, in any brackets, and loses nothing but them" (
+  seed: u64,
+  comment_text: CommentText,
+) {
   var rng = random.new(seed)
   for _ in 0..20 {
     open = drawn_text(edit rng, "(*é", 1 + rng.below(3))
@@ -160,8 +164,8 @@ test "each line is one whole comment, in any brackets, and loses nothing but the
     space = " ".repeat(rng.below(2))
     can_nest = rng.below(2) == 0
     brackets = Brackets(open + space, space + close)
-    notation = Notation { ..abnf(), comment: brackets, comments_can_nest: can_nest }
-    note = drawn_text(edit rng, "(*)éxy \n", rng.below(30))
+    notation = Notation { ..abnf(), comment: brackets, comments_can_nest: can_nest, comment_text }
+    note = drawn_text(edit rng, "(*)éxy \n'?", rng.below(30))
 
     // Brackets such as `(*` and `(` run together even in a comment with a plain word.
     if after_comment("{brackets.open}x{brackets.close}", open, close, can_nest) != "" { continue }

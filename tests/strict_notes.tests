@@ -1,7 +1,7 @@
 // ABNF and ISO EBNF allow less in a comment than an author may put in a note.
 import grammars { Grammar, Rule, literal }
 import random
-import grammars/notations { Notation, abnf, iso_ebnf }
+import grammars/notations { Brackets, Notation, abnf, iso_ebnf }
 import ./meaning { note_alone }
 import ./reading { Standard }
 
@@ -39,6 +39,51 @@ test "a note is in ASCII just where the standard wants that" {
   }
 }
 
+fn in_abnf(note: Str) -> Text { lines(note, abnf())[0].trim_prefix("; ") }
+
+test in_abnf {
+  "‘a’ ‚b‛ “c” „d\u{201f}"        => `'a' 'b' "c" "d"`
+  "a‐b‑c‒d–e—f―g"                 => "a-b-c-d-e-f-g"
+  "1\u{a0}\u{2007}2\u{202f}3"     => "1 2 3"
+  "Ångström Việt cafe\u{301}"     => "Angstrom Viet cafe"
+  "à\u{a0}la 2é"                  => "U+00E0 la 2 U+00E9"
+  "Straße"                        => "Stra U+00DF e"
+  "a≠b a=\u{338}b"                => "a U+2260 b a= U+0338 b"
+  "aй a한 a\u{212a} a\u{37e} a😀" => "a U+0439 a U+D55C a U+212A a U+037E a U+1F600"
+}
+
+fn in_iso(note: Str) -> Text {
+  lines(note, iso_ebnf())[0].trim_prefix("(* ").trim_suffix(" *)")
+}
+
+test in_iso {
+  `"it's" '?' ? ' ? ??` => `"it's" '?' ? ' ? ??`
+  "“数” or ‘x’"         => `" U+6570 " or 'x'`
+  `Not "".`             => "Not U+0022 U+0022 ."
+  `'a "b' c"`           => "`a `b` c`"
+  `"1" it's "why?"`     => "`1` it`s `why U+003F `"
+  `"," isn't "*)"`      => "U+0022 , U+0022 isn`t U+0022 * ) U+0022"
+}
+
+test "lines are filled after a note is changed" {
+  expect lines("10\u{a0}kB", abnf(), 6) == ["; 10", "; kB"]
+  expect lines("a 数 b", abnf(), 10) == ["; a U+6570", "; b"]
+  expect lines("Is it so?", iso_ebnf(), 15) == ["(* Is it so *)", "(* U+003F *)"]
+}
+
+test "a preset can be changed to write notes as they're given" {
+  note = "The café’s \" or 数?"
+  expect lines(note, Notation { ..abnf(), comment_text: :unicode }) == ["; {note}"]
+  expect lines(note, Notation { ..iso_ebnf(), comment_text: :unicode }) == ["(* {note} *)"]
+}
+
+test "what a character is changed to can't end the comment" {
+  expect lines("a –– b", Notation { ..abnf(), comment: Brackets("-- ", " --") })
+    == ["-- a - - b --"]
+  expect lines("a'", Notation { ..iso_ebnf(), comment: Brackets("` ", " `") }) == ["` a U+0027 `"]
+  expect lines("a'b", Notation { ..iso_ebnf(), comment: Brackets("( ", " `b") }) == ["( a` b `b"]
+}
+
 // The reader refuses any comment that its standard doesn't allow.
 fn expect_readable(note: Str, width: Int) {
   grammar = Grammar([Rule("a", literal("1"), note)])
@@ -65,5 +110,16 @@ test "a note full of quotes gives only comments that the standards allow" (seed:
   var rng = random.new(seed)
   for _ in 0..20 {
     expect_readable(drawn_note(edit rng, "''\"\"?’“(*)ab1é\u{301}数\0\u{a0}   "), rng.below(40))
+  }
+}
+
+test "in ISO EBNF, a note is changed just if its lines wouldn't keep to the standard" (seed: u64) {
+  var rng = random.new(seed)
+  lenient = Notation { ..iso_ebnf(), comment_text: :unicode }
+  for _ in 0..20 {
+    (note, width) = (drawn_note(edit rng, `'"?*)ab  `), rng.below(40))
+    given = Grammar([Rule("a", literal("1"), note)]).render(lenient, width).text()
+    is_allowed = (reading.read_rules(given, :standard(:iso)).size == 1) catch _ { false }
+    expect is_allowed == (lines(note, iso_ebnf(), width) == lines(note, lenient, width))
   }
 }
