@@ -1,6 +1,12 @@
 // A comment starts and ends only where one is meant to.
-import grammars { Expr, Grammar, Rule, choice, literal, sequence, zero_or_more }
-import grammars/notations { Brackets, Notation, abnf, w3c_ebnf }
+import grammars {
+  CharSet, Count, Expr, Grammar, Rule, chars, choice, literal, one_or_more, optional, rule,
+  separated, sequence, zero_or_more,
+}
+import random
+import grammars/notations {
+  Brackets, Class, Code, ListForm, LiteralStyle, Notation, abnf, w3c_ebnf,
+}
 
 fn text(body: Expr, notation: Notation) -> Text {
   Grammar([Rule("a", body)]).render(notation).text()
@@ -18,4 +24,93 @@ test "a bracket and an operator don't run together into a comment's bracket" {
   expect text(last, with_comments(w3c_ebnf(), "(* ", " *)")) == `a ::= "1" ("3" | "2"* )` + "\n"
   expect text(first, abnf()) == `a = "1" (*"2" / "3")` + "\n"
   expect text(last, w3c_ebnf()) == `a ::= "1" ("3" | "2"*)` + "\n"
+}
+
+// Each mark, name and terminal is one character, so any two characters are two pieces.
+fn terse() -> Notation {
+  code = Code { before: "", min_digits: 1, reaches: CharSet.range('\u{1}', '\u{9}') }
+  Notation {
+    literals: LiteralStyle { quotes: [], code },
+    class: Class {
+      brackets: Brackets("[", "]"),
+      negated: Brackets("^", "]"),
+      separator: ";",
+      code,
+    },
+    tokens: Map.of_pairs([('\0', "Z")]),
+    defines: "=",
+    terminator: ".",
+    sequence_mark: ",",
+    empty: "_",
+    group: Brackets("(", ")"),
+    optional: :around(Brackets("<", ">")),
+    zero_or_more: :prefix("*"),
+    one_or_more: :suffix("+"),
+    list_of_one_or_more: ListForm { before: "$", between: "%", after: "&" },
+  }
+}
+
+// It needs no helper in that notation.
+fn drawn_body(edit rng: random.Rng, depth: Int) -> Expr {
+  if depth == 0 {
+    set = CharSet.of("\u{1}\u{2}\u{4}")
+    leaves = [
+      rule("a"),
+      literal(""),
+      literal("\0"),
+      literal("\u{1}"),
+      chars(set),
+      chars(set.complement()),
+    ]
+
+    return leaves[rng.below(leaves.size)]
+  }
+
+  parts = List.filled_by(2, _ => drawn_body(edit rng, rng.below(depth)))
+  match rng.below(6) {
+    0 => sequence(parts)
+    1 => choice(parts)
+    2 => optional(parts[0])
+    3 => zero_or_more(parts[0])
+    4 => one_or_more(parts[0])
+    else => separated(parts[0], parts[1], Count.at_least(1))
+  }
+}
+
+test "a rule has no comment's bracket in it, and only the spaces that this takes" (seed: u64) {
+  var rng = random.new(seed)
+  for _ in 0..20 {
+    body = drawn_body(edit rng, 4)
+    plain = text(body, terse())
+
+    // The brackets are cut from the rule itself, so they're sure to be in it.
+    words = plain.words().filter(word => word.size > 1)
+    brackets = List.filled_by(2, _ => {
+      word = words[rng.below(words.size)]
+      copy word[rng.below(word.size - 1)..].first_bytes(2 + rng.below(3))
+    })
+
+    var notation = with_comments(terse(), "{brackets[0]} ", " {brackets[1]}")
+    notation.comments_can_nest = rng.below(2) == 0
+    spaced = text(body, notation)
+    expect not brackets.any(bracket => spaced.contains(bracket))
+
+    // All that's added is spaces, each where there would have been a bracket.
+    var rest = plain[..]
+    for at, byte in spaced.bytes {
+      if byte == rest[0] {
+        rest = rest[1..]
+        continue
+      }
+
+      expect byte == ' '
+      expect brackets.any(bracket => {
+        (spaced[..at].last_bytes(bracket.size - 1) + rest.first_bytes(bracket.size - 1)).contains(
+          bracket
+        )
+      })
+    }
+
+    expect rest.is_empty()
+  }
 }
