@@ -51,6 +51,9 @@
 - ABNF's core rules, such as DIGIT, and Bison's `error` count as taken. They're never referred to.
 - A notation's mark counts as taken if it's written just as a name would be, like `<empty>` or `or`.
 - Spaces never tell two names apart, since ISO EBNF ignores them.
+- Where two pieces of a rule would run together into a comment's bracket, or into one of its words,
+  they get one space between them. A quote, a code and a name are each one piece. So is a class whose
+  characters are bare, since a space would be one of them.
 - A repeat of up to 8 that a notation can't count is written out, and a longer one is halved.
 - A choice of no alternatives, or an empty set, matches nothing, and is written as `a ::= a`.
 - What a count leaves out, such as the separator in a list of one, isn't written and can't fail.

@@ -116,6 +116,9 @@ The package believes your description. It has to be of a notation whose choices 
 whose repeats aren't greedy, so PEGs are out. If a count, a code or part of a mark could be read as a
 rule's name, as in `list(`, put that word in `names.reserved`.
 
+Where two pieces of a rule would run together into a comment's bracket, they get a space between them.
+So ABNF with `(* *)` comments writes `( *"2" / "3")`.
+
 ### Bytes
 A notation with `terminals: :utf8_bytes` matches the UTF-8 of your strings, and no ill-formed bytes.
 Your grammar is still of characters, and its counts still count your items. In `abnf_bytes()`,
@@ -229,6 +232,8 @@ core/proofs/decoding.stet says what UTF-8 is.
   whole comment. The tests read back random notes, in the standard notations and in random brackets.
 - That the ABNF and ISO EBNF presets write only comments that their standards allow. The readers refuse
   any other, and a script puts every character beyond ASCII in a note.
+- That the pieces of a rule don't run together into a comment's bracket. The tests cut random brackets
+  from random rules.
 - That the proofs' UTF-8 is the same as Stet's own, which is tested for every character.
 - That a set over bytes matches each character in one way, is written by ranges, and gives Bison no
   conflict, alone or repeated. The tests have their own SLR(1) check for that. Bison hasn't built the

@@ -70,12 +70,17 @@ pub fn Plan.insides(self, class: Class) -> List<CharSet> {
   codes_last(@inside, class).map(range => CharSet.range(range.first, range.last))
 }
 
-pub fn spell(inside: CharSet, is_negated: Bool, class: Class) -> Text {
+// Returns the pieces that a space could go between. Among bare characters, it would be one of them.
+pub fn spell(inside: CharSet, is_negated: Bool, class: Class) -> List<Text> {
   brackets = if is_negated { class.negated else panic("it was planned") } else { class.brackets }
-  members = codes_last(inside, class)
-    .map(range => member(range, class) else panic("only writable ranges are planned"))
+  var pieces: List<Text> = [brackets.open]
+  for at, range in codes_last(inside, class) {
+    if at > 0 { pieces.push(class.separator else "") }
+    pieces.append(member(range, class) else panic("only writable ranges are planned"))
+  }
 
-  "{brackets.open}{members.join(class.separator else "")}{brackets.close}"
+  pieces.push(brackets.close)
+  if class.quote?.open == "" { [pieces.join("")] } else { pieces }
 }
 
 // Whether a class can be of just this character, for one that no literal can hold.
@@ -94,10 +99,10 @@ fn is_quoted(range: CharRange, class: Class) -> Bool {
   quoted(range.first, class) is not none and quoted(range.last, class) is not none
 }
 
-fn member(range: CharRange, class: Class) -> Text? {
+fn member(range: CharRange, class: Class) -> List<Text>? {
   first = try end_of(range, range.first, class)
-  if range.first == range.last { return first }
-  "{first}{class.dash}{try end_of(range, range.last, class)}"
+  if range.first == range.last { return [first] }
+  [first, class.dash, try end_of(range, range.last, class)]
 }
 
 // Both ends are written the same way, unless a separator keeps a mixed range apart from a code.

@@ -12,7 +12,7 @@ const dotted = Class {
 
 fn written(set: CharSet, class: Class) -> Text {
   planned = plan(set, class, Map())
-  spelled = planned.insides(class).map(inside => spell(inside, planned.is_negated, class))
+  spelled = planned.insides(class).map(inside => spell(inside, planned.is_negated, class).join(""))
   (spelled + planned.listed.members().map(c => "{c}")).join(" ")
 }
 
@@ -37,5 +37,5 @@ test "a class is kept to the characters that it covers" {
   class = Class { ..dotted, covers: CharSet.range('a', 'z') }
   expect written(CharSet.range('x', '|'), class) == "'x'..'z' \{ |"
   expect can_hold('a', class) and not can_hold('A', class)
-  expect spell(CharSet.of("a"), false, class) == "'a'"
+  expect spell(CharSet.of("a"), false, class).join("") == "'a'"
 }

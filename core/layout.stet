@@ -2,6 +2,7 @@
 
 import unicode
 import ../notations { NameStyle, Notation }
+import ./comments
 import ./spelling
 import ./terms { Choice }
 
@@ -13,6 +14,7 @@ pub type Page {
   // Each rule's name as it's written, by its position.
   names: Map<Int, Text>,
   name_width: Int,
+  comment_marks: List<Text>,
   // It's none if a rule has to stay on one line.
   width: Int?,
 }
@@ -29,6 +31,7 @@ pub fn Page.new(names: Map<Int, Text>, notation: Notation, width: Int) -> Page {
     notation,
     names: Map(),
     name_width: 0,
+    comment_marks: comments.marks(notation),
     width: if notation.can_wrap { width } else { none },
   }
 
@@ -43,9 +46,10 @@ pub fn Page.new(names: Map<Int, Text>, notation: Notation, width: Int) -> Page {
 
 // Writes a rule. If it's a helper, `users` has the author's rules that need it.
 pub fn Page.definition(self, rule: Int, body: Choice, users: [Int]) -> Text {
-  var alternatives = body.map(each => spelling.words(each, @names, @notation))
-  edit last = alternatives[alternatives.size - 1]
-  last[last.size - 1].add(@notation.terminator)
+  alternatives = List.filled_by(body.size, at => {
+    ending = if at == body.size - 1 { @notation.terminator[..] } else { "" }
+    spelling.words(body[at], ending, @names, @comment_marks, @notation)
+  })
 
   head = "{unicode.pad_end(@names[rule], @name_width)} {@notation.defines}"
   var lines = @laid_out(head, alternatives)

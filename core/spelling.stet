@@ -2,6 +2,7 @@
 
 import ../notations { Brackets, Notation }
 import ./classes
+import ./comments
 import ./counts { Count }
 import ./literals
 import ./terms { Choice, Sequence, Term }
@@ -10,15 +11,23 @@ type Speller {
   notation: read Notation,
   // Each rule's name as it's written, by its position.
   names: read Map<Int, Text>,
+  comment_marks: [Text],
   words: List<Text> = [],
   // The word that's being written.
   word: Text = "",
 }
 
-// The notation has to have all that the sequence uses.
-pub fn words(sequence: Sequence, names: Map<Int, Text>, notation: Notation) -> List<Text> {
-  var speller = Speller { notation, names }
+// The notation has to have all that the sequence uses. The ending goes straight after it.
+pub fn words(
+  sequence: Sequence,
+  ending: Str,
+  names: Map<Int, Text>,
+  comment_marks: [Text],
+  notation: Notation,
+) -> List<Text> {
+  var speller = Speller { notation, names, comment_marks }
   speller.add_sequence(sequence)
+  speller.add(ending)
   speller.end_word()
   take speller.words
 }
@@ -28,7 +37,7 @@ fn Speller.add_choice(edit self, choice: Choice) {
   for at, sequence in choice {
     if at > 0 {
       @end_word()
-      @word.add(@notation.choice_mark)
+      @add(@notation.choice_mark)
       @end_word()
     }
 
@@ -37,10 +46,10 @@ fn Speller.add_choice(edit self, choice: Choice) {
 }
 
 fn Speller.add_sequence(edit self, sequence: Sequence) {
-  if sequence.is_empty() { @word.add(@notation.empty) }
+  if sequence.is_empty() { @add(@notation.empty) }
   for at, term in sequence {
     if at > 0 {
-      @word.add(@notation.sequence_mark)
+      @add(@notation.sequence_mark)
       @end_word()
     }
 
@@ -50,12 +59,13 @@ fn Speller.add_sequence(edit self, sequence: Sequence) {
 
 fn Speller.add_term(edit self, term: Term) {
   match term {
-    :quoted(at, chars) => @word.add(literals.in_quotes(chars, @notation.literals.quotes[at]))
-    :coded(chars) => @word.add(literals.in_codes(chars, @notation.literals.code else lacking()))
-    :class(inside, is_negated) =>
-      @word.add(classes.spell(inside, is_negated, @notation.class else lacking()))
-    :token(c) => @word.add("{@notation.names.open}{@notation.tokens[c]}{@notation.names.close}")
-    :rule(rule) => @word.add(@names[rule])
+    :quoted(at, chars) => @add(literals.in_quotes(chars, @notation.literals.quotes[at]))
+    :coded(chars) => @add(literals.in_codes(chars, @notation.literals.code else lacking()))
+    :class(inside, is_negated) => {
+      for piece in classes.spell(inside, is_negated, @notation.class else lacking()) { @add(piece) }
+    }
+    :token(c) => @add("{@notation.names.open}{@notation.tokens[c]}{@notation.names.close}")
+    :rule(rule) => @add(@names[rule])
     :group(choice) => @add_bracketed(choice, @notation.group else lacking())
     :repeat(item, count) => @add_repeat(item, count)
     :list(first, second, count) => @add_list(first, second, count)
@@ -65,12 +75,12 @@ fn Speller.add_term(edit self, term: Term) {
 fn Speller.add_repeat(edit self, item: Choice, count: Count) {
   match terms.repeat_form(count, @notation) else lacking() {
     :prefix(operator) => {
-      @word.add(operator)
+      @add(operator)
       @add_choice(item)
     }
     :suffix(operator) => {
       @add_choice(item)
-      @word.add(operator)
+      @add(operator)
     }
     :around(brackets) => @add_bracketed(item, brackets)
   }
@@ -78,17 +88,23 @@ fn Speller.add_repeat(edit self, item: Choice, count: Count) {
 
 fn Speller.add_list(edit self, first: Term, second: Term, count: Count) {
   form = terms.list_form(count, @notation) else lacking()
-  @word.add(form.before)
+  @add(form.before)
   @add_term(first)
-  @word.add(form.between)
+  @add(form.between)
   @add_term(second)
-  @word.add(form.after)
+  @add(form.after)
 }
 
 fn Speller.add_bracketed(edit self, choice: Choice, brackets: Brackets) {
-  @word.add(brackets.open)
+  @add(brackets.open)
   @add_choice(choice)
-  @word.add(brackets.close)
+  @add(brackets.close)
+}
+
+// Every piece of a rule is added here, so that none can run into a comment's bracket.
+fn Speller.add(edit self, piece: Str) {
+  if @comment_marks.any(mark => comments.would_join(@word, piece, mark)) { @word.push(' ') }
+  @word.add(piece)
 }
 
 fn Speller.end_word(edit self) { @words.push(replace(edit @word, "")) }

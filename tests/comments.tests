@@ -26,6 +26,25 @@ test "a bracket and an operator don't run together into a comment's bracket" {
   expect text(last, w3c_ebnf()) == `a ::= "1" ("3" | "2"*)` + "\n"
 }
 
+test "no space is put inside a quote, or among a class's bare characters" {
+  notation = with_comments(w3c_ebnf(), "(* ", " *)")
+  expect text(literal("(*)"), notation) == `a ::= "(*)"` + "\n"
+  expect text(chars(CharSet.of("(*")), notation) == "a ::= [(*]\n"
+  expect text(chars(CharSet.of("*a")), with_comments(w3c_ebnf(), "/* ", " *a")) == "a ::= [*a]\n"
+}
+
+test "a class whose characters aren't bare is kept from opening a comment" {
+  notation = with_comments(notations.ixml(), "[# ", " #]")
+  expect text(chars(CharSet.of("\t\r")), notation) == "a = [ #09; #0D].\n"
+}
+
+test "the space counts toward the width" {
+  body = sequence([literal("1"), choice([literal("3"), zero_or_more(literal("2"))])])
+  notation = with_comments(w3c_ebnf(), "(* ", " *)")
+  expect Grammar([Rule("a", body)]).render(notation, 22).text().lines()
+    == [`a ::= "1" ("3" |`, `      "2"* )`]
+}
+
 // Each mark, name and terminal is one character, so any two characters are two pieces.
 fn terse() -> Notation {
   code = Code { before: "", min_digits: 1, reaches: CharSet.range('\u{1}', '\u{9}') }
