@@ -3,7 +3,7 @@ import grammars {
   Count, Grammar, Rule, any_case, choice, literal, one_or_more, optional, rule, separated, sequence,
   zero_or_more,
 }
-import grammars/notations { Brackets, Form, ListForm, NameStyle, Notation }
+import grammars/notations { Brackets, Class, Form, ListForm, NameStyle, Notation, Quote }
 
 type Shape = prefix | suffix | around
 
@@ -81,4 +81,25 @@ test "no rule is written as one of the notation's own words" {
 test "a mark that only has a word in it takes no name" {
   notation = each(notations.iso_ebnf(), notations.bison())
   expect Grammar([Rule("empty", literal(""))]).render(notation).name_of("empty") == "empty"
+}
+
+// Its ranges are written `"a" to "z"`.
+fn with_wordy_ranges(negated: Brackets? = none) -> Notation {
+  quote = Quote { open: `"`, close: `"` }
+  class = Class { brackets: Brackets("", ""), negated, separator: none, dash: " to ", quote }
+  Notation { ..notations.w3c_ebnf(), class }
+}
+
+test "a rule isn't named like a part of a class" {
+  body = sequence([literal("a"), rule("to"), literal("z")])
+  ranged = Grammar([Rule("a", body), Rule("to", literal("-"))])
+  expect ranged.render(with_wordy_ranges()).text().lines()
+    == [`a    ::= "a" to_2 "z"`, `to_2 ::= "-"`]
+
+  negated = Grammar([Rule("not", literal("!"))])
+  expect negated.render(with_wordy_ranges(Brackets("not ", ""))).name_of("not") == "not_2"
+  expect negated.render(with_wordy_ranges()).name_of("not") == "not"
+
+  expect ranged.render(notations.w3c_ebnf()).name_of("to") == "to"
+  expect negated.render(notations.w3c_ebnf()).name_of("not") == "not"
 }
