@@ -1,9 +1,9 @@
 // A notation's own marks may be words, and a reader mustn't be able to take a rule for one.
 import grammars {
-  Count, Grammar, Rule, any_case, choice, literal, one_or_more, optional, rule, separated, sequence,
-  zero_or_more,
+  CharSet, Count, Grammar, Rule, any_case, chars, choice, literal, one_or_more, optional, rule,
+  separated, sequence, zero_or_more,
 }
-import grammars/notations { Brackets, Class, Form, ListForm, NameStyle, Notation, Quote }
+import grammars/notations { Brackets, Class, Form, ListForm, NameStyle, Notation, Quote, Terminals }
 
 type Shape = prefix | suffix | around
 
@@ -24,6 +24,13 @@ fn wordy(names: NameStyle, shape: Shape) -> Notation {
     one_or_more: form("some", shape, names),
     list_of_zero_or_more: list_form("list", names),
     list_of_one_or_more: list_form("series", names),
+    class: Class {
+      brackets: brackets("set", names),
+      negated: brackets("but", names),
+      separator: " {spelled("also", names)} ",
+      dash: " {spelled("to", names)} ",
+      quote: Quote { open: `"`, close: `"` },
+    },
   }
 }
 
@@ -57,6 +64,10 @@ fn own_words(notation: Notation) -> Set<Text> {
     separated(x, x, Count.at_least(0)),
     separated(x, x, Count.at_least(1)),
     any_case("x"),
+    chars(CharSet.of("abcx")),
+    chars(CharSet.of("x").complement()),
+    // This needs a helper, which has a comment.
+    choice([]),
   ])
 
   rendering = Grammar([Rule("a", body)]).render(notation)
@@ -69,8 +80,11 @@ fn own_words(notation: Notation) -> Set<Text> {
 
 test "no rule is written as one of the notation's own words" {
   names = each(NameStyle {}, NameStyle { open: "<", close: ">" }, NameStyle { ignores_case: true })
-  notation = wordy(names, each(Shape.all))
+  var notation = wordy(names, each(Shape.all))
   taken = own_words(notation)
+
+  // A word still has its meaning over bytes, even if it's never written there.
+  notation.terminals = each(Terminals.all)
   wanted = taken.keys().flat_map(word => [copy word, word.upper_ascii()])
   for written in Grammar(wanted.map(name => Rule(name, rule(name)))).render(notation).rules {
     seen = if names.ignores_case { written.name.lower_ascii() } else { copy written.name }
