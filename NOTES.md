@@ -50,6 +50,8 @@
   right to it, then the author's other rules, and then helpers.
 - ABNF's core rules, such as DIGIT, and Bison's `error` count as taken. They're never referred to.
 - A notation's mark counts as taken if it's written just as a name would be, like `<empty>` or `or`.
+  That includes a class's brackets, separator, dash and negation, even over bytes, where it's never
+  negated.
 - Spaces never tell two names apart, since ISO EBNF ignores them.
 - Where two pieces of a rule would run together into a comment's bracket, or into one of its words,
   they get one space between them. A quote, a code and a name are each one piece. So is a class whose

@@ -12,19 +12,14 @@ pub spec fn clash(a: Str, b: Str, style: NameStyle) -> Bool {
   left == right or (style.ignores_case and left.lower_ascii() == right.lower_ascii())
 }
 
-// The notation's style, which also reserves each mark that's written as a name would be, such as
-// `<empty>` or `or`.
-pub fn style_of(notation: Notation) -> NameStyle {
-  claim result.ignores_case == notation.names.ignores_case
-  claim every word in notation.names.reserved { result.reserved.has(word) }
-
+// The names that would be written just as one of the notation's marks is, such as `<empty>` or
+// `or`.
+pub fn names_of_marks(notation: Notation) -> List<Text> {
   style = notation.names
-  words = marks(notation).filter_map(mark => {
+  marks(notation).filter_map(mark => {
     inside = try mark.trim().strip_prefix(style.open)
     copy try inside.strip_suffix(style.close)
   })
-
-  NameStyle { ..style, reserved: style.reserved + words }
 }
 
 // What a notation writes around and between names and terminals, apart from its counts.
@@ -37,7 +32,11 @@ fn marks(notation: Notation) -> List<Text> {
     notation.empty,
   ]
 
-  for pair in [notation.group, notation.comment] {
+  if notation.class is some(class) {
+    found.extend([class.brackets.open, class.brackets.close, class.separator else "", class.dash])
+  }
+
+  for pair in [notation.group, notation.comment, notation.class?.negated] {
     if pair is some(brackets) { found.extend([brackets.open, brackets.close]) }
   }
 

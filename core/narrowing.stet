@@ -10,7 +10,8 @@ import ./naming
 const ascii = CharSet.range('\0', '\u{7f}')
 const bytes = CharSet.range('\0', '\u{ff}')
 
-// A token is only kept if nothing else can write its terminal, but every token's name is taken.
+// A token is only kept if nothing else can write its terminal. A reader still knows what's left out
+// here, so the name of every token and every mark is taken.
 pub fn narrowed(notation: Notation) -> Notation {
   claim identical(result, Notation {
     ..notation,
@@ -20,7 +21,8 @@ pub fn narrowed(notation: Notation) -> Notation {
     tokens: result.tokens,
   })
 
-  claim result.names.reserved == notation.names.reserved + notation.tokens.values()
+  claim result.names.reserved
+    == notation.names.reserved + notation.tokens.values() + naming.names_of_marks(notation)
   claim every c: Char {
     result.tokens.get(c)
       == if naming.is_alone(c, notation.tokens, notation.names) and needs_token(result, c) {
@@ -39,6 +41,7 @@ pub fn narrowed(notation: Notation) -> Notation {
 
   var usable = copy notation
   usable.names.reserved.append(notation.tokens.values())
+  usable.names.reserved.append(naming.names_of_marks(notation))
   if notation.terminals is :utf8_bytes {
     usable.literals = byte_literals(notation.literals)
     usable.class = notation.class.map(class => byte_class(class))

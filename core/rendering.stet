@@ -165,7 +165,7 @@ pub fn outline(rules: [Rule], notation: Notation) -> Outline fails Unwritable {
   }
 
   draft = rewriting.rewrite(rules, notation)
-  Outline { entries: arrange(rules, draft, naming.style_of(notation)), bodies: draft.bodies }
+  Outline { entries: arrange(rules, draft, notation.names), bodies: draft.bodies }
 }
 
 pub fn Outline.write(self, notation: Notation, width: Int) -> Rendering {
