@@ -104,3 +104,15 @@ test "a token stands for a byte" {
   expect rendering.text() == "a ::= #C3 BYTE_A9\n"
   expect rendering.tokens == [Token { name: "BYTE_A9", value: '\u{a9}' }]
 }
+
+fn with_escape(byte: Char, escape: Str) -> Notation {
+  var notation = over_bytes(notations.w3c_ebnf())
+  escapes = Map.of_pairs([(byte, copy escape)])
+  notation.literals.quotes = [Quote { open: `"`, close: `"`, escapes }]
+  notation
+}
+
+test "a character that starts an escape isn't bare, even if that escape is never used" {
+  expect lines(literal("%C3"), with_escape('\u{c3}', "%C3")) == [`a ::= #x25 "C3"`]
+  expect lines(literal(`C:\`), with_escape('\u{e9}', `\xE9`)) == [`a ::= "C:" #x5C`]
+}
