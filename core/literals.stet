@@ -28,13 +28,21 @@ spec fn keeps_case(way: Way, chars: [Char], is_any_case: Bool, style: LiteralSty
   }
 }
 
+// Whether a reader would take this character for itself, and not for the start of something else.
+pub spec fn can_be_bare(c: Char, quote: Quote) -> Bool {
+  quote.holds.has(c)
+    and not starts_with(quote.close, c)
+    and every _, escape in quote.escapes { not starts_with(escape, c) }
+}
+
 // Whether the style has this way, and lets it be used for these characters.
 pub spec fn can_write(way: Way, chars: [Char], style: LiteralStyle) -> Bool {
   match way {
     :quoted(at) => style.quotes.get(at) is some(quote)
       and (chars.size == 1 or (chars.size > 1 and not quote.is_single))
       and every c in chars {
-        (quote.holds.has(c) or quote.escapes.has(c)) and (c <= '\u{7f}' or not quote.ignores_case)
+        (can_be_bare(c, quote) or quote.escapes.has(c))
+          and (c <= '\u{7f}' or not quote.ignores_case)
       }
     :coded => style.code is some(code)
       and (chars.size == 1 or (chars.size > 1 and code.joiner is not none))

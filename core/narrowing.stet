@@ -118,6 +118,9 @@ spec fn is_ascii_quote(usable: Quote?, given: Quote?) -> Bool {
   own = given else return false
   identical(quote, Quote { ..own, holds: quote.holds, escapes: quote.escapes })
     and is_up_to('\u{7f}', quote.holds, own.holds)
+    and (every c: Char {
+      literals.can_be_bare(c, quote) == (c <= '\u{7f}' and literals.can_be_bare(c, own))
+    })
     and every c: Char {
       quote.escapes.get(c) == if c <= '\u{7f}' { own.escapes.get(c) } else { none }
     }
