@@ -1,6 +1,10 @@
 # Notes
 
 ## Open questions
+- **Over bytes, what if a character starts an escape and has no other way to be written?** Take a
+  notation with the one escape `%C3`, and no code, class or token for `%`. The ticket says both that `%`
+  is never bare and that no more grammars are refused. Rule 1 decides it, so a grammar that needs `%`
+  is refused, as it is over characters.
 - **What if a note has a comment's own bracket in it,** such as `*/` or `}`? As it is, it would end
   the comment or open another, and break rule 1. So just those characters are changed, as "Notes on
   rules" says below. The alternative is to refuse the grammar, which most presets never do today.
@@ -63,6 +67,8 @@
 ### Bytes
 - In a byte notation, codes and classes stand for single bytes, and never name a value above FF.
   Quotes are used only for ASCII, whatever they could hold, and that includes a class's quote.
+- A character that starts any of a quote's escapes is never bare in it, even if that escape is for a
+  byte beyond ASCII, and so is never used.
 - A negated class would match any one byte that it doesn't list, so a byte notation never uses one.
 - A character is matched as its UTF-8 in shortest form. No surrogate is matched, even by a range that
   runs across them, nor anything above U+10FFFF.

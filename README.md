@@ -193,10 +193,11 @@ as far as the outline. That the text says the same as the outline is only tested
 - **Sharing.** No two helpers have the same body.
 - **Only what the notation has.** The outline uses only the quotes, codes, classes, brackets, repeats
   and lists that the notation describes, and never puts an operator straight on another, as in `a*?`.
-  A quote or a code only has characters that its `holds`, `escapes` or `reaches` allow. A class only
-  lists those that it `covers`, though a negated one matches all the rest. In a byte notation, quotes
-  only have ASCII, codes and classes have nothing above FF, and no class is negated. `ixml()` never
-  writes a Unicode noncharacter by its code, which Invisible XML forbids.
+  A quote or a code only has characters that its `holds`, `escapes` or `reaches` allow. A literal's
+  quote never has one that starts its `close` or any of its escapes, unless that has an escape of its
+  own. A class only lists those that it `covers`, though a negated one matches all the rest. In a byte
+  notation, quotes only have ASCII, codes and classes have nothing above FF, and no class is negated.
+  `ixml()` never writes a Unicode noncharacter by its code, which Invisible XML forbids.
 - **Refusals.** `Unwritable` only names a character that the notation can't write by itself, in a
   quote, a code, a class or a token whose name is its own. In a byte notation, it's one whose UTF-8
   has such a byte. For the presets, those are exactly the ones in the table above, so only `bnf()` and

@@ -1,6 +1,7 @@
 // Splits a literal into pieces that a notation can write, and spells them.
 
 import ../notations { Code, LiteralStyle, Quote }
+import ./char_sets { CharSet }
 
 pub type Way =
   // In the style's quote with this position.
@@ -130,9 +131,25 @@ fn is_special(c: Char, quote: Quote) -> Bool {
   starts_with(quote.close, c) or quote.escapes.any((_, escape) => starts_with(escape, c))
 }
 
-fn starts_with(text: Str, c: Char) -> Bool {
+// The characters that start a quote's escapes.
+pub fn escape_starts(quote: Quote) -> CharSet {
+  claim every c: Char {
+    result.has(c) == any _, escape in quote.escapes { starts_with(escape, c) }
+  }
+
+  var starts = CharSet.empty()
+  for _, escape in quote.escapes {
+    if first_char(escape) is some(c) { starts = starts.union(CharSet.range(c, c)) }
+  }
+
+  starts
+}
+
+fn starts_with(text: Str, c: Char) -> Bool { first_char(text) == c }
+
+fn first_char(text: Str) -> Char? {
   var rest = text
-  rest.next_char() == c
+  rest.next_char()
 }
 
 fn is_letter(c: Char) -> Bool { c is 'a'..='z' | 'A'..='Z' }

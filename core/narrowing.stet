@@ -81,10 +81,13 @@ fn byte_class(class: Class) -> Class {
 
 fn byte_code(code: Code) -> Code { Code { ..code, reaches: code.reaches.intersection(bytes) } }
 
+// An escape that's left out here still means something to a reader, so its start can't be bare.
 fn ascii_quote(quote: Quote) -> Quote {
+  claim is_ascii_quote(result, quote)
+
   Quote {
     ..quote,
-    holds: quote.holds.intersection(ascii),
+    holds: quote.holds.intersection(ascii).without(literals.escape_starts(quote)),
     escapes: quote.escapes.filter((c, _) => ascii.has(c)),
   }
 }
@@ -117,7 +120,6 @@ spec fn is_ascii_quote(usable: Quote?, given: Quote?) -> Bool {
   quote = usable else return given is none
   own = given else return false
   identical(quote, Quote { ..own, holds: quote.holds, escapes: quote.escapes })
-    and is_up_to('\u{7f}', quote.holds, own.holds)
     and (every c: Char {
       literals.can_be_bare(c, quote) == (c <= '\u{7f}' and literals.can_be_bare(c, own))
     })

@@ -73,8 +73,9 @@ fn check_notes() {
 
   // This is every character beyond ASCII. None may be left as it is.
   beyond = Text.from_chars(List.filled_by(0x110000 - 0x80, at => Char.of(u32(at + 0x80)) else 'a'))
+  grammar = Grammar([Rule("a", x, note: beyond)])
   for notation in [notations.abnf(), notations.iso_ebnf()] {
-    text = Grammar([Rule("a", x, note: beyond)]).render(notation).text()
+    text = grammar.render(notation).text()
     found = text.bytes.count(byte => byte is not ' '..='~' | '\n')
     if found > 0 {
       fail WrongCount { what: "bytes that aren't printable", expected: 0, found }

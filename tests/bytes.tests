@@ -116,3 +116,16 @@ test "a character that starts an escape isn't bare, even if that escape is never
   expect lines(literal("%C3"), with_escape('\u{c3}', "%C3")) == [`a ::= #x25 "C3"`]
   expect lines(literal(`C:\`), with_escape('\u{e9}', `\xE9`)) == [`a ::= "C:" #x5C`]
 }
+
+test "nor is it bare in a class, and it's refused if there's no other way to write it" {
+  var notation = with_escape('\u{c3}', "%C3")
+  notation.class = Class { brackets: Brackets("[", "]"), quote: notation.literals.quotes[0] }
+  expect lines(chars(CharSet.of("%x")), notation) == [`a ::= ["x"] | #x25`]
+
+  notation.literals.code = none
+  expect lines(literal("%"), notation) fails Unwritable { character: '%', .. }
+  notation.tokens['%'] = "PERCENT"
+  expect lines(literal("%"), notation) == ["a ::= PERCENT"]
+  notation.literals.quotes[0].escapes['%'] = "%25"
+  expect lines(literal("%C3"), notation) == [`a ::= "%25C3"`]
+}
