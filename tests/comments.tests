@@ -1,6 +1,6 @@
 // A comment starts and ends only where one is meant to.
 import grammars {
-  CharSet, Count, Expr, Grammar, Rule, chars, choice, literal, one_or_more, optional, rule,
+  CharSet, Count, Expr, Grammar, Origin, Rule, chars, choice, literal, one_or_more, optional, rule,
   separated, sequence, zero_or_more,
 }
 import random
@@ -132,4 +132,18 @@ test "a rule has no comment's bracket in it, and only the spaces that this takes
 
     expect rest.is_empty()
   }
+}
+
+test "a helper's comment is left out if it would end early, and the helper is still traced" {
+  bit = chars(CharSet.of("01"))
+  grammar =
+    Grammar([Rule("a", sequence([bit, rule("b")])), Rule("b", sequence([literal("x"), bit]))])
+
+  rendering = grammar.render(with_comments(notations.bnf(), "<! ", " >"))
+  expect rendering.text().lines()
+    == [`<a>      ::= <a-char> <b>`, `<a-char> ::= "0" | "1"`, `<b>      ::= "x" <a-char>`]
+
+  expect rendering.rules[1].origin == Origin.helper(:chars, ["a", "b"])
+  expect grammar.render(with_comments(notations.bnf(), "/* ", " */")).text().lines()[1]
+    == `<a-char> ::= "0" | "1"  /* for <a>, <b> */`
 }
