@@ -5,8 +5,9 @@ import grammars {
 }
 import random
 import grammars/notations {
-  Brackets, Class, Code, ListForm, LiteralStyle, Notation, abnf, w3c_ebnf,
+  Brackets, Class, Code, ListForm, LiteralStyle, NameStyle, Notation, abnf, w3c_ebnf,
 }
+import ./reading { after_comment }
 
 fn text(body: Expr, notation: Notation) -> Text {
   Grammar([Rule("a", body)]).render(notation).text()
@@ -146,4 +147,37 @@ test "a helper's comment is left out if it would end early, and the helper is st
   expect rendering.rules[1].origin == Origin.helper(:chars, ["a", "b"])
   expect grammar.render(with_comments(notations.bnf(), "/* ", " */")).text().lines()[1]
     == `<a-char> ::= "0" | "1"  /* for <a>, <b> */`
+}
+
+fn drawn_bracket(edit rng: random.Rng) -> Text {
+  parts = ["<", ">", "<", ">", "-", ",", "*", "*", "!", "a", "or", "2", "> a"]
+  List.filled_by(1 + rng.below(2), _ => parts[rng.below(parts.size)]).join("")
+}
+
+test "a helper has its comment just if that reads as one whole comment" (seed: u64) {
+  var rng = random.new(seed)
+  for _ in 0..50 {
+    names = [NameStyle {}, notations.bnf().names, NameStyle { open: "*", close: "*" }][rng.below(3)]
+    body = sequence([chars(CharSet.of("01")), literal("x")])
+    grammar =
+      Grammar(["a b", "c a", "d", "e", "f"][..1 + rng.below(5)].map(name => Rule(name, body)))
+    bare = Notation { ..notations.bnf(), names, can_wrap: false }
+    definition = grammar.render(bare).rules[1].text.trim_end()
+    in_braces = grammar.render(with_comments(bare, "\{", "}")).rules[1].text
+    words = in_braces.trim_prefix("{definition}  \{").trim_suffix("}\n")
+
+    (open, close) = (drawn_bracket(edit rng), drawn_bracket(edit rng))
+    space = " ".repeat(rng.below(2))
+    can_nest = rng.below(2) == 0
+    notation = Notation {
+      ..with_comments(bare, open + space, space + close),
+      comments_can_nest: can_nest,
+    }
+
+    // Where comments nest, it has to be whole whether or not a reader knows that.
+    comment = "{open}{space}{words}{space}{close}"
+    is_whole = [false, can_nest].all(nests => after_comment(comment, open, close, nests) == "")
+    expect grammar.render(notation).rules[1].text
+      == if is_whole { "{definition}  {comment}\n" } else { "{definition}\n" }
+  }
 }
