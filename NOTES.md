@@ -42,7 +42,8 @@
 - The W3C's `[^a]` matches any Unicode character but `a`, including control characters.
 - Lines end in LF in every notation, including ABNF.
 - Each helper comes right after the first rule that needs it. In a notation with comments, it has one
-  that names up to three such rules.
+  that names up to three such rules. That's left out if it would end early, or open another where
+  comments nest, even one that it would close again. The result still traces the helper.
 - A shared helper has the purpose that it was first made for, though another might fit it too.
 - A helper is named for the rule that it repeats, or else for the first rule that needs it. Those
   for a letter in either case and for no string at all are called `letter x` and `nothing`.

@@ -117,7 +117,8 @@ whose repeats aren't greedy, so PEGs are out. If a count, a code or part of a ma
 rule's name, as in `list(`, put that word in `names.reserved`.
 
 Where two pieces of a rule would run together into a comment's bracket, they get a space between them.
-So ABNF with `(* *)` comments writes `( *"2" / "3")`.
+So ABNF with `(* *)` comments writes `( *"2" / "3")`. A helper's comment is left out if it would end early
+or open another, as `<! for <a> >` would. Its `origin` still says which rules need it.
 
 ### Bytes
 A notation with `terminals: :utf8_bytes` matches the UTF-8 of your strings, and no ill-formed bytes.
@@ -233,8 +234,8 @@ core/proofs/decoding.stet says what UTF-8 is.
   whole comment. The tests read back random notes, in the standard notations and in random brackets.
 - That the ABNF and ISO EBNF presets write only comments that their standards allow. The readers refuse
   any other, and a script puts every character beyond ASCII in a note.
-- That the pieces of a rule don't run together into a comment's bracket. The tests cut random brackets
-  from random rules.
+- That the pieces of a rule don't run together into a comment's bracket, and that a helper's comment is
+  left out just if it wouldn't be whole. The tests draw random brackets for both.
 - That the proofs' UTF-8 is the same as Stet's own, which is tested for every character.
 - That a set over bytes matches each character in one way, is written by ranges, and gives Bison no
   conflict, alone or repeated. The tests have their own SLR(1) check for that. Bison hasn't built the

@@ -34,9 +34,9 @@ pub data Notation {
   // Whether a rule can carry on in indented lines.
   can_wrap: Bool = false,
   // If there are comments, notes go in them, and each helper gets one that says which rules need
-  // it.
+  // it, unless those words would end it early or open another.
   comment: Brackets? = none,
-  // Whether an opening bracket inside a comment may start another, and so can't be left in a note.
+  // Whether an opening bracket inside a comment may start another, and so can't be left in one.
   comments_can_nest: Bool = true,
   comment_text: CommentText = :unicode,
   group: Brackets? = none,

@@ -17,3 +17,21 @@ pub fn would_join(left: [u8], right: [u8], mark: [u8]) -> Bool {
 
   false
 }
+
+// Returns a comment with this text in it, unless that would end early or open another.
+pub fn around(text: Str, notation: Notation) -> Text? {
+  brackets = try notation.comment
+  comment = "{brackets.open}{text}{brackets.close}"
+  (open, close) = (unicode.trim(brackets.open), unicode.trim(brackets.close))
+
+  // One that ends with its line can do neither.
+  if close.is_empty() { return comment }
+  rest = unicode.trim(comment).trim_prefix(open)
+  end = rest.size - close.size
+  if rest.bytes.find_bytes(close) != end { return none }
+  if notation.comments_can_nest and rest.bytes.find_bytes(open) is some(at) and at < end {
+    return none
+  }
+
+  comment
+}

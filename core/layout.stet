@@ -81,13 +81,12 @@ fn Page.laid_out(self, head: Str, alternatives: [List<Text>]) -> Lines {
   lines
 }
 
-// It has the adapted names, since an author's own could end the comment.
+// It has the adapted names, as the reader will see them elsewhere in the text.
 fn Page.comment(self, users: [Int]) -> Text? {
-  brackets = try @notation.comment
-  if users.is_empty() { return none }
+  if users.is_empty() or @notation.comment is none { return none }
   named = users.first_items(most_named).map(user => @names[user][..]).join(", ")
   others = if users.size > most_named { " and {users.size - most_named} more" } else { "" }
-  "{brackets.open}for {named}{others}{brackets.close}"
+  comments.around("for {named}{others}", @notation)
 }
 
 // A definition that's being written. The margin is the width of what comes before its body.

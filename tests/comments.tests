@@ -149,6 +149,15 @@ test "a helper's comment is left out if it would end early, and the helper is st
     == `<a-char> ::= "0" | "1"  /* for <a>, <b> */`
 }
 
+test "a helper's comment is left out if it would open another, where comments nest" {
+  grammar = Grammar([Rule("a", sequence([chars(CharSet.of("01")), literal("x")]))])
+  var notation = with_comments(notations.bnf(), "< ", " !")
+  expect grammar.render(notation).rules[1].text == `<a-char> ::= "0" | "1"` + "\n"
+  notation.comments_can_nest = false
+  expect grammar.render(notation).rules[1].text.ends_with("  < for <a> !\n")
+  expect grammar.render(with_comments(notations.bnf(), "< ", "")).text().ends_with("  < for <a>\n")
+}
+
 fn drawn_bracket(edit rng: random.Rng) -> Text {
   parts = ["<", ">", "<", ">", "-", ",", "*", "*", "!", "a", "or", "2", "> a"]
   List.filled_by(1 + rng.below(2), _ => parts[rng.below(parts.size)]).join("")
