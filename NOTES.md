@@ -5,14 +5,14 @@
   notation with the one escape `%C3`, and no code, class or token for `%`. The ticket says both that `%`
   is never bare and that no more grammars are refused. Rule 1 decides it, so a grammar that needs `%`
   is refused, as it is over characters.
-- **What if a note has a comment's own bracket in it,** such as `*/` or `}`? As it is, it would end
-  the comment or open another, and break rule 1. So just those characters are changed, as "Notes on
-  rules" says below. The alternative is to refuse the grammar, which most presets never do today.
+- **What if a comment's bracket forms inside one terminal?** With `[* *]` comments, the W3C's class of
+  `*` and `a` is still `[*a]`, since a space there would be a member. It's left to the description,
+  whose `holds` should leave such a character out. The alternative is to list the members.
 
 ## Rules that must always hold
-1. Every rendering describes the same strings as my grammar, or else I get a failure and no text. In
-   a byte notation, each of my rules matches exactly the UTF-8 of the strings that it describes. None
-   is lost, and no ill-formed bytes get through.
+1. Every rendering, read as its notation reads it, comments and all, describes the same strings as my
+   grammar, or else I get a failure and no text. In a byte notation, each of my rules matches exactly
+   the UTF-8 of the strings that it describes. None is lost, and no ill-formed bytes get through.
 2. My case-sensitive literals stay case-sensitive, even where quotes ignore case.
 3. Every name in the text is either a rule that's defined exactly once or a token that the result
    lists, and never both. None of my rules is lost.
@@ -22,11 +22,14 @@
 7. A helper's purpose is true of the strings that it describes. One that matches only part of a
    character never says that it's for a set of characters.
 8. A notation of characters that has no tokens gives the same text and the same failures as it did
-   before there were bytes and tokens.
+   before there were bytes and tokens. The only exceptions keep rule 1: a space between pieces that
+   would make a comment's bracket, a number on a name that's a class's mark, and a helper's comment
+   that's left out because it wouldn't be whole.
 9. In a notation with comments, each note is written once, straight above its own rule, wherever that
    rule comes and whatever it's called there.
 10. Whatever my notes say, the ABNF and ISO EBNF presets write only comments that their standards
     allow.
+11. A comment's bracket in a note is altered, and never refused.
 
 ## Other rules
 - Reading order is top-down: the first rule, then each rule where it's first mentioned, depth first.

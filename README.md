@@ -250,8 +250,16 @@ As it spells a class, the package checks that each range's ends can be written, 
 
 ## Limits
 - The strings are kept, but not the parse trees, and nothing is done about a parser's conflicts. One
-  set has none, but two that can start at the same place may conflict if they share a first byte,
-  even with no character in common.
+  set has none. But over bytes, two sets or literals that can start at the same place may conflict if
+  they share a first byte, even where their characters don't, as with an optional `à` before `é`.
+- A helper's comment isn't wrapped, so its line can be longer than the width.
+- A description is trusted in these ways, and gives wrong text with no failure if one is untrue:
+  - No character can continue an escape, as a digit does C's `\0`.
+  - A class may hold one character alone, and not only a range with both ends.
+  - A token's name is legal in the notation, and means nothing else there.
+  - No comment opens inside a quote, a code, a name or a class of bare characters.
+- `name_of` searches the rules, so looking up every rule's name in turn is slow for a huge grammar:
+  about 24 s for 100,000. Loop over the result's `rules` instead.
 - 100,000 rules take about a second. A count in the millions takes a few dozen helpers.
 - A range is listed member by member, however large it is, if the notation has no class or its class
   can't write one of the range's ends, and no token can. All of Unicode comes to about 12 MB. Over
