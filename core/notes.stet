@@ -151,8 +151,9 @@ fn is_unfit(c: Char, marks: [Word]) -> Bool {
 
 // What goes between a bracket and a word. It's a space if they'd run together into part of a mark.
 fn gap(left: Str, right: Str, marks: [Word]) -> Str {
-  before = left.char_list().last() else return ""
-  after = right.char_list().first() else return ""
+  // No character has more than four bytes.
+  before = left.last_bytes(4).char_list().last() else return ""
+  after = right.first_bytes(4).char_list().first() else return ""
   for mark in marks {
     for at in 1..mark.size {
       if mark[at - 1] == before and mark[at] == after { return " " }
