@@ -1,14 +1,5 @@
 # Notes
 
-## Open questions
-- **Over bytes, what if a character starts an escape and has no other way to be written?** Take a
-  notation with the one escape `%C3`, and no code, class or token for `%`. The ticket says both that `%`
-  is never bare and that no more grammars are refused. Rule 1 decides it, so a grammar that needs `%`
-  is refused, as it is over characters.
-- **What if a comment's bracket forms inside one terminal?** With `[* *]` comments, the W3C's class of
-  `*` and `a` is still `[*a]`, since a space there would be a member. It's left to the description,
-  whose `holds` should leave such a character out. The alternative is to list the members.
-
 ## Rules that must always hold
 1. Every rendering, read as its notation reads it, comments and all, describes the same strings as my
    grammar, or else I get a failure and no text. In a byte notation, each of my rules matches exactly
@@ -21,15 +12,11 @@
 6. Identical helpers are written once, and each is traced to the rules of mine that need it.
 7. A helper's purpose is true of the strings that it describes. One that matches only part of a
    character never says that it's for a set of characters.
-8. A notation of characters that has no tokens gives the same text and the same failures as it did
-   before there were bytes and tokens. The only exceptions keep rule 1: a space between pieces that
-   would make a comment's bracket, a number on a name that's a class's mark, and a helper's comment
-   that's left out because it wouldn't be whole.
-9. In a notation with comments, each note is written once, straight above its own rule, wherever that
+8. In a notation with comments, each note is written once, straight above its own rule, wherever that
    rule comes and whatever it's called there.
-10. Whatever my notes say, the ABNF and ISO EBNF presets write only comments that their standards
-    allow.
-11. A comment's bracket in a note is altered, and never refused.
+9. Whatever my notes say, the ABNF and ISO EBNF presets write only comments that their standards
+   allow.
+10. A comment's bracket in a note is altered, and never refused.
 
 ## Other rules
 - Reading order is top-down: the first rule, then each rule where it's first mentioned, depth first.
@@ -63,7 +50,8 @@
 - Spaces never tell two names apart, since ISO EBNF ignores them.
 - Where two pieces of a rule would run together into a comment's bracket, or into one of its words,
   they get one space between them. A quote, a code and a name are each one piece. So is a class whose
-  characters are bare, since a space would be one of them.
+  characters are bare, since a space would be one of them. A bracket that forms inside one piece is
+  left as it is.
 - A repeat of up to 8 that a notation can't count is written out, and a longer one is halved.
 - A choice of no alternatives, or an empty set, matches nothing, and is written as `a ::= a`.
 - What a count leaves out, such as the separator in a list of one, isn't written and can't fail.
@@ -72,7 +60,8 @@
 - In a byte notation, codes and classes stand for single bytes, and never name a value above FF.
   Quotes are used only for ASCII, whatever they could hold, and that includes a class's quote.
 - A character that starts any of a quote's escapes is never bare in it, even if that escape is for a
-  byte beyond ASCII, and so is never used.
+  byte beyond ASCII, and so is never used. A grammar that needs it is refused if there's no other way
+  to write it.
 - A negated class would match any one byte that it doesn't list, so a byte notation never uses one.
 - A character is matched as its UTF-8 in shortest form. No surrogate is matched, even by a range that
   runs across them, nor anything above U+10FFFF.
