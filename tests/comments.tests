@@ -27,6 +27,20 @@ test "a bracket and an operator don't run together into a comment's bracket" {
   expect text(last, w3c_ebnf()) == `a ::= "1" ("3" | "2"*)` + "\n"
 }
 
+test "where comments don't nest, an opening bracket is left in a note, and kept out of a rule" {
+  body = sequence([literal("1"), choice([zero_or_more(literal("2")), literal("3")])])
+  notation = Notation { ..with_comments(abnf(), "(* ", " *)"), comments_can_nest: false }
+  expect Grammar([Rule("a", body, note: "See (* and *).")]).render(notation).text().lines()
+    == ["(* See (* and * ). *)", `a = "1" ( *"2" / "3")`]
+}
+
+test "a note is kept from making even a part of a bracket, and a helper's comment gets no space" {
+  body = sequence([chars(CharSet.of("01")), literal("x")])
+  notation = with_comments(notations.bnf(), "<!--", "-->")
+  expect Grammar([Rule("a", body, note: "-1 or 1-")]).render(notation).text().lines()
+    == [`<!-- -1 or 1- -->`, `<a>      ::= <a-char> "x"`, `<a-char> ::= "0" | "1"  <!--for <a>-->`]
+}
+
 test "no space is put inside a quote, or among a class's bare characters" {
   notation = with_comments(w3c_ebnf(), "(* ", " *)")
   expect text(literal("(*)"), notation) == `a ::= "(*)"` + "\n"

@@ -1,6 +1,8 @@
 // A set over bytes mustn't give Bison a conflict. These tests check that the rules are SLR(1),
 // which is stricter than the LALR(1) that Bison needs.
-import grammars { CharSet, Count, Expr, Grammar, Rule, chars, choice, literal, repeat, sequence }
+import grammars {
+  CharSet, Count, Expr, Grammar, Rule, chars, choice, literal, optional, repeat, sequence,
+}
 import grammars/notations
 import ./byte_presets { Stretch }
 import ./meaning
@@ -121,6 +123,13 @@ test "the check finds both kinds of conflict" {
   (one, other) = (chars(CharSet.of("01")), chars(CharSet.of("12")))
   expect has_conflict(choice([sequence([one, literal(";")]), sequence([other, literal(";")])]))
   expect has_conflict(choice([sequence([one, literal(";")]), literal("1;;")]))
+}
+
+test "two characters that share a first byte can conflict, as the README warns" {
+  body = sequence([optional(literal("à")), literal("é")])
+  expect Grammar([Rule("a", body)]).render(notations.bison_bytes()).text().lines()
+    == [`a     : a_opt '\xC3' '\xA9' ;`, `a_opt : %empty | '\xC3' '\xA0' ;  /* for a */`]
+  expect has_conflict(body)
 }
 
 test "anything but a quote has no conflict, however often it's repeated" {

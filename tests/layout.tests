@@ -47,6 +47,22 @@ test "a helper's comment names the rules that need it" {
     == [`<a-opt> ::= "" | "x" ;`, `            /* for <a>, <b>, <c> and 2 more */`]
 }
 
+test "a helper's comment stays whole, even if it runs past the width" {
+  bit = chars(CharSet.of("01"))
+  rules = [
+    Rule("first", sequence([bit, rule("second")])),
+    Rule("second", sequence([literal("x"), bit])),
+  ]
+
+  expect lines(rules, notations.bison(), 30) == [
+    "first      : first_char",
+    "             second ;",
+    "first_char : '0' | '1' ;",
+    "             /* for first, second */",
+    "second     : 'x' first_char ;",
+  ]
+}
+
 test "columns are counted as they're seen, and a blank alternative leaves no stray space" {
   notation = Notation {
     ..bnf(),

@@ -84,3 +84,14 @@ test "each kind of helper has its purpose, and is named for it" {
   expect helpers(separated(x, literal(","), Count.at_least(0)))
     == [("x-opt-list", :list(Count.at_least(0))), ("x-list", :list(Count.at_least(1)))]
 }
+
+test "a shared helper has the name and the purpose that it was first made for" {
+  (either, bit) = (choice([literal("0"), literal("1")]), chars(CharSet.of("01")))
+  as_group = Grammar([Rule("a", sequence([either, bit]))]).render(notations.bnf())
+  expect as_group.text().lines() == ["<a>       ::= <a-group> <a-group>", `<a-group> ::= "0" | "1"`]
+  expect as_group.rules[1].origin == :helper(:group, ["a"])
+
+  as_set = Grammar([Rule("a", sequence([bit, either]))]).render(notations.bnf())
+  expect as_set.text().lines() == ["<a>      ::= <a-char> <a-char>", `<a-char> ::= "0" | "1"`]
+  expect as_set.rules[1].origin == :helper(:chars, ["a"])
+}

@@ -3,7 +3,7 @@ import grammars {
   CharSet, Count, Grammar, Rule, Unwritable, any_case, chars, choice, literal, one_or_more,
   optional, repeat, rule, separated, sequence, zero_or_more,
 }
-import grammars/notations { Brackets, Notation, bnf }
+import grammars/notations { Brackets, Form, Notation, bnf }
 
 fn lines(rules: [Rule], notation: Notation) -> List<Text> {
   Grammar(rules).render(notation).text().lines().map(line => copy line)
@@ -53,6 +53,17 @@ test "a character that can't be written is named, with its rule" {
     == `the rule "line" needs U+000A, which this notation can't write`
 }
 
+test "the first character that can't be written is the one that's named, in reading order" {
+  rules = [
+    Rule("a", sequence([rule("c"), rule("b")])),
+    Rule("b", literal("\t")),
+    Rule("c", literal("x\r\n")),
+  ]
+
+  message = lines(rules, bnf()).join("\n") catch e { "{e}" }
+  expect message == `the rule "c" needs U+000D, which this notation can't write`
+}
+
 test "a repeat's helper is named for the rule that it repeats, or else the one that it's in" {
   digit = rule("digit")
   number = sequence([optional(literal("-")), one_or_more(digit), literal("."), zero_or_more(digit)])
@@ -76,6 +87,27 @@ test "a short count is written out" {
     `<a>         ::= "x" "x" "x" <a-up-to-2>`,
     `<a-up-to-2> ::= "" | "x" <a-opt>`,
     `<a-opt>     ::= "" | "x"`,
+  ]
+}
+
+// This is the README's example of a notation.
+fn braces(count: Count) -> Form? { :suffix("\{{count.min},{try count.max}}") }
+
+test "a count that a notation lacks is split into those that it has" {
+  xs = repeat(literal("x"), Count.between(2, 5))
+  ys = repeat(literal("y"), Count.at_least(2))
+  expect lines([Rule("a", sequence([xs, ys]))], Notation {
+    ..notations.w3c_ebnf(),
+    counted: braces,
+  }) == [`a ::= "x"{2,5} "y"{2,2} "y"*`]
+}
+
+test "a helper gives way to an author's name that differs only in its spaces" {
+  rules = [Rule("a", sequence([any_case("x"), rule("letterx")])), Rule("letterx", literal("1"))]
+  expect lines(rules, notations.iso_ebnf()) == [
+    `a          = letter x 2, letterx ;`,
+    `letter x 2 = "X" | "x" ;  (* for a *)`,
+    `letterx    = "1" ;`,
   ]
 }
 
