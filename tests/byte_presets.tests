@@ -7,8 +7,8 @@ import codec
 import grammars/notations { Code, Notation }
 import ./characters
 import ./meaning
-import ./model { World }
-import ./reading { Lexer, Standard }
+import ./helpers/model { World }
+import ./helpers/reading { Lexer, Standard }
 
 // The standards that have a preset over bytes.
 pub const both: List<Standard> = [:bison, :abnf]

@@ -4,15 +4,12 @@ import grammars {
   repeat, rule, sequence,
 }
 import grammars/notations { Brackets, Class, Code, LiteralStyle, Notation, Quote }
+import ./helpers/rendered { body_lines }
 
 fn over_bytes(notation: Notation) -> Notation { Notation { ..notation, terminals: :utf8_bytes } }
 
-fn lines(body: Expr, notation: Notation) -> List<Text> {
-  Grammar([Rule("a", body)]).render(notation).text().lines().map(line => copy line)
-}
-
 test "a set is written by ranges of bytes, and never by a negated class" {
-  expect lines(chars(CharSet.of("a").complement()), over_bytes(notations.w3c_ebnf())) == [
+  expect body_lines(chars(CharSet.of("a").complement()), over_bytes(notations.w3c_ebnf())) == [
     "a ::= [#x00-#x60#x62-#x7F]",
     "    | [#xC2-#xDF] [#x80-#xBF]",
     "    | #xE0 [#xA0-#xBF] [#x80-#xBF]",
@@ -40,15 +37,18 @@ test "quotes are only used for ASCII, whatever they could hold" {
     class: Class { brackets: Brackets("[", "]"), quote, code },
   }
 
-  expect lines(literal("né"), notation) == ["a ::= 'n' #C3 #A9"]
-  expect lines(chars(CharSet.of("xyéê")), notation) == ["a ::= ['x'-'y'] | #C3 [#A9-#AA]"]
-  expect lines(literal("né"), over_bytes(notations.bnf())) fails Unwritable { character: 'é', .. }
+  expect body_lines(literal("né"), notation) == ["a ::= 'n' #C3 #A9"]
+  expect body_lines(chars(CharSet.of("xyéê")), notation) == ["a ::= ['x'-'y'] | #C3 [#A9-#AA]"]
+  expect body_lines(literal("né"), over_bytes(notations.bnf())) fails Unwritable {
+    character: 'é',
+    ..,
+  }
 }
 
 test "a count is of whole characters" {
   abnf = over_bytes(notations.abnf())
-  expect lines(repeat(literal("é"), Count.exactly(2)), abnf) == ["a = 2%xC3.A9"]
-  expect lines(repeat(chars(CharSet.of("éê")), Count.exactly(2)), abnf)
+  expect body_lines(repeat(literal("é"), Count.exactly(2)), abnf) == ["a = 2%xC3.A9"]
+  expect body_lines(repeat(chars(CharSet.of("éê")), Count.exactly(2)), abnf)
     == ["a      = 2a-char", "a-char = %xC3 %xA9-AA  ; for a"]
 }
 
@@ -113,19 +113,19 @@ fn with_escape(byte: Char, escape: Str) -> Notation {
 }
 
 test "a character that starts an escape isn't bare, even if that escape is never used" {
-  expect lines(literal("%C3"), with_escape('\u{c3}', "%C3")) == [`a ::= #x25 "C3"`]
-  expect lines(literal(`C:\`), with_escape('\u{e9}', `\xE9`)) == [`a ::= "C:" #x5C`]
+  expect body_lines(literal("%C3"), with_escape('\u{c3}', "%C3")) == [`a ::= #x25 "C3"`]
+  expect body_lines(literal(`C:\`), with_escape('\u{e9}', `\xE9`)) == [`a ::= "C:" #x5C`]
 }
 
 test "nor is it bare in a class, and it's refused if there's no other way to write it" {
   var notation = with_escape('\u{c3}', "%C3")
   notation.class = Class { brackets: Brackets("[", "]"), quote: notation.literals.quotes[0] }
-  expect lines(chars(CharSet.of("%x")), notation) == [`a ::= ["x"] | #x25`]
+  expect body_lines(chars(CharSet.of("%x")), notation) == [`a ::= ["x"] | #x25`]
 
   notation.literals.code = none
-  expect lines(literal("%"), notation) fails Unwritable { character: '%', .. }
+  expect body_lines(literal("%"), notation) fails Unwritable { character: '%', .. }
   notation.tokens['%'] = "PERCENT"
-  expect lines(literal("%"), notation) == ["a ::= PERCENT"]
+  expect body_lines(literal("%"), notation) == ["a ::= PERCENT"]
   notation.literals.quotes[0].escapes['%'] = "%25"
-  expect lines(literal("%C3"), notation) == [`a ::= "%25C3"`]
+  expect body_lines(literal("%C3"), notation) == [`a ::= "%25C3"`]
 }

@@ -2,7 +2,7 @@
 import grammars { CharSet, Count, Expr, Grammar, Rule, Unwritable }
 import grammars/notations { Notation }
 import ./meaning
-import ./reading { Dialect, Extras, Standard }
+import ./helpers/reading { Dialect, Extras, Standard }
 
 // The characters on both sides of each place where some notation treats them differently.
 fn edges() -> List<Char> {

@@ -7,11 +7,8 @@ import random
 import grammars/notations {
   Brackets, Class, Code, ListForm, LiteralStyle, NameStyle, Notation, abnf, w3c_ebnf,
 }
-import ./reading { after_comment }
-
-fn text(body: Expr, notation: Notation) -> Text {
-  Grammar([Rule("a", body)]).render(notation).text()
-}
+import ./helpers/reading { after_comment }
+import ./helpers/rendered { render_body }
 
 fn with_comments(notation: Notation, open: Str, close: Str) -> Notation {
   Notation { ..notation, comment: Brackets(open, close) }
@@ -21,10 +18,12 @@ test "a bracket and an operator don't run together into a comment's bracket" {
   (twos, three) = (zero_or_more(literal("2")), literal("3"))
   first = sequence([literal("1"), choice([twos, three])])
   last = sequence([literal("1"), choice([three, twos])])
-  expect text(first, with_comments(abnf(), "(* ", " *)")) == `a = "1" ( *"2" / "3")` + "\n"
-  expect text(last, with_comments(w3c_ebnf(), "(* ", " *)")) == `a ::= "1" ("3" | "2"* )` + "\n"
-  expect text(first, abnf()) == `a = "1" (*"2" / "3")` + "\n"
-  expect text(last, w3c_ebnf()) == `a ::= "1" ("3" | "2"*)` + "\n"
+  expect render_body(first, with_comments(abnf(), "(* ", " *)")).text()
+    == `a = "1" ( *"2" / "3")` + "\n"
+  expect render_body(last, with_comments(w3c_ebnf(), "(* ", " *)")).text()
+    == `a ::= "1" ("3" | "2"* )` + "\n"
+  expect render_body(first, abnf()).text() == `a = "1" (*"2" / "3")` + "\n"
+  expect render_body(last, w3c_ebnf()).text() == `a ::= "1" ("3" | "2"*)` + "\n"
 }
 
 test "where comments don't nest, an opening bracket is left in a note, and kept out of a rule" {
@@ -43,14 +42,15 @@ test "a note is kept from making even a part of a bracket, and a helper's commen
 
 test "no space is put inside a quote, or among a class's bare characters" {
   notation = with_comments(w3c_ebnf(), "(* ", " *)")
-  expect text(literal("(*)"), notation) == `a ::= "(*)"` + "\n"
-  expect text(chars(CharSet.of("(*")), notation) == "a ::= [(*]\n"
-  expect text(chars(CharSet.of("*a")), with_comments(w3c_ebnf(), "/* ", " *a")) == "a ::= [*a]\n"
+  expect render_body(literal("(*)"), notation).text() == `a ::= "(*)"` + "\n"
+  expect render_body(chars(CharSet.of("(*")), notation).text() == "a ::= [(*]\n"
+  expect render_body(chars(CharSet.of("*a")), with_comments(w3c_ebnf(), "/* ", " *a")).text()
+    == "a ::= [*a]\n"
 }
 
 test "a class whose characters aren't bare is kept from opening a comment" {
   notation = with_comments(notations.ixml(), "[# ", " #]")
-  expect text(chars(CharSet.of("\t\r")), notation) == "a = [ #09; #0D].\n"
+  expect render_body(chars(CharSet.of("\t\r")), notation).text() == "a = [ #09; #0D].\n"
 }
 
 test "the space counts toward the width" {
@@ -115,7 +115,7 @@ test "a rule has no comment's bracket in it, and only the spaces that this takes
   var rng = random.new(seed)
   for _ in 0..20 {
     body = drawn_body(edit rng, 4)
-    plain = text(body, terse())
+    plain = render_body(body, terse()).text()
 
     // The brackets are cut from the rule itself, so they're sure to be in it.
     words = plain.words().filter(word => word.size > 1)
@@ -126,7 +126,7 @@ test "a rule has no comment's bracket in it, and only the spaces that this takes
 
     var notation = with_comments(terse(), "{brackets[0]} ", " {brackets[1]}")
     notation.comments_can_nest = rng.below(2) == 0
-    spaced = text(body, notation)
+    spaced = render_body(body, notation).text()
     expect not brackets.any(bracket => spaced.contains(bracket))
 
     // All that's added is spaces, each where there would have been a bracket.

@@ -6,7 +6,7 @@ import grammars {
 import sim
 import grammars/notations { Notation }
 import ./meaning
-import ./reading { Extras, Standard }
+import ./helpers/reading { Extras, Standard }
 
 fn bytes_to_render(depth: Int, notation: Notation, level: fn(take Expr) -> Expr) -> Int {
   var body = literal("x")

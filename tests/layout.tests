@@ -1,10 +1,7 @@
 // How rules are laid out in lines.
 import grammars { CharSet, Grammar, Rule, chars, choice, literal, optional, rule, sequence }
 import grammars/notations { Brackets, NameStyle, Notation, bnf }
-
-fn lines(rules: [Rule], notation: Notation, width: Int) -> List<Text> {
-  Grammar(rules).render(notation, width).text().lines().map(line => copy line)
-}
+import ./helpers/rendered { lines }
 
 fn commented() -> Notation {
   Notation { ..bnf(), terminator: " ;", comment: Brackets("/* ", " */") }

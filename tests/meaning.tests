@@ -4,8 +4,9 @@ import random
 import grammars/notations {
   Brackets, Class, Code, Form, ListForm, LiteralStyle, Notation, Quote, Side,
 }
-import ./model { World }
-import ./reading { Definition, Dialect, Extras, Lexer, Standard }
+import ./helpers/model { World }
+import ./helpers/reading { Definition, Dialect, Extras, Lexer, Standard }
+import ./helpers/rendered { note_text }
 
 // Characters that some notation gives a meaning to.
 const printable = "\"'\\ -]^#x0F,"
@@ -324,19 +325,11 @@ test "a note keeps the meaning, and only adds lines above its own rule" (seed: u
     for edit written in expected.rules {
       :author(name) = written.origin else continue
       own = rules.first_where(rule => rule.name == name) else panic("it's the author's")
-      written.text = note_alone(own.note, notation, width) + written.text
+      written.text = note_text(own.note, notation, width) + written.text
     }
 
     expect Grammar(rules).render(notation, width) == expected
   }
-}
-
-// The lines that a note gets in a grammar of one rule.
-pub fn note_alone(note: Str, notation: Notation, width: Int) -> Text {
-  bare = Grammar([Rule("a", :rule("a"))]).render(notation, width).text()
-  noted = Grammar([Rule("a", :rule("a"), note)]).render(notation, width).text()
-  expect noted.ends_with(bare)
-  noted.trim_suffix(bare)
 }
 
 test "a drawn grammar that spells out a recursive helper shares it" {

@@ -5,12 +5,8 @@ import grammars {
 }
 import random
 import grammars/notations { Brackets, CommentText, Notation, abnf, bison, w3c_ebnf }
-import ./meaning { note_alone }
-import ./reading { after_comment }
-
-fn lines(rules: [Rule], notation: Notation, width: Int = 80) -> List<Text> {
-  Grammar(rules).render(notation, width).text().lines().map(line => copy line)
-}
+import ./helpers/reading { after_comment }
+import ./helpers/rendered { lines, note_lines, note_text }
 
 fn noted(note: Str, notation: Notation, width: Int = 80) -> List<Text> {
   lines([Rule("a", literal("x"), note)], notation, width)
@@ -169,7 +165,7 @@ test "each line is one whole comment, in any brackets, and loses nothing but the
 
     // Brackets such as `(*` and `(` run together even in a comment with a plain word.
     if after_comment("{brackets.open}x{brackets.close}", open, close, can_nest) != "" { continue }
-    text = note_alone(note, notation, rng.below(20))
+    text = note_text(note, notation, rng.below(20))
     for line in text.lines() { expect after_comment(line, open, close, can_nest) == "" }
     expect text.bytes.filter(c => c is 'x' | 'y') == note.bytes.filter(c => c is 'x' | 'y')
   }
@@ -181,7 +177,7 @@ test "an ordinary note has its words in order, and each line has as many as fit"
   width = rng.below(50)
   for (notation, open, close) in [(abnf(), "; ", ""), (bison(), "/* ", " */")] {
     var left = note.words().list()
-    for line in note_alone(note, notation, width).lines() {
+    for line in note_lines(note, notation, width) {
       fitting = List
         .filled_by(left.size, at => at + 1)
         .count(n => "{open}{left[..n].join(" ")}{close}".size <= width)

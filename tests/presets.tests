@@ -4,33 +4,32 @@ import grammars {
   rule, separated, sequence,
 }
 import grammars/notations { Notation }
+import ./helpers/rendered { lines }
 
-fn lines(notation: Notation) -> List<Text> {
+fn row_rules() -> List<Rule> {
   values = separated(rule("one value"), literal(","), Count.at_least(0))
   fraction = sequence([literal("."), repeat(rule("digit"), Count.between(2, 3))])
-  grammar = Grammar([
+  [
     Rule("row", sequence([values, literal("\r\n")])),
     Rule("one value", choice([literal("no"), any_case("0x"), rule("number")])),
     Rule("number", sequence([one_or_more(rule("digit")), optional(fraction)])),
     Rule("digit", chars(CharSet.range('0', '2').union(CharSet.of(`"`)))),
-  ])
-
-  grammar.render(notation).text().lines().map(line => copy line)
+  ]
 }
 
 test "ABNF" {
-  expect lines(notations.abnf()) == [
+  expect lines(row_rules(), notations.abnf()) == [
     `row       = [one-value *("," one-value)] %x0D.0A`,
     `one-value = %x6E.6F / "0x" / number`,
     `number    = 1*digit-2 ["." 2*3digit-2]`,
     `digit-2   = %x30-32 / %x22`,
   ]
 
-  expect lines(notations.abnf_7405())[1] == `one-value = %s"no" / "0x" / number`
+  expect lines(row_rules(), notations.abnf_7405())[1] == `one-value = %s"no" / "0x" / number`
 }
 
 test "ISO EBNF" {
-  expect lines(notations.iso_ebnf()) == [
+  expect lines(row_rules(), notations.iso_ebnf()) == [
     `row       = [ one value, { ",", one value } ], ? U+000D ?, ? U+000A ? ;`,
     `one value = "no" | "0", letter x | number ;`,
     `letter x  = "X" | "x" ;  (* for one value *)`,
@@ -40,7 +39,7 @@ test "ISO EBNF" {
 }
 
 test "W3C EBNF" {
-  expect lines(notations.w3c_ebnf()) == [
+  expect lines(row_rules(), notations.w3c_ebnf()) == [
     `row       ::= (one_value ("," one_value)*)? #x0D #x0A`,
     `one_value ::= "no" | "0" [Xx] | number`,
     `number    ::= digit+ ("." digit digit digit?)?`,
@@ -49,7 +48,7 @@ test "W3C EBNF" {
 }
 
 test "Invisible XML" {
-  expect lines(notations.ixml()) == [
+  expect lines(row_rules(), notations.ixml()) == [
     `row       = one-value**",", #0D, #0A.`,
     `one-value = "no" | "0", ["X"; "x"] | number.`,
     `number    = digit+, (".", digit, digit, digit?)?.`,
@@ -58,7 +57,7 @@ test "Invisible XML" {
 }
 
 test "Bison" {
-  expect lines(notations.bison()) == [
+  expect lines(row_rules(), notations.bison()) == [
     `row                : one_value_opt_list '\r' '\n' ;`,
     `one_value_opt_list : %empty | one_value_list ;  /* for row */`,
     `one_value_list     : one_value | one_value_list ',' one_value ;  /* for row */`,

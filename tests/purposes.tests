@@ -5,8 +5,8 @@ import grammars {
 }
 import grammars/notations { Notation, Side }
 import ./meaning
-import ./model { World }
-import ./reading { Dialect, Extras, Standard }
+import ./helpers/model { World }
+import ./helpers/reading { Dialect, Extras, Standard }
 
 // What a helper for this purpose may describe, in a repeat of 0s or a list of them with commas.
 fn meanings(purpose: Purpose, is_list: Bool) -> List<Expr> {

@@ -2,12 +2,8 @@
 import grammars { Grammar, Rule, literal }
 import random
 import grammars/notations { Brackets, Notation, abnf, iso_ebnf }
-import ./meaning { note_alone }
-import ./reading { Standard }
-
-fn lines(note: Str, notation: Notation, width: Int = 80) -> List<Text> {
-  note_alone(note, notation, width).lines().map(line => copy line)
-}
+import ./helpers/reading { Standard }
+import ./helpers/rendered { note_lines }
 
 test "ISO EBNF has no lone quote or question mark in a comment, though ABNF may" {
   (note, written) = each(
@@ -16,30 +12,31 @@ test "ISO EBNF has no lone quote or question mark in a comment, though ABNF may"
     (`Anything but a ".`, "(* Anything but a U+0022 . *)"),
   )
 
-  expect lines(note, iso_ebnf()) == [written]
-  expect lines(note, abnf()) == ["; {note}"]
+  expect note_lines(note, iso_ebnf()) == [written]
+  expect note_lines(note, abnf()) == ["; {note}"]
 }
 
 test "in ISO EBNF, a pair of quotes is kept unless it would fall in two comments" {
   note = `Either "not a number" or digits.`
-  expect lines(note, iso_ebnf()) == ["(* {note} *)"]
-  expect lines(note, iso_ebnf(), 22) == ["(* Either `not a *)", "(* number` or *)", "(* digits. *)"]
+  expect note_lines(note, iso_ebnf()) == ["(* {note} *)"]
+  expect note_lines(note, iso_ebnf(), 22)
+    == ["(* Either `not a *)", "(* number` or *)", "(* digits. *)"]
 }
 
 test "a note is in ASCII just where the standard wants that" {
   note = "The café’s 0–9, é or 数"
   for notation in [abnf(), notations.abnf_7405(), notations.abnf_bytes()] {
-    expect lines(note, notation) == ["; The cafe's 0-9, U+00E9 or U+6570"]
+    expect note_lines(note, notation) == ["; The cafe's 0-9, U+00E9 or U+6570"]
   }
 
-  expect lines(note, iso_ebnf()) == ["(* The cafe`s 0-9, U+00E9 or U+6570 *)"]
-  expect lines(note, notations.ixml()) == ["\{ {note} }"]
+  expect note_lines(note, iso_ebnf()) == ["(* The cafe`s 0-9, U+00E9 or U+6570 *)"]
+  expect note_lines(note, notations.ixml()) == ["\{ {note} }"]
   for notation in [notations.w3c_ebnf(), notations.bison(), notations.bison_bytes()] {
-    expect lines(note, notation) == ["/* {note} */"]
+    expect note_lines(note, notation) == ["/* {note} */"]
   }
 }
 
-fn in_abnf(note: Str) -> Text { lines(note, abnf())[0].trim_prefix("; ") }
+fn in_abnf(note: Str) -> Text { note_lines(note, abnf())[0].trim_prefix("; ") }
 
 test in_abnf {
   "‘a’ ‚b‛ “c” „d\u{201f}"        => `'a' 'b' "c" "d"`
@@ -53,7 +50,7 @@ test in_abnf {
 }
 
 fn in_iso(note: Str) -> Text {
-  lines(note, iso_ebnf())[0].trim_prefix("(* ").trim_suffix(" *)")
+  note_lines(note, iso_ebnf())[0].trim_prefix("(* ").trim_suffix(" *)")
 }
 
 test in_iso {
@@ -66,22 +63,24 @@ test in_iso {
 }
 
 test "lines are filled after a note is changed" {
-  expect lines("10\u{a0}kB", abnf(), 6) == ["; 10", "; kB"]
-  expect lines("a 数 b", abnf(), 10) == ["; a U+6570", "; b"]
-  expect lines("Is it so?", iso_ebnf(), 15) == ["(* Is it so *)", "(* U+003F *)"]
+  expect note_lines("10\u{a0}kB", abnf(), 6) == ["; 10", "; kB"]
+  expect note_lines("a 数 b", abnf(), 10) == ["; a U+6570", "; b"]
+  expect note_lines("Is it so?", iso_ebnf(), 15) == ["(* Is it so *)", "(* U+003F *)"]
 }
 
 test "a preset can be changed to write notes as they're given" {
   note = "The café’s \" or 数?"
-  expect lines(note, Notation { ..abnf(), comment_text: :unicode }) == ["; {note}"]
-  expect lines(note, Notation { ..iso_ebnf(), comment_text: :unicode }) == ["(* {note} *)"]
+  expect note_lines(note, Notation { ..abnf(), comment_text: :unicode }) == ["; {note}"]
+  expect note_lines(note, Notation { ..iso_ebnf(), comment_text: :unicode }) == ["(* {note} *)"]
 }
 
 test "what a character is changed to can't end the comment" {
-  expect lines("a –– b", Notation { ..abnf(), comment: Brackets("-- ", " --") })
+  expect note_lines("a –– b", Notation { ..abnf(), comment: Brackets("-- ", " --") })
     == ["-- a - - b --"]
-  expect lines("a'", Notation { ..iso_ebnf(), comment: Brackets("` ", " `") }) == ["` a U+0027 `"]
-  expect lines("a'b", Notation { ..iso_ebnf(), comment: Brackets("( ", " `b") }) == ["( a` b `b"]
+  expect note_lines("a'", Notation { ..iso_ebnf(), comment: Brackets("` ", " `") })
+    == ["` a U+0027 `"]
+  expect note_lines("a'b", Notation { ..iso_ebnf(), comment: Brackets("( ", " `b") })
+    == ["( a` b `b"]
 }
 
 // The reader refuses any comment that its standard doesn't allow.
@@ -120,6 +119,6 @@ test "in ISO EBNF, a note is changed just if its lines wouldn't keep to the stan
     (note, width) = (drawn_note(edit rng, `'"?*)ab  `), rng.below(40))
     given = Grammar([Rule("a", literal("1"), note)]).render(lenient, width).text()
     is_allowed = (reading.read_rules(given, :standard(:iso)).size == 1) catch _ { false }
-    expect is_allowed == (lines(note, iso_ebnf(), width) == lines(note, lenient, width))
+    expect is_allowed == (note_lines(note, iso_ebnf(), width) == note_lines(note, lenient, width))
   }
 }

@@ -4,6 +4,7 @@ import grammars {
   literal, optional, repeat, rule, separated, sequence,
 }
 import grammars/notations { Brackets, Class, Code, LiteralStyle, Notation, bnf }
+import ./helpers/rendered { render_body }
 
 fn with_tokens(notation: Notation, take tokens: List<(Char, Text)>) -> Notation {
   Notation { ..notation, tokens: Map.of_pairs(tokens) }
@@ -11,10 +12,6 @@ fn with_tokens(notation: Notation, take tokens: List<(Char, Text)>) -> Notation 
 
 fn tabular() -> Notation {
   with_tokens(bnf(), [('\r', "CR"), ('\t', "TAB"), (',', "COMMA")])
-}
-
-fn render(body: Expr, notation: Notation) -> Rendering {
-  Grammar([Rule("a", body)]).render(notation)
 }
 
 fn row(text: Str) -> Grammar {
@@ -32,9 +29,9 @@ test "a token isn't used if a code or a class can write its terminal" {
   var coded = tabular(), classed = tabular()
   coded.literals.code = Code { before: "#" }
   classed.class = Class { brackets: Brackets("[", "]"), code: Code { before: "#" } }
-  expect render(literal("\t"), coded).text() == "<a> ::= #09\n"
-  expect render(literal("\t"), classed).text() == "<a> ::= [#09]\n"
-  expect render(literal("\t"), each(coded, classed)).tokens.is_empty()
+  expect render_body(literal("\t"), coded).text() == "<a> ::= #09\n"
+  expect render_body(literal("\t"), classed).text() == "<a> ::= [#09]\n"
+  expect render_body(literal("\t"), each(coded, classed)).tokens.is_empty()
 }
 
 test "a token's name is taken even if it isn't used, by rules and helpers alike" {
@@ -47,7 +44,7 @@ test "a token's name is taken even if it isn't used, by rules and helpers alike"
 
 test "a token's name isn't adapted, and may be one that the notation reserves" {
   name = each("yy.Zero-Byte", "error")
-  expect render(literal("\0"), with_tokens(notations.bison(), [('\0', name)])).text()
+  expect render_body(literal("\0"), with_tokens(notations.bison(), [('\0', name)])).text()
     == "a : {name} ;\n"
 }
 
@@ -67,28 +64,28 @@ test "each token is listed once, in order of value, wherever it's used" {
     tokens: tabular().tokens,
   })
 
-  expect render(body, notation).tokens
+  expect render_body(body, notation).tokens
     == [Token { name: "TAB", value: '\t' }, Token { name: "CR", value: '\r' }]
 }
 
 test "a token that a count leaves out isn't listed" {
-  expect render(repeat(literal("\t"), Count.exactly(0)), tabular()).tokens.is_empty()
-  expect render(separated(literal("x"), literal("\t"), Count.at_most(1)), tabular()).tokens
+  expect render_body(repeat(literal("\t"), Count.exactly(0)), tabular()).tokens.is_empty()
+  expect render_body(separated(literal("x"), literal("\t"), Count.at_most(1)), tabular()).tokens
     .is_empty()
 }
 
 test "tokens can stand for letters, which keep their case" {
   bare = Notation { ..bnf(), literals: LiteralStyle { quotes: [] } }
   notation = with_tokens(bare, [('x', "SMALL"), ('X', "BIG")])
-  expect render(literal("x"), notation).text() == "<a> ::= <SMALL>\n"
-  expect render(any_case("x"), notation).text() == "<a> ::= <BIG> | <SMALL>\n"
+  expect render_body(literal("x"), notation).text() == "<a> ::= <SMALL>\n"
+  expect render_body(any_case("x"), notation).text() == "<a> ::= <BIG> | <SMALL>\n"
 }
 
 test "a name that two terminals share stands for neither" {
   var notation = with_tokens(bnf(), [('\r', "EOL"), ('\t', "TAB"), ('\n', each("EOL", "e ol"))])
   notation.names.ignores_case = true
-  expect render(literal("\r"), notation) fails Unwritable { character: '\r', .. }
-  expect render(literal("\n"), notation) fails Unwritable { character: '\n', .. }
+  expect render_body(literal("\r"), notation) fails Unwritable { character: '\r', .. }
+  expect render_body(literal("\n"), notation) fails Unwritable { character: '\n', .. }
   expect Grammar([Rule("EOL", literal("\t"))]).render(notation).text() == "<EOL-2> ::= <TAB>\n"
 }
 
@@ -100,7 +97,7 @@ test "a class writes the rest of a range that ends in tokens, and spans those in
     [('\0', "NUL"), ('\u{1}', "SOH"), ('\t', "TAB"), ('\u{10ffff}', "LAST")],
   )
 
-  expect render(chars(CharSet.all()), notation).text()
+  expect render_body(chars(CharSet.all()), notation).text()
     == "<a> ::= [#02-#10FFFE] | <NUL> | <SOH> | <LAST>\n"
-  expect render(chars(CharSet.of("\0\u{1}")), notation).text() == "<a> ::= <NUL> | <SOH>\n"
+  expect render_body(chars(CharSet.of("\0\u{1}")), notation).text() == "<a> ::= <NUL> | <SOH>\n"
 }

@@ -4,10 +4,7 @@ import grammars {
   optional, repeat, rule, separated, sequence, zero_or_more,
 }
 import grammars/notations { Brackets, Form, Notation, bnf }
-
-fn lines(rules: [Rule], notation: Notation) -> List<Text> {
-  Grammar(rules).render(notation).text().lines().map(line => copy line)
-}
+import ./helpers/rendered { lines }
 
 fn signed_rules() -> List<Rule> {
   sign = choice([literal("+"), literal("-"), literal("")])
