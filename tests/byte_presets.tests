@@ -1,25 +1,19 @@
 // The presets over bytes, read back and compared with the UTF-8 that a Text has.
+import codec
 import grammars {
   CharSet, Count, Expr, Grammar, Origin, Purpose, Rendering, Rule, Token, Unwritable, any_case,
   chars, literal, repeat, rule, sequence,
 }
-import codec
-import grammars/notations { Code, Notation }
+import grammars/notations { Code }
 import ./characters
-import ./meaning
+import ./helpers/dialects { notation_of }
 import ./helpers/model { World }
 import ./helpers/reading { Lexer, Standard }
+import ./helpers/rendered { render_body }
+import ./meaning
 
 // The standards that have a preset over bytes.
 pub const both: List<Standard> = [:bison, :abnf]
-
-pub fn preset(standard: Standard) -> Notation {
-  match standard {
-    :bison => notations.bison_bytes()
-    :abnf => notations.abnf_bytes()
-    else => Notation { ..meaning.preset(standard), terminals: :utf8_bytes }
-  }
-}
 
 pub fn read_back(rendering: Rendering, standard: Standard) -> List<Rule> {
   lexer = Lexer { has_bytes: true, tokens: rendering.tokens }
@@ -27,7 +21,7 @@ pub fn read_back(rendering: Rendering, standard: Standard) -> List<Rule> {
 }
 
 fn render(body: Expr, standard: Standard) -> Rendering {
-  Grammar([Rule("a", body)]).render(preset(standard))
+  render_body(body, notation_of(:standard(standard), :utf8_bytes))
 }
 
 // Each string of bytes that a finite rule matches, once for each way that it does.

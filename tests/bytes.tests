@@ -4,22 +4,23 @@ import grammars {
   repeat, rule, sequence,
 }
 import grammars/notations { Brackets, Class, Code, LiteralStyle, Notation, Quote }
+import ./helpers/dialects { notation_of }
+import ./helpers/reading { Extras }
 import ./helpers/rendered { body_lines }
 
-fn over_bytes(notation: Notation) -> Notation { Notation { ..notation, terminals: :utf8_bytes } }
-
 test "a set is written by ranges of bytes, and never by a negated class" {
-  expect body_lines(chars(CharSet.of("a").complement()), over_bytes(notations.w3c_ebnf())) == [
-    "a ::= [#x00-#x60#x62-#x7F]",
-    "    | [#xC2-#xDF] [#x80-#xBF]",
-    "    | #xE0 [#xA0-#xBF] [#x80-#xBF]",
-    "    | [#xE1-#xEC] [#x80-#xBF] [#x80-#xBF]",
-    "    | #xED [#x80-#x9F] [#x80-#xBF]",
-    "    | [#xEE-#xEF] [#x80-#xBF] [#x80-#xBF]",
-    "    | #xF0 [#x90-#xBF] [#x80-#xBF] [#x80-#xBF]",
-    "    | [#xF1-#xF3] [#x80-#xBF] [#x80-#xBF] [#x80-#xBF]",
-    "    | #xF4 [#x80-#x8F] [#x80-#xBF] [#x80-#xBF]",
-  ]
+  expect body_lines(chars(CharSet.of("a").complement()), notation_of(:standard(:w3c), :utf8_bytes))
+    == [
+      "a ::= [#x00-#x60#x62-#x7F]",
+      "    | [#xC2-#xDF] [#x80-#xBF]",
+      "    | #xE0 [#xA0-#xBF] [#x80-#xBF]",
+      "    | [#xE1-#xEC] [#x80-#xBF] [#x80-#xBF]",
+      "    | #xED [#x80-#x9F] [#x80-#xBF]",
+      "    | [#xEE-#xEF] [#x80-#xBF] [#x80-#xBF]",
+      "    | #xF0 [#x90-#xBF] [#x80-#xBF] [#x80-#xBF]",
+      "    | [#xF1-#xF3] [#x80-#xBF] [#x80-#xBF] [#x80-#xBF]",
+      "    | #xF4 [#x80-#x8F] [#x80-#xBF] [#x80-#xBF]",
+    ]
 }
 
 test "quotes are only used for ASCII, whatever they could hold" {
@@ -39,14 +40,14 @@ test "quotes are only used for ASCII, whatever they could hold" {
 
   expect body_lines(literal("né"), notation) == ["a ::= 'n' #C3 #A9"]
   expect body_lines(chars(CharSet.of("xyéê")), notation) == ["a ::= ['x'-'y'] | #C3 [#A9-#AA]"]
-  expect body_lines(literal("né"), over_bytes(notations.bnf())) fails Unwritable {
+  expect body_lines(literal("né"), notation_of(:bnf(Extras {}), :utf8_bytes)) fails Unwritable {
     character: 'é',
     ..,
   }
 }
 
 test "a count is of whole characters" {
-  abnf = over_bytes(notations.abnf())
+  abnf = notations.abnf_bytes()
   expect body_lines(repeat(literal("é"), Count.exactly(2)), abnf) == ["a = 2%xC3.A9"]
   expect body_lines(repeat(chars(CharSet.of("éê")), Count.exactly(2)), abnf)
     == ["a      = 2a-char", "a-char = %xC3 %xA9-AA  ; for a"]
@@ -54,7 +55,7 @@ test "a count is of whole characters" {
 
 test "a helper for a part of a character is for bytes, and isn't the set with the same numbers" {
   body = sequence([chars(CharSet.of("02éë")), chars(CharSet.of("\u{a9}\u{ab}"))])
-  rendering = Grammar([Rule("a", body)]).render(over_bytes(notations.abnf()))
+  rendering = Grammar([Rule("a", body)]).render(notations.abnf_bytes())
   expect rendering.text().lines() == [
     `a        = a-char a-char-3`,
     `a-char   = a-char-2 / %xC3 a-byte  ; for a`,
@@ -106,7 +107,7 @@ test "a token stands for a byte" {
 }
 
 fn with_escape(byte: Char, escape: Str) -> Notation {
-  var notation = over_bytes(notations.w3c_ebnf())
+  var notation = notation_of(:standard(:w3c), :utf8_bytes)
   escapes = Map.of_pairs([(byte, copy escape)])
   notation.literals.quotes = [Quote { open: `"`, close: `"`, escapes }]
   notation

@@ -1,8 +1,8 @@
 // A character is either written so that it reads back, or refused because the notation lacks it.
 import grammars { CharSet, Count, Expr, Grammar, Rule, Unwritable }
-import grammars/notations { Notation }
+import ./helpers/dialects { notation_of, preset_dialects }
+import ./helpers/reading { Dialect, Standard }
 import ./meaning
-import ./helpers/reading { Dialect, Extras, Standard }
 
 // The characters on both sides of each place where some notation treats them differently.
 fn edges() -> List<Char> {
@@ -40,16 +40,8 @@ fn expect_written_or_refused(body: Expr, members: [Char], dialect: Dialect) {
   expect meaning.members(read_back[0].body) == CharSet.of(Text.from_chars(members))
 }
 
-fn notation_of(dialect: Dialect) -> Notation {
-  if dialect is :standard(standard) { meaning.preset(standard) } else { notations.bnf() }
-}
-
-fn dialects() -> List<Dialect> {
-  [Dialect.bnf(Extras {})] + Standard.all.map(standard => Dialect.standard(standard))
-}
-
 test "a literal is refused just if the notation lacks its character" {
-  dialect = each(dialects())
+  dialect = each(preset_dialects())
   for c in edges() {
     expect_written_or_refused(:literal("{c}"), [c], dialect)
     expect_written_or_refused(:any_case("{c}"), [c.upper_ascii(), c.lower_ascii()], dialect)
@@ -57,7 +49,7 @@ test "a literal is refused just if the notation lacks its character" {
 }
 
 test "a set is refused just if the notation lacks one of its members" {
-  dialect = each(dialects())
+  dialect = each(preset_dialects())
   chars = edges()
   for at, c in chars {
     expect_written_or_refused(:chars(CharSet.of("{c}")), [c], dialect)
@@ -72,13 +64,13 @@ test "each character can be the only one that a set leaves out" {
   standard = each(Standard.abnf, :abnf_7405, :iso, :w3c, :ixml)
   for c in edges() {
     set = CharSet.of("{c}").complement()
-    text = Grammar([Rule("a", :chars(set))]).render(meaning.preset(standard)).text()
+    text = Grammar([Rule("a", :chars(set))]).render(notation_of(:standard(standard))).text()
     expect meaning.members(reading.read_rules(text, :standard(standard))[0].body) == set
   }
 }
 
 test "a set of many ranges reads back" (members: List<Char>) {
-  for dialect in dialects() {
+  for dialect in preset_dialects() {
     writable = (members + ['0']).filter(c => not is_unwritable(c, dialect)).sorted()
     expect_written_or_refused(:chars(CharSet.of(Text.from_chars(writable))), writable, dialect)
   }
@@ -101,7 +93,7 @@ pub fn positions(expr: Expr, rules: [Rule]) -> List<CharSet> {
 }
 
 fn expect_same_literal(chars: [Char], width: Int) {
-  for dialect in dialects() {
+  for dialect in preset_dialects() {
     writable = Text.from_chars(chars.filter(c => not is_unwritable(c, dialect)))
     for body in [Expr.literal(writable), :any_case(writable)] {
       text = Grammar([Rule("a", body)]).render(notation_of(dialect), width).text()

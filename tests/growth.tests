@@ -5,8 +5,8 @@ import grammars {
 }
 import sim
 import grammars/notations { Notation }
-import ./meaning
-import ./helpers/reading { Extras, Standard }
+import ./helpers/dialects { notation_of, preset_dialects }
+import ./helpers/reading { Extras }
 
 fn bytes_to_render(depth: Int, notation: Notation, level: fn(take Expr) -> Expr) -> Int {
   var body = literal("x")
@@ -63,8 +63,7 @@ fn expect_steady_in_each_place(first: Place, notation: Notation) {
 
 test "in the standard notations, any nesting takes work in step with its depth" {
   first = each(places())
-  expect_steady_in_each_place(first, notations.bnf())
-  for standard in Standard.all { expect_steady_in_each_place(first, meaning.preset(standard)) }
+  for dialect in preset_dialects() { expect_steady_in_each_place(first, notation_of(dialect)) }
 }
 
 test "with any mix of features, nesting takes work in step with its depth" (
@@ -72,5 +71,5 @@ test "with any mix of features, nesting takes work in step with its depth" (
   at: u8,
 ) {
   all = places()
-  expect_steady_in_each_place(all[at % all.size], meaning.made_up(extras))
+  expect_steady_in_each_place(all[at % all.size], notation_of(:bnf(extras)))
 }

@@ -1,5 +1,5 @@
 // How rules are laid out in lines.
-import grammars { CharSet, Grammar, Rule, chars, choice, literal, optional, rule, sequence }
+import grammars { CharSet, Rule, chars, choice, literal, optional, rule, sequence }
 import grammars/notations { Brackets, NameStyle, Notation, bnf }
 import ./helpers/rendered { lines }
 

@@ -1,12 +1,11 @@
 // Every rendering has to describe the same strings as the grammar that it came from.
 import grammars { CharSet, Count, Expr, Grammar, Rendering, Rule, Unwritable }
 import random
-import grammars/notations {
-  Brackets, Class, Code, Form, ListForm, LiteralStyle, Notation, Quote, Side,
-}
+import grammars/notations { Notation, Side }
+import ./helpers/dialects { notation_of, preset_dialects, with_all_byte_tokens }
 import ./helpers/model { World }
 import ./helpers/reading { Definition, Dialect, Extras, Lexer, Standard }
-import ./helpers/rendered { note_text }
+import ./helpers/rendered { note_text, render_body }
 
 // Characters that some notation gives a meaning to.
 const printable = "\"'\\ -]^#x0F,"
@@ -100,6 +99,10 @@ fn expect_same_strings(
   expect_true_traces(rendering, reading.read_definitions(rendering.text(), dialect, lexer))
 }
 
+fn expect_same_in_preset(rules: [Rule], world: World, standard: Standard, width: Int = 50) {
+  expect_same_strings(rules, world, notation_of(:standard(standard)), :standard(standard), width)
+}
+
 // Follows each of the author's rules through the text, to see which helpers it really needs.
 fn expect_true_traces(rendering: Rendering, read_back: [Definition]) {
   var users = Map<Int, List<Text>>(), bodies = List<Expr>(), latest = ""
@@ -148,52 +151,6 @@ fn expect_same_for_drawn_rules(seed: u64, chars: Str, notation: Notation, dialec
   expect_same_strings(rules, World { alphabet: dice.alphabet, max_size: 4 }, notation, dialect)
 }
 
-// Describes the notation that the reader knows by these extras.
-pub fn made_up(extras: Extras) -> Notation {
-  var notation = notations.bnf()
-  if extras.has_groups { notation.group = Brackets("(", ")") }
-  if extras.has_codes { notation.literals.code = Code { before: "#x" } }
-  if extras.has_optional { notation.optional = :suffix("?") }
-  if extras.has_star { notation.zero_or_more = :around(Brackets("\{ ", " }")) }
-  if extras.has_plus { notation.one_or_more = :suffix("+") }
-  if extras.has_nonempty_lists { notation.list_of_one_or_more = ListForm { between: " % " } }
-  if extras.has_lists {
-    notation.list_of_zero_or_more = ListForm {
-      before: "list(",
-      between: ", ",
-      after: ")",
-      is_separator_first: true,
-    }
-  }
-
-  if extras.has_any_case {
-    notation.literals.quotes.push(Quote { open: `i"`, close: `"`, ignores_case: true })
-  }
-
-  if extras.class != :lacking {
-    notation.class = Class {
-      brackets: Brackets("[", "]"),
-      negated: if extras.class == :negatable { Brackets("[^", "]") } else { none },
-      separator: if extras.class == :one_range { none } else { "" },
-      quote: Quote {
-        open: "",
-        close: "",
-        holds: CharSet.range('!', '~').without(CharSet.of("[]^-#")),
-      },
-      code: Code { before: "#x", min_digits: 1 },
-    }
-  }
-
-  notation.counted = made_up_count(_, extras)
-  notation
-}
-
-fn made_up_count(count: Count, extras: Extras) -> Form? {
-  max = count.max else return if extras.has_open_counts { :suffix(">={count.min}") } else { none }
-  if extras.has_exact_counts and count.min == max { return :suffix("={max}") }
-  if extras.has_count_ranges { :prefix("!{count.min}-{max}") } else { none }
-}
-
 test "a notation with any mix of features keeps the meaning" (
   seed: u64,
   extras: Extras,
@@ -208,24 +165,18 @@ test "a notation with any mix of features keeps the meaning" (
   expect_same_for_drawn_rules(
     seed,
     chars,
-    Notation { ..made_up(extras), recursion: side },
+    Notation { ..notation_of(:bnf(extras)), recursion: side },
     :bnf(extras),
   )
 }
 
-// Gives a token to each terminal up to FF. Some have names that drawn rules and helpers want.
-fn with_tokens(notation: Notation) -> Notation {
-  var tokens = Map<Char, Text>()
-  for code in 0..=0xff { tokens[Char(u8(code))] = "T{code}" }
-  for (c, name) in [('\0', "a"), ('\t', "nothing"), ('\n', "a-char"), (',', "ab")] {
-    tokens[c] = name
-  }
-
-  Notation { ..notation, tokens }
-}
-
 test "a notation with tokens keeps the meaning" (seed: u64, extras: Extras) {
-  expect_same_for_drawn_rules(seed, "\0\t\n,é\u{80}", with_tokens(made_up(extras)), :bnf(extras))
+  expect_same_for_drawn_rules(
+    seed,
+    "\0\t\n,é\u{80}",
+    with_all_byte_tokens(notation_of(:bnf(extras))),
+    :bnf(extras),
+  )
 }
 
 // The strings have a lead byte and a continuation byte, which may or may not make a character.
@@ -248,7 +199,7 @@ test "the presets over bytes match just the UTF-8 of each rule's strings" (seed:
 
 test "the other standards can be over bytes too" (seed: u64) {
   standard = [Standard.abnf_7405, :iso, :w3c, :ixml][Int(seed % 4)]
-  notation = Notation { ..preset(standard), terminals: :utf8_bytes }
+  notation = notation_of(:standard(standard), :utf8_bytes)
   expect_utf8_for_drawn_rules(seed, notation, :standard(standard))
 }
 
@@ -257,25 +208,19 @@ test "a byte notation with any mix of features matches just the UTF-8" (
   extras: Extras,
   side: Side,
 ) {
-  notation = Notation { ..with_tokens(made_up(extras)), terminals: :utf8_bytes, recursion: side }
-  expect_utf8_for_drawn_rules(seed, notation, :bnf(extras))
-}
-
-pub fn preset(standard: Standard) -> Notation {
-  match standard {
-    :abnf => notations.abnf()
-    :abnf_7405 => notations.abnf_7405()
-    :iso => notations.iso_ebnf()
-    :w3c => notations.w3c_ebnf()
-    :ixml => notations.ixml()
-    :bison => notations.bison()
+  notation = Notation {
+    ..with_all_byte_tokens(notation_of(:bnf(extras))),
+    terminals: :utf8_bytes,
+    recursion: side,
   }
+
+  expect_utf8_for_drawn_rules(seed, notation, :bnf(extras))
 }
 
 fn expect_same_in_each_standard(seed: u64) {
   for standard in Standard.all {
     chars = printable + if standard == :bison { "\n\t\u{1}" } else { "\n\té" }
-    expect_same_for_drawn_rules(seed, chars, preset(standard), :standard(standard))
+    expect_same_for_drawn_rules(seed, chars, notation_of(:standard(standard)), :standard(standard))
   }
 }
 
@@ -318,7 +263,7 @@ test "a note keeps the meaning, and only adds lines above its own rule" (seed: u
   width = dice.rng.below(40)
   world = World { alphabet: dice.alphabet, max_size: 3 }
   for standard in Standard.all {
-    notation = preset(standard)
+    notation = notation_of(:standard(standard))
     expect_same_strings(rules, world, notation, :standard(standard), width)
 
     var expected = Grammar(plain).render(notation, width)
@@ -342,7 +287,7 @@ test "no rule takes a name that the notation has for its own use, in any case" {
   for word in reading.abnf_core_rules + ["error"] {
     for name in ["{word}!", word, word.upper_ascii(), word[..1].upper_ascii() + word[1..]] {
       rules = [Rule("a", :sequence([:rule(name), :rule(name)])), Rule(name, :literal("0"))]
-      expect_same_strings(rules, world, preset(standard), :standard(standard))
+      expect_same_in_preset(rules, world, standard)
     }
   }
 }
@@ -360,13 +305,7 @@ test "any names can be read in each standard notation, at any width" (
   })
 
   for standard in Standard.all {
-    expect_same_strings(
-      rules,
-      World { alphabet: ['0', '1'], max_size: 12 },
-      preset(standard),
-      :standard(standard),
-      width,
-    )
+    expect_same_in_preset(rules, World { alphabet: ['0', '1'], max_size: 12 }, standard, width)
   }
 }
 
@@ -390,11 +329,11 @@ pub fn members(expr: Expr) -> CharSet {
 fn expect_same_members(set: CharSet, standard: Standard) {
   grammar = Grammar([Rule("a", :chars(set))])
   if standard == :bison and not set.without(CharSet.range('\u{1}', '\u{7f}')).is_empty() {
-    expect grammar.render(preset(standard)) fails Unwritable { .. }
+    expect grammar.render(notation_of(:standard(standard))) fails Unwritable { .. }
     return
   }
 
-  text = grammar.render(preset(standard)).text()
+  text = grammar.render(notation_of(:standard(standard))).text()
   expect members(reading.read_rules(text, :standard(standard))[0].body) == set
 }
 
@@ -425,12 +364,7 @@ test "each ASCII character can be in a literal, which keeps its case" {
     text = "{c}n{c}"
     rules = [Rule("exact", :literal(text)), Rule("either", :any_case(text))]
     alphabet = Set.of([c.lower_ascii(), c.upper_ascii(), 'n', 'N']).keys()
-    expect_same_strings(
-      rules,
-      World { alphabet, max_size: 4 },
-      preset(standard),
-      :standard(standard),
-    )
+    expect_same_in_preset(rules, World { alphabet, max_size: 4 }, standard)
   }
 }
 
@@ -439,7 +373,12 @@ type Few = Int where 0 <= it <= 40
 test "a count allows the same numbers of repeats" (min: Few, more: Few?, extras: Extras) {
   count = Count { min, max: more.map(extra => min + extra) }
   rules = [Rule("a", :repeat(:literal("x"), count))]
-  expect_same_strings(rules, World { alphabet: ['x'], max_size: 85 }, made_up(extras), :bnf(extras))
+  expect_same_strings(
+    rules,
+    World { alphabet: ['x'], max_size: 85 },
+    notation_of(:bnf(extras)),
+    :bnf(extras),
+  )
 }
 
 type Couple = Int where 0 <= it <= 3
@@ -452,7 +391,7 @@ test "a list has the same numbers of items" (
 ) {
   count = Count { min, max: more.map(extra => min + extra) }
   rules = [Rule("a", :separated(:choice([:literal("x"), :literal("y")]), :literal(","), count))]
-  notation = Notation { ..made_up(extras), recursion: side }
+  notation = Notation { ..notation_of(:bnf(extras)), recursion: side }
   expect_same_strings(
     rules,
     World { alphabet: ['x', 'y', ','], max_size: 13 },
@@ -466,7 +405,7 @@ test "each standard notation allows the same numbers of repeats" {
   world = World { alphabet: ['0'], max_size: 26 }
   for count in counts_up_to(12) {
     rules = [Rule("a", :repeat(:literal("0"), count))]
-    expect_same_strings(rules, world, preset(standard), :standard(standard))
+    expect_same_in_preset(rules, world, standard)
   }
 }
 
@@ -475,7 +414,7 @@ test "each standard notation allows the same numbers of items in a list" {
   world = World { alphabet: ['0', ','], max_size: 27 }
   for count in counts_up_to(12) {
     rules = [Rule("a", :separated(:literal("0"), :literal(","), count))]
-    expect_same_strings(rules, world, preset(standard), :standard(standard))
+    expect_same_in_preset(rules, world, standard)
   }
 }
 
@@ -529,8 +468,8 @@ fn rule_span(name: Str, rules: Map<Text, Expr>, edit known: Map<Text, Count>) ->
   span(body, rules, edit known)
 }
 
-fn expect_exact_in_few_rules(count: Count, notation: Notation, dialect: Dialect) {
-  text = Grammar([Rule("a", :repeat(:literal("0"), count))]).render(notation).text()
+fn expect_exact_in_few_rules(count: Count, dialect: Dialect) {
+  text = render_body(:repeat(:literal("0"), count), notation_of(dialect)).text()
   read_back = reading.read_rules(text, dialect)
   expect read_back.size < 250
 
@@ -549,15 +488,10 @@ test "a huge count takes few helpers, and is exact" {
     Count.at_least(Int.max_value()),
   )
 
-  expect_exact_in_few_rules(count, notations.bnf(), :bnf(Extras {}))
-  for standard in Standard.all {
-    expect_exact_in_few_rules(count, preset(standard), :standard(standard))
-  }
+  for dialect in preset_dialects() { expect_exact_in_few_rules(count, dialect) }
 }
 
 test "a count of any size is exact in each standard notation" (min: u32, more: u32?) {
   count = Count { min, max: more.map(extra => Int(min) + extra) }
-  for standard in Standard.all {
-    expect_exact_in_few_rules(count, preset(standard), :standard(standard))
-  }
+  for standard in Standard.all { expect_exact_in_few_rules(count, :standard(standard)) }
 }

@@ -1,9 +1,9 @@
 // What one grammar looks like in each well-known notation.
 import grammars {
-  CharSet, Count, Grammar, Rule, any_case, chars, choice, literal, one_or_more, optional, repeat,
-  rule, separated, sequence,
+  CharSet, Count, Rule, any_case, chars, choice, literal, one_or_more, optional, repeat, rule,
+  separated, sequence,
 }
-import grammars/notations { Notation }
+import grammars/notations
 import ./helpers/rendered { lines }
 
 fn row_rules() -> List<Rule> {

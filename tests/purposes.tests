@@ -4,9 +4,10 @@ import grammars {
   separated, sequence,
 }
 import grammars/notations { Notation, Side }
-import ./meaning
+import ./helpers/dialects { notation_of, preset_dialects }
 import ./helpers/model { World }
-import ./helpers/reading { Dialect, Extras, Standard }
+import ./helpers/reading { Dialect, Extras }
+import ./meaning
 
 // What a helper for this purpose may describe, in a repeat of 0s or a list of them with commas.
 fn meanings(purpose: Purpose, is_list: Bool) -> List<Expr> {
@@ -42,9 +43,8 @@ fn expect_true_purposes(count: Count, is_list: Bool, notation: Notation, dialect
 test "in the standard notations, a helper has the count that its purpose gives" {
   is_list = each(false, true)
   for count in meaning.counts_up_to(11) {
-    expect_true_purposes(count, is_list, notations.bnf(), :bnf(Extras {}))
-    for standard in Standard.all {
-      expect_true_purposes(count, is_list, meaning.preset(standard), :standard(standard))
+    for dialect in preset_dialects() {
+      expect_true_purposes(count, is_list, notation_of(dialect), dialect)
     }
   }
 }
@@ -60,7 +60,7 @@ test "with any mix of operators, a helper has the count that its purpose gives" 
 ) {
   extras = Extras { ..operators, has_groups: true }
   count = Count { min, max: more.map(extra => min + extra) }
-  notation = Notation { ..meaning.made_up(extras), recursion: side }
+  notation = Notation { ..notation_of(:bnf(extras)), recursion: side }
   expect_true_purposes(count, is_list, notation, :bnf(extras))
 }
 

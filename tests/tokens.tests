@@ -1,7 +1,7 @@
 // A notation can name the terminals that it has no other way to write.
 import grammars {
-  CharSet, Count, Expr, Grammar, Rendering, Rule, Token, Unwritable, any_case, chars, choice,
-  literal, optional, repeat, rule, separated, sequence,
+  CharSet, Count, Grammar, Rule, Token, Unwritable, any_case, chars, choice, literal, optional,
+  repeat, rule, separated, sequence,
 }
 import grammars/notations { Brackets, Class, Code, LiteralStyle, Notation, bnf }
 import ./helpers/rendered { render_body }
