@@ -5,20 +5,15 @@ import grammars {
   chars, literal, repeat, rule, sequence,
 }
 import grammars/notations { Code }
-import ./characters
 import ./helpers/dialects { notation_of }
+import ./helpers/inputs { Stretch }
+import ./helpers/matching { as_char_set, positions }
 import ./helpers/model { World }
-import ./helpers/reading { Lexer, Standard }
-import ./helpers/rendered { render_body }
-import ./meaning
+import ./helpers/reading { Standard }
+import ./helpers/rendered { read_back_bytes, render_body }
 
 // The standards that have a preset over bytes.
-pub const both: List<Standard> = [:bison, :abnf]
-
-pub fn read_back(rendering: Rendering, standard: Standard) -> List<Rule> {
-  lexer = Lexer { has_bytes: true, tokens: rendering.tokens }
-  reading.read_rules(rendering.text(), :standard(standard), lexer)
-}
+const both: List<Standard> = [:bison, :abnf]
 
 fn render(body: Expr, standard: Standard) -> Rendering {
   render_body(body, notation_of(:standard(standard), :utf8_bytes))
@@ -40,11 +35,11 @@ fn parses(expr: Expr, rules: [Rule]) -> List<List<u8>> {
 
       found
     }
-    else => members(meaning.members(expr)).map(c => copy [u8(Int(c))][..])
+    else => chars_in(as_char_set(expr)).map(c => copy [u8(Int(c))][..])
   }
 }
 
-fn members(set: CharSet) -> List<Char> {
+fn chars_in(set: CharSet) -> List<Char> {
   var found = List<Char>()
   for range in set.ranges {
     for code in u32(Int(range.first))..=u32(Int(range.last)) {
@@ -56,7 +51,7 @@ fn members(set: CharSet) -> List<Char> {
 }
 
 fn all_matches(body: Expr, standard: Standard) -> List<List<u8>> {
-  rules = read_back(render(body, standard), standard)
+  rules = read_back_bytes(render(body, standard), standard)
   parses(rules[0].body, rules).sorted()
 }
 
@@ -66,7 +61,7 @@ fn matches(body: Expr, standard: Standard, hex: Str) -> Bool {
   text = bytes(hex)
   alphabet = Set.of(text).keys()
   world = World { alphabet: alphabet.map(byte => Char(byte)), max_size: text.size }
-  found = world.strings_by_rule(read_back(render(body, standard), standard))["a"]
+  found = world.strings_by_rule(read_back_bytes(render(body, standard), standard))["a"]
   found.has(text.map(byte => u8(alphabet.find(byte) else panic("it's from the text"))))
 }
 
@@ -86,7 +81,7 @@ test "a literal is written as its bytes, and the notations of characters are as 
 test "the set of all characters matches each one's UTF-8 in one way, and nothing else" {
   found = all_matches(chars(CharSet.all()), each(both))
   expect found.size == 1_112_064
-  expect found == members(CharSet.all()).map(c => copy "{c}".bytes)
+  expect found == chars_in(CharSet.all()).map(c => copy "{c}".bytes)
 
   for hex in [
     "00", "7F", "C2 80", "DF BF", "E0 A0 80", "ED 9F BF", "EE 80 80", "EF BF BF", "F0 90 80 80",
@@ -116,32 +111,15 @@ fn expect_true_purpose(purpose: Purpose, strings: [List<u8>]) {
   }
 }
 
-// It's a little before a multiple of 64, 4,096 or 262,144, and may run well past it.
-pub data Stretch { power: Power, multiple: u8, before: u8, length: u16 }
-
-pub type Power = Int where 1 <= it <= 3
-
-fn Stretch.set(self) -> CharSet {
-  first = (Int(@multiple) * 64.pow(@power) - @before).floor_mod(0x110000)
-  ends = [first, min(first + @length % 5000, 0x10ffff)].map(n => Char.of(u32(n)) else '\u{e000}')
-  CharSet.range(ends[0], ends[1])
-}
-
-pub fn Stretch.union(self, others: [Stretch]) -> CharSet {
-  var set = @set()
-  for other in others.first_items(4) { set = set.union(other.set()) }
-  set
-}
-
 test "any set matches each member's UTF-8 in one way, with helpers that are true to their purposes" (
   first: Stretch,
   others: [Stretch],
 ) {
   set = first.union(others)
-  wanted = members(set).map(c => copy "{c}".bytes)
+  wanted = chars_in(set).map(c => copy "{c}".bytes)
   for standard in both + [:w3c] {
     rendering = render(chars(set), standard)
-    rules = read_back(rendering, standard)
+    rules = read_back_bytes(rendering, standard)
     expect parses(rules[0].body, rules).sorted() == wanted
     for at, written in rendering.rules {
       if written.origin is :helper(purpose, _) {
@@ -154,8 +132,8 @@ test "any set matches each member's UTF-8 in one way, with helpers that are true
 test "a literal of any length is its UTF-8" (text: Text) {
   exact = text.bytes.map(byte => CharSet.of("{Char(byte)}"))
   for standard in both {
-    rules = read_back(render(literal(text), standard), standard)
-    expect characters.positions(rules[0].body, rules) == exact
+    rules = read_back_bytes(render(literal(text), standard), standard)
+    expect positions(rules[0].body, rules) == exact
   }
 }
 
@@ -181,7 +159,7 @@ test "two sets share the helper for continuation bytes" {
     Rule("b", all_but(",")),
   ]).render(notations.bison_bytes())
 
-  rules = read_back(rendering, :bison)
+  rules = read_back_bytes(rendering, :bison)
   tails = List.filled_by(64, at => copy [u8(0x80 + at)][..])
   var origins = List<Origin>()
   for at, written in rendering.rules {

@@ -1,8 +1,8 @@
 // A character is either written so that it reads back, or refused because the notation lacks it.
-import grammars { CharSet, Count, Expr, Grammar, Rule, Unwritable }
+import grammars { CharSet, Expr, Grammar, Rule, Unwritable }
 import ./helpers/dialects { notation_of, preset_dialects }
+import ./helpers/matching { as_char_set, positions }
 import ./helpers/reading { Dialect, Standard }
-import ./meaning
 
 // The characters on both sides of each place where some notation treats them differently.
 fn edges() -> List<Char> {
@@ -37,7 +37,7 @@ fn expect_written_or_refused(body: Expr, members: [Char], dialect: Dialect) {
   }
 
   read_back = reading.read_rules(grammar.render(notation).text(), dialect)
-  expect meaning.members(read_back[0].body) == CharSet.of(Text.from_chars(members))
+  expect as_char_set(read_back[0].body) == CharSet.of(Text.from_chars(members))
 }
 
 test "a literal is refused just if the notation lacks its character" {
@@ -65,7 +65,7 @@ test "each character can be the only one that a set leaves out" {
   for c in edges() {
     set = CharSet.of("{c}").complement()
     text = Grammar([Rule("a", :chars(set))]).render(notation_of(:standard(standard))).text()
-    expect meaning.members(reading.read_rules(text, :standard(standard))[0].body) == set
+    expect as_char_set(reading.read_rules(text, :standard(standard))[0].body) == set
   }
 }
 
@@ -73,22 +73,6 @@ test "a set of many ranges reads back" (members: List<Char>) {
   for dialect in preset_dialects() {
     writable = (members + ['0']).filter(c => not is_unwritable(c, dialect)).sorted()
     expect_written_or_refused(:chars(CharSet.of(Text.from_chars(writable))), writable, dialect)
-  }
-}
-
-// What each character may be in turn, for a rule whose strings are all of one length.
-pub fn positions(expr: Expr, rules: [Rule]) -> List<CharSet> {
-  match expr {
-    :literal(text) => text.char_list().map(c => CharSet.of("{c}"))
-    :any_case(text) => text.char_list().map(c => CharSet.of("{c.lower_ascii()}{c.upper_ascii()}"))
-    :rule(name) => positions(
-      (rules.first_where(rule => rule.name == name) else panic("it's defined")).body,
-      rules,
-    )
-    :sequence(parts) => parts.flat_map(part => positions(part, rules))
-    :choice([only]) => positions(only, rules)
-    :repeat(item, count) if count == Count.exactly(1) => positions(item, rules)
-    else => [meaning.members(expr)]
   }
 }
 

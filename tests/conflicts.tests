@@ -4,8 +4,8 @@ import grammars {
   CharSet, Count, Expr, Grammar, Rule, chars, choice, literal, optional, repeat, sequence,
 }
 import grammars/notations
-import ./byte_presets { Stretch }
-import ./meaning
+import ./helpers/inputs { Stretch, counts_up_to }
+import ./helpers/rendered { read_back_bytes }
 
 type Symbol = terminal(Text) | rule(Text) | end
 
@@ -116,7 +116,7 @@ fn Parser.has_conflict(self) -> Bool {
 
 fn has_conflict(body: Expr) -> Bool {
   rendering = Grammar([Rule("a", body)]).render(notations.bison_bytes())
-  Parser(byte_presets.read_back(rendering, :bison)).has_conflict()
+  Parser(read_back_bytes(rendering, :bison)).has_conflict()
 }
 
 test "the check finds both kinds of conflict" {
@@ -134,7 +134,7 @@ test "two characters that share a first byte can conflict, as the README warns" 
 
 test "anything but a quote has no conflict, however often it's repeated" {
   set = chars(CharSet.of(`"`).complement())
-  for count in meaning.counts_up_to(3) + [Count.between(9, 20), Count.at_least(100)] {
+  for count in counts_up_to(3) + [Count.between(9, 20), Count.at_least(100)] {
     expect not has_conflict(repeat(set, count))
   }
 }

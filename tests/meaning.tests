@@ -1,149 +1,14 @@
 // Every rendering has to describe the same strings as the grammar that it came from.
-import grammars { CharSet, Count, Expr, Grammar, Rendering, Rule, Unwritable }
+import grammars { CharSet, Count, Expr, Grammar, Rule, Unwritable }
 import random
 import grammars/notations { Notation, Side }
+import ./helpers/comparing { expect_same_in_preset, expect_same_strings }
 import ./helpers/dialects { notation_of, preset_dialects, with_all_byte_tokens }
+import ./helpers/inputs { Dice, awkward_names, counts_up_to, printable }
+import ./helpers/matching { as_char_set }
 import ./helpers/model { World }
-import ./helpers/reading { Definition, Dialect, Extras, Lexer, Standard }
+import ./helpers/reading { Dialect, Extras, Standard }
 import ./helpers/rendered { note_text, render_body }
-
-// Characters that some notation gives a meaning to.
-const printable = "\"'\\ -]^#x0F,"
-
-// Names that clash with each other, with a notation's own or with likely helpers.
-const awkward_names: List<Text> = [
-  "a", "A", "a b", "ab", "a-b", "a_b", "a star", "a-group", "a_char", "a opt", "nothing", "digit",
-  "error", "", "1", "a 2", "é",
-]
-
-// Draws grammars whose literals are from one small alphabet.
-type Dice { rng: random.Rng, alphabet: List<Char>, names: List<Text>, can_negate: Bool }
-
-fn Dice.new(seed: u64, chars: Str, can_negate: Bool) -> Dice {
-  var rng = random.new(seed), names = copy awkward_names, others = chars.char_list()
-  rng.shuffle(edit names)
-  rng.shuffle(edit others)
-  names.truncate(1 + rng.below(4))
-  Dice { rng, alphabet: ['a', 'A', others[0], others[1]], names, can_negate }
-}
-
-fn Dice.rules(edit self) -> List<Rule> { (copy @names).map(name => Rule(name, @expr(3))) }
-
-fn Dice.expr(edit self, depth: Int) -> Expr {
-  if depth == 0 { return @leaf() }
-  match @rng.below(8) {
-    0 | 1 => :sequence(@parts(depth - 1))
-    2 | 3 => :choice(@parts(depth - 1))
-    4 | 5 => :repeat(@expr(depth - 1), @count())
-    6 => :separated(@expr(depth - 1), @expr(depth - 1), @count())
-    else => @leaf()
-  }
-}
-
-fn Dice.count(edit self) -> Count {
-  min = [0, 0, 0, 0, 1, 1, 2, 3][@rng.below(8)]
-  if @rng.below(3) == 0 { return Count.at_least(min) }
-  Count.between(min, min + [0, 1, 1, 1, 2, 3, 9][@rng.below(7)])
-}
-
-fn Dice.parts(edit self, depth: Int) -> List<Expr> {
-  List.filled_by([0, 1, 2, 2, 2, 2, 2, 3][@rng.below(8)], _ => @expr(depth))
-}
-
-fn Dice.leaf(edit self) -> Expr {
-  match @rng.below(6) {
-    0 | 1 => :rule(@names[@rng.below(@names.size)])
-    2 => :any_case(@text())
-    3 => :chars(@set())
-    else => :literal(@text())
-  }
-}
-
-// It's only negated if the notation has a short way to write most of Unicode.
-fn Dice.set(edit self) -> CharSet {
-  (a, b) = (@char(), @char())
-  var set = CharSet.of(@text())
-  if @rng.below(2) == 0 and ' ' <= min(a, b) and max(a, b) <= '~' {
-    set = set.union(CharSet.range(min(a, b), max(a, b)))
-  }
-
-  if @can_negate and @rng.below(3) == 0 { set.complement() } else { set }
-}
-
-fn Dice.text(edit self) -> Text {
-  Text.from_chars(List.filled_by([0, 1, 1, 1, 1, 2, 2, 3][@rng.below(8)], _ => @char()))
-}
-
-fn Dice.char(edit self) -> Char { @alphabet[@rng.below(@alphabet.size)] }
-
-fn expect_same_strings(
-  rules: [Rule],
-  world: World,
-  notation: Notation,
-  dialect: Dialect,
-  width: Int = 50,
-) {
-  grammar = Grammar(rules)
-  rendering = grammar.render(notation, width)
-  lexer = Lexer { has_bytes: notation.terminals == :utf8_bytes, tokens: rendering.tokens }
-  read_back = reading.read_rules(rendering.text(), dialect, lexer)
-  expect read_back.size == rendering.rules.size
-
-  wanted = if lexer.has_bytes { world.utf8_by_rule(rules) } else { world.strings_by_rule(rules) }
-  found = world.strings_by_rule(read_back)
-  expect rendering.rules[0].origin == :author(rules[0].name)
-  for at, written in rendering.rules {
-    if written.origin is :author(name) { expect found[read_back[at].name] == wanted[name] }
-  }
-
-  expect_true_traces(rendering, reading.read_definitions(rendering.text(), dialect, lexer))
-}
-
-fn expect_same_in_preset(rules: [Rule], world: World, standard: Standard, width: Int = 50) {
-  expect_same_strings(rules, world, notation_of(:standard(standard)), :standard(standard), width)
-}
-
-// Follows each of the author's rules through the text, to see which helpers it really needs.
-fn expect_true_traces(rendering: Rendering, read_back: [Definition]) {
-  var users = Map<Int, List<Text>>(), bodies = List<Expr>(), latest = ""
-  for at, written in rendering.rules {
-    if written.origin is :author(name) {
-      add_user(name, read_back[at].mentions, rendering, read_back, edit users)
-    }
-  }
-
-  // The helpers are written in the order that a reader meets them.
-  expect users.keys().is_sorted()
-
-  for at, written in rendering.rules {
-    match written.origin {
-      :author(name) => latest = name
-      :helper(_, needed_by) => {
-        expect needed_by == users[at] and needed_by[0] == latest
-        expect not bodies.has(read_back[at].body)
-        bodies.push(read_back[at].body)
-      }
-    }
-  }
-}
-
-fn add_user(
-  user: Str,
-  mentions: [Text],
-  rendering: Rendering,
-  read_back: [Definition],
-  edit users: Map<Int, List<Text>>,
-) {
-  for name in mentions {
-    at = read_back.find_where(rule => rule.name == name) else panic("the reader checked that")
-    if rendering.rules[at].origin is :author(_) or users.get_or_insert(at, []).has(user) {
-      continue
-    }
-
-    users[at].push(user)
-    add_user(user, read_back[at].mentions, rendering, read_back, edit users)
-  }
-}
 
 fn expect_same_for_drawn_rules(seed: u64, chars: Str, notation: Notation, dialect: Dialect) {
   var dice = Dice(seed, chars, can_negate: notation.class is not none)
@@ -226,36 +91,6 @@ fn expect_same_in_each_standard(seed: u64) {
 
 test "each standard notation keeps the meaning" (seed: u64) { expect_same_in_each_standard(seed) }
 
-// Brackets that open or close some notation's comment, line breaks, what a standard keeps out of a
-// comment, and rules to smuggle in.
-const awkward_words: List<Text> = [
-  "/*",
-  "*/",
-  "(*",
-  "*)",
-  "\{",
-  "}",
-  ";",
-  "*",
-  "/",
-  "(",
-  ")",
-  " ",
-  "\n",
-  "\r",
-  "\0",
-  "é",
-  "'",
-  "\"",
-  "?",
-  "’",
-  "z = z",
-]
-
-fn Dice.note(edit self) -> Text {
-  List.filled_by(@rng.below(12), _ => awkward_words[@rng.below(awkward_words.size)][..]).join("")
-}
-
 test "a note keeps the meaning, and only adds lines above its own rule" (seed: u64) {
   var dice = Dice(seed, printable, can_negate: false)
   plain = dice.rules()
@@ -309,23 +144,6 @@ test "any names can be read in each standard notation, at any width" (
   }
 }
 
-// The characters that a rule for one character describes.
-pub fn members(expr: Expr) -> CharSet {
-  match expr {
-    :literal(text) if text.char_count() == 1 => CharSet.of(text)
-    :any_case(text) if text.char_count() == 1 => CharSet.of(text.lower_ascii() + text.upper_ascii())
-    :chars(set) => set
-    :sequence([part]) => members(part)
-    :repeat(item, count) if count == Count.exactly(1) => members(item)
-    :choice(alternatives) => {
-      var set = CharSet.empty()
-      for each in alternatives { set = set.union(members(each)) }
-      set
-    }
-    else => panic("it should be one character")
-  }
-}
-
 fn expect_same_members(set: CharSet, standard: Standard) {
   grammar = Grammar([Rule("a", :chars(set))])
   if standard == :bison and not set.without(CharSet.range('\u{1}', '\u{7f}')).is_empty() {
@@ -334,7 +152,7 @@ fn expect_same_members(set: CharSet, standard: Standard) {
   }
 
   text = grammar.render(notation_of(:standard(standard))).text()
-  expect members(reading.read_rules(text, :standard(standard))[0].body) == set
+  expect as_char_set(reading.read_rules(text, :standard(standard))[0].body) == set
 }
 
 test "each ASCII character can be in a set, at either end of a range, or left out" {
@@ -416,17 +234,6 @@ test "each standard notation allows the same numbers of items in a list" {
     rules = [Rule("a", :separated(:literal("0"), :literal(","), count))]
     expect_same_in_preset(rules, world, standard)
   }
-}
-
-// Every count whose ends are no higher than this, including those that have no upper end.
-pub fn counts_up_to(most: Int) -> List<Count> {
-  var counts = List<Count>()
-  for min in 0..=most {
-    counts.push(Count.at_least(min))
-    for max in min..=most { counts.push(Count.between(min, max)) }
-  }
-
-  counts
 }
 
 // The fewest and the most 0s that a rule describes. It has to describe each number between them.

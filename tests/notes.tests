@@ -5,6 +5,7 @@ import grammars {
 }
 import random
 import grammars/notations { Brackets, CommentText, Notation, abnf, bison, w3c_ebnf }
+import ./helpers/inputs { drawn_text }
 import ./helpers/reading { after_comment }
 import ./helpers/rendered { lines, note_lines, note_text }
 
@@ -142,11 +143,6 @@ test "a bracket with no space gets one only where it would run together with the
   expect first_line(") or (", "(*", "*)") == "(* ) or ( *)"
   expect first_line("a x[1]", "[[", "]]", 11) == "[[a x[1] ]]"
   expect first_line("a x[1]", "[[", "]]", 10) == "[[a]]"
-}
-
-fn drawn_text(edit rng: random.Rng, alphabet: Str, size: Int) -> Text {
-  members = alphabet.char_list()
-  Text.from_chars(List.filled_by(size, _ => members[rng.below(members.size)]))
 }
 
 test "each line is one whole comment, in any brackets, and loses nothing but them" (

@@ -5,9 +5,9 @@ import grammars {
 }
 import grammars/notations { Notation, Side }
 import ./helpers/dialects { notation_of, preset_dialects }
+import ./helpers/inputs { counts_up_to }
 import ./helpers/model { World }
 import ./helpers/reading { Dialect, Extras }
-import ./meaning
 
 // What a helper for this purpose may describe, in a repeat of 0s or a list of them with commas.
 fn meanings(purpose: Purpose, is_list: Bool) -> List<Expr> {
@@ -42,7 +42,7 @@ fn expect_true_purposes(count: Count, is_list: Bool, notation: Notation, dialect
 
 test "in the standard notations, a helper has the count that its purpose gives" {
   is_list = each(false, true)
-  for count in meaning.counts_up_to(11) {
+  for count in counts_up_to(11) {
     for dialect in preset_dialects() {
       expect_true_purposes(count, is_list, notation_of(dialect), dialect)
     }

@@ -2,6 +2,7 @@
 import grammars { Grammar, Rule, literal }
 import random
 import grammars/notations { Brackets, Notation, abnf, iso_ebnf }
+import ./helpers/inputs { drawn_text }
 import ./helpers/reading { Standard }
 import ./helpers/rendered { note_lines }
 
@@ -100,15 +101,11 @@ test "any note gives only comments that the standards allow" (note: Text, width:
   expect_readable(note, width)
 }
 
-fn drawn_note(edit rng: random.Rng, alphabet: Str) -> Text {
-  members = alphabet.char_list()
-  Text.from_chars(List.filled_by(rng.below(16), _ => members[rng.below(members.size)]))
-}
-
 test "a note full of quotes gives only comments that the standards allow" (seed: u64) {
   var rng = random.new(seed)
   for _ in 0..20 {
-    expect_readable(drawn_note(edit rng, "''\"\"?’“(*)ab1é\u{301}数\0\u{a0}   "), rng.below(40))
+    note = drawn_text(edit rng, "''\"\"?’“(*)ab1é\u{301}数\0\u{a0}   ", rng.below(16))
+    expect_readable(note, rng.below(40))
   }
 }
 
@@ -116,7 +113,7 @@ test "in ISO EBNF, a note is changed just if its lines wouldn't keep to the stan
   var rng = random.new(seed)
   lenient = Notation { ..iso_ebnf(), comment_text: :unicode }
   for _ in 0..20 {
-    (note, width) = (drawn_note(edit rng, `'"?*)ab  `), rng.below(40))
+    (note, width) = (drawn_text(edit rng, `'"?*)ab  `, rng.below(16)), rng.below(40))
     given = Grammar([Rule("a", literal("1"), note)]).render(lenient, width).text()
     is_allowed = (reading.read_rules(given, :standard(:iso)).size == 1) catch _ { false }
     expect is_allowed == (note_lines(note, iso_ebnf(), width) == note_lines(note, lenient, width))

@@ -1,6 +1,7 @@
 // Short ways to render a grammar and look at its text.
 import grammars { Expr, Grammar, Rendering, Rule }
 import grammars/notations { Notation }
+import ./reading { Lexer, Standard }
 
 pub fn lines(rules: [Rule], notation: Notation, width: Int = 80) -> List<Text> {
   Grammar(rules).render(notation, width).text().lines().map(line => copy line)
@@ -26,4 +27,10 @@ pub fn note_text(note: Str, notation: Notation, width: Int) -> Text {
   noted = Grammar([Rule("a", :rule("a"), note)]).render(notation, width).text()
   expect noted.ends_with(bare)
   noted.trim_suffix(bare)
+}
+
+// Reads a rendering in a standard notation whose terminals are bytes.
+pub fn read_back_bytes(rendering: Rendering, standard: Standard) -> List<Rule> {
+  lexer = Lexer { has_bytes: true, tokens: rendering.tokens }
+  reading.read_rules(rendering.text(), :standard(standard), lexer)
 }
