@@ -1,7 +1,9 @@
 // A character is either written so that it reads back, or refused because the notation lacks it.
 import grammars { CharSet, Expr, Grammar, Rule, Unwritable }
+import ./helpers/comparing { expect_same_in_preset }
 import ./helpers/dialects { notation_of, preset_dialects }
 import ./helpers/matching { as_char_set, positions }
+import ./helpers/model { World }
 import ./helpers/reading { Dialect, Standard }
 
 // The characters on both sides of each place where some notation treats them differently.
@@ -92,3 +94,45 @@ test "a literal of any length reads back" (chars: List<Char>, width: Int) {
 }
 
 test "a literal of all the edges reads back" { expect_same_literal(edges(), each(0, 80, 100_000)) }
+
+fn expect_same_members(set: CharSet, standard: Standard) {
+  grammar = Grammar([Rule("a", :chars(set))])
+  if standard == :bison and not set.without(CharSet.range('\u{1}', '\u{7f}')).is_empty() {
+    expect grammar.render(notation_of(:standard(standard))) fails Unwritable { .. }
+    return
+  }
+
+  text = grammar.render(notation_of(:standard(standard))).text()
+  expect as_char_set(reading.read_rules(text, :standard(standard))[0].body) == set
+}
+
+test "each ASCII character can be in a set, at either end of a range, or left out" {
+  standard = each(Standard.all)
+  for code in 2..128 {
+    c = Char(u8(code))
+    expect_same_members(CharSet.of("{c}"), standard)
+    expect_same_members(CharSet.of("\t{c}x"), standard)
+    expect_same_members(CharSet.range('\u{1}', c), standard)
+    expect_same_members(CharSet.range(c, '\u{7f}'), standard)
+    expect_same_members(CharSet.of("{c}").complement(), standard)
+  }
+}
+
+test "sets reach the ends of Unicode, and cross the surrogates" {
+  standard = each(Standard.all)
+  ends = "\0a\u{80}\u{d7ff}\u{e000}\u{fffe}\u{10000}\u{10ffff}".char_list()
+  for at, first in ends {
+    for last in ends[at..] { expect_same_members(CharSet.range(first, last), standard) }
+  }
+}
+
+test "each ASCII character can be in a literal, which keeps its case" {
+  standard = each(Standard.all)
+  for code in 1..128 {
+    c = Char(u8(code))
+    text = "{c}n{c}"
+    rules = [Rule("exact", :literal(text)), Rule("either", :any_case(text))]
+    alphabet = Set.of([c.lower_ascii(), c.upper_ascii(), 'n', 'N']).keys()
+    expect_same_in_preset(rules, World { alphabet, max_size: 4 }, standard)
+  }
+}

@@ -5,8 +5,11 @@ import grammars {
 }
 import random
 import grammars/notations { Brackets, CommentText, Notation, abnf, bison, w3c_ebnf }
-import ./helpers/inputs { drawn_text }
-import ./helpers/reading { after_comment }
+import ./helpers/comparing { expect_same_strings }
+import ./helpers/dialects { notation_of }
+import ./helpers/inputs { Dice, drawn_text, printable }
+import ./helpers/model { World }
+import ./helpers/reading { Standard, after_comment }
 import ./helpers/rendered { lines, note_lines, note_text }
 
 fn noted(note: Str, notation: Notation, width: Int = 80) -> List<Text> {
@@ -183,5 +186,26 @@ test "an ordinary note has its words in order, and each line has as many as fit"
     }
 
     expect left.is_empty()
+  }
+}
+
+test "a note keeps the meaning, and only adds lines above its own rule" (seed: u64) {
+  var dice = Dice(seed, printable, can_negate: false)
+  plain = dice.rules()
+  rules = plain.map(rule => Rule { ..rule, note: dice.note() })
+  width = dice.rng.below(40)
+  world = World { alphabet: dice.alphabet, max_size: 3 }
+  for standard in Standard.all {
+    notation = notation_of(:standard(standard))
+    expect_same_strings(rules, world, notation, :standard(standard), width)
+
+    var expected = Grammar(plain).render(notation, width)
+    for edit written in expected.rules {
+      :author(name) = written.origin else continue
+      own = rules.first_where(rule => rule.name == name) else panic("it's the author's")
+      written.text = note_text(own.note, notation, width) + written.text
+    }
+
+    expect Grammar(rules).render(notation, width) == expected
   }
 }

@@ -1,15 +1,18 @@
-// The presets over bytes, read back and compared with the UTF-8 that a Text has.
-import codec
+// Which bytes a rendering matches. Each test reads one back, and compares it with the UTF-8 that a
+// Text has. A test of how one is spelled, or of a failure, goes in bytes_text.tests.
 import grammars {
-  CharSet, Count, Expr, Grammar, Origin, Purpose, Rendering, Rule, Token, Unwritable, any_case,
-  chars, literal, repeat, rule, sequence,
+  CharSet, Count, Expr, Grammar, Origin, Purpose, Rendering, Rule, Token, any_case, chars, literal,
+  repeat, rule, sequence,
 }
-import grammars/notations { Code }
-import ./helpers/dialects { notation_of }
-import ./helpers/inputs { Stretch }
+import codec
+import random
+import grammars/notations { Notation, Side }
+import ./helpers/comparing { expect_same_strings }
+import ./helpers/dialects { notation_of, with_all_byte_tokens }
+import ./helpers/inputs { Dice, Stretch }
 import ./helpers/matching { as_char_set, positions }
 import ./helpers/model { World }
-import ./helpers/reading { Standard }
+import ./helpers/reading { Dialect, Extras, Standard }
 import ./helpers/rendered { read_back_bytes, render_body }
 
 // The standards that have a preset over bytes.
@@ -65,18 +68,7 @@ fn matches(body: Expr, standard: Standard, hex: Str) -> Bool {
   found.has(text.map(byte => u8(alphabet.find(byte) else panic("it's from the text"))))
 }
 
-fn all_but(members: Str) -> Expr { chars(CharSet.of(members).complement()) }
-
-test "a literal is written as its bytes, and the notations of characters are as they were" {
-  grammar = Grammar([Rule("word", literal("né€😀"))])
-  bison = grammar.render(notations.bison_bytes())
-  expect bison.text().lines()
-    == [`word : 'n' '\xC3' '\xA9' '\xE2' '\x82' '\xAC' '\xF0' '\x9F' '\x98' '\x80' ;`]
-  expect bison.tokens.is_empty()
-  expect grammar.render(notations.abnf_bytes()).text() == "word = %x6E.C3.A9.E2.82.AC.F0.9F.98.80\n"
-  expect grammar.render(notations.abnf()).text() == "word = %x6E.E9.20AC.1F600\n"
-  expect grammar.render(notations.bison()) fails Unwritable { rule: "word", character: 'é' }
-}
+fn all_but(left_out: Str) -> Expr { chars(CharSet.of(left_out).complement()) }
 
 test "the set of all characters matches each one's UTF-8 in one way, and nothing else" {
   found = all_matches(chars(CharSet.all()), each(both))
@@ -93,13 +85,6 @@ test "the set of all characters matches each one's UTF-8 in one way, and nothing
   for hex in ["80", "C3", "FF", "C0 80", "E0 9F BF", "ED A0 80", "F0 8F BF BF", "F4 90 80 80"] {
     expect not found.has(bytes(hex))
   }
-}
-
-test "Bison writes all characters in under 100 lines, with a token for zero" {
-  name = each("a", "unescaped character")
-  rendering = Grammar([Rule(name, chars(CharSet.all()))]).render(notations.bison_bytes(), 80)
-  expect rendering.text().lines().size < 100
-  expect rendering.tokens == [Token { name: "NUL", value: '\0' }]
 }
 
 // A helper's strings are either all whole characters, or all single bytes that aren't.
@@ -177,16 +162,40 @@ test "the W3C's EBNF can be over bytes" {
   expect not matches(all_but("a"), :w3c, each("61", "C3", "FF"))
 }
 
-test "a notation whose codes stop at 7F names the character that needs more" {
-  var notation = notations.bison_bytes()
-  notation.literals.code = Code {
-    before: `'\x`,
-    after: "'",
-    reaches: CharSet.range('\u{1}', '\u{7f}'),
+// The strings have a lead byte and a continuation byte, which may or may not make a character.
+fn expect_utf8_for_drawn_rules(seed: u64, notation: Notation, dialect: Dialect) {
+  var rng = random.new(seed)
+  ascii = "\0\t\"',-]\u{7f}"[rng.below(8)]
+  lead = u8([0xc1, 0xc2, 0xc3, 0xdf, 0xe0, 0xe1, 0xed, 0xef, 0xf0, 0xf4, 0xf5][rng.below(11)])
+  tail = u8([0x80, 0x8f, 0x90, 0x9f, 0xa0, 0xbf][rng.below(6)])
+  (other, _) = [lead, tail, tail, tail].decode_char(0) else ('€', 3)
+
+  var dice = Dice(seed, "{Char(ascii)}{other}", can_negate: true)
+  world = World { alphabet: ['a', 'A', Char(ascii), Char(lead), Char(tail)], max_size: 5 }
+  expect_same_strings(dice.rules(), world, notation, dialect)
+}
+
+test "the presets over bytes match just the UTF-8 of each rule's strings" (seed: u64) {
+  expect_utf8_for_drawn_rules(seed, notations.bison_bytes(), :standard(:bison))
+  expect_utf8_for_drawn_rules(seed, notations.abnf_bytes(), :standard(:abnf))
+}
+
+test "the other standards can be over bytes too" (seed: u64) {
+  standard = [Standard.abnf_7405, :iso, :w3c, :ixml][Int(seed % 4)]
+  notation = notation_of(:standard(standard), :utf8_bytes)
+  expect_utf8_for_drawn_rules(seed, notation, :standard(standard))
+}
+
+test "a byte notation with any mix of features matches just the UTF-8" (
+  seed: u64,
+  extras: Extras,
+  side: Side,
+) {
+  notation = Notation {
+    ..with_all_byte_tokens(notation_of(:bnf(extras))),
+    terminals: :utf8_bytes,
+    recursion: side,
   }
 
-  expect Grammar([Rule("price", literal("5€"))]).render(notation) fails Unwritable {
-    rule: "price",
-    character: '€',
-  }
+  expect_utf8_for_drawn_rules(seed, notation, :bnf(extras))
 }

@@ -1,4 +1,5 @@
-// What renderings look like in a notation whose terminals are UTF-8 bytes.
+// The exact text, tokens and failures of a notation whose terminals are UTF-8 bytes. A test that
+// reads the text back, to see which bytes it matches, goes in bytes_meaning.tests.
 import grammars {
   CharSet, Count, Expr, Grammar, Origin, Purpose, Rule, Token, Unwritable, any_case, chars, literal,
   repeat, rule, sequence,
@@ -7,6 +8,24 @@ import grammars/notations { Brackets, Class, Code, LiteralStyle, Notation, Quote
 import ./helpers/dialects { notation_of }
 import ./helpers/reading { Extras }
 import ./helpers/rendered { body_lines }
+
+test "a literal is written as its bytes, and the notations of characters are as they were" {
+  grammar = Grammar([Rule("word", literal("né€😀"))])
+  bison = grammar.render(notations.bison_bytes())
+  expect bison.text().lines()
+    == [`word : 'n' '\xC3' '\xA9' '\xE2' '\x82' '\xAC' '\xF0' '\x9F' '\x98' '\x80' ;`]
+  expect bison.tokens.is_empty()
+  expect grammar.render(notations.abnf_bytes()).text() == "word = %x6E.C3.A9.E2.82.AC.F0.9F.98.80\n"
+  expect grammar.render(notations.abnf()).text() == "word = %x6E.E9.20AC.1F600\n"
+  expect grammar.render(notations.bison()) fails Unwritable { rule: "word", character: 'é' }
+}
+
+test "Bison writes all characters in under 100 lines, with a token for zero" {
+  name = each("a", "unescaped character")
+  rendering = Grammar([Rule(name, chars(CharSet.all()))]).render(notations.bison_bytes(), 80)
+  expect rendering.text().lines().size < 100
+  expect rendering.tokens == [Token { name: "NUL", value: '\0' }]
+}
 
 test "a set is written by ranges of bytes, and never by a negated class" {
   expect body_lines(chars(CharSet.of("a").complement()), notation_of(:standard(:w3c), :utf8_bytes))
@@ -93,6 +112,20 @@ test refused {
   chars(CharSet.all()), '\u{f4}'           => '\u{100000}'
   chars(CharSet.all()), '\u{c0}'           => none
   chars(CharSet.range('Ā', 'ſ')), '\u{bf}' => 'Ŀ'
+}
+
+test "a notation whose codes stop at 7F names the character that needs more" {
+  var notation = notations.bison_bytes()
+  notation.literals.code = Code {
+    before: `'\x`,
+    after: "'",
+    reaches: CharSet.range('\u{1}', '\u{7f}'),
+  }
+
+  expect Grammar([Rule("price", literal("5€"))]).render(notation) fails Unwritable {
+    rule: "price",
+    character: '€',
+  }
 }
 
 test "a token stands for a byte" {
