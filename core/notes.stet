@@ -4,8 +4,6 @@ import unicode
 import ../notations { CommentText, Notation }
 import ./plain
 
-type Word = List<Char>
-
 // Returns the lines that go above a rule, each with its line break.
 pub fn written(note: Str, notation: Notation, width: Int) -> Text {
   claim if note.is_empty() or notation.comment is none { result.is_empty() }
@@ -17,7 +15,7 @@ pub fn written(note: Str, notation: Notation, width: Int) -> Text {
   words = words_of(with_codes(note, marks, notation.comment_text), marks)
   var lines = filled(words, open, close, marks, width)
   if notation.comment_text is :iso_14977 and not lines.all(line => has_only_pairs(line)) {
-    unquoted = words_of(words.flat_map(word => without_quotes(word, marks) + [' ']), marks)
+    unquoted = words_of(words.map(word => without_quotes(word, marks)).join(" "), marks)
     lines = filled(unquoted, open, close, marks, width)
   }
 
@@ -27,8 +25,7 @@ pub fn written(note: Str, notation: Notation, width: Int) -> Text {
 }
 
 // Returns what goes between the brackets on each line.
-fn filled(all: [Word], open: Str, close: Str, marks: [Word], width: Int) -> List<Text> {
-  words = all.map(word => Text.from_chars(word))
+fn filled(words: [Text], open: Str, close: Str, marks: [Text], width: Int) -> List<Text> {
   var lines = List<Text>(), next = 0
   while next < words.size {
     var line = copy words[next]
@@ -65,68 +62,72 @@ fn has_only_pairs(line: Str) -> Bool {
 }
 
 // A quote with no letter or digit beside it is likely to be what the note is about.
-fn without_quotes(word: [Char], marks: [Word]) -> List<Char> {
+fn without_quotes(word: Str, marks: [Text]) -> Text {
   takes_backquotes =
-    word.any(c => c is 'a'..='z' | 'A'..='Z' | '0'..='9') and not is_unfit('`', marks)
-  word.flat_map(c => match c {
-    '\'' | '"' if takes_backquotes => ['`']
-    '\'' | '"' | '?' => code_word(c)
-    else => [c]
-  })
-}
-
-// What would end a comment, or open another inside it. One that ends with its line can't nest.
-fn marks_of(open: Str, close: Str, can_nest: Bool) -> List<Word> {
-  brackets = if can_nest and not close.is_empty() { "{open} {close}" } else { "{close}" }
-  unicode.words(brackets).map(word => word.char_list())
-}
-
-// A mark of one character can't be split, so it's written by its code, as a control character is.
-fn with_codes(note: Str, marks: [Word], allowed: CommentText) -> List<Char> {
-  is_ascii = allowed is not :unicode
-  text: Text = if is_ascii { plain.spelled(note) } else { note }
-  var chars = List<Char>()
-  for c in text.chars {
-    if (is_unfit(c, marks) or (is_ascii and c > '\u{7f}')) and not c.is_space() {
-      chars.append(code_word(c))
-    } else {
-      chars.push(c)
+    word.bytes.any(byte => byte.is_letter() or byte.is_digit()) and not is_unfit('`', marks)
+  var text = ""
+  for c in word.chars {
+    match c {
+      '\'' | '"' if takes_backquotes => text.push('`')
+      '\'' | '"' | '?' => text.add(code_word(c))
+      else => text.push_char(c)
     }
   }
 
-  chars
+  text
 }
 
-fn code_word(c: Char) -> List<Char> { " U+{Int(c).hex(4).upper_ascii()} ".char_list() }
+// What would end a comment, or open another inside it. One that ends with its line can't nest.
+fn marks_of(open: Str, close: Str, can_nest: Bool) -> List<Text> {
+  brackets = if can_nest and not close.is_empty() { "{open} {close}" } else { "{close}" }
+  unicode.words(brackets).map(word => copy word)
+}
+
+// A mark of one character can't be split, so it's written by its code, as a control character is.
+fn with_codes(note: Str, marks: [Text], allowed: CommentText) -> Text {
+  is_ascii = allowed is not :unicode
+  text: Text = if is_ascii { plain.spelled(note) } else { note }
+  var coded = ""
+  for c in text.chars {
+    if (is_unfit(c, marks) or (is_ascii and c > '\u{7f}')) and not c.is_space() {
+      coded.add(code_word(c))
+    } else {
+      coded.push_char(c)
+    }
+  }
+
+  coded
+}
+
+fn code_word(c: Char) -> Text { " U+{Int(c).hex(4).upper_ascii()} " }
 
 // It can't end a comment or its line, or open another comment.
-spec fn is_harmless(word: [Char], marks: [Word]) -> Bool {
-  (every c in word {
+spec fn is_harmless(word: Str, marks: [Text]) -> Bool {
+  (every c in word.chars {
     c is not '\0'..=' ' | '\u{7f}'..='\u{9f}' | '\u{2028}' | '\u{2029}'
-  })
-    and every mark in marks {
-      every end in 1..=word.size {
-        if 0 < mark.size <= end { word[end - mark.size..end] != mark }
-      }
-    }
+  }) and every mark in marks { mark.is_empty() or not word.contains(mark) }
+}
+
+spec fn fit_chars(text: Str, marks: [Text]) -> List<Char> {
+  text.char_list().filter(c => not is_unfit(c, marks))
 }
 
 // Splits text at its spaces, and before the last character of each mark.
-fn words_of(chars: [Char], marks: [Word]) -> List<Word> {
+fn words_of(text: Str, marks: [Text]) -> List<Text> {
   claim every word in result { word.size > 0 and is_harmless(word, marks) }
-  claim result.flat_map(word => word) == chars.filter(c => not is_unfit(c, marks))
+  claim result.flat_map(word => word.char_list()) == fit_chars(text, marks)
 
-  var words = List<Word>(), word = Word()
-  for at, c in chars {
+  var words = List<Text>(), word = ""
+  for c in text.chars {
     invariant is_harmless(word, marks)
-    invariant words.flat_map(done => done) + word
-      == chars[..at].filter(each => not is_unfit(each, marks))
+    invariant words.flat_map(done => done.char_list()) + word.char_list() + fit_chars(_rest, marks)
+      == fit_chars(text, marks)
 
     if is_unfit(c, marks) {
       end_word(edit word, edit words)
     } else {
       if marks.any(mark => completes(word, c, mark)) { end_word(edit word, edit words) }
-      word.push(c)
+      word.push_char(c)
     }
   }
 
@@ -134,29 +135,32 @@ fn words_of(chars: [Char], marks: [Word]) -> List<Word> {
   words
 }
 
-fn end_word(edit word: Word, edit words: List<Word>) {
-  if not word.is_empty() { words.push(replace(edit word, [])) }
+fn completes(word: Str, c: Char, mark: Str) -> Bool {
+  claim if "{word}{c}".contains(mark) { result or word.contains(mark) }
+
+  mark.chars.next_back() == c and word.bytes.ends_with(mark.bytes[..mark.size - c.utf8_size()])
 }
 
-fn completes(word: [Char], c: Char, mark: [Char]) -> Bool {
-  mark.last() == c and word.last_items(mark.size - 1) == mark[..mark.size - 1]
+fn end_word(edit word: Text, edit words: List<Text>) {
+  if not word.is_empty() { words.push(replace(edit word, "")) }
 }
 
 // Whether no word may have this character. One may have a no-break space.
-fn is_unfit(c: Char, marks: [Word]) -> Bool {
+fn is_unfit(c: Char, marks: [Text]) -> Bool {
   c is '\0'..='\u{1f}' | '\u{7f}'..='\u{9f}'
     or (c.is_space() and c is not '\u{a0}' | '\u{2007}' | '\u{202f}')
-    or marks.any(mark => mark.size == 1 and mark[0] == c)
+    or marks.any(mark => mark.size == c.utf8_size() and mark.chars.first() == c)
 }
 
 // What goes between a bracket and a word. It's a space if they'd run together into part of a mark.
-fn gap(left: Str, right: Str, marks: [Word]) -> Str {
-  // No character has more than four bytes.
-  before = left.last_bytes(4).char_list().last() else return ""
-  after = right.first_bytes(4).char_list().first() else return ""
+fn gap(left: Str, right: Str, marks: [Text]) -> Str {
+  before = left.chars.next_back() else return ""
+  after = right.chars.first() else return ""
   for mark in marks {
-    for at in 1..mark.size {
-      if mark[at - 1] == before and mark[at] == after { return " " }
+    var previous: Char? = none
+    for c in mark.chars {
+      if previous == before and c == after { return " " }
+      previous = c
     }
   }
 
