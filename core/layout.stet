@@ -2,56 +2,49 @@
 
 import unicode
 import ../notations { NameStyle, Notation }
-import ./comments
-import ./spelling
+import ./spelling { Speller }
 import ./terms { Choice }
 
 // How many rules a helper's comment names.
 const most_named = 3
 
 pub type Page {
-  notation: read Notation,
-  // Each rule's name as it's written, by its position.
-  names: Map<Int, Text>,
+  speller: Speller,
   name_width: Int,
-  comment_marks: List<Text>,
   // It's none if a rule has to stay on one line.
   width: Int?,
 }
 
 pub spec fn Page.has_name(self, rule: Int, name: Str, style: NameStyle) -> Bool {
-  @names.get(rule) is some(written) and written == style.open + name + style.close
+  @speller.names.get(rule) is some(written) and written == style.open + name + style.close
 }
 
 pub fn Page.new(names: Map<Int, Text>, notation: Notation, width: Int) -> Page {
   claim every rule, name in names { result.has_name(rule, name, notation.names) }
 
   style = notation.names
-  var page = Page {
-    notation,
-    names: Map(),
-    name_width: 0,
-    comment_marks: comments.marks(notation),
-    width: if notation.can_wrap { width } else { none },
-  }
-
+  var written_names = Map<Int, Text>(), name_width = 0
   for rule, name in names {
     written = "{style.open}{name}{style.close}"
-    page.name_width = max(page.name_width, unicode.display_width(written))
-    page.names[rule] = written
+    name_width = max(name_width, unicode.display_width(written))
+    written_names[rule] = written
   }
 
-  page
+  Page {
+    speller: Speller(notation, written_names),
+    name_width,
+    width: if notation.can_wrap { width } else { none },
+  }
 }
 
 // Writes a rule. If it's a helper, `users` has the author's rules that need it.
 pub fn Page.definition(self, rule: Int, body: Choice, users: [Int]) -> Text {
   alternatives = List.filled_by(body.size, at => {
-    ending = if at == body.size - 1 { @notation.terminator[..] } else { "" }
-    spelling.words(body[at], ending, @names, @comment_marks, @notation)
+    ending = if at == body.size - 1 { @speller.notation.terminator[..] } else { "" }
+    @speller.words(body[at], ending)
   })
 
-  head = "{unicode.pad_end(@names[rule], @name_width)} {@notation.defines}"
+  head = "{unicode.pad_end(@speller.names[rule], @name_width)} {@speller.notation.defines}"
   var lines = @laid_out(head, alternatives)
   if @comment(users) is some(comment) { lines.add_wrapped(comment, gap: 2) }
   lines.text + "\n"
@@ -59,7 +52,7 @@ pub fn Page.definition(self, rule: Int, body: Choice, users: [Int]) -> Text {
 
 // If a rule doesn't fit on a line, each alternative starts one, unless they're all single words.
 fn Page.laid_out(self, head: Str, alternatives: [List<Text>]) -> Lines {
-  mark = @notation.choice_mark
+  mark = @speller.notation.choice_mark
   margin = unicode.display_width(head)
   var lines = Lines { text: head, column: margin, margin, width: @width }
   size = alternatives.sum(words => words.sum(word => 1 + unicode.display_width(word)))
@@ -83,10 +76,11 @@ fn Page.laid_out(self, head: Str, alternatives: [List<Text>]) -> Lines {
 
 // It has the adapted names, as the reader will see them elsewhere in the text.
 fn Page.comment(self, users: [Int]) -> Text? {
-  if users.is_empty() or @notation.comment is none { return none }
-  named = users.first_items(most_named).map(user => @names[user][..]).join(", ")
+  if users.is_empty() { return none }
+  style = try @speller.comments
+  named = users.first_items(most_named).map(user => @speller.names[user][..]).join(", ")
   others = if users.size > most_named { " and {users.size - most_named} more" } else { "" }
-  comments.around("for {named}{others}", @notation)
+  style.helper_comment("for {named}{others}")
 }
 
 // A definition that's being written. The margin is the width of what comes before its body.
