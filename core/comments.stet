@@ -36,11 +36,12 @@ fn delimiters_of(bracket: Str) -> List<Text> { unicode.words(bracket).map(word =
 
 // Whether a delimiter would start in one piece of a rule and end in the next.
 pub fn CommentStyle.needs_space_in_rule(self, left: [u8], right: [u8]) -> Bool {
-  for delimiter in @delimiters {
-    for at in 1..delimiter.size {
-      (start, end) = (delimiter.bytes[..at], delimiter.bytes[at..])
-      if left.ends_with(start) and right.starts_with(end) { return true }
-    }
+  not left.is_empty() and @delimiters.any(delimiter => would_join(left, right, delimiter))
+}
+
+fn would_join(left: [u8], right: [u8], delimiter: [u8]) -> Bool {
+  for at in 1..delimiter.size {
+    if left.ends_with(delimiter[..at]) and right.starts_with(delimiter[at..]) { return true }
   }
 
   false

@@ -6,6 +6,7 @@ import ../notations { Class, Notation }
 import ./char_sets { CharSet }
 import ./checking
 import ./classes { Plan }
+import ./code_points
 import ./counts { Count }
 import ./expressible { has_body, has_choice, has_term, lacks, refuses }
 import ./expressions { Expr, Rule }
@@ -21,8 +22,7 @@ pub data Unwritable { rule: Text, character: Char }
 
 Unwritable is Shown {
   fn text(self) -> Text {
-    code = Int(@character).hex(4).upper_ascii()
-    "the rule \"{@rule}\" needs U+{code}, which this notation can't write"
+    "the rule \"{@rule}\" needs {code_points.name(@character)}, which this notation can't write"
   }
 }
 

@@ -84,6 +84,10 @@ test "what a character is changed to can't end the comment" {
     == ["( a` b `b"]
 }
 
+test "a code isn't spelled out again, even if a bracket is one of its characters" {
+  expect note_lines("é", Notation { ..abnf(), comment: Brackets("+ ", " +") }) == ["+ U 00E9 +"]
+}
+
 // The reader refuses any comment that its standard doesn't allow.
 fn expect_readable(note: Str, width: Int) {
   grammar = Grammar([Rule("a", literal("1"), note)])

@@ -1,15 +1,22 @@
-// Spells prose in ASCII, as far as that can be done without changing what it says.
+// Spells prose in ASCII.
 
 import unicode
+import ./code_points
+
+// A character with no plain form is written by its code, and so is any other that `needs_code`.
+// Those are done in one pass, or else the `+` of one code could be given a code of its own.
+pub fn spelled(text: Str, needs_code: fn(Char) -> Bool) -> Text {
+  code_points.spelled_out(plain(text), c => c > '\u{7f}' or needs_code(c))
+}
 
 // Makes curly quotes, dashes and spaces plain, and drops accents. Other characters are left.
-pub fn spelled(text: Str) -> Text {
+fn plain(text: Str) -> Text {
   if text.is_ascii() { return text }
-  unicode.words(text).map(word => spelled_word(word)).join(" ")
+  unicode.words(text).map(word => plain_word(word)).join(" ")
 }
 
 // A word with no ASCII letter keeps its accents, since one like `é` is likely to be about them.
-fn spelled_word(word: Str) -> Text {
+fn plain_word(word: Str) -> Text {
   has_letter = word.bytes.any(byte => byte.is_letter())
   var text = ""
   for c in word.chars {
