@@ -136,7 +136,7 @@ pub fn Grammar.render(self, notation: Notation, width: Int = 80) -> Rendering fa
   }
 
   // It's never refused for a character that the notation can write.
-  claim if fails Unwritable { character, .. } { expressible.refuses(usable, character) }
+  claim if fails Unwritable { character, .. } { expressible.lacks_character(usable, character) }
 
   // The start rule is written first.
   claim if succeeds and @rules.first() is some(start) {

@@ -62,18 +62,19 @@ pub spec fn is_operand(notation: Notation, term: Term) -> Bool {
 
 // Whether no quote, no code and no class of the notation's can hold a terminal.
 pub spec fn needs_token(notation: Notation, c: Char) -> Bool {
-  literals.lack(notation.literals, c)
+  literals.no_literal_holds(notation.literals, c)
     and not (notation.class is some(class) and classes.can_hold(c, class))
 }
 
-pub spec fn lacks(notation: Notation, c: Char) -> Bool {
+// Whether the notation has no way at all to write a terminal.
+pub spec fn lacks_terminal(notation: Notation, c: Char) -> Bool {
   needs_token(notation, c) and not notation.tokens.has(c)
 }
 
 // Whether one of the author's characters needs a terminal that the notation lacks.
-pub spec fn refuses(notation: Notation, c: Char) -> Bool {
+pub spec fn lacks_character(notation: Notation, c: Char) -> Bool {
   match notation.terminals {
-    :characters => lacks(notation, c)
-    :utf8_bytes => any byte in utf8.encoded(c) { lacks(notation, byte) }
+    :characters => lacks_terminal(notation, c)
+    :utf8_bytes => any byte in utf8.encoded(c) { lacks_terminal(notation, byte) }
   }
 }

@@ -1,4 +1,5 @@
-// Splits a literal into pieces that a notation can write, and spells them.
+// Splits a literal into pieces that a notation can write, and spells them. Each `Char` here is one
+// of the notation's terminals, so it may stand for a byte.
 
 import ../notations { Code, LiteralStyle, Quote }
 import ./char_sets { CharSet }
@@ -9,8 +10,8 @@ pub type Way =
   | coded
   // One letter that may be in either case, which the notation can only write as a set of two.
   | both_cases
-  // One character that no literal can hold, though a class or a token may be able to.
-  | in_class
+  // One terminal that no literal can hold, though a class or a token may be able to.
+  | class_or_token
 
 pub data Piece { way: Way, chars: List<Char> }
 
@@ -18,7 +19,7 @@ pub data Piece { way: Way, chars: List<Char> }
 spec fn matches_any_case(way: Way, style: LiteralStyle) -> Bool {
   match way {
     :quoted(at) => 0 <= at < style.quotes.size and style.quotes[at].ignores_case
-    :coded | :in_class => false
+    :coded | :class_or_token => false
     :both_cases => true
   }
 }
@@ -48,20 +49,20 @@ pub spec fn can_write(way: Way, chars: [Char], style: LiteralStyle) -> Bool {
     :coded => style.code is some(code)
       and (chars.size == 1 or (chars.size > 1 and code.joiner is not none))
       and every c in chars { code.reaches.has(c) }
-    :both_cases | :in_class => chars.size == 1
+    :both_cases | :class_or_token => chars.size == 1
   }
 }
 
-// Whether no literal can be of exactly this character.
-pub spec fn lack(style: LiteralStyle, c: Char) -> Bool {
+// Whether no quote and no code can be of exactly this terminal.
+pub spec fn no_literal_holds(style: LiteralStyle, c: Char) -> Bool {
   not (style.code is some(code) and code.reaches.has(c))
     and every quote in style.quotes { not fits(c, false, quote) }
 }
 
-// A character is only left to a class if it has to be.
+// A terminal is only left to a class or a token if it has to be.
 pub spec fn Piece.is_last_resort(self, style: LiteralStyle) -> Bool {
-  if @way is :in_class {
-    every c in @chars { lack(style, c) }
+  if @way is :class_or_token {
+    every c in @chars { no_literal_holds(style, c) }
   } else {
     true
   }
@@ -94,7 +95,7 @@ fn first_piece(chars: [Char], is_any_case: Bool, style: LiteralStyle) -> (Way, I
   claim 1 <= result.1 <= chars.size and keeps_case(result.0, chars[..result.1], is_any_case, style)
   claim can_write(result.0, chars[..result.1], style)
     and (is_any_case or result.0 is not :both_cases)
-  claim if result.0 is :in_class { lack(style, chars[0]) }
+  claim if result.0 is :class_or_token { no_literal_holds(style, chars[0]) }
 
   sizes = style.quotes.map(quote => quotable_size(chars, is_any_case, quote))
   if sizes.max() is some(most) and most > 0 and sizes.find(most) is some(at) {
@@ -102,7 +103,7 @@ fn first_piece(chars: [Char], is_any_case: Bool, style: LiteralStyle) -> (Way, I
   }
 
   if is_any_case and is_letter(chars[0]) { return (:both_cases, 1) }
-  if not needs_code(chars[0], is_any_case, style) { return (:in_class, 1) }
+  if not needs_code(chars[0], is_any_case, style) { return (:class_or_token, 1) }
   if style.code?.joiner is none { return (:coded, 1) }
   (:coded, chars.find_where(c => not needs_code(c, is_any_case, style)) else chars.size)
 }

@@ -12,7 +12,7 @@ fn spelled(text: Str, is_any_case: Bool, style: LiteralStyle) -> Text {
     :quoted(at) => in_quotes(piece.chars, style.quotes[at])
     :coded => in_codes(piece.chars, style.code else panic("there's a code"))
     :both_cases => "[{piece.chars[0].lower_ascii()}{piece.chars[0].upper_ascii()}]"
-    :in_class => "[{piece.chars[0]}]"
+    :class_or_token => "[{piece.chars[0]}]"
   })
 
   words.join(" ")

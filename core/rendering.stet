@@ -158,7 +158,7 @@ pub fn outline(rules: [Rule], notation: Notation) -> Outline fails Unwritable {
       and result.has_the_notes_of(rules)
   }
 
-  claim if fails Unwritable { character, .. } { expressible.refuses(notation, character) }
+  claim if fails Unwritable { character, .. } { expressible.lacks_character(notation, character) }
 
   claim if succeeds { result.means_the_same_as(rules, notation) } by {
     languages.unused_rules_dont_matter(result.as_rewritten(notation), rules)

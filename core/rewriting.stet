@@ -8,7 +8,7 @@ import ./checking
 import ./classes { Plan }
 import ./code_points
 import ./counts { Count }
-import ./expressible { has_body, has_choice, has_term, lacks, refuses }
+import ./expressible { has_body, has_choice, has_term, lacks_terminal, lacks_character }
 import ./expressions { Expr, Rule }
 import ./languages { have_valid_mentions, match_alike }
 import ./literals { Piece }
@@ -72,9 +72,9 @@ type Rewriter {
   // Both halves of a long repeat ask for the same shorter ones.
   long_repeats: Map<(Term, Count), Term> = Map(),
   // A large set is only listed once, however often it's used.
-  sets: Map<CharSet, Term> = Map(),
-  // In a byte notation, those sets are of bytes, and these are the author's sets of characters.
-  encoded_sets: Map<CharSet, Term> = Map(),
+  terminal_sets: Map<TerminalSet, Term> = Map(),
+  // It's only filled in a byte notation. In any other, the author's sets are sets of terminals.
+  authors_sets: Map<CharSet, Term> = Map(),
 }
   claim @positions.size == @rules.size
   claim every name, at in @positions { @rules.find_where(rule => rule.name == name) == at }
@@ -93,19 +93,19 @@ type Rewriter {
   // What's remembered can still be written, and still matches what it was made for.
   claim every _, rule in @recursions { 0 <= rule < @positions.size + @helpers.size }
   claim every _, term in @long_repeats { @can_write_one(term) }
-  claim every _, term in @sets { @can_write_one(term) }
-  claim every _, term in @encoded_sets { @can_write_one(term) }
+  claim every _, term in @terminal_sets { @can_write_one(term) }
+  claim every _, term in @authors_sets { @can_write_one(term) }
   claim every choice, rule in @recursions {
     every reading: Reading {
       if @admits(reading) { reading.chart.rule(rule) == reading.choice(choice) }
     }
   }
-  claim every set, term in @sets {
+  claim every set, term in @terminal_sets {
     every reading: Reading {
       if @admits(reading) { reading.term(term) == reading.chart.class(set, false) }
     }
   }
-  claim every set, term in @encoded_sets {
+  claim every set, term in @authors_sets {
     every reading: Reading {
       if @admits(reading) { reading.term(term) == reading.chart.encoded_class(set) }
     }
@@ -162,7 +162,7 @@ pub fn rewrite(rules: [Rule], notation: Notation) -> Draft fails Unwritable {
     languages.all_defined(result.bodies, notation).means_the_same_as(rules)
   }
 
-  claim if fails Unwritable { character, .. } { refuses(notation, character) }
+  claim if fails Unwritable { character, .. } { lacks_character(notation, character) }
 
   claim if succeeds {
     every body in result.bodies { has_choice(notation, body) }
@@ -195,7 +195,7 @@ fn bodies_and_helpers(rules: [Rule], notation: Notation) -> (List<Body>, List<He
     have_valid_mentions(result.0, rules.size) and match_alike(result.0, rules, notation)
   }
 
-  claim if fails Unwritable { character, .. } { refuses(notation, character) }
+  claim if fails Unwritable { character, .. } { lacks_character(notation, character) }
 
   claim if succeeds {
     every body in result.0 { has_body(notation, body) }
@@ -280,7 +280,7 @@ fn alternatives_of(take bodies: List<Body>) -> List<Choice> {
   choices
 }
 
-fn Rewriter.rewrite(edit self, expr: Expr) -> Choice fails Unspellable {
+fn Rewriter.rewrite(edit self, expr: Expr) -> Choice fails MissingCharacter {
   claim if succeeds { @can_write(result) }
   claim every reading: Reading {
     if succeeds and @admits(reading) {
@@ -290,12 +290,12 @@ fn Rewriter.rewrite(edit self, expr: Expr) -> Choice fails Unspellable {
     meaning.short_counts(reading.chart, expr, @rules, @notation.terminals)
   }
 
-  claim if fails Unspellable { character } { refuses(@notation, character) }
+  claim if fails MissingCharacter { character } { lacks_character(@notation, character) }
 
   match expr {
-    :literal(text) => [@text(text.char_list(), is_any_case: false)]
-    :any_case(text) => [@text(text.char_list(), is_any_case: true)]
-    :chars(set) => terms.only(@set(set))
+    :literal(text) => [@authors_text(text.char_list(), is_any_case: false)]
+    :any_case(text) => [@authors_text(text.char_list(), is_any_case: true)]
+    :chars(set) => terms.only(@authors_set(set))
     :rule(name) => terms.only(:rule(@positions[name]))
     :sequence(parts) => @sequence(parts)
     :choice(alternatives) => @choice(alternatives)
@@ -307,7 +307,7 @@ fn Rewriter.rewrite(edit self, expr: Expr) -> Choice fails Unspellable {
   }
 }
 
-fn Rewriter.sequence(edit self, parts: [Expr]) -> Choice fails Unspellable {
+fn Rewriter.sequence(edit self, parts: [Expr]) -> Choice fails MissingCharacter {
   claim if succeeds { @can_write(result) }
   claim every reading: Reading {
     if succeeds and @admits(reading) {
@@ -319,7 +319,7 @@ fn Rewriter.sequence(edit self, parts: [Expr]) -> Choice fails Unspellable {
     }
   }
 
-  claim if fails Unspellable { character } { refuses(@notation, character) }
+  claim if fails MissingCharacter { character } { lacks_character(@notation, character) }
 
   if parts.size == 1 { return @rewrite(parts[0]) }
   var sequence = Sequence()
@@ -338,7 +338,7 @@ fn Rewriter.sequence(edit self, parts: [Expr]) -> Choice fails Unspellable {
   [sequence]
 }
 
-fn Rewriter.choice(edit self, alternatives: [Expr]) -> Choice fails Unspellable {
+fn Rewriter.choice(edit self, alternatives: [Expr]) -> Choice fails MissingCharacter {
   claim if succeeds { @can_write(result) }
   claim every reading: Reading {
     if succeeds and @admits(reading) {
@@ -346,7 +346,7 @@ fn Rewriter.choice(edit self, alternatives: [Expr]) -> Choice fails Unspellable 
     }
   }
 
-  claim if fails Unspellable { character } { refuses(@notation, character) }
+  claim if fails MissingCharacter { character } { lacks_character(@notation, character) }
 
   if alternatives.is_empty() { return terms.only(@nothing()) }
   var choice = Choice()

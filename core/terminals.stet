@@ -1,20 +1,26 @@
-// Rewrites literals and sets of the notation's terminals, which are characters or bytes.
+// Rewrites strings and sets of the notation's terminals, which are characters or bytes.
 
 part of rewriting
 
-data Unspellable { character: Char }
+// One of the notation's terminals. A byte is kept as the character with its number.
+type Terminal = Char
 
-fn Rewriter.literal(edit self, chars: [Char], is_any_case: Bool) -> Sequence fails Unspellable {
+type TerminalSet = CharSet
+
+data MissingTerminal { terminal: Terminal }
+
+fn Rewriter.terminal_string(edit self, string: [Terminal], is_any_case: Bool) -> Sequence
+    fails MissingTerminal {
   claim if succeeds { @can_write_all(result) }
   claim every reading: Reading {
     if succeeds and @admits(reading) {
-      reading.sequence(result) == reading.chart.literal(chars, is_any_case)
+      reading.sequence(result) == reading.chart.literal(string, is_any_case)
     }
   }
 
-  claim if fails Unspellable { character } { lacks(@notation, character) }
+  claim if fails MissingTerminal { terminal } { lacks_terminal(@notation, terminal) }
 
-  pieces = literals.split(chars, is_any_case, @notation.literals)
+  pieces = literals.split(string, is_any_case, @notation.literals)
   var sequence = Sequence()
   for at, piece in pieces {
     invariant every reading: Reading {
@@ -39,7 +45,7 @@ fn Rewriter.literal(edit self, chars: [Char], is_any_case: Bool) -> Sequence fai
   sequence
 }
 
-fn Rewriter.piece(edit self, piece: Piece, is_any_case: Bool) -> Term fails Unspellable {
+fn Rewriter.piece(edit self, piece: Piece, is_any_case: Bool) -> Term fails MissingTerminal {
   proved require piece.is_right(is_any_case, @notation.literals)
   proved require piece.is_last_resort(@notation.literals)
   claim if succeeds { @can_write_one(result) }
@@ -49,9 +55,9 @@ fn Rewriter.piece(edit self, piece: Piece, is_any_case: Bool) -> Term fails Unsp
     }
   }
 
-  claim if fails Unspellable { character } { lacks(@notation, character) }
+  claim if fails MissingTerminal { terminal } { lacks_terminal(@notation, terminal) }
 
-  if piece.way is not :both_cases { return @terminal(piece) }
+  if piece.way is not :both_cases { return @exact_piece(piece) }
   letter = piece.chars[0].lower_ascii()
   capital = letter.upper_ascii()
   cases = CharSet.range(letter, letter).union(CharSet.range(capital, capital))
@@ -59,10 +65,10 @@ fn Rewriter.piece(edit self, piece: Piece, is_any_case: Bool) -> Term fails Unsp
     chart.class(cases, false) == chart.char(piece.chars[0], true)
   }
 
-  @chars(cases, :any_case(letter))
+  @terminal_set(cases, :any_case(letter))
 }
 
-fn Rewriter.terminal(self, piece: Piece) -> Term fails Unspellable {
+fn Rewriter.exact_piece(self, piece: Piece) -> Term fails MissingTerminal {
   proved require literals.can_write(piece.way, piece.chars, @notation.literals)
   proved require piece.is_last_resort(@notation.literals)
   claim if succeeds { @can_write_one(result) }
@@ -76,34 +82,35 @@ fn Rewriter.terminal(self, piece: Piece) -> Term fails Unspellable {
     meaning.only_letters_have_case(reading.chart, piece.chars)
   }
 
-  claim if fails Unspellable { character } { lacks(@notation, character) }
+  claim if fails MissingTerminal { terminal } { lacks_terminal(@notation, terminal) }
 
   match piece.way {
     :quoted(at) => :quoted(at, piece.chars)
     :coded => :coded(piece.chars)
-    :in_class => @class_or_token(piece.chars[0])
+    :class_or_token => @class_or_token(piece.chars[0])
     :both_cases => panic("a letter in both cases is written as a set")
   }
 }
 
-fn Rewriter.class_or_token(self, c: Char) -> Term fails Unspellable {
-  proved require literals.lack(@notation.literals, c)
+fn Rewriter.class_or_token(self, c: Terminal) -> Term fails MissingTerminal {
+  proved require literals.no_literal_holds(@notation.literals, c)
   claim if succeeds { @can_write_one(result) }
   claim every reading: Reading {
     if succeeds { reading.term(result) == reading.chart.char(c, false) }
   }
 
-  claim if fails Unspellable { character } { lacks(@notation, character) }
+  claim if fails MissingTerminal { terminal } { lacks_terminal(@notation, terminal) }
 
   if @notation.class is some(class) and classes.can_hold(c, class) {
     return :class(CharSet.range(c, c), false)
   }
 
   if @notation.tokens.has(c) { return :token(c) }
-  fail Unspellable { character: c }
+  fail MissingTerminal { terminal: c }
 }
 
-fn Rewriter.chars(edit self, set: CharSet, purpose: Purpose) -> Term fails Unspellable {
+fn Rewriter.terminal_set(edit self, set: TerminalSet, purpose: Purpose) -> Term
+    fails MissingTerminal {
   claim if succeeds { @can_write_one(result) }
   claim every reading: Reading {
     if succeeds and @admits(reading) { reading.term(result) == reading.chart.class(set, false) }
@@ -113,12 +120,12 @@ fn Rewriter.chars(edit self, set: CharSet, purpose: Purpose) -> Term fails Unspe
     }
   }
 
-  claim if fails Unspellable { character } { lacks(@notation, character) }
+  claim if fails MissingTerminal { terminal } { lacks_terminal(@notation, terminal) }
 
   if set.is_empty() { return @nothing() }
-  if @sets.get(set) is some(known) { return known }
-  term = @as_one_term(@set_terminals(set), purpose)
-  @sets[set] = term
+  if @terminal_sets.get(set) is some(known) { return known }
+  term = @as_one_term(@set_alternatives(set), purpose)
+  @terminal_sets[set] = term
   term
 }
 
@@ -134,7 +141,7 @@ fn Rewriter.as_one_term(edit self, take choice: Choice, purpose: Purpose) -> Ter
 }
 
 // Each alternative is one terminal.
-fn Rewriter.set_terminals(self, set: CharSet) -> Choice fails Unspellable {
+fn Rewriter.set_alternatives(self, set: TerminalSet) -> Choice fails MissingTerminal {
   proved require not set.is_empty()
   claim if succeeds { @can_write(result) }
   claim every reading: Reading {
@@ -143,7 +150,7 @@ fn Rewriter.set_terminals(self, set: CharSet) -> Choice fails Unspellable {
     spans.same_spans(reading.choice(result), reading.chart.class(set, false))
   }
 
-  claim if fails Unspellable { character } { lacks(@notation, character) }
+  claim if fails MissingTerminal { terminal } { lacks_terminal(@notation, terminal) }
 
   class = @notation.class else return @listed(set)
   if set.ranges is [range] and range.first == range.last { return @listed(set) }
@@ -175,12 +182,12 @@ fn in_classes(plan: Plan, class: Class) -> Choice {
   choice
 }
 
-fn Rewriter.listed(self, set: CharSet) -> Choice fails Unspellable {
+fn Rewriter.listed(self, set: TerminalSet) -> Choice fails MissingTerminal {
   claim if succeeds {
     if set.is_empty() { result.is_empty() } else { @can_write(result) }
   }
 
-  claim if fails Unspellable { character } { lacks(@notation, character) }
+  claim if fails MissingTerminal { terminal } { lacks_terminal(@notation, terminal) }
 
   claim every reading: Reading {
     if succeeds and @admits(reading) { reading.choice(result) == reading.chart.class(set, false) }
@@ -188,16 +195,16 @@ fn Rewriter.listed(self, set: CharSet) -> Choice fails Unspellable {
     spans.same_spans(reading.choice(result), reading.chart.class(set, false))
   }
 
-  set.members().map(c => [@one_char(c)])
+  set.members().map(c => [@one_terminal(c)])
 }
 
-fn Rewriter.one_char(self, c: Char) -> Term fails Unspellable {
+fn Rewriter.one_terminal(self, c: Terminal) -> Term fails MissingTerminal {
   claim if succeeds { @can_write_one(result) }
   claim every reading: Reading {
     if succeeds and @admits(reading) { reading.term(result) == reading.chart.char(c, false) }
   }
 
-  claim if fails Unspellable { character } { lacks(@notation, character) }
+  claim if fails MissingTerminal { terminal } { lacks_terminal(@notation, terminal) }
 
-  @terminal(literals.split([c], false, @notation.literals)[0])
+  @exact_piece(literals.split([c], false, @notation.literals)[0])
 }
