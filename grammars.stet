@@ -9,7 +9,7 @@ import ./core/expressible
 import ./core/expressions
 import ./core/languages
 import ./core/naming { clash }
-import ./core/narrowing
+import ./core/preparing
 import ./core/notes
 import ./core/rendering
 import ./core/rewriting
@@ -102,14 +102,14 @@ pub fn Grammar.render(self, notation: Notation, width: Int = 80) -> Rendering fa
   // The text is spelled from an outline. There, each rule that's referred to is defined once, each
   // of the author's rules describes the same strings, only what the notation has is used, and no
   // two helpers have the same body. The result lists just its tokens. The spelling is only tested.
-  spec usable = narrowing.narrowed(notation)
-  spec outline = rendering.outline(@rules, usable)
-  claim if succeeds { result == outline.write(usable, width) }
+  spec prepared = preparing.prepared(notation)
+  spec outline = rendering.outline(@rules, prepared)
+  claim if succeeds { result == outline.write(prepared, width) }
   claim if succeeds { outline.defines_each_mention_once() }
-  claim if succeeds { outline.means_the_same_as(@rules, usable) }
-  claim if succeeds { outline.keeps_to(usable) }
+  claim if succeeds { outline.means_the_same_as(@rules, prepared) }
+  claim if succeeds { outline.keeps_to(prepared) }
   claim if succeeds { outline.has_distinct_helpers() }
-  claim if succeeds { outline.has_just(result.tokens, usable) }
+  claim if succeeds { outline.has_just(result.tokens, prepared) }
 
   // The text of each of the author's rules starts with its own note, and no helper is given one.
   claim if succeeds { outline.has_the_notes_of(@rules) }
@@ -117,7 +117,7 @@ pub fn Grammar.render(self, notation: Notation, width: Int = 80) -> Rendering fa
     every written in result.rules {
       every own in @rules {
         if written.origin is :author(name) and name == own.name {
-          written.text.starts_with(notes.written(own.note, usable, width))
+          written.text.starts_with(notes.written(own.note, prepared, width))
         }
       }
     }
@@ -125,26 +125,26 @@ pub fn Grammar.render(self, notation: Notation, width: Int = 80) -> Rendering fa
 
   // In a byte notation, each rule describes just the UTF-8 of its strings.
   claim if succeeds and notation.terminals is :utf8_bytes {
-    outline.as_rewritten(usable).is_the_utf8_of(@rules)
+    outline.as_rewritten(prepared).is_the_utf8_of(@rules)
   } by {
-    languages.bytes_are_the_utf8(outline.as_rewritten(usable), @rules)
+    languages.bytes_are_the_utf8(outline.as_rewritten(prepared), @rules)
   }
 
   // A token is only used where no quote, code or class can write its terminal.
   claim if succeeds {
-    every token in result.tokens { expressible.needs_token(usable, token.value) }
+    every token in result.tokens { expressible.needs_token(prepared, token.value) }
   }
 
   // It's never refused for a character that the notation can write.
-  claim if fails Unwritable { character, .. } { expressible.lacks_character(usable, character) }
+  claim if fails Unwritable { character, .. } { expressible.lacks_character(prepared, character) }
 
   // The start rule is written first.
   claim if succeeds and @rules.first() is some(start) {
     result.rules.first()?.origin is some(:author(name)) and name == start.name
   }
 
-  narrowed = narrowing.narrowed(notation)
-  rendering.outline(@rules, narrowed).write(narrowed, width)
+  prepared = preparing.prepared(notation)
+  rendering.outline(@rules, prepared).write(prepared, width)
 }
 
 // Exactly this text, in this case.

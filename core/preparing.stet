@@ -1,4 +1,5 @@
-// Narrows a notation's description to the part of it that a rendering may use.
+// Prepares a notation's description for rendering, by narrowing it to what may be used and
+// reserving the names that it has taken.
 
 import ../notations { Class, Code, LiteralStyle, NameStyle, Notation, Quote }
 import ./char_sets { CharSet }
@@ -10,9 +11,7 @@ import ./naming
 const ascii = CharSet.range('\0', '\u{7f}')
 const bytes = CharSet.range('\0', '\u{ff}')
 
-// A token is only kept if nothing else can write its terminal. A reader still knows what's left out
-// here, so the name of every token and every mark is taken.
-pub fn narrowed(notation: Notation) -> Notation {
+pub fn prepared(notation: Notation) -> Notation {
   claim identical(result, Notation {
     ..notation,
     names: NameStyle { ..notation.names, reserved: result.names.reserved },
@@ -39,9 +38,19 @@ pub fn narrowed(notation: Notation) -> Notation {
       and is_byte_class(result.class, notation.class)
   }
 
+  var usable = narrowed(notation)
+  usable.names.reserved = taken_names(notation)
+  usable
+}
+
+// It's given the whole notation, since a reader still knows the tokens and marks that aren't used.
+fn taken_names(notation: Notation) -> List<Text> {
+  notation.names.reserved + notation.tokens.values() + naming.names_of_marks(notation)
+}
+
+// Leaves out what can't be used over bytes, and any token whose terminal has another spelling.
+fn narrowed(notation: Notation) -> Notation {
   var usable = copy notation
-  usable.names.reserved.append(notation.tokens.values())
-  usable.names.reserved.append(naming.names_of_marks(notation))
   if notation.terminals is :utf8_bytes {
     usable.literals = byte_literals(notation.literals)
     usable.class = notation.class.map(class => byte_class(class))
