@@ -2,6 +2,7 @@
 
 pub module
 
+import ./core/arranging
 import ./core/char_sets
 import ./core/checking { defines_all_mentions, has_unique_names }
 import ./core/counts
@@ -9,10 +10,11 @@ import ./core/expressible
 import ./core/expressions
 import ./core/languages
 import ./core/naming { clash }
-import ./core/preparing
 import ./core/notes
+import ./core/preparing
 import ./core/rendering
 import ./core/rewriting
+import ./core/writing
 import ./notations { Notation }
 
 pub type CharSet = char_sets.CharSet
@@ -103,8 +105,8 @@ pub fn Grammar.render(self, notation: Notation, width: Int = 80) -> Rendering fa
   // of the author's rules describes the same strings, only what the notation has is used, and no
   // two helpers have the same body. The result lists just its tokens. The spelling is only tested.
   spec prepared = preparing.prepared(notation)
-  spec outline = rendering.outline(@rules, prepared)
-  claim if succeeds { result == outline.write(prepared, width) }
+  spec outline = arranging.outline(@rules, prepared)
+  claim if succeeds { result == writing.write(outline, prepared, width) }
   claim if succeeds { outline.defines_each_mention_once() }
   claim if succeeds { outline.means_the_same_as(@rules, prepared) }
   claim if succeeds { outline.keeps_to(prepared) }
@@ -144,7 +146,7 @@ pub fn Grammar.render(self, notation: Notation, width: Int = 80) -> Rendering fa
   }
 
   prepared = preparing.prepared(notation)
-  rendering.outline(@rules, prepared).write(prepared, width)
+  writing.write(arranging.outline(@rules, prepared), prepared, width)
 }
 
 // Exactly this text, in this case.
