@@ -11,19 +11,22 @@ spec fn is_harmless(word: Str, style: CommentStyle) -> Bool {
 }
 
 spec fn fit_chars(text: Str, style: CommentStyle) -> List<Char> {
-  text.char_list().filter(c => not is_unfit(c, style))
+  text.chars.remaining().filter(c => not is_unfit(c, style))
 }
 
 // Splits text at each unfit character, which is dropped, and before the last character of each
 // delimiter.
 pub fn words_of(text: Str, style: CommentStyle) -> List<Text> {
   claim every word in result { word.size > 0 and is_harmless(word, style) }
-  claim result.flat_map(word => word.char_list()) == fit_chars(text, style)
+  claim result.flat_map(word => word.chars.remaining()) == fit_chars(text, style)
 
   var words = List<Text>(), word = ""
   for c in text.chars {
     invariant is_harmless(word, style)
-    invariant words.flat_map(done => done.char_list()) + word.char_list() + fit_chars(_rest, style)
+    invariant every done in words { done.size > 0 and is_harmless(done, style) }
+    invariant words.flat_map(done => done.chars.remaining())
+        + word.chars.remaining()
+        + fit_chars(_rest, style)
       == fit_chars(text, style)
 
     if is_unfit(c, style) {
