@@ -131,6 +131,4 @@ pub proof fn separated_carries(
   } by {
     carries_to_wider(cuts, a.listed(separator_a, items.n), b.listed(separator_b, items.n), whole)
   }
-
-  unfold cuts.carry(a.separated(separator_a, count), whole)
 }
