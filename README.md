@@ -1,10 +1,22 @@
 # grammars
-A Stet package that writes one grammar in several notations: ABNF for a specification, EBNF for a
-manual, Bison for a parser, or a notation that you describe. It rewrites whatever a notation lacks,
-invents and shares helper rules, and adapts names and literals, without changing which strings the
-grammar describes.
+This Stet package writes one grammar in several notations. If a format needs ABNF for its
+specification, EBNF for its manual and Bison for its parser, you build the grammar once and render it
+in each. You can also describe a notation of your own.
 
-Add it with `stet add DIR scope/grammars`, where DIR is this folder.
+The package rewrites whatever a notation lacks, invents and shares helper rules, and adapts names and
+literals, without changing which strings the grammar describes. The rewriting is
+[proved](#whats-proved), and the last step, which spells the rules as text, is
+[only tested](#whats-only-tested).
+
+## A first grammar
+In an empty folder, create a program and add the package. Put the path of this package's folder in
+place of `../grammars`.
+
+```sh
+stet new . tool empty
+stet add ../grammars scope/grammars
+```
+Replace src/main.stet with this:
 
 ```stet
 import scope/grammars { CharSet, Count, Grammar, Rule, chars, choice, literal, one_or_more, rule, separated }
@@ -20,6 +32,13 @@ fn main() {
   Console.print(grammar.render(notations.bison()).text())
 }
 ```
+Then run it:
+
+```sh
+stet run
+```
+It prints the grammar in ABNF, and then in Bison, which needs two helper rules:
+
 ```text
 scores = score *("," score)
 score  = %x6E.69.6C / 1*%x30-33
@@ -29,9 +48,25 @@ score      : 'n' 'i' 'l' | score_plus ;
 score_plus : score_char | score_plus score_char ;  /* for score */
 score_char : '0' | '1' | '2' | '3' ;  /* for score */
 ```
-demo/main.stet is a longer example.
+There's a longer example in demo/main.stet.
+
+## Notations
+These come with the package, and are called presets.
+
+| In `notations` | What it is | What it can't write |
+|-|-|-|
+| `bnf()` | Classic BNF | Control characters and line breaks |
+| `abnf()`, `abnf_7405()` | RFC 5234, and the same with `%s"…"` | |
+| `iso_ebnf()` | ISO 14977, with `? U+000A ?` for what isn't printable ASCII | |
+| `w3c_ebnf()` | The EBNF of XML 1.0 | |
+| `ixml()` | Invisible XML 1.0 | |
+| `bison()` | The rules of a Bison file, for a lexer that returns each character | NUL, and all beyond ASCII |
+| `bison_bytes()` | The same over UTF-8 bytes, with the token `NUL` for zero | |
+| `abnf_bytes()` | RFC 5234 over UTF-8 bytes, from `%x00` to `%xFF` | |
 
 ## Building a grammar
+A rule has a name, which can be any text, and a body that's built from these calls:
+
 | Call | Matches |
 |-|-|
 | `literal(text)`, `any_case(text)` | The text, exactly or with A to Z in either case |
@@ -44,12 +79,110 @@ demo/main.stet is a longer example.
 `Grammar(rules)` starts from the first rule. It fails if there's none, or if a name is undefined or
 defined twice. A count or a range that runs backward is a caller's mistake, and panics.
 
-`grammar.render(notation, width: 80)` fails with `Unwritable` if the grammar needs a character that
-the notation can't write. Its result has `text()`, `name_of(your_name)`, `tokens` and `rules`. Each of
-those rules has a `name`, a `text` and an `origin`, which is `:author(your_name)` or
-`:helper(purpose, needed_by)`.
+## Rendering it
+`grammar.render(notation, width: 80)` returns a `Rendering`. If the grammar needs a character that the
+notation can't write, it fails with `Unwritable`, which names the rule and the character.
 
-### Notes
+| In a `Rendering` | What it is |
+|-|-|
+| `text()` | All the rules, in reading order, with their bodies lined up |
+| `name_of(your_name)` | What one of your rules is called in this notation |
+| `rules` | Each rule's `name`, `text` and `origin`, which is `:author(your_name)` or `:helper(purpose, needed_by)` |
+| `tokens` | The [tokens](#tokens) that the text uses, which you have to declare |
+
+## What's proved
+Rendering has two stages. It first makes an *outline*, which is the rules to be written, with their
+names, and their bodies as trees of quotes, codes, classes, tokens, groups, repeats and references.
+Then it spells the outline as text. The proofs hold for every grammar and notation, but they reach only
+as far as the outline.
+
+**The meaning is kept.** Each of your rules describes exactly the same strings in the outline as in
+your grammar, however long they are. That includes the case of each letter, and every count. In a byte
+notation, it describes the UTF-8 of each of those strings, and no other bytes.
+
+**Each rule is defined once.** Each of your rules, and each rule that's referred to, is in the outline
+exactly once, with one name for its definition and all references to it. The start rule comes first,
+and no two helpers have the same body.
+
+**Names don't collide.** No two rules have the same name. No rule has a name from the notation's
+`reserved` list or the name of any of its tokens, and no helper has a name that you gave a rule. That
+holds even with spaces left out, and whatever the case in a notation that ignores it.
+
+**Only what the notation has is used.**
+- The outline has only the quotes, codes, classes, brackets, repeats and lists that the notation
+  describes, and never puts an operator straight on another, as in `a*?`.
+- A quote or a code only has characters that its `holds`, `escapes` or `reaches` allow. A literal's
+  quote never has one that starts its `close` or any of its escapes, unless that has an escape of its
+  own. A class only lists those that it `covers`, though a negated one matches all the rest.
+- A token is only used if no quote, code or class can write its terminal by itself, and no other token
+  has its name. The result lists just those that the outline uses, each once, in order of value and
+  with the name that you gave it.
+- In a byte notation, quotes only have ASCII, codes and classes have nothing above FF, and no class is
+  negated.
+- `ixml()` never writes a Unicode noncharacter by its code, which Invisible XML forbids.
+
+**A refusal names a character that can't be written.** No quote, code, class or usable token can write
+it by itself, or in a byte notation, one of its bytes. For the presets, those are exactly the characters
+in the table above, so only `bnf()` and `bison()` ever refuse a grammar.
+
+**A note stays with its rule.** Each of your rules keeps its own note, and no helper gets one. An empty
+note adds no lines, and nor does any note in a notation with no comments. When a note is split into
+words, none is left with a line break or a control character.
+
+**Grammars, sets and counts are right.**
+- `Grammar(rules)` succeeds just when there's a rule, no name is defined twice and none is undefined.
+  It has just the rules that you gave it, with the first still first.
+- Ranges, unions, intersections, differences and complements have exactly the members that they should.
+- When a count is split into two simpler ones, each number of repeats is still made in just one way.
+  That's proved of each split, and not of the rules that are written from them.
+
+The proofs are about calls that return, so it isn't proved that a call ends, or that it never panics.
+Those about refusals, tokens and what the notation has take two things from the code on trust: whether
+a quote or a class can hold a character, and which of the notation's forms goes with a count.
+
+The main claims are in grammars.stet. core/languages.stet says what "the same strings" means, and
+core/proofs/decoding.stet says what UTF-8 is.
+
+## What's only tested
+The tests read renderings back with readers of their own. No other tool has read a preset's output, and
+Bison hasn't built the whole file that's shown below.
+
+**The text says what the outline does.** That covers escapes, codes, classes, tokens, operators and
+their counts, the line breaks, and that nothing in a quote ends it early. The same tests are all that
+shows that the presets describe their standards, including their reserved names.
+- For random grammars, in each preset and in random mixes of features, they compare all strings of up
+  to four characters.
+- In each preset, they compare repeats with small and huge counts, lists with small ones, long
+  literals, and the characters at each edge of what it can write.
+- Over bytes, they compare strings of up to five bytes for random grammars, including ill-formed ones,
+  and every member of random sets and of the set of all characters.
+
+As it spells a class, the package also checks that each range's ends can be written, and panics if not.
+
+**Comments can't change the grammar.** These are tested in random brackets, and notes are also read
+back in the standard notations.
+- A note is written just once, its words are kept and wrapped, and each line is one whole comment.
+- The pieces of a rule don't run together into a comment's bracket.
+- A helper's comment is left out just if it wouldn't be whole.
+
+**Comments in ABNF and ISO EBNF are plain.** An ABNF comment is printable ASCII. An ISO EBNF comment is
+printable ASCII, is whole, and has its quotes and `?` in pairs. The readers refuse any other, and a
+script puts every character beyond ASCII in a note.
+
+**Sets over bytes suit a parser.** A set matches each character in one way, is written by ranges, and
+gives Bison no conflict, alone or repeated. The tests have their own SLR(1) check for that. They also
+check that the proofs' UTF-8 is the same as Stet's own, for every character.
+
+**Rules are named, ordered and traced as they should be.**
+- A name is one that the notation allows, isn't one of its marks, and is close to yours.
+- The rules are in reading order and lined up, and each helper has the right `purpose` and `needed_by`.
+- Two recursive helpers are shared if they would differ only in their own names.
+- A grammar is only refused if the rule that's named really has that character in it.
+
+`CharSet.of`, the short functions that build expressions and counts, `text()` and `name_of` are only
+tested too.
+
+## Notes
 Any rule can have a note, which says in words what it's for. If the first example has
 
 ```stet
@@ -73,7 +206,7 @@ A note can't end its comment. In Bison, `*/` is written `* /`, and in Invisible 
 `U+007D`. An opening bracket is changed in the same way, unless the notation has
 `comments_can_nest: false`, as Bison and the W3C's EBNF do. A control character is written by its code.
 
-The ABNF and ISO EBNF presets also keep a note to what their standards allow in a comment:
+The ABNF and ISO EBNF presets change a note further, since their standards allow less in a comment:
 
 | The note | ABNF | ISO EBNF |
 |-|-|-|
@@ -90,52 +223,15 @@ The ABNF and ISO EBNF presets also keep a note to what their standards allow in 
 If your tools take more, `Notation { ..notations.iso_ebnf(), comment_text: :unicode }` makes none of
 those changes, and `comment_text: :ascii` makes only the first.
 
-## Notations
-| In `notations` | What it is | What it can't write |
-|-|-|-|
-| `bnf()` | Classic BNF | Control characters and line breaks |
-| `abnf()`, `abnf_7405()` | RFC 5234, and the same with `%s"…"` | |
-| `iso_ebnf()` | ISO 14977, with `? U+000A ?` for what isn't printable ASCII | |
-| `w3c_ebnf()` | The EBNF of XML 1.0 | |
-| `ixml()` | Invisible XML 1.0 | |
-| `bison()` | The rules of a Bison file, for a lexer that returns each character | NUL, and all beyond ASCII |
-| `bison_bytes()` | The same over UTF-8 bytes, with the token `NUL` for zero | |
-| `abnf_bytes()` | RFC 5234 over UTF-8 bytes, from `%x00` to `%xFF` | |
-
-To describe another, fill in a `Notation` or change one of those. notations.stet explains each field.
-This is the W3C's EBNF with counts such as `{2,5}`:
-
-```stet
-import scope/grammars/notations { Count, Form, Notation }
-
-fn braces(count: Count) -> Form? { :suffix("\{{count.min},{try count.max}}") }
-
-fn my_notation() -> Notation { Notation { ..notations.w3c_ebnf(), counted: braces } }
-```
-The package believes your description. It has to be of a notation whose choices have no order and
-whose repeats aren't greedy, so PEGs are out. If a count, a code or part of a mark could be read as a
-rule's name, as in `list(`, put that word in `names.reserved`.
-
-Where two pieces of a rule would run together into a comment's bracket, they get a space between them.
-So ABNF with `(* *)` comments writes `( *"2" / "3")`. A helper's comment is left out if it would end early
-or open another, as `<! for <a> >` would. Its `origin` still says which rules need it.
-
-### Bytes
+## Bytes
 A notation with `terminals: :utf8_bytes` matches the UTF-8 of your strings, and no ill-formed bytes.
 Your grammar is still of characters, and its counts still count your items. In `abnf_bytes()`,
 `literal("né")` is `%x6E.C3.A9`, and the set from `à` to `ÿ` is `%xC3 %xA0-BF`. A helper that
 matches only a part of a character has the purpose `:bytes`.
 
-Wherever a byte notation or its tokens have a `Char`, it stands for the byte with that number, so
-`'\u{c3}'` is the byte C3. If a byte can't be written, `Unwritable` names a character that needs it.
-
-### Tokens
-Any notation can name single terminals, as in `tokens: Map.of_pairs([('\t', "TAB")])`. A token is only
-used where no quote, code or class can write its terminal, and no rule is given its name. The text
-doesn't define it, so the result's `tokens` has the `name` and `value` of each one that you have to
-declare. If two terminals are given one name, it's used for neither.
-
 ### A whole Bison file
+The Bison presets write only the rules. This function puts them in a file that has a lexer too:
+
 ```stet
 fn bison_file(grammar: Grammar) -> Text {
   rendering = grammar.render(notations.bison_bytes())
@@ -169,95 +265,46 @@ The lexer has to return one token for each byte of the file, and skip nothing:
 `YYEOF` and `YYUNDEF` need Bison 3.6. Bison starts from the first rule, as your grammar does.
 demo/parser.stet prints such a file.
 
-## What's proved
-Rendering has two stages. It first makes an *outline*, which is the rules to be written, with their
-names, and their bodies as trees of quotes, codes, classes, tokens, groups, repeats and references.
-Then it spells the outline as text. The proofs hold for every grammar and notation, but they reach only
-as far as the outline. That the text says the same as the outline is only tested.
+## Describing a notation
+Fill in a `Notation`, or change one of the presets. notations.stet explains each field. This is the
+W3C's EBNF with counts such as `{2,5}`:
 
-- **The same strings.** Each of your rules describes exactly the same strings in the outline as in
-  your grammar, however long they are. That includes the case of each letter, and every count.
-- **Just their UTF-8.** In a byte notation, each of your rules describes the UTF-8 of each of its
-  strings, and no other bytes.
-- **Defined once.** Each of your rules, and each rule that's referred to, is in the outline exactly
-  once. The start rule comes first. A rule has one name, for its definition and all references to it.
-- **Names.** No two rules have the same name, none has a name in the notation's `reserved` list, and
-  no helper has a name that you gave a rule. That holds even with spaces left out, and whatever the
-  case in a notation that ignores it.
-- **Tokens.** The result lists just the tokens that the outline uses, each once, in order of value and
-  with the name that you gave it. No quote, code or class can write a listed token's terminal by
-  itself, and no other token has its name. No rule has the name of any token, used or not.
-- **Notes.** Each of your rules keeps its own note, and no helper gets one. An empty note adds no
-  lines, and nor does any note in a notation with no comments. When a note is split into words, none is
-  left with a line break or a control character. That those words are then written, and that they
-  can't end their comment and so change the grammar, are only tested.
-- **Sharing.** No two helpers have the same body.
-- **Only what the notation has.** The outline uses only the quotes, codes, classes, brackets, repeats
-  and lists that the notation describes, and never puts an operator straight on another, as in `a*?`.
-  A quote or a code only has characters that its `holds`, `escapes` or `reaches` allow. A literal's
-  quote never has one that starts its `close` or any of its escapes, unless that has an escape of its
-  own. A class only lists those that it `covers`, though a negated one matches all the rest. In a byte
-  notation, quotes only have ASCII, codes and classes have nothing above FF, and no class is negated.
-  `ixml()` never writes a Unicode noncharacter by its code, which Invisible XML forbids.
-- **Refusals.** `Unwritable` only names a character that the notation can't write by itself, in a
-  quote, a code, a class or a token whose name is its own. In a byte notation, it's one whose UTF-8
-  has such a byte. For the presets, those are exactly the ones in the table above, so only `bnf()` and
-  `bison()` ever refuse a grammar. That your grammar really has the character is only tested.
-- **Grammars.** `Grammar(rules)` succeeds just when there's a rule, no name is defined twice and none
-  is undefined. It has just the rules that you gave it, with the first still first.
-- **Sets.** Ranges, unions, intersections, differences and complements have exactly the members that
-  they should.
-- **Counts.** When a count is split into two simpler ones, each number of repeats is still made in
-  just one way. That's proved of each split, and not of the rules that are written from them.
+```stet
+import scope/grammars/notations { Count, Form, Notation }
 
-The proofs are about calls that return. It isn't proved that a call ends, or that it never panics.
+fn braces(count: Count) -> Form? { :suffix("\{{count.min},{try count.max}}") }
 
-The claims about refusals, tokens and what the notation has take two things from the code on trust:
-whether a quote or a class can hold a character, and which of the notation's forms goes with a count.
+fn my_notation() -> Notation { Notation { ..notations.w3c_ebnf(), counted: braces } }
+```
+The package believes your description. It has to be of a notation whose choices have no order and
+whose repeats aren't greedy, so PEGs are out. If a count, a code or part of a mark could be read as a
+rule's name, as in `list(`, put that word in `names.reserved`.
 
-The main claims are in grammars.stet. core/languages.stet says what "the same strings" means, and
-core/proofs/decoding.stet says what UTF-8 is.
+Where two pieces of a rule would run together into a comment's bracket, they get a space between them.
+So ABNF with `(* *)` comments writes `( *"2" / "3")`. A helper's comment is left out if it would end early
+or open another, as `<! for <a> >` would. Its `origin` still says which rules need it.
 
-## What's only tested
-- **The spelling:** that the text says what the outline does. That covers escapes, codes, classes,
-  tokens, operators and their counts, the line breaks, and that nothing in a quote or a comment ends
-  it early. It's also only tested that the presets describe their standards, including their reserved
-  names. The tests read renderings back with separate readers. No other tool, such as Bison itself,
-  has read a preset's output.
-  - For random grammars, in each preset and in random mixes of features, they compare all strings of
-    up to four characters.
-  - In each preset, they compare repeats with small and huge counts, lists with small ones, long
-    literals, and the characters at each edge of what it can write.
-  - Over bytes, they compare strings of up to five bytes for random grammars, including ill-formed
-    ones, and every member of random sets and of the set of all characters.
-- That a note is written just once, that its words are kept and wrapped, and that each line is one
-  whole comment. The tests read back random notes, in the standard notations and in random brackets.
-- That the ABNF and ISO EBNF presets write only comments that their standards allow. The readers refuse
-  any other, and a script puts every character beyond ASCII in a note.
-- That the pieces of a rule don't run together into a comment's bracket, and that a helper's comment is
-  left out just if it wouldn't be whole. The tests draw random brackets for both.
-- That the proofs' UTF-8 is the same as Stet's own, which is tested for every character.
-- That a set over bytes matches each character in one way, is written by ranges, and gives Bison no
-  conflict, alone or repeated. The tests have their own SLR(1) check for that. Bison hasn't built the
-  whole file above.
-- That a name is one that the notation allows, isn't one of its marks, and is close to yours.
-- That a grammar is only refused if the rule that's named has that character in it.
-- The layout, the reading order, and the tracing and `purpose` of helpers.
-- That two recursive helpers are shared if they would differ only in their own names.
-- `CharSet.of`, the short functions that build expressions and counts, `text()` and `name_of`.
+Wherever a byte notation or its tokens have a `Char`, it stands for the byte with that number, so
+`'\u{c3}'` is the byte C3. If a byte can't be written, `Unwritable` names a character that needs it.
 
-As it spells a class, the package checks that each range's ends can be written, and panics if not.
+### Tokens
+Any notation can name single terminals, as in `tokens: Map.of_pairs([('\t', "TAB")])`. A token is only
+used where no quote, code or class can write its terminal, and no rule is given its name. The text
+doesn't define it, so the result's `tokens` has the `name` and `value` of each one that you have to
+declare. If two terminals are given one name, it's used for neither.
 
 ## Limits
 - The strings are kept, but not the parse trees, and nothing is done about a parser's conflicts. One
   set has none. But over bytes, two sets or literals that can start at the same place may conflict if
   they share a first byte, even where their characters don't, as with an optional `à` before `é`.
 - A helper's comment isn't wrapped, so its line can be longer than the width.
+- A note's `(:)` and `(/)` are written as they are, which a strict reader of ISO 14977 may refuse.
 - A description is trusted in these ways, and gives wrong text with no failure if one is untrue:
   - No character can continue an escape, as a digit does C's `\0`.
   - A class may hold one character alone, and not only a range with both ends.
   - A token's name is legal in the notation, and means nothing else there.
-  - No comment opens inside a quote, a code, a name or a class of bare characters.
+  - No comment opens inside a quote, a code, a name or a class of bare characters. With `[* *]`
+    comments, the W3C's class `[*a]` would open one, since a space there would be a member.
 - `name_of` searches the rules, so looking up every rule's name in turn is slow for a huge grammar:
   about 24 s for 100,000. Loop over the result's `rules` instead.
 - 100,000 rules take about a second. A count in the millions takes a few dozen helpers.
@@ -269,3 +316,20 @@ As it spells a class, the package checks that each range's ends can be written, 
   the square of their length: about half a second for 20,000 parts.
 - Your own `stet prove` or release checks the conditions that the package's helpers put on each other.
   That took about 30 s on four cores the first time, and is cached afterward.
+
+## Working on the package
+`stet test` runs the tests, and .ci/run has the whole gate. NOTES.md has the rules that aren't given
+here.
+
+grammars.stet and notations.stet are what callers import, and core/rendering.stet has the result's
+types. `Grammar.render` goes through these modules in core/, in order:
+
+| Module | Its job |
+|-|-|
+| preparing | It narrows the notation to what may be used, and reserves the names that it has taken. |
+| rewriting | It rewrites each rule with only what the notation has, and invents helpers. |
+| arranging | It traces the helpers, and names and orders all the rules, which makes the outline. |
+| writing | It spells the outline as text, with its notes and comments. |
+
+Each file in tests/ has one subject, which its first lines give. What they share is in tests/helpers/.
+The model and the readers there are kept apart from the package's code, so that they can check it.

@@ -26,7 +26,8 @@ pub fn CommentStyle.of(notation: Notation) -> CommentStyle? {
   (opening, closing) = (delimiters_of(brackets.open), delimiters_of(brackets.close))
   delimiters = opening + closing
 
-  // A comment that ends with its line can't nest.
+  // A comment that ends with its line can't nest. For a note, that's one whose closing bracket has
+  // nothing left in `note_close`, which trims only ASCII.
   is_opened_inside = can_nest and not brackets.close.trim_end().is_empty()
   inner_delimiters = if is_opened_inside { copy delimiters } else { closing }
   CommentStyle { brackets, can_nest, delimiters, inner_delimiters }

@@ -63,6 +63,10 @@ test in_iso {
   `"," isn't "*)"`      => "U+0022 , U+0022 isn`t U+0022 * ) U+0022"
 }
 
+test "the sequences that ISO 14977 forbids are written as they are, as the README warns" {
+  expect in_iso("Not (:) or (/).") == "Not (:) or (/)."
+}
+
 test "lines are filled after a note is changed" {
   expect note_lines("10\u{a0}kB", abnf(), 6) == ["; 10", "; kB"]
   expect note_lines("a 数 b", abnf(), 10) == ["; a U+6570", "; b"]
